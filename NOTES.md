@@ -1,0 +1,14 @@
+# Notes
+
+## Open questions
+- **How busy is a "typical" server?** SPEC.md wants a handful of bytes for a typical histogram. No lossless coder can go below the randomness in the counts, and that grows with the traffic. We take "typical" to be quiet play, at about a dozen requests a second, and keep busier servers close to the least that's possible.
+- **Are histograms sent each second, or kept in batches?** SPEC.md doesn't say, so the caller decides by when it flushes.
+
+## What must always hold
+1. I get back exactly the histograms that I put in: every count, in its own bucket, in the same order.
+2. A histogram's buckets always add up to the total that was coded for it.
+3. An empty half is never explored, so I pay for the buckets that are occupied and not for the empty ones.
+4. Each histogram is coded with the stored shape whose estimated cost is lowest.
+5. Any histogram can be coded, however unlike the earlier ones it is.
+6. A typical histogram takes a handful of bytes.
+7. Bytes that were damaged, lost or reordered give me an error, and never wrong counts or a crash.

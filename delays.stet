@@ -1,0 +1,3 @@
+// A lossless coder for a stream of response-time histograms.
+
+pub module

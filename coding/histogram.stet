@@ -1,0 +1,89 @@
+// A histogram that stores only its occupied buckets.
+
+// The stream's header has 16 bits for the number of buckets.
+pub const max_bucket_count = 1 << 16
+
+pub type BucketCount = Int where 1 <= it <= max_bucket_count
+pub type Bucket = Int where 0 <= it < max_bucket_count
+pub type Count = Int where it >= 0
+
+pub data Entry { bucket: Bucket, count: Count }
+
+pub type BadCount = no_such_bucket(Int) | negative(Int) | total_too_large
+
+pub BadCount is Shown {
+  fn text(self) -> Text {
+    match self {
+      :no_such_bucket(bucket) => "the histogram has no bucket {bucket}"
+      :negative(count) => "a count can't be negative, and this one is {count}"
+      :total_too_large => "the histogram's total wouldn't fit in an Int"
+    }
+  }
+}
+
+// How many requests fell in each delay bucket. What delays a bucket stands for is up to the caller.
+pub type Histogram {
+  pub readonly bucket_count: BucketCount,
+  pub readonly total: Count,
+  // The occupied buckets, in rising order.
+  pub readonly entries: List<Entry>,
+}
+  claim @total == @entries.sum(entry => entry.count)
+  claim every entry in @entries { entry.count > 0 and entry.bucket < @bucket_count }
+  claim every later in 0..@entries.size {
+    every earlier in 0..later { @entries[earlier].bucket < @entries[later].bucket }
+  }
+
+pub Histogram is Equal
+
+pub spec fn Histogram.count_in(self, bucket: Int) -> Int {
+  @entries.sum(entry => if entry.bucket == bucket { entry.count } else { 0 })
+}
+
+// Returns a histogram with no requests in it.
+pub fn Histogram.new(bucket_count: BucketCount) -> Histogram {
+  Histogram { bucket_count, total: 0, entries: [] }
+}
+
+// Returns the histogram that has a bucket for each of these counts.
+pub fn Histogram.of_counts(counts: [Int]) -> Histogram fails BadCount {
+  require 1 <= counts.size <= max_bucket_count
+
+  var histogram = Histogram.new(counts.size)
+  for bucket, count in counts { histogram.add(bucket, count) }
+  histogram
+}
+
+// Counts more requests in a bucket. It's quickest when the buckets come in rising order.
+pub fn Histogram.add(edit self, bucket: Int, count: Int = 1) fails BadCount {
+  claim succeeds == (0 <= bucket < @bucket_count and 0 <= count <= Int.max_value() - old @total)
+  claim if succeeds { @total == old @total + count } else { self == old self }
+  claim if succeeds { @count_in(bucket) == (old self).count_in(bucket) + count }
+  claim every other: Int {
+    other == bucket or @count_in(other) == (old self).count_in(other)
+  }
+
+  if not (0 <= bucket < @bucket_count) { fail :no_such_bucket(bucket) }
+  if count < 0 { fail :negative(count) }
+  if count == 0 { return }
+  @total = @total.checked_add(count) else fail :total_too_large
+
+  if @entries.is_empty() or @entries[@entries.size - 1].bucket < bucket {
+    @entries.push(Entry { bucket, count })
+    return
+  }
+
+  at = @entries.partition_point(entry => entry.bucket < bucket)
+  if @entries[at].bucket == bucket {
+    @entries[at].count += count
+  } else {
+    @entries.insert(at, Entry { bucket, count })
+  }
+}
+
+// Returns the count of every bucket, including the empty ones.
+pub fn Histogram.counts(self) -> List<Int> {
+  var counts = List.filled(@bucket_count, 0)
+  for entry in @entries { counts[entry.bucket] = entry.count }
+  counts
+}

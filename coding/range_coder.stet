@@ -1,0 +1,130 @@
+// A range coder with 64 bits of state.
+//
+// Each symbol owns an interval of the points 0..2^32, as wide as the symbol is likely. The output
+// is one long fraction that lies inside every interval that was written.
+
+pub const point_bits = 32
+pub const point_count = 1 << point_bits
+
+pub type Point = Int where 0 <= it < point_count
+pub type Edge = Int where 0 <= it <= point_count
+pub type BitCount = Int where 0 <= it <= 63
+
+// The bytes aren't something that a Writer wrote.
+pub data Invalid {}
+
+// Between symbols the range is at least 2^56, so even a single point has 2^24 values to itself.
+const top_byte_shift = 56
+
+// Returns how many bits to shift out, in whole bytes, to bring a range back to at least 2^56.
+inline fn settled_bits(range: u64) -> Int { range.leading_zeros() & 56 }
+
+pub type Writer {
+  // The output is the first `size` of these. The rest is room for storing eight bytes at once.
+  bytes: List<u8> = [],
+  size: Size = 0,
+  low: u64 = 0,
+  range: u64 = u64.max_value(),
+}
+
+pub fn Writer.new() -> Writer { Writer {} }
+
+// Writes the symbol that owns the points start..end.
+pub inline fn Writer.put(edit self, start: Edge, end: Edge) {
+  require start < end
+
+  unit = @range >> point_bits
+  @raise_low(unit * u64(start))
+  range = unit * u64(end - start)
+
+  // Storing all of `low` and keeping only the settled bytes needs no loop.
+  if @size + 8 > @bytes.size { @bytes.grow_to(2 * @size + 64, 0) }
+  @bytes.store_be64(@size, @low)
+  shift = settled_bits(range)
+  @size += shift / 8
+  @low = @low <<% shift
+  @range = range << shift
+}
+
+// Writes the low `count` bits of a value, each at a cost of one bit.
+pub fn Writer.put_bits(edit self, value: Int, count: BitCount) {
+  for bit in reverse 0..count {
+    start = ((value >> bit) & 1) * (point_count / 2)
+    @put(start, start + point_count / 2)
+  }
+}
+
+// Returns all that was written, which is at least one byte.
+pub fn Writer.finish(take self) -> List<u8> {
+  // The range holds a multiple of 2^56, and a Reader supplies the zeros that follow its top byte.
+  @raise_low((1 << top_byte_shift) - 1)
+  @bytes.truncate(@size)
+  @bytes.push(u8(@low >> top_byte_shift))
+  take @bytes
+}
+
+inline fn Writer.raise_low(edit self, amount: u64) {
+  @low = @low +% amount
+  if @low < amount { carry(edit @bytes[..@size]) }
+}
+
+// Adds one to a big-endian number. The whole fraction stays below 1, so the number can't overflow.
+fn carry(edit number: [u8]) {
+  for edit byte in reverse number {
+    byte = byte +% 1
+    if byte != 0 { return }
+  }
+
+  panic("a carry always ends inside the output")
+}
+
+// A Reader holds eight bytes from the one that it has reached, and loads the eight after those.
+const padding = 15
+
+pub type Reader {
+  bytes: List<u8>,
+  next: Size,
+  // How far the input is above the Writer's `low`.
+  offset: u64,
+  range: u64,
+}
+
+pub fn Reader.new(input: [u8]) -> Reader {
+  var bytes = copy input
+  bytes.grow_by(padding, 0)
+  Reader { offset: bytes.load_be64(0), bytes, next: 8, range: u64.max_value() }
+}
+
+// Returns a point that the next symbol owns.
+pub inline fn Reader.point(self) -> Point fails Invalid {
+  point = @offset / (@range >> point_bits)
+  if point >= point_count { fail Invalid {} }
+  Int(point)
+}
+
+// Moves past the symbol that owns the points start..end, which have to include `point()`.
+pub inline fn Reader.consume(edit self, start: Edge, end: Edge) fails Invalid {
+  require start < end
+
+  unit = @range >> point_bits
+  range = unit * u64(end - start)
+  shift = settled_bits(range)
+  following = @bytes.be64(@next) else fail Invalid {}
+  @offset = ((@offset - unit * u64(start)) << shift) | (following >> 1 >> (63 - shift))
+  @range = range << shift
+  @next += shift / 8
+}
+
+pub fn Reader.get_bits(edit self, count: BitCount) -> Int fails Invalid {
+  var value = 0
+  for _ in 0..count {
+    bit = @point() / (point_count / 2)
+    @consume(bit * (point_count / 2), (bit + 1) * (point_count / 2))
+    value = 2 * value + bit
+  }
+
+  value
+}
+
+// Whether the symbols that were read account for exactly the bytes of the input.
+pub fn Reader.is_at_end(self) -> Bool { @next + 8 == @bytes.size }

@@ -1,0 +1,187 @@
+// Range-codes a count against a bell curve.
+//
+// The curve's area over each count is that count's interval, and the area beyond either end goes to
+// 0 or to the limit. Every count also gets a thin slice of its own, so that the most unlikely one
+// can still be coded. Floats only place the curve. The intervals are worked out in integers, so no
+// rounding can make two of them overlap.
+
+import ./histogram { Count }
+import ./range_coder { Edge, Invalid, Point, Reader, Writer, point_count }
+
+// The slices share 2^21 points, so a surprise costs about 11 bits more than a flat code would.
+const slice_bits = 21
+const curve_points = point_count - (1 << slice_bits)
+
+// The curve is tabled for 16 standard deviations on each side of its mean.
+const steps_per_deviation = 32
+const step_count = 32 * steps_per_deviation
+
+// A position in the table has this many bits after the point.
+const fraction_bits = 32
+
+// The curve is never narrower than this, since a count that's all but certain still varies.
+const min_variance: F32 = 0.04
+
+type Coarse = Int where 0 <= it < 1 << slice_bits
+
+// What's expected of a count, which is somewhere from 0 to `limit`.
+pub data Forecast { mean: F32, variance: F32, limit: Count }
+
+pub inline fn put(edit writer: Writer, forecast: Forecast, count: Count) {
+  require count <= forecast.limit
+
+  if forecast.limit >= 1 << slice_bits { return put_large(edit writer, forecast, count) }
+  curve = Curve.new(forecast)
+  writer.put(curve.edge(count), curve.edge(count + 1))
+}
+
+pub inline fn get(edit reader: Reader, forecast: Forecast) -> Count fails Invalid {
+  if forecast.limit >= 1 << slice_bits { return get_large(edit reader, forecast) }
+  Curve.new(forecast).get(edit reader)
+}
+
+// There are too many counts for each to have a slice, so their low bits are sent as they are. Those
+// bits are almost always noise.
+fn put_large(edit writer: Writer, forecast: Forecast, count: Count) {
+  shift = excess_bits(forecast.limit)
+  curve = Curve.new(forecast.coarser(shift))
+  writer.put(curve.edge(count >> shift), curve.edge((count >> shift) + 1))
+  writer.put_bits(count, shift)
+}
+
+fn get_large(edit reader: Reader, forecast: Forecast) -> Count fails Invalid {
+  shift = excess_bits(forecast.limit)
+  high = Curve.new(forecast.coarser(shift)).get(edit reader)
+  count = (high << shift) + reader.get_bits(shift)
+  if count > forecast.limit { fail Invalid {} }
+  count
+}
+
+fn excess_bits(limit: Count) -> Int { u64(limit >> slice_bits).bit_width() }
+
+// The forecast for a count without its low bits.
+fn Forecast.coarser(self, shift: Int) -> Forecast {
+  scale = F32(1 << shift)
+  Forecast {
+    mean: (@mean + 0.5) / scale - 0.5,
+    variance: @variance / (scale * scale),
+    limit: @limit >> shift,
+  }
+}
+
+// A forecast, laid over the table.
+type Curve {
+  limit: Coarse,
+  slice: Int where 1 <= it <= 1 << slice_bits,
+  // The position in the table at which the count 0 begins, and how far each count moves it.
+  origin: Int where -(1 << 61) <= it <= 1 << 61,
+  stride: Int where 0 <= it <= 1 << 40,
+  // These two only guide a reader's first guess.
+  center: F32,
+  deviation: F32,
+}
+
+inline fn Curve.new(forecast: Forecast) -> Curve {
+  deviation = (forecast.variance + min_variance).sqrt()
+  stride = F32(steps_per_deviation << fraction_bits) / deviation
+  center = forecast.mean + 0.5
+  Curve {
+    limit: forecast.limit,
+    slice: (1 << slice_bits) >> u64(forecast.limit).bit_width(),
+    origin: ((step_count / 2) << fraction_bits) - (center * stride).to_int_clamped(0, 1 << 61),
+    stride: stride.to_int_clamped(0, 1 << 40),
+    center,
+    deviation,
+  }
+}
+
+// Returns the first point of a count's interval, which is also the end of the one before.
+inline fn Curve.edge(self, count: Int) -> Edge {
+  require 0 <= count <= @limit + 1
+
+  position = (@origin + count * @stride).clamp(0, (step_count << fraction_bits) - 1)
+  step = position >> fraction_bits
+  fraction = (position >> (fraction_bits - 16)) & 0xffff
+  area = Int(areas[step]) + (((Int(areas[step + 1]) - Int(areas[step])) * fraction) >> 16)
+  inner = area + count * @slice
+  if count == 0 { 0 } else if count > @limit { point_count } else { inner }
+}
+
+inline fn Curve.get(self, edit reader: Reader) -> Coarse fails Invalid {
+  point = reader.point()
+  var count = (@center + @deviation * quantiles[point >> quantile_shift]).to_int_clamped(0, @limit)
+  var start = @edge(count), end = @edge(count + 1)
+  if point < start or point >= end {
+    count = @search(point, count)
+    (start, end) = (@edge(count), @edge(count + 1))
+  }
+
+  reader.consume(start, end)
+  count
+}
+
+// Returns the count that owns a point, by widening a range around a guess and then halving it.
+fn Curve.search(self, point: Point, guess: Coarse) -> Coarse {
+  require guess <= @limit
+
+  var low: Int = guess, high = guess + 1
+  while point < @edge(low) { (low, high) = (max(low - 2 * (high - low), 0), low) }
+  while point >= @edge(high) {
+    (low, high) = (high, min(high + 2 * (high - low), @limit + 1))
+  }
+
+  while high - low > 1 {
+    middle = (low + high) / 2
+    if point < @edge(middle) { high = middle } else { low = middle }
+  }
+
+  low
+}
+
+// The area under the curve before each step, in points.
+const areas: [u32; step_count + 1] = table_areas()
+
+// The curve is nearly normal, and 1% of it is a much wider one, for bursts. The table is part of
+// the format, so it uses only the four operations that every processor rounds alike.
+fn table_areas() -> [u32; step_count + 1] {
+  narrow = running_shares(64.0, 5)
+  wide = running_shares(8.0, 1)
+  var table = [u32(0); step_count + 1]
+  for step in 0..=step_count {
+    share = 0.99 * narrow[step] + 0.01 * wide[step]
+    table[step] = u32((share * F64(curve_points)).to_int_clamped(0, curve_points))
+  }
+
+  table
+}
+
+// Returns the share of a Student's t curve that's before each step. Its height at z is
+// 1 / (1 + z² / width), squared `squarings` times.
+fn running_shares(width: F64, squarings: Int) -> List<F64> {
+  var sums: List<F64> = [0.0], sum = 0.0
+  for step in 0..step_count {
+    z = (F64(step - step_count / 2) + 0.5) / F64(steps_per_deviation)
+    var height = 1.0 / (1.0 + z * z / width)
+    for _ in 0..squarings { height *= height }
+    sum += height
+    sums.push(sum)
+  }
+
+  sums.map(before => before / sum)
+}
+
+// The inverse of `areas`: for a point's top bits, how many deviations it is from the mean.
+const quantile_shift = 21
+const quantiles: [F32; point_count >> quantile_shift] = table_quantiles()
+
+fn table_quantiles() -> [F32; point_count >> quantile_shift] {
+  var table = [F32(0); point_count >> quantile_shift]
+  for index in 0..table.size {
+    area = (2 * index + 1) * curve_points / (2 * table.size)
+    step = areas.partition_point(before => before <= area) - 1
+    fraction = F32(area - areas[step]) / F32(areas[step + 1] - areas[step])
+    table[index] = (F32(step - step_count / 2) + fraction) / F32(steps_per_deviation)
+  }
+
+  table
+}

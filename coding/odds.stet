@@ -1,0 +1,50 @@
+// Codes one of a few choices, by how often each was made lately.
+
+import ./range_coder { Invalid, Reader, Writer, point_bits }
+
+const weight_bits = 16
+pub const total_weight = 1 << weight_bits
+
+// A choice gives up 1/32 of its weight whenever another is made. That rounds down, so no weight
+// falls to 0.
+const decay_shift = 5
+
+pub type Odds<n> { pub readonly weights: [Int; n] }
+
+// Returns odds by which each choice is half as likely as the one before, and the last two are even.
+pub fn Odds.new() -> Odds<n> {
+  var weights = [0; n]
+  for choice in 0..n { weights[choice] = total_weight >> min(choice + 1, n - 1) }
+  Odds { weights }
+}
+
+pub fn Odds.put(edit self, edit writer: Writer, choice: Size) {
+  start = @weights[..choice].sum()
+  writer.put(to_points(start), to_points(start + @weights[choice]))
+  @learn(choice)
+}
+
+pub fn Odds.get(edit self, edit reader: Reader) -> Size fails Invalid {
+  point = reader.point()
+  var choice: Size = 0, start = 0
+  while point >= to_points(start + @weights[choice]) {
+    start += @weights[choice]
+    choice += 1
+  }
+
+  reader.consume(to_points(start), to_points(start + @weights[choice]))
+  @learn(choice)
+  choice
+}
+
+fn to_points(weight: Int) -> Int { weight << (point_bits - weight_bits) }
+
+fn Odds.learn(edit self, choice: Size) {
+  var freed = 0
+  for edit weight in @weights {
+    freed += weight >> decay_shift
+    weight -= weight >> decay_shift
+  }
+
+  @weights[choice] += freed
+}

@@ -3,7 +3,7 @@
 import ./range_coder { Invalid, Reader, Writer, point_bits }
 
 const weight_bits = 16
-pub const total_weight = 1 << weight_bits
+const total_weight = 1 << weight_bits
 
 // A choice gives up 1/32 of its weight whenever another is made. That rounds down, so no weight
 // falls to 0.

@@ -1,0 +1,127 @@
+// Wraps range-coded bytes in frames, so that a stream can be cut up anywhere and damage is noticed.
+//
+// A stream begins with a header, which is sent with its first frame:
+//
+//   1 byte   0xd7
+//   1 byte   the format's version
+//   2 bytes  the number of buckets less one, low byte first
+//
+// Each frame is:
+//
+//   LEB128   the payload's size
+//            the payload
+//   4 bytes  the CRC-32 of the sizes and payloads of all the frames so far, low byte first
+//
+// A payload only makes sense after all of those before it. The checksum runs on from frame to frame
+// so that it also catches one that's lost, repeated or from another stream.
+
+import crc
+import leb128
+import ./histogram { BucketCount }
+
+const magic = 0xd7
+const version = 1
+const header_size = 4
+const checksum_size = 4
+
+pub type BadStream =
+  | not_a_stream
+  | other_version(u8)
+  | other_bucket_count(BucketCount)
+  | frame_too_large(u64)
+  | bad_checksum
+  | malformed
+  | truncated
+
+pub BadStream is Shown {
+  fn text(self) -> Text {
+    match self {
+      :not_a_stream => "the bytes aren't the start of a stream of histograms"
+      :other_version(found) => "the stream's format is version {found}, and not {version}"
+      :other_bucket_count(found) => "the stream is for {found} buckets, and the decoder isn't"
+      :frame_too_large(size) => "a frame has {size} bytes, which is more than max_frame_size"
+      :bad_checksum => "a frame is damaged, or isn't the one that comes next"
+      :malformed => "a frame isn't one that an encoder could have written"
+      :truncated => "the stream ends partway through a frame"
+    }
+  }
+}
+
+pub type FrameWriter { bucket_count: BucketCount, has_begun: Bool = false, checksum: u32 = 0 }
+
+pub fn FrameWriter.new(bucket_count: BucketCount) -> FrameWriter { FrameWriter { bucket_count } }
+
+pub fn FrameWriter.wrap(edit self, payload: [u8]) -> List<u8> {
+  var bytes = List<u8>()
+  bytes.reserve(header_size + leb128.max_size + payload.size + checksum_size)
+  if not @has_begun {
+    bytes.extend([magic, version])
+    bytes.put_le16(u16(@bucket_count - 1))
+    @has_begun = true
+  }
+
+  start = bytes.size
+  leb128.put(edit bytes, u64(payload.size))
+  bytes.extend(payload)
+  @checksum = crc.crc32(@checksum, bytes[start..])
+  bytes.put_le32(@checksum)
+  bytes
+}
+
+pub type FrameReader {
+  bucket_count: BucketCount,
+  max_frame_size: Size,
+  has_begun: Bool = false,
+  checksum: u32 = 0,
+  buffer: List<u8> = [],
+  // How much of the buffer has been read.
+  used: Size = 0,
+} where used <= buffer.size
+
+pub fn FrameReader.new(bucket_count: BucketCount, max_frame_size: Size) -> FrameReader {
+  FrameReader { bucket_count, max_frame_size }
+}
+
+pub fn FrameReader.push(edit self, bytes: [u8]) {
+  // Waiting until half has been read keeps the moves in proportion to the input.
+  if @used >= @buffer.size - @used { @buffer.remove_range(0, replace(edit @used, 0)) }
+  @buffer.extend(bytes)
+}
+
+// Returns the next frame's payload, or none if it hasn't all arrived.
+pub fn FrameReader.next(edit self) -> List<u8>? fails BadStream {
+  input = @buffer[@used..]
+  var start = 0
+  if not @has_begun {
+    check_header(try input.slice(0, header_size), @bucket_count)
+    start = header_size
+  }
+
+  var at = start
+  size = leb128.read(input, edit at) else {
+    if input.size - start >= leb128.max_size { fail :malformed }
+    return none
+  }
+
+  if size > u64(@max_frame_size) { fail :frame_too_large(size) }
+  end = at + Int(size)
+  checksum = try input.le32(end)
+  if crc.crc32(@checksum, input[start..end]) != checksum { fail :bad_checksum }
+
+  payload = copy input[at..end]
+  @has_begun = true
+  @checksum = checksum
+  @used += end + checksum_size
+  payload
+}
+
+pub fn FrameReader.has_unread_bytes(self) -> Bool { @used < @buffer.size }
+
+fn check_header(header: [u8], bucket_count: BucketCount) fails BadStream {
+  require header.size == header_size
+
+  if header[0] != magic { fail :not_a_stream }
+  if header[1] != version { fail :other_version(header[1]) }
+  found = Int(header.load_le16(2)) + 1
+  if found != bucket_count { fail :other_bucket_count(found) }
+}

@@ -1,14 +1,141 @@
 // A lossless coder for a stream of response-time histograms.
+//
+// Give each server an Encoder, add its histograms, and flush whenever you want bytes to send or
+// save. A Decoder that's given those bytes in order returns the same histograms.
+//
+// Each flush makes a frame (coding/frames.stet). Its payload is range-coded, and has one or more
+// histograms (coding/model.stet), each followed by a flag that says whether it was the last.
 
 pub module
 
+import system
+import ./coding/frames { FrameReader, FrameWriter }
 import ./coding/histogram
-
-pub type Count = histogram.Count
-
-pub type Bucket = histogram.Bucket
+import ./coding/model { Model }
+import ./coding/odds { Odds }
+import ./coding/range_coder { Invalid, Reader, Writer }
 
 pub type Histogram = histogram.Histogram
 pub type Entry = histogram.Entry
+pub type Bucket = histogram.Bucket
 pub type BucketCount = histogram.BucketCount
+pub type Count = histogram.Count
 pub type BadCount = histogram.BadCount
+pub type BadStream = frames.BadStream
+
+// A histogram was given to an Encoder that's for another number of buckets.
+pub data WrongBucketCount { expected: BucketCount, found: BucketCount }
+
+pub WrongBucketCount is Shown {
+  fn text(self) -> Text {
+    "the histogram has {@found} buckets, and the stream has {@expected}"
+  }
+}
+
+// The flag that follows each histogram.
+const more_follow = 0
+const frame_ends = 1
+
+pub type Encoder {
+  pub readonly bucket_count: BucketCount,
+  model: Model,
+  flags: Odds<2>,
+  frames: FrameWriter,
+  // The payload of the frame that's been begun.
+  payload: Writer?,
+}
+
+pub fn Encoder.new(bucket_count: BucketCount) -> Encoder {
+  Encoder {
+    bucket_count,
+    model: Model.new(bucket_count),
+    flags: Odds.new(),
+    frames: FrameWriter.new(bucket_count),
+    payload: none,
+  }
+}
+
+// Adds a histogram to the stream. Its bytes come from the next `flush`.
+pub fn Encoder.add(edit self, next: Histogram) fails WrongBucketCount {
+  if next.bucket_count != @bucket_count {
+    fail WrongBucketCount { expected: @bucket_count, found: next.bucket_count }
+  }
+
+  if edit @payload is some(writer) {
+    @flags.put(edit writer, more_follow)
+    @model.put(edit writer, next)
+  } else {
+    var writer = Writer.new()
+    @model.put(edit writer, next)
+    @payload = writer
+  }
+}
+
+// Returns the bytes of the histograms that were added since the last flush, or no bytes if there
+// were none. A flush costs about six bytes, and the stream keeps all that it has learned.
+pub fn Encoder.flush(edit self) -> List<u8> {
+  var writer = @payload.take() else return []
+  @flags.put(edit writer, frame_ends)
+  @frames.wrap(writer.finish())
+}
+
+pub type Decoder {
+  model: Model,
+  flags: Odds<2>,
+  frames: FrameReader,
+  // The payload of the frame that has histograms left to read.
+  payload: Reader?,
+  failure: BadStream?,
+}
+
+// A frame is held in memory until all of it has come, so a server should give `max_frame_size`, in
+// bytes.
+pub fn Decoder.new(
+  bucket_count: BucketCount,
+  max_frame_size: Size = system.default_decode_limit,
+) -> Decoder {
+  Decoder {
+    model: Model.new(bucket_count),
+    flags: Odds.new(),
+    frames: FrameReader.new(bucket_count, max_frame_size),
+    payload: none,
+    failure: none,
+  }
+}
+
+// Takes the stream's next bytes, which may be cut anywhere.
+pub fn Decoder.push(edit self, bytes: [u8]) { @frames.push(bytes) }
+
+// Returns the next histogram, or none if more bytes are needed. Each histogram depends on all of
+// those before it, so once this has failed, it always fails.
+pub fn Decoder.next(edit self) -> Histogram? fails BadStream {
+  if @failure is some(failure) { fail failure }
+  @read() catch e {
+    failure = match e {
+      BadStream(reason) => reason
+      Invalid(_) => BadStream.malformed
+    }
+
+    @failure = failure
+    fail failure
+  }
+}
+
+// Checks that every byte has been read. Call it when no more will come, since `next` can't tell a
+// frame that was cut short from one that's still on its way.
+pub fn Decoder.finish(take self) fails BadStream {
+  if @next() is not none { fail :more_histograms }
+  if @frames.has_unread_bytes() { fail :truncated }
+}
+
+fn Decoder.read(edit self) -> Histogram? {
+  if @payload is none { @payload = Reader.new(try @frames.next()) }
+  edit reader = try @payload
+  found = @model.get(edit reader)
+  if @flags.get(edit reader) == frame_ends {
+    if not reader.is_at_end() { fail Invalid {} }
+    @payload = none
+  }
+
+  found
+}

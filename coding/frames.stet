@@ -32,6 +32,7 @@ pub type BadStream =
   | bad_checksum
   | malformed
   | truncated
+  | more_histograms
 
 pub BadStream is Shown {
   fn text(self) -> Text {
@@ -43,6 +44,7 @@ pub BadStream is Shown {
       :bad_checksum => "a frame is damaged, or isn't the one that comes next"
       :malformed => "a frame isn't one that an encoder could have written"
       :truncated => "the stream ends partway through a frame"
+      :more_histograms => "the stream has more histograms than were read"
     }
   }
 }

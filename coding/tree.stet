@@ -15,7 +15,7 @@ data Span { first: u16, last: u16, depth: u8, total: Count }
 
 // Scratch space, which is made once so that no histogram has to pay for the empty buckets.
 pub type Tree {
-  bucket_count: BucketCount,
+  pub readonly bucket_count: BucketCount,
   // After this many cuts, every range is a single bucket.
   depth: u8,
   queue: List<Span>,

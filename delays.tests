@@ -1,0 +1,161 @@
+import random
+import ./coding/frames { FrameWriter }
+
+fn encode(bucket_count: BucketCount, histograms: [Histogram]) -> List<u8> {
+  var encoder = Encoder.new(bucket_count)
+  for each_one in histograms { encoder.add(each_one) }
+  encoder.flush()
+}
+
+fn drain(edit decoder: Decoder, edit found: List<Histogram>) {
+  while decoder.next() is some(next) { found.push(next) }
+}
+
+fn decode(bucket_count: BucketCount, bytes: [u8]) -> List<Histogram> {
+  var decoder = Decoder.new(bucket_count), found = List<Histogram>()
+  decoder.push(bytes)
+  drain(edit decoder, edit found)
+  decoder.finish()
+  found
+}
+
+// Each has `requests` requests, spread around one bucket of 300.
+fn around(center: Int, requests: Int, count: Size, edit rng: random.Rng) -> List<Histogram> {
+  List.filled_by(count, _ => {
+    var made = Histogram.new(300)
+    for _ in 0..requests { made.add(center + rng.below(6) - rng.below(6)) }
+    made
+  })
+}
+
+type Step = count(u16, u32) | send | send_again | flush | deliver(u8)
+
+test "histograms come back exactly, however they're flushed and delivered" (
+  size: u8,
+  steps: List<Step>,
+) {
+  bucket_count = 1 + 2 * Int(size)
+  var encoder = Encoder.new(bucket_count), decoder = Decoder.new(bucket_count)
+  var counts = List.filled(bucket_count, 0), wire = List<u8>()
+  var sent = List<List<Int>>(), found = List<Histogram>(), flushed = 0
+  for step in steps + [:send, :flush] {
+    match step {
+      :count(place, requests) => counts[Int(place) % bucket_count] += requests
+      :send | :send_again => {
+        encoder.add(Histogram.of_counts(counts))
+        sent.push(counts)
+        if step is :send { counts.fill(0) }
+      }
+      :flush => {
+        wire += encoder.flush()
+        flushed = sent.size
+      }
+      :deliver(limit) => {
+        chunk = copy wire.first_items(limit)
+        wire.remove_range(0, chunk.size)
+        decoder.push(chunk)
+        drain(edit decoder, edit found)
+        if wire.is_empty() { expect found.size == flushed }
+      }
+    }
+  }
+
+  decoder.push(wire)
+  drain(edit decoder, edit found)
+  decoder.finish()
+  expect found.map(one => one.counts()) == sent
+  expect found.map(one => one.total) == sent.map(one => one.sum())
+}
+
+test "a wholly unexpected histogram is coded, and its shape doesn't spoil the usual one" {
+  var rng = random.new(1)
+  kind = each(0..5)
+  usual = around(40, 12, 400, edit rng)
+  strange = Histogram.of_counts(List.filled_by(300, bucket => match kind {
+    0 => Int(bucket == 299)
+    1 => Int(bucket == 0) * Int.max_value()
+    2 => Int.max_value() / 300
+    3 => (bucket % 2) << (bucket % 50)
+    else => 1
+  }))
+
+  stream = usual[..200] + [strange] + usual[200..]
+  bytes = encode(300, stream)
+  expect decode(300, bytes) == stream
+  expect bytes.size <= encode(300, usual).size + encode(300, [strange]).size + 20
+}
+
+test "the fewest and the most buckets" {
+  bucket_count = each(1, 2, 3, 65_535, 65_536)
+  var ends = Histogram.new(bucket_count)
+  ends.add(0, 3)
+  ends.add(bucket_count - 1, 4)
+  stream = [ends, Histogram.new(bucket_count), ends]
+  expect decode(bucket_count, encode(bucket_count, stream)) == stream
+}
+
+test "no histograms take no bytes" { expect encode(300, []) == [] and decode(300, []) == [] }
+
+test "another number of buckets is refused at both ends" {
+  var encoder = Encoder.new(3)
+  expect encoder.add(Histogram.new(4)) fails WrongBucketCount { expected: 3, found: 4 }
+  expect encoder.flush() == []
+  expect decode(4, encode(3, [Histogram.new(3)])) fails :other_bucket_count(3)
+}
+
+test "every cut and every flipped bit is an error, and gives no histogram" {
+  var rng = random.new(1)
+  bytes = encode(300, around(40, 12, 5, edit rng))
+  for size in 1..bytes.size { expect decode(300, bytes[..size]) fails :truncated }
+  for bit in 0..8 * bytes.size {
+    var damaged = copy bytes, decoder = Decoder.new(300), found = List<Histogram>()
+    damaged[bit / 8] ^= u8(1) << (bit % 8)
+    decoder.push(damaged)
+    drain(edit decoder, edit found) catch _ {}
+    expect found.is_empty()
+    expect decoder.finish() fails _
+  }
+}
+
+test "after a failure, even a good frame is refused" {
+  var frames = FrameWriter.new(3), decoder = Decoder.new(3)
+  decoder.push(frames.wrap(List.filled(8, u8(0xff))))
+  expect decoder.next() fails :malformed
+  decoder.push(frames.wrap([0]))
+  expect decoder.next() fails :malformed
+}
+
+// Only a checksum that's right lets bad bytes reach the range decoder.
+test "a forged payload gives sound histograms or an error" (size: u8, payload: List<u8>) {
+  bucket_count = 1 + Int(size)
+  var frames = FrameWriter.new(bucket_count), decoder = Decoder.new(bucket_count)
+  decoder.push(frames.wrap(payload))
+  for _ in 0..50 {
+    next = decoder.next() catch e {
+      expect e == :malformed
+      return
+    }
+
+    found = next else return
+    expect found == Histogram.of_counts(found.counts())
+  }
+}
+
+test "a payload with bytes to spare is refused" {
+  bytes = encode(3, [Histogram.of_counts([1, 2, 3])])
+  var frames = FrameWriter.new(3)
+  expect decode(3, frames.wrap(bytes[5..bytes.size - 4] + [0])) fails :malformed
+}
+
+test "a frame over the decoder's limit is refused" {
+  var rng = random.new(1), decoder = Decoder.new(300, max_frame_size: 10)
+  decoder.push(encode(300, around(40, 12, 20, edit rng)))
+  expect decoder.next() fails :frame_too_large(_)
+}
+
+test "finishing before the last histogram is an error" {
+  var decoder = Decoder.new(3)
+  decoder.push(encode(3, [Histogram.new(3), Histogram.new(3)]))
+  expect decoder.next() == Histogram.new(3)
+  expect decoder.finish() fails :more_histograms
+}

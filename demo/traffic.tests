@@ -1,0 +1,22 @@
+import delays { Encoder }
+
+fn coded_size(histograms: [Histogram]) -> F64 {
+  var encoder = Encoder.new(bucket_count)
+  for histogram in histograms { encoder.add(histogram) }
+  F64(encoder.flush().size)
+}
+
+test "quiet play takes a handful of bytes" {
+  expect coded_size(sample(600, _ => :quiet).histograms) / 600.0 < 4.0
+}
+
+test "ten minutes of each condition are within 5% of a perfect coder, learning included" {
+  condition = each(Condition.quiet, :busy, :overload, :restart)
+  Sample { histograms, ideal_size } = sample(600, _ => condition)
+  expect coded_size(histograms) < 1.05 * ideal_size
+}
+
+test "conditions that take turns are within 5% too" {
+  Sample { histograms, ideal_size } = sample(2000, second => Condition.all[second / 40 % 5])
+  expect coded_size(histograms) < 1.05 * ideal_size
+}

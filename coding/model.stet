@@ -20,16 +20,24 @@ pub fn Model.new(bucket_count: BucketCount) -> Model {
   }
 }
 
-pub fn Model.put(edit self, edit writer: Writer, histogram: Histogram) {
+pub simd fn Model.put(edit self, edit writer: Writer, histogram: Histogram) {
   @load.put(edit writer, histogram.total)
   if histogram.total == 0 { return }
   @tree.split(histogram, edit @splits)
   _ = @shapes.put(edit writer, @splits)
 }
 
-pub fn Model.get(edit self, edit reader: Reader) -> Histogram fails Invalid {
+pub simd fn Model.get(edit self, edit reader: Reader) -> Histogram fails Invalid {
   total = @load.get(edit reader)
   if total == 0 { return Histogram.new(@tree.bucket_count) }
   shape = @shapes.get_shape(edit reader)
-  @tree.join(total, (middle, count) => @shapes.get_split(edit reader, shape, middle, count))
+  @splits.clear()
+  histogram = @tree.join(total, (middle, count) => {
+    lower = @shapes.get_split(edit reader, shape, middle, count)
+    @splits.push(Split { middle, total: count, lower })
+    lower
+  })
+
+  @shapes.learn(shape, @splits)
+  histogram
 }

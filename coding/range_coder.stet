@@ -17,6 +17,7 @@ pub data Invalid {}
 const top_byte_shift = 56
 
 // Returns how many bits to shift out, in whole bytes, to bring a range back to at least 2^56.
+// Those bits of the range are zeros, so `<<%` loses nothing, and it's quicker than `<<`.
 inline fn settled_bits(range: u64) -> Int { range.leading_zeros() & 56 }
 
 pub type Writer {
@@ -43,7 +44,7 @@ pub inline fn Writer.put(edit self, start: Edge, end: Edge) {
   shift = settled_bits(range)
   @size += shift / 8
   @low = @low <<% shift
-  @range = range << shift
+  @range = range <<% shift
 }
 
 // Writes the low `count` bits of a value, each at a cost of one bit.
@@ -102,6 +103,11 @@ pub inline fn Reader.point(self) -> Point fails Invalid {
   Int(point)
 }
 
+// Whether `point()` is at least `edge`, which takes no division.
+pub inline fn Reader.is_at_least(self, edge: Point) -> Bool {
+  @offset >= (@range >> point_bits) * u64(edge)
+}
+
 // Moves past the symbol that owns the points start..end, which have to include `point()`.
 pub inline fn Reader.consume(edit self, start: Edge, end: Edge) fails Invalid {
   require start < end
@@ -110,8 +116,10 @@ pub inline fn Reader.consume(edit self, start: Edge, end: Edge) fails Invalid {
   range = unit * u64(end - start)
   shift = settled_bits(range)
   following = @bytes.be64(@next) else fail Invalid {}
-  @offset = ((@offset - unit * u64(start)) << shift) | (following >> 1 >> (63 - shift))
-  @range = range << shift
+  offset = @offset - unit * u64(start)
+  if offset >= range { fail Invalid {} }
+  @offset = (offset <<% shift) | (following >> 1 >> (63 - shift))
+  @range = range <<% shift
   @next += shift / 8
 }
 

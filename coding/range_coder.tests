@@ -9,6 +9,7 @@ fn round_trip(intervals: [(Edge, Edge)]) -> List<u8> {
   var reader = Reader.new(bytes)
   for (start, end) in intervals {
     expect start <= reader.point() < end
+    expect reader.is_at_least(start) and (end == point_count or not reader.is_at_least(end))
     reader.consume(start, end)
   }
 

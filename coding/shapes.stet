@@ -64,6 +64,7 @@ pub fn Shapes.put(edit self, edit writer: Writer, splits: [Split]) -> Shape {
   @rank_odds.put(edit writer, rank)
   shape = @promote(rank)
   for split in splits { @put_split(edit writer, shape, split) }
+  @learn(shape, splits)
   shape
 }
 
@@ -72,7 +73,7 @@ pub fn Shapes.get_shape(edit self, edit reader: Reader) -> Shape fails Invalid {
   @promote(@rank_odds.get(edit reader))
 }
 
-inline fn Shapes.put_split(edit self, edit writer: Writer, shape: Shape, split: Split) {
+inline fn Shapes.put_split(self, edit writer: Writer, shape: Shape, split: Split) {
   belief = @belief(shape, split.middle)
   if split.total == 1 {
     edge = belief.lone_edge()
@@ -80,29 +81,21 @@ inline fn Shapes.put_split(edit self, edit writer: Writer, shape: Shape, split: 
   } else {
     bell.put(edit writer, belief.forecast(split.total), split.lower)
   }
-
-  @learn(shape, split)
 }
 
 // Reads how many of a split's requests are in its lower half.
 pub inline fn Shapes.get_split(
-  edit self,
+  self,
   edit reader: Reader,
   shape: Shape,
   middle: Bucket,
   total: Count,
 ) -> Count fails Invalid {
   belief = @belief(shape, middle)
-  var lower = 0
-  if total == 1 {
-    edge = belief.lone_edge()
-    lower = Int(reader.point() >= edge)
-    reader.consume(edge * lower, edge + (point_count - edge) * lower)
-  } else {
-    lower = bell.get(edit reader, belief.forecast(total))
-  }
-
-  @learn(shape, Split { middle, total, lower })
+  if total != 1 { return bell.get(edit reader, belief.forecast(total)) }
+  edge = belief.lone_edge()
+  lower = Int(reader.is_at_least(edge))
+  reader.consume(edge * lower, edge + (point_count - edge) * lower)
   lower
 }
 
@@ -171,10 +164,31 @@ fn Shapes.wipe(edit self, shape: Shape) {
   while @learned[shape].pop() is some(middle) { @set_belief(shape, middle, blank) }
 }
 
-inline fn Shapes.learn(edit self, shape: Shape, split: Split) {
-  belief = @belief(shape, split.middle)
-  if belief.doubt == blank.doubt { @learned[shape].push(u16(split.middle)) }
-  @set_belief(shape, split.middle, belief.after(F32(split.total), F32(split.lower)))
+// Updates a shape from a histogram's splits. No two of those are about the same range, so they're
+// learned eight at a time, one in each lane.
+pub simd fn Shapes.learn(edit self, shape: Shape, splits: [Split]) {
+  var shares = [blank.share; 8], doubts = [blank.doubt; 8], wobbles = [blank.wobble; 8]
+  var totals = [F32(1); 8], lowers = [F32(0); 8]
+  for start in 0..splits.size by 8 {
+    batch = splits[start..min(start + 8, splits.size)]
+    for lane, split in batch {
+      belief = @belief(shape, split.middle)
+      if belief.doubt == blank.doubt { @learned[shape].push(u16(split.middle)) }
+      (shares[lane], doubts[lane], wobbles[lane]) = (belief.share, belief.doubt, belief.wobble)
+      (totals[lane], lowers[lane]) = (F32(split.total), F32(split.lower))
+    }
+
+    for lane in 0..8 {
+      before = Belief { share: shares[lane], doubt: doubts[lane], wobble: wobbles[lane] }
+      belief = before.after(totals[lane], lowers[lane])
+      (shares[lane], doubts[lane], wobbles[lane]) = (belief.share, belief.doubt, belief.wobble)
+    }
+
+    for lane, split in batch {
+      belief = Belief { share: shares[lane], doubt: doubts[lane], wobble: wobbles[lane] }
+      @set_belief(shape, split.middle, belief)
+    }
+  }
 }
 
 inline fn Shapes.belief(self, shape: Shape, middle: Bucket) -> Belief {

@@ -25,6 +25,8 @@ fn shapes_used(centers: [Int]) -> List<Shape> {
     for split in splits {
       expect mirror.get_split(edit reader, shape, split.middle, split.total) == split.lower
     }
+
+    mirror.learn(shape, splits)
   }
 
   used

@@ -24,6 +24,9 @@ const min_variance: F32 = 0.04
 
 type Coarse = Int where 0 <= it < 1 << slice_bits
 
+// A position in the table, with only 16 of its bits after the point.
+type Position = Int where 0 <= it < step_count << 16
+
 // What's expected of a count, which is somewhere from 0 to `limit`.
 pub data Forecast { mean: F32, variance: F32, limit: Count }
 
@@ -80,6 +83,7 @@ type Curve {
   center: F32,
   deviation: F32,
 }
+  claim @limit * @slice < 1 << slice_bits
 
 inline fn Curve.new(forecast: Forecast) -> Curve {
   deviation = (forecast.variance + min_variance).sqrt()
@@ -99,12 +103,20 @@ inline fn Curve.new(forecast: Forecast) -> Curve {
 inline fn Curve.edge(self, count: Int) -> Edge {
   require 0 <= count <= @limit + 1
 
-  position = (@origin + count * @stride).clamp(0, (step_count << fraction_bits) - 1)
-  step = position >> fraction_bits
-  fraction = (position >> (fraction_bits - 16)) & 0xffff
-  area = Int(areas[step]) + (((Int(areas[step + 1]) - Int(areas[step])) * fraction) >> 16)
-  inner = area + count * @slice
+  inner = area_before(@position(count)) + count * @slice
   if count == 0 { 0 } else if count > @limit { point_count } else { inner }
+}
+
+inline fn Curve.position(self, count: Int) -> Position {
+  require 0 <= count <= @limit + 1
+
+  (@origin + count * @stride).clamp(0, (step_count << fraction_bits) - 1) >> (fraction_bits - 16)
+}
+
+// Interpolates between two steps of the table.
+inline fn area_before(position: Position) -> Int {
+  step = position >> 16
+  Int(areas[step]) + (((Int(areas[step + 1]) - Int(areas[step])) * (position & 0xffff)) >> 16)
 }
 
 inline fn Curve.get(self, edit reader: Reader) -> Coarse fails Invalid {
@@ -184,4 +196,34 @@ fn table_quantiles() -> [F32; point_count >> quantile_shift] {
   }
 
   table
+}
+
+// However the curve was placed, every count has an interval of its own to be coded by.
+pub proof fn every_count_has_room(curve: Curve, count: Coarse) {
+  require count <= curve.limit
+
+  claim curve.edge(count) < curve.edge(count + 1)
+
+  area_rises(curve.position(count), curve.position(count + 1))
+}
+
+proof fn area_rises(a: Position, b: Position) {
+  require a <= b
+
+  claim 0 <= area_before(a) <= area_before(b) <= curve_points
+
+  table_rises(a >> 16, (a >> 16) + 1)
+  table_rises(b >> 16, (b >> 16) + 1)
+  table_rises((b >> 16) + 1, step_count)
+  if a >> 16 < b >> 16 { table_rises((a >> 16) + 1, b >> 16) }
+}
+
+proof fn table_rises(from: Size, to: Size) {
+  require from <= to <= step_count
+
+  claim areas[from] <= areas[to]
+
+  prove every step in 0..step_count { areas[step] <= areas[step + 1] }
+
+  if from < to { table_rises(from, to - 1) }
 }

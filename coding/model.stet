@@ -28,6 +28,10 @@ pub simd fn Model.put(edit self, edit writer: Writer, histogram: Histogram) {
 }
 
 pub simd fn Model.get(edit self, edit reader: Reader) -> Histogram fails Invalid {
+  // Whatever the bytes are, the buckets add up to the total that was read.
+  claim if succeeds { last Load.get returned coded and result.total == coded }
+  claim before Shapes.get_split(total: count) { count > 0 }
+
   total = @load.get(edit reader)
   if total == 0 { return Histogram.new(@tree.bucket_count) }
   shape = @shapes.get_shape(edit reader)

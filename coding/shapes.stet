@@ -60,6 +60,17 @@ pub fn Shapes.new(bucket_count: BucketCount) -> Shapes {
 
 // Writes which shape is cheapest for a histogram's splits, and then the splits. Returns the shape.
 pub fn Shapes.put(edit self, edit writer: Writer, splits: [Split]) -> Shape {
+  spec costs = (old self).estimate_costs(splits)
+
+  claim any rank in 0..shape_count {
+    result == (old @ranked)[rank] and every other in 0..shape_count { costs[rank] <= costs[other] }
+  }
+
+  claim if succeeds { Shapes.put_split.calls.size == splits.size }
+  claim if succeeds {
+    every Shapes.put_split(shape: used) returned _ { used == result }
+  }
+
   rank = cheapest(@estimate_costs(splits))
   @rank_odds.put(edit writer, rank)
   shape = @promote(rank)
@@ -153,6 +164,8 @@ inline fn rough_log2(x: F32) -> F32 {
 
 // Moves a rank's shape to the front, and returns it.
 fn Shapes.promote(edit self, rank: Rank) -> Shape {
+  claim result == (old @ranked)[rank]
+
   shape = @ranked[rank]
   for place in reverse 0..rank { @ranked[place + 1] = @ranked[place] }
   @ranked[0] = shape

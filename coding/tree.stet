@@ -65,9 +65,16 @@ pub inline fn Tree.join<E>(
   total: Count,
   lower_of: fn(Bucket, Count) -> Count fails E,
 ) -> Histogram fails E {
+  claim if succeeds {
+    result.total == total and result.bucket_count == @bucket_count
+  }
+
   (start, end) = walk(edit @queue, @bucket_count, @depth, total, lower_of)
   var histogram = Histogram.new(@bucket_count)
-  for span in @queue[start..end] {
+  buckets = @queue[start..end]
+  for at, span in buckets {
+    invariant histogram.total == buckets[..at].sum(done => done.total)
+
     histogram.add(span.first, span.total) catch _ { panic("the spans share out the total") }
   }
 
@@ -84,9 +91,18 @@ inline fn walk<E>(
   total: Count,
   lower_of: fn(Bucket, Count) -> Count fails E,
 ) -> (Size, Size) fails E {
+  claim if succeeds {
+    result.0 <= result.1 <= queue.size
+      and queue[result.0..result.1].sum(span => span.total) == total
+  }
+
   queue[0] = Span { first: 0, last: u16(bucket_count - 1), depth: 0, total }
   var head: Size = 0, tail: Size = Int(total > 0)
   while head < tail and queue[head].depth < depth {
+    invariant head <= tail <= queue.size
+    invariant queue[head..tail].sum(waiting => waiting.total) == total
+    invariant every at in head..tail { queue[at].total > 0 }
+
     span = queue[head]
     head += 1
 
@@ -98,6 +114,7 @@ inline fn walk<E>(
     }
 
     middle = middle_of(span.first, span.last)
+    prove span.total > 0  // An empty half is never explored.
     lower = lower_of(middle, span.total)
     upper = span.total - lower
 

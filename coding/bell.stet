@@ -214,7 +214,6 @@ proof fn area_rises(a: Position, b: Position) {
 
   table_rises(a >> 16, (a >> 16) + 1)
   table_rises(b >> 16, (b >> 16) + 1)
-  table_rises((b >> 16) + 1, step_count)
   if a >> 16 < b >> 16 { table_rises((a >> 16) + 1, b >> 16) }
 }
 

@@ -1,6 +1,8 @@
 import random
 import ./coding/frames { FrameWriter }
 
+const version_1: [u8] = embed "golden/version_1.bin"
+
 fn encode(bucket_count: BucketCount, histograms: [Histogram]) -> List<u8> {
   var encoder = Encoder.new(bucket_count)
   for each_one in histograms { encoder.add(each_one) }
@@ -126,11 +128,10 @@ test "after a failure, even a good frame is refused" {
 }
 
 // Only a checksum that's right lets bad bytes reach the range decoder.
-test "a forged payload gives sound histograms or an error" (size: u8, payload: List<u8>) {
-  bucket_count = 1 + Int(size)
+fn expect_sound_or_malformed(bucket_count: BucketCount, payload: [u8]) {
   var frames = FrameWriter.new(bucket_count), decoder = Decoder.new(bucket_count)
   decoder.push(frames.wrap(payload))
-  for _ in 0..50 {
+  for _ in 0..100 {
     next = decoder.next() catch e {
       expect e == :malformed
       return
@@ -139,6 +140,10 @@ test "a forged payload gives sound histograms or an error" (size: u8, payload: L
     found = next else return
     expect found == Histogram.of_counts(found.counts())
   }
+}
+
+test "a forged payload gives sound histograms or an error" (size: u8, payload: List<u8>) {
+  expect_sound_or_malformed(1 + Int(size), payload)
 }
 
 test "a payload with bytes to spare is refused" {
@@ -158,4 +163,36 @@ test "finishing before the last histogram is an error" {
   decoder.push(encode(3, [Histogram.new(3), Histogram.new(3)]))
   expect decoder.next() == Histogram.new(3)
   expect decoder.finish() fails :more_histograms
+}
+
+// Uses every part of the format: more conditions than shapes, silence, and counts too large to
+// code whole.
+fn varied_stream() -> List<Histogram> {
+  var rng = random.new(7), stream = around(40, 12, 40, edit rng)
+  for condition in 0..9 { stream += around(20 + 30 * condition, 25, 3, edit rng) }
+  for _ in 0..3 { stream.push(Histogram.new(300)) }
+  for _ in 0..4 {
+    var flood = Histogram.new(300)
+    for bucket in [0, 150, 151, 299] { flood.add(bucket, 5_000_000_000 + rng.below(100_000)) }
+    stream.push(flood)
+  }
+
+  stream + around(40, 12, 10, edit rng)
+}
+
+// If this fails, saved streams can't be read any more, and the format needs a new version.
+test "a stream that was saved by version 1 reads back" {
+  expect decode(300, version_1) == varied_stream()
+}
+
+test "the encoder still writes that stream" { expect encode(300, varied_stream()) == version_1 }
+
+// Random bytes seldom get far, so this starts from a real payload and gives it a good checksum.
+test "a real payload that's been tampered with gives sound histograms or an error" (
+  place: u16,
+  replacement: List<u8>,
+) {
+  var payload = copy version_1[6..version_1.size - 4]
+  for at, byte in replacement { payload[(Int(place) + at) % payload.size] = byte }
+  expect_sound_or_malformed(300, payload)
 }

@@ -59,3 +59,9 @@ test "reading past the end fails" {
   expect reader.get_bits(63) fails Invalid {}
   expect Reader.new(List.filled(8, u8(0xff))).point() fails Invalid {}
 }
+
+test "input above every interval fails, even if no point is asked for" {
+  var reader = Reader.new(List.filled(8, u8(0xff)))
+  expect reader.is_at_least(point_count / 2)
+  expect reader.consume(point_count / 2, point_count) fails Invalid {}
+}

@@ -1,0 +1,25 @@
+// Sends the largest histograms that there are through the package: every one of 65,536 buckets is
+// occupied, and the last total is the largest Int.
+
+import delays { Decoder, Encoder, Histogram }
+import random
+
+const bucket_count = 65_536
+
+fn main() {
+  var rng = random.new(1)
+  var sent = List.filled_by(10, round => {
+    Histogram.of_counts(List.filled_by(bucket_count, _ => 1 + rng.below(4 << (5 * round))))
+  })
+
+  sent[9].add(0, Int.max_value() - sent[9].total)
+
+  var encoder = Encoder.new(bucket_count), decoder = Decoder.new(bucket_count)
+  for histogram in sent { encoder.add(histogram) }
+  for chunk in encoder.flush().chunks(1500) { decoder.push(chunk) }
+  for histogram in sent {
+    if decoder.next() != histogram { panic("a histogram didn't come back exactly") }
+  }
+
+  decoder.finish()
+}

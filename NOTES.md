@@ -3,6 +3,7 @@
 ## Open questions
 - **How busy is a "typical" server?** SPEC.md wants a handful of bytes for a typical histogram. No lossless coder can go below the randomness in the counts, and that grows with the traffic. We take "typical" to be quiet play, at about a dozen requests a second, and keep busier servers close to the least that's possible.
 - **Are histograms sent each second, or kept in batches?** SPEC.md doesn't say, so the caller decides by when it flushes.
+- **May a frame be lost on the way?** We assume not, as with TCP or a file. Each histogram is coded against what the earlier ones taught, so a loss is reported, and the rest of that stream can't be read.
 
 ## What must always hold
 1. I get back exactly the histograms that I put in: every count, in its own bucket, in the same order.
@@ -11,4 +12,12 @@
 4. Each histogram is coded with the stored shape whose estimated cost is lowest.
 5. Any histogram can be coded, however unlike the earlier ones it is.
 6. A typical histogram takes a handful of bytes.
-7. Bytes that were damaged, lost or reordered give me an error, and never wrong counts or a crash.
+7. Bytes that were damaged, lost or reordered give me an error, and never wrong counts or a crash. A stream has no end mark, so one that stops between frames is just shorter.
+
+## Other rules
+- A shape's estimated cost includes the bits that name it, and a tie goes to the shape that was used most lately.
+- An eighth condition replaces the shape that has gone unused for longest.
+- A range with an odd number of buckets has the extra one in its upper half.
+- A flush with nothing to send returns no bytes, and no bytes are a valid, empty stream.
+- Once a decoder has failed, it gives the same failure from then on.
+- Any change to how totals, odds or shapes are forecast or learned makes saved streams unreadable, so it needs a new version in coding/frames.stet.

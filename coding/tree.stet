@@ -39,6 +39,8 @@ inline fn middle_of(first: Int, last: Int) -> Int { (first + last + 1) / 2 }
 pub fn Tree.split(edit self, histogram: Histogram, edit splits: List<Split>) {
   require histogram.bucket_count == @bucket_count
 
+  claim every split in splits { split.total > 0 }
+
   for entry in histogram.entries {
     var first = 0, last = @bucket_count - 1
     for _ in 0..@depth {

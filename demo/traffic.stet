@@ -52,7 +52,7 @@ pub fn Source.draw(self, edit rng: random.Rng) -> Histogram {
   Histogram.of_counts(@rates.map(rate => poisson(rate, edit rng)))
 }
 
-fn poisson(rate: F64, edit rng: random.Rng) -> Int {
+pub fn poisson(rate: F64, edit rng: random.Rng) -> Int {
   var count = 0, chance = (-rate).exp(), left = rng.float()
   while left > chance and chance > 0.0 {
     left -= chance

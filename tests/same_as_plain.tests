@@ -1,0 +1,88 @@
+// Compares the package with the plain version of its format.
+
+import random
+import ../coding/frames { FrameWriter }
+import ../delays { BucketCount, Decoder, Encoder, Histogram }
+import ../demo/traffic { Condition }
+import ./plain
+
+// Checks that both write the same frames, and that the package reads them back.
+fn expect_same_bytes(stream: [List<Int>], per_frame: Size) {
+  size = stream[0].size
+  var encoder = Encoder.new(size), decoder = Decoder.new(size)
+  var model = plain.Model.new(size), frames = FrameWriter.new(size)
+  for batch in stream.chunks(per_frame) {
+    for counts in batch { encoder.add(Histogram.of_counts(counts)) }
+    bytes = encoder.flush()
+    expect bytes == frames.wrap(model.write(batch))
+    decoder.push(bytes)
+    for counts in batch { expect decoder.next()?.counts() == counts }
+  }
+
+  decoder.finish()
+}
+
+// Checks that both find the same histograms in a payload, and that both or neither refuse it.
+fn expect_same_reading(size: BucketCount, payload: [u8]) {
+  var model = plain.Model.new(size), expected = List<List<Int>>(), is_malformed = false
+  model.read(payload, 30, edit expected) catch _ { is_malformed = true }
+
+  var frames = FrameWriter.new(size), decoder = Decoder.new(size)
+  decoder.push(frames.wrap(payload))
+  for counts in expected { expect decoder.next()?.counts() == counts }
+  if is_malformed {
+    expect decoder.next() fails :malformed
+  } else if expected.size < 30 {
+    decoder.finish()
+  }
+}
+
+// A stream that moves among more conditions than there are shapes, with counts of every size.
+fn any_stream(edit rng: random.Rng) -> List<List<Int>> {
+  size = 1 + rng.below(2 << rng.below(10))
+  conditions = List.filled_by(10, _ => {
+    scale = if rng.below(2) == 0 { 1 } else { 1 << rng.below(rng.below(54) + 1) }
+    (rng.below(size), 1 + rng.below(size), rng.below(1 << rng.below(9)), scale)
+  })
+
+  var condition = 0
+  List.filled_by(30, _ => {
+    if rng.below(2) == 0 { condition = rng.below(10) }
+    (start, width, draws, scale) = conditions[condition]
+    var counts = List.filled(size, 0)
+    for _ in 0..draws {
+      counts[(start + rng.below(width)) % size] += scale + rng.below(scale)
+    }
+
+    counts
+  })
+}
+
+test "simulated traffic gives the same bytes" {
+  sample = traffic.sample(500, second => Condition.all[second / 50 % 5])
+  expect_same_bytes(sample.histograms.map(one => one.counts()), each(1, 60))
+}
+
+test "generated streams give the same bytes" (seed: u32) {
+  var rng = random.new(seed)
+  expect_same_bytes(any_stream(edit rng), 1 + rng.below(8))
+}
+
+test "counts on either side of each power of two give the same bytes" {
+  stream = List.filled_by(4 * 62, at => [(1 << (at / 4)) + at % 4 - 1, at % 2, 0].list())
+  expect_same_bytes(stream + stream.reversed().map(counts => counts.reversed()), 100)
+}
+
+test "any payload reads the same" (size: u8, payload: List<u8>) {
+  expect_same_reading(1 + Int(size), payload)
+}
+
+test "a real payload that's been cut or tampered with reads the same" (seed: u32) {
+  var rng = random.new(seed)
+  stream = any_stream(edit rng)
+  var model = plain.Model.new(stream[0].size)
+  var payload = model.write(stream)
+  place = rng.below(payload.size)
+  if rng.below(2) == 0 { payload.truncate(place) } else { payload[place] = u8(rng.below(256)) }
+  expect_same_reading(stream[0].size, payload)
+}

@@ -54,6 +54,26 @@ pub fn Histogram.of_counts(counts: [Int]) -> Histogram fails BadCount {
   histogram
 }
 
+// Returns the histogram whose occupied buckets are these.
+internal inline fn Histogram.of_entries(
+  bucket_count: BucketCount,
+  total: Count,
+  take entries: List<Entry>,
+) -> Histogram {
+  var left = total, previous = -1
+  for entry in entries {
+    if entry.bucket <= previous or entry.count == 0 {
+      panic("the entries are occupied and in order")
+    }
+
+    left -= entry.count
+    previous = entry.bucket
+  }
+
+  if left != 0 or previous >= bucket_count { panic("the entries share out the total") }
+  Histogram { bucket_count, total, entries }
+}
+
 // Counts more requests in a bucket. It's quickest when the buckets come in rising order.
 pub fn Histogram.add(edit self, bucket: Int, count: Int = 1) fails BadCount {
   claim succeeds == (0 <= bucket < @bucket_count and 0 <= count <= Int.max_value() - old @total)

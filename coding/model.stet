@@ -7,41 +7,36 @@ import ./histogram { BucketCount, Histogram }
 import ./load { Load }
 import ./range_coder { Invalid, Reader, Writer }
 import ./shapes { Shapes }
-import ./tree { Split, Tree }
+import ./tree { Split }
 
-pub type Model { load: Load, shapes: Shapes, tree: Tree, splits: List<Split> }
+pub type Model { bucket_count: BucketCount, load: Load, shapes: Shapes }
 
 pub fn Model.new(bucket_count: BucketCount) -> Model {
-  Model {
-    load: Load.new(),
-    shapes: Shapes.new(bucket_count),
-    tree: Tree.new(bucket_count),
-    splits: [],
-  }
+  Model { bucket_count, load: Load.new(), shapes: Shapes.new(bucket_count) }
 }
 
 pub simd fn Model.put(edit self, edit writer: Writer, histogram: Histogram) {
   @load.put(edit writer, histogram.total)
   if histogram.total == 0 { return }
-  @tree.split(histogram, edit @splits)
-  _ = @shapes.put(edit writer, @splits)
+  _ = @shapes.put(edit writer, tree.split(histogram))
 }
 
 pub simd fn Model.get(edit self, edit reader: Reader) -> Histogram fails Invalid {
   // Whatever the bytes are, the buckets add up to the total that was read.
-  claim if succeeds { last Load.get returned coded and result.total == coded }
-  claim before Shapes.get_split(total: count) { count > 0 }
+  tested claim if succeeds { last Load.get returned coded and result.total == coded }
+  tested claim before Shapes.get_split(total: count) { count > 0 }
 
   total = @load.get(edit reader)
-  if total == 0 { return Histogram.new(@tree.bucket_count) }
+  if total == 0 { return Histogram.new(@bucket_count) }
   shape = @shapes.get_shape(edit reader)
-  @splits.clear()
-  histogram = @tree.join(total, (middle, count) => {
-    lower = @shapes.get_split(edit reader, shape, middle, count)
-    @splits.push(Split { middle, total: count, lower })
+  var splits = List<Split>()
+  splits.reserve(128)
+  histogram = tree.join(@bucket_count, total, (node, count) => {
+    lower = @shapes.get_split(edit reader, shape, node, count)
+    splits.push(Split { node, total: count, lower })
     lower
   })
 
-  @shapes.learn(shape, @splits)
+  @shapes.learn(shape, splits)
   histogram
 }

@@ -5,10 +5,10 @@
 // one, which then learns the new condition, while the stalest shape is wiped to take its place.
 
 import ./bell { Forecast }
-import ./histogram { Bucket, BucketCount, Count }
+import ./histogram { BucketCount, Count }
 import ./odds { Odds }
 import ./range_coder { Invalid, Reader, Writer, point_count }
-import ./tree { Split }
+import ./tree { Node, Split }
 
 // Eight F32s fill a vector, so estimating every shape's cost takes no longer than estimating one.
 pub const shape_count = 8
@@ -34,7 +34,7 @@ const blank = Belief { share: 0.5, doubt: 0.5, wobble: 0.001 }
 data Beliefs { shares: Lanes, doubts: Lanes, wobbles: Lanes }
 
 pub type Shapes {
-  // By the split's middle.
+  // By the split's node.
   beliefs: List<Beliefs>,
   // The splits that each shape has learned about, so that wiping it needn't visit the rest.
   learned: List<List<u16>>,
@@ -51,7 +51,7 @@ pub fn Shapes.new(bucket_count: BucketCount) -> Shapes {
   }
 
   Shapes {
-    beliefs: List.filled(bucket_count, all_blank),
+    beliefs: List.filled(tree.node_count(bucket_count), all_blank),
     learned: List.filled(shape_count, List<u16>()),
     ranked: [0, 1, 2, 3, 4, 5, 6, 7],
     rank_odds: Odds.new(),
@@ -85,7 +85,7 @@ pub fn Shapes.get_shape(edit self, edit reader: Reader) -> Shape fails Invalid {
 }
 
 inline fn Shapes.put_split(self, edit writer: Writer, shape: Shape, split: Split) {
-  belief = @belief(shape, split.middle)
+  belief = @belief(shape, split.node)
   if split.total == 1 {
     edge = belief.lone_edge()
     writer.put(edge * split.lower, edge + (point_count - edge) * split.lower)
@@ -99,10 +99,10 @@ pub inline fn Shapes.get_split(
   self,
   edit reader: Reader,
   shape: Shape,
-  middle: Bucket,
+  node: Node,
   total: Count,
 ) -> Count fails Invalid {
-  belief = @belief(shape, middle)
+  belief = @belief(shape, node)
   if total != 1 { return bell.get(edit reader, belief.forecast(total)) }
   edge = belief.lone_edge()
   lower = Int(reader.is_at_least(edge))
@@ -140,7 +140,7 @@ fn Shapes.estimate_costs(self, splits: [Split]) -> [Int; shape_count] {
 simd fn estimate_bits(beliefs: [Beliefs], splits: [Split]) -> Lanes {
   var bits = [F32(0); shape_count]
   for split in splits {
-    Beliefs { shares, doubts, wobbles } = beliefs[split.middle]
+    Beliefs { shares, doubts, wobbles } = beliefs[split.node]
     total = F32(split.total)
     lower = F32(split.lower)
     for shape in 0..shape_count {
@@ -174,7 +174,7 @@ fn Shapes.promote(edit self, rank: Rank) -> Shape {
 }
 
 fn Shapes.wipe(edit self, shape: Shape) {
-  while @learned[shape].pop() is some(middle) { @set_belief(shape, middle, blank) }
+  while @learned[shape].pop() is some(node) { @set_belief(shape, node, blank) }
 }
 
 // Updates a shape from a histogram's splits. No two of those are about the same range, so they're
@@ -185,8 +185,8 @@ pub simd fn Shapes.learn(edit self, shape: Shape, splits: [Split]) {
   for start in 0..splits.size by 8 {
     batch = splits[start..min(start + 8, splits.size)]
     for lane, split in batch {
-      belief = @belief(shape, split.middle)
-      if belief.doubt == blank.doubt { @learned[shape].push(u16(split.middle)) }
+      belief = @belief(shape, split.node)
+      if belief.doubt == blank.doubt { @learned[shape].push(split.node) }
       (shares[lane], doubts[lane], wobbles[lane]) = (belief.share, belief.doubt, belief.wobble)
       (totals[lane], lowers[lane]) = (F32(split.total), F32(split.lower))
     }
@@ -199,18 +199,18 @@ pub simd fn Shapes.learn(edit self, shape: Shape, splits: [Split]) {
 
     for lane, split in batch {
       belief = Belief { share: shares[lane], doubt: doubts[lane], wobble: wobbles[lane] }
-      @set_belief(shape, split.middle, belief)
+      @set_belief(shape, split.node, belief)
     }
   }
 }
 
-inline fn Shapes.belief(self, shape: Shape, middle: Bucket) -> Belief {
-  all = @beliefs[middle]
+inline fn Shapes.belief(self, shape: Shape, node: Node) -> Belief {
+  all = @beliefs[node]
   Belief { share: all.shares[shape], doubt: all.doubts[shape], wobble: all.wobbles[shape] }
 }
 
-inline fn Shapes.set_belief(edit self, shape: Shape, middle: Bucket, belief: Belief) {
-  edit all = @beliefs[middle]
+inline fn Shapes.set_belief(edit self, shape: Shape, node: Node, belief: Belief) {
+  edit all = @beliefs[node]
   all.shares[shape] = belief.share
   all.doubts[shape] = belief.doubt
   all.wobbles[shape] = belief.wobble

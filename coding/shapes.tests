@@ -1,15 +1,13 @@
 import random
 import ./histogram { Histogram }
-import ./tree { Tree }
 
 const bucket_count = 256
 
 // The splits of 40 requests that are spread around one bucket.
 fn splits_around(center: Int, edit rng: random.Rng) -> List<Split> {
-  var histogram = Histogram.new(bucket_count), tree = Tree.new(bucket_count), splits = List<Split>()
+  var histogram = Histogram.new(bucket_count)
   for _ in 0..40 { histogram.add(center + rng.below(6) - rng.below(6)) }
-  tree.split(histogram, edit splits)
-  splits
+  tree.split(histogram)
 }
 
 // Codes a histogram around each center, checks that they read back, and returns the shapes used.
@@ -23,7 +21,7 @@ fn shapes_used(centers: [Int]) -> List<Shape> {
     shape = mirror.get_shape(edit reader)
     expect shape == used[at]
     for split in splits {
-      expect mirror.get_split(edit reader, shape, split.middle, split.total) == split.lower
+      expect mirror.get_split(edit reader, shape, split.node, split.total) == split.lower
     }
 
     mirror.learn(shape, splits)
@@ -53,8 +51,8 @@ test "the last shape is always blank" (places: [u8]) {
   for place in places {
     _ = shapes.put(edit writer, splits_around(16 + 20 * (Int(place) % 12), edit rng))
     last = shapes.ranked[shape_count - 1]
-    for middle in 0..bucket_count { expect shapes.belief(last, middle) == blank }
-    for middles in shapes.learned { expect Set.of(middles).size == middles.size }
+    for node in 0..bucket_count { expect shapes.belief(last, u16(node)) == blank }
+    for nodes in shapes.learned { expect Set.of(nodes).size == nodes.size }
   }
 }
 

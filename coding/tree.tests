@@ -1,58 +1,56 @@
-// The splits as SPEC.md words them, by recursion over every count. Each comes with its depth.
-fn plain_splits(counts: [Int], start: Size, depth: Int) -> List<(Int, Split)> {
+// The splits as SPEC.md words them, by recursion over every count.
+fn plain_splits(counts: [Int], node: Int) -> List<Split> {
   if counts.size == 1 or counts.sum() == 0 { return [] }
   half = counts.size / 2
-  [(depth, Split { middle: start + half, total: counts.sum(), lower: counts[..half].sum() })]
-    + plain_splits(counts[..half], start, depth + 1)
-    + plain_splits(counts[half..], start + half, depth + 1)
+  [Split { node: u16(node), total: counts.sum(), lower: counts[..half].sum() }]
+    + plain_splits(counts[..half], 2 * node)
+    + plain_splits(counts[half..], 2 * node + 1)
 }
 
-fn check(edit tree: Tree, counts: [Int]) {
+fn check(counts: [Int]) {
   histogram = Histogram.of_counts(counts)
-  var splits = List<Split>()
-  tree.split(histogram, edit splits)
-  expect splits == plain_splits(counts, 0, 0).sorted_by(pair => pair.0).map(pair => pair.1)
+  splits = split(histogram)
+  expect splits == plain_splits(counts, 1).sorted_by(one => one.node)
+  expect splits.all(one => one.node < node_count(counts.size))
+  if histogram.total == 0 { return }
 
   var asked = 0
-  joined = tree.join(histogram.total, (middle, total) => {
-    split = splits[asked]
+  joined = join(counts.size, histogram.total, (node, total) => {
+    next = splits[asked]
     asked += 1
-    expect (middle, total) == (split.middle, split.total)
-    split.lower
+    expect (node, total) == (next.node, next.total)
+    next.lower
   })
 
   expect joined == histogram and asked == splits.size
 }
 
 test "the splits, worked by hand" {
-  var tree = Tree.new(5), splits = List<Split>()
-  tree.split(Histogram.of_counts([0, 0, 3, 0, 4]), edit splits)
-  expect splits == [
-    Split { middle: 2, total: 7, lower: 0 },
-    Split { middle: 3, total: 7, lower: 3 },
-    Split { middle: 4, total: 4, lower: 0 },
+  // The ranges are the buckets 0 to 4, 2 to 4, and 3 to 4.
+  expect split(Histogram.of_counts([0, 0, 3, 0, 4])) == [
+    Split { node: 1, total: 7, lower: 0 },
+    Split { node: 3, total: 7, lower: 3 },
+    Split { node: 7, total: 4, lower: 0 },
   ]
 }
 
 test "every way to occupy up to 9 buckets matches the plain version" {
   for size in 1..=9 {
-    var tree = Tree.new(size)
     for occupied in 0..1 << size {
-      check(edit tree, List.filled_by(size, bucket => ((occupied >> bucket) & 1) * (bucket + 1)))
+      check(List.filled_by(size, bucket => ((occupied >> bucket) & 1) * (bucket + 1)))
     }
   }
 }
 
 test "hundreds of buckets match the plain version" (extra: u8, additions: [(u16, u32)]) {
-  var counts = List.filled(300 + Int(extra), 0), tree = Tree.new(300 + Int(extra))
+  var counts = List.filled(300 + Int(extra), 0)
   for (place, count) in additions { counts[Int(place) % counts.size] += count }
-  check(edit tree, counts)
-  check(edit tree, counts.reversed())
+  check(counts)
+  check(counts.reversed())
 }
 
 test "one occupied bucket of 65,536 takes 16 splits" {
-  var tree = Tree.new(65_536), histogram = Histogram.new(65_536), splits = List<Split>()
+  var histogram = Histogram.new(65_536)
   histogram.add(each(0, 31_000, 65_535), 1000)
-  tree.split(histogram, edit splits)
-  expect splits.size == 16
+  expect split(histogram).size == 16
 }

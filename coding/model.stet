@@ -7,12 +7,12 @@ import ./histogram { BucketCount, Histogram }
 import ./load { Load }
 import ./range_coder { Invalid, Reader, Writer }
 import ./shapes { Shapes }
-import ./tree { Split }
+import ./tree
 
-pub type Model { bucket_count: BucketCount, load: Load, shapes: Shapes }
+pub type Model { load: Load, shapes: Shapes }
 
 pub fn Model.new(bucket_count: BucketCount) -> Model {
-  Model { bucket_count, load: Load.new(), shapes: Shapes.new(bucket_count) }
+  Model { load: Load.new(), shapes: Shapes.new(bucket_count) }
 }
 
 pub simd fn Model.put(edit self, edit writer: Writer, histogram: Histogram) {
@@ -24,19 +24,8 @@ pub simd fn Model.put(edit self, edit writer: Writer, histogram: Histogram) {
 pub simd fn Model.get(edit self, edit reader: Reader) -> Histogram fails Invalid {
   // Whatever the bytes are, the buckets add up to the total that was read.
   tested claim if succeeds { last Load.get returned coded and result.total == coded }
-  tested claim before Shapes.get_split(total: count) { count > 0 }
 
   total = @load.get(edit reader)
-  if total == 0 { return Histogram.new(@bucket_count) }
-  shape = @shapes.get_shape(edit reader)
-  var splits = List<Split>()
-  splits.reserve(128)
-  histogram = tree.join(@bucket_count, total, (node, count) => {
-    lower = @shapes.get_split(edit reader, shape, node, count)
-    splits.push(Split { node, total: count, lower })
-    lower
-  })
-
-  @shapes.learn(shape, splits)
-  histogram
+  if total == 0 { return Histogram.new(@shapes.bucket_count) }
+  @shapes.get(edit reader, total)
 }

@@ -1,0 +1,75 @@
+// A few of one histogram's splits, side by side, so that they can be worked on in vectors.
+
+import ./belief { Belief, blank }
+import ./tree { Node, Split }
+
+pub const lane_count = 16
+
+pub type Lane = Int where 0 <= it < lane_count
+pub type LaneCount = Int where 0 <= it <= lane_count
+pub type Lanes = [F32; lane_count]
+
+// A belief for each lane.
+pub data Beliefs {
+  shares: Lanes = [blank.share; lane_count],
+  doubts: Lanes = [blank.doubt; lane_count],
+  wobbles: Lanes = [blank.wobble; lane_count],
+}
+
+pub inline fn Beliefs.get(self, lane: Lane) -> Belief {
+  Belief { share: @shares[lane], doubt: @doubts[lane], wobble: @wobbles[lane] }
+}
+
+pub inline fn Beliefs.set(edit self, lane: Lane, belief: Belief) {
+  (@shares[lane], @doubts[lane], @wobbles[lane]) = (belief.share, belief.doubt, belief.wobble)
+}
+
+// Only the first `size` lanes are in use. The rest are worked on too, and their answers are
+// ignored.
+pub data Batch {
+  totals: Lanes = [1.0; lane_count],
+  lowers: Lanes = [0.0; lane_count],
+  beliefs: Beliefs = Beliefs {},
+  nodes: [Node; lane_count] = [0; lane_count],
+  size: LaneCount = 0,
+}
+
+// Returns the splits in batches, with blank beliefs.
+pub inline fn batches_of(splits: [Split]) -> List<Batch> {
+  var batches = List.filled(splits.size.ceil_div(lane_count), Batch {})
+  for at, edit batch in batches {
+    part = splits[at * lane_count..min((at + 1) * lane_count, splits.size)]
+    batch.size = part.size
+    for lane, split in part {
+      batch.nodes[lane] = split.node
+      batch.totals[lane] = F32(split.total)
+      batch.lowers[lane] = F32(split.lower)
+    }
+  }
+
+  batches
+}
+
+// Adds what the splits would cost under some beliefs. They're added in order, since another order
+// would round differently, and could choose another shape.
+pub inline fn Batch.add_costs(self, beliefs: Beliefs, edit bits: F32) {
+  var costs = [F32(0); lane_count]
+  for lane in 0..lane_count {
+    cost = beliefs.get(lane).cost(@totals[lane], @lowers[lane])
+    costs[lane] = if i32(lane) < i32(@size) { cost } else { 0.0 }
+  }
+
+  var sum = bits
+  for lane in 0..lane_count { sum += costs[lane] }
+  bits = sum
+}
+
+// Returns the batch's beliefs as they are after seeing its splits.
+pub inline fn Batch.learned(self) -> Beliefs {
+  var learned = Beliefs {}
+  for lane in 0..lane_count {
+    learned.set(lane, @beliefs.get(lane).after(@totals[lane], @lowers[lane]))
+  }
+
+  learned
+}

@@ -1,6 +1,7 @@
 // A few of one histogram's splits, side by side, so that they can be worked on in vectors.
 
 import ./belief { Belief, blank }
+import ./bell { Intervals }
 import ./tree { Node, Split }
 
 pub const lane_count = 16
@@ -62,6 +63,27 @@ pub inline fn Batch.add_costs(self, beliefs: Beliefs, edit bits: F32) {
   var sum = bits
   for lane in 0..lane_count { sum += costs[lane] }
   bits = sum
+}
+
+// Returns the interval that codes each split. The totals have to be below `bell.small_limit`.
+pub inline fn Batch.intervals(self) -> Intervals<lane_count> {
+  var means = [F32(0); lane_count], variances = [F32(0); lane_count]
+  for lane in 0..lane_count {
+    belief = @beliefs.get(lane)
+    (means[lane], variances[lane]) = (belief.mean(@totals[lane]), belief.variance(@totals[lane]))
+  }
+
+  var found = bell.intervals(means, variances, @totals, @lowers)
+  for lane in 0..lane_count {
+    edge = @beliefs.get(lane).lone_edge()
+    (is_lone, is_upper) = (@totals[lane] == 1.0, @lowers[lane] == 0.0)
+    lone_start = if is_upper { 0 } else { edge }
+    lone_width = if is_upper { edge } else { 0 -% edge }
+    found.starts[lane] = if is_lone { lone_start } else { found.starts[lane] }
+    found.widths[lane] = if is_lone { lone_width } else { found.widths[lane] }
+  }
+
+  found
 }
 
 // Returns the batch's beliefs as they are after seeing its splits.

@@ -2,7 +2,7 @@
 
 import ./bell { Forecast }
 import ./histogram { Count }
-import ./range_coder { point_count }
+import ./range_coder { point_bits }
 
 // `doubt` and `wobble` are variances of the share, over the most that a share's variance could be.
 pub data Belief {
@@ -20,18 +20,21 @@ pub const blank = Belief { share: 0.5, doubt: 0.5, wobble: 0.001 }
 const min_share: F32 = 1.0 / 1_048_576.0
 
 // A lone request needs no curve. The points below this edge say that it's in the upper half.
-pub inline fn Belief.lone_edge(self) -> Int {
-  ((1.0 - @share) * F32(point_count)).to_int_clamped(1, point_count - 1)
+//
+// The share is never 0 or 1, and taking it from 1 leaves a multiple of 2^-24.
+pub inline fn Belief.lone_edge(self) -> u32 {
+  u32(((1.0 - @share) * F32(1 << 24)).to_int_clamped(1, (1 << 24) - 1)) << (point_bits - 24)
 }
 
 pub inline fn Belief.forecast(self, total: Count) -> Forecast {
-  // A binomial curve peaks a little nearer to its short side than its mean is.
-  mean = F32(total) * @share + 0.25 * (@share - 0.5)
-  Forecast { mean, variance: @variance(F32(total)), limit: total }
+  Forecast { mean: @mean(F32(total)), variance: @variance(F32(total)), limit: total }
 }
 
+// A binomial curve peaks a little nearer to its short side than its mean is.
+pub inline fn Belief.mean(self, total: F32) -> F32 { total * @share + 0.25 * (@share - 0.5) }
+
 // The variance of a beta-binomial count.
-inline fn Belief.variance(self, total: F32) -> F32 {
+pub inline fn Belief.variance(self, total: F32) -> F32 {
   total * @share * (1.0 - @share) * @inflation(total)
 }
 

@@ -119,6 +119,70 @@ inline fn area_before(position: Position) -> Int {
   Int(areas[step]) + (((Int(areas[step + 1]) - Int(areas[step])) * (position & 0xffff)) >> 16)
 }
 
+// Counts with a limit below this can be coded side by side, by `intervals`.
+pub const small_limit = 1 << slice_bits
+
+pub data Intervals<n> { starts: [u32; n], widths: [u32; n] }
+
+// Returns the interval that `put` would write for each of n counts, all worked out at once. The
+// counts and their limits are whole numbers, and the limits are from 1 up to `small_limit`.
+//
+// Vectors can't multiply 64-bit integers, so the positions are found in F64s. They're exact
+// wherever they're inside the table.
+pub inline fn intervals<n>(
+  means: [F32; n],
+  variances: [F32; n],
+  limits: [F32; n],
+  counts: [F32; n],
+) -> Intervals<n> {
+  var lefts = [u32(0); n], rights = [u32(0); n]
+  for lane in 0..n {
+    stride = F32(steps_per_deviation << fraction_bits) / (variances[lane] + min_variance).sqrt()
+    origin = F64((step_count / 2) << fraction_bits) - F64(((means[lane] + 0.5) * stride).trunc())
+    left = origin + F64(counts[lane]) * F64(stride.trunc())
+    lefts[lane] = to_position(left)
+    rights[lane] = to_position(left + F64(stride.trunc()))
+  }
+
+  before_lefts = areas_before(lefts)
+  before_rights = areas_before(rights)
+  var found = Intervals { starts: [u32(0); n], widths: [u32(0); n] }
+  for lane in 0..n {
+    // A slice is 2^slice_bits over the power of two that's above the limit.
+    slice = F32.from_bits(((253 + slice_bits) << 23) -% (limits[lane].bits() & 0x7f80_0000))
+    before_left = before_lefts[lane] +% to_u32(counts[lane] * slice)
+    before_right = before_rights[lane] +% to_u32((counts[lane] + 1.0) * slice)
+    start = if counts[lane] == 0.0 { 0 } else { before_left }
+    end = if counts[lane] == limits[lane] { u32.wrap(point_count) } else { before_right }
+    (found.starts[lane], found.widths[lane]) = (start, end -% start)
+  }
+
+  found
+}
+
+inline fn to_position(exact: F64) -> u32 {
+  u32((exact / F64(1 << (fraction_bits - 16))).to_int_clamped(0, (step_count << 16) - 1))
+}
+
+inline fn to_u32(whole: F32) -> u32 { u32(whole.to_int_clamped(0, 1 << slice_bits)) }
+
+// `area_before` in 32 bits, for which the rise over a step is multiplied in two parts.
+inline fn areas_before<n>(positions: [u32; n]) -> [u32; n] {
+  var lows = [u32(0); n], highs = [u32(0); n], found = [u32(0); n]
+  for lane in 0..n {
+    step = Int(positions[lane] >> 16) % step_count
+    (lows[lane], highs[lane]) = (areas[step], areas[step + 1])
+  }
+
+  for lane in 0..n {
+    rise = highs[lane] -% lows[lane]
+    part = positions[lane] & 0xffff
+    found[lane] = lows[lane] +% (rise >> 16) *% part +% (((rise & 0xffff) *% part) >> 16)
+  }
+
+  found
+}
+
 inline fn Curve.get(self, edit reader: Reader) -> Coarse fails Invalid {
   point = reader.point()
   var count = (@center + @deviation * quantiles[point >> quantile_shift]).to_int_clamped(0, @limit)

@@ -1,3 +1,4 @@
+import arrays
 import random
 
 fn round_trip(cases: [(Forecast, Count)]) -> Size {
@@ -67,4 +68,22 @@ test "a large count above the limit is refused" {
   put(edit writer, Forecast { mean: 0.0, variance: 1.0, limit: limit + 1 }, limit + 1)
   var reader = Reader.new(writer.finish())
   expect get(edit reader, Forecast { mean: 0.0, variance: 1.0, limit }) fails Invalid {}
+}
+
+test "intervals that are worked out side by side are the curve's" (seed: u32) {
+  var rng = random.new(seed)
+  for _ in 0..100 {
+    limit = 1 + rng.below((2 << rng.below(slice_bits)) - 1)
+    mean = F32(F64(limit) * rng.float())
+    deviation = F64(limit) * rng.float() / F64(1 << rng.below(20))
+    near = (F64(mean) + 8.0 * deviation * rng.normal()).to_int_clamped(0, limit)
+    counts = [0, near, rng.below(limit), limit]
+    variance = F32(deviation * deviation)
+    found = intervals([mean; 4], [variance; 4], [F32(limit); 4], arrays.map(counts, n => F32(n)))
+    curve = Curve.new(Forecast { mean, variance, limit })
+    for lane, count in counts {
+      expect found.starts[lane] == curve.edge(count)
+      expect found.widths[lane] == curve.edge(count + 1) - curve.edge(count)
+    }
+  }
 }

@@ -3,6 +3,8 @@
 // Each symbol owns an interval of the points 0..2^32, as wide as the symbol is likely. The output
 // is one long fraction that lies inside every interval that was written.
 
+import hint
+
 pub const point_bits = 32
 pub const point_count = 1 << point_bits
 
@@ -20,31 +22,53 @@ const top_byte_shift = 56
 // Those bits of the range are zeros, so `<<%` loses nothing, and it's quicker than `<<`.
 inline fn settled_bits(range: u64) -> Int { range.leading_zeros() & 56 }
 
+// A symbol settles at most four bytes, and a Writer stores eight at once.
+const max_settled = 4
+
 pub type Writer {
-  // The output is the first `size` of these. The rest is room for storing eight bytes at once.
-  bytes: List<u8> = [],
-  size: Size = 0,
+  // The output is bytes[1..size]. The first byte is there to take a carry of 0, and those after the
+  // output are room to write in.
+  bytes: List<u8>,
+  size: Int where 1 <= it <= 1 << 56 = 1,
   low: u64 = 0,
   range: u64 = u64.max_value(),
 }
 
-pub fn Writer.new() -> Writer { Writer {} }
+pub fn Writer.new() -> Writer { Writer { bytes: List.filled(128, u8(0)) } }
 
 // Writes the symbol that owns the points start..end.
 pub inline fn Writer.put(edit self, start: Edge, end: Edge) {
   require start < end
 
-  unit = @range >> point_bits
-  @raise_low(unit * u64(start))
-  range = unit * u64(end - start)
+  @put_each(1, _ => (u64(start), u64(end - start)))
+}
 
-  // Storing all of `low` and keeping only the settled bytes needs no loop.
-  if @size + 8 > @bytes.size { @bytes.grow_to(2 * @size + 64, 0) }
-  @bytes.store_be64(@size, @low)
-  shift = settled_bits(range)
-  @size += shift / 8
-  @low = @low <<% shift
-  @range = range <<% shift
+// Writes `count` symbols. `interval` gives each one's first point, and how many points it owns.
+pub inline fn Writer.put_each(edit self, count: Size, interval: fn(Size) -> (u64, u64)) {
+  room = @size + max_settled * count + 8
+  if room > @bytes.size { @make_room(room) }
+  edit bytes = @bytes[..]
+  var size = @size, low = @low, range = @range
+  for at in 0..count {
+    (start, width) = interval(at)
+    unit = range >> point_bits
+    low = raised(low, unit * start, edit bytes, size)
+    range = unit * width
+
+    // Storing all of `low` and keeping only the settled bytes needs no loop.
+    bytes.store_be64(size, low)
+    shift = settled_bits(range)
+    size += shift / 8
+    low = low <<% shift
+    range = range <<% shift
+  }
+
+  (@size, @low, @range) = (size, low, range)
+}
+
+fn Writer.make_room(edit self, size: Size) {
+  hint.no_inline()
+  @bytes.grow_to(size + size / 2, 0)
 }
 
 // Writes the low `count` bits of a value, each at a cost of one bit.
@@ -58,19 +82,26 @@ pub fn Writer.put_bits(edit self, value: Int, count: BitCount) {
 // Returns all that was written, which is at least one byte.
 pub fn Writer.finish(take self) -> List<u8> {
   // The range holds a multiple of 2^56, and a Reader supplies the zeros that follow its top byte.
-  @raise_low((1 << top_byte_shift) - 1)
+  low = raised(@low, (1 << top_byte_shift) - 1, edit @bytes, @size)
   @bytes.truncate(@size)
-  @bytes.push(u8(@low >> top_byte_shift))
+  @bytes.push(u8(low >> top_byte_shift))
+  @bytes.remove(0)
   take @bytes
 }
 
-inline fn Writer.raise_low(edit self, amount: u64) {
-  @low = @low +% amount
-  if @low < amount { carry(edit @bytes[..@size]) }
+// Adds to `low`, and carries into the first `size` bytes. A branch on the carry would be
+// mispredicted, so it's always added to the last of them, and seldom goes further.
+inline fn raised(low: u64, amount: u64, edit bytes: [u8], size: Size) -> u64 {
+  sum = low +% amount
+  last = Int(bytes[size - 1]) + Int(sum < amount)
+  bytes[size - 1] = u8.wrap(last)
+  if last > 255 { carry(edit bytes[..size - 1]) }
+  sum
 }
 
 // Adds one to a big-endian number. The whole fraction stays below 1, so the number can't overflow.
-fn carry(edit number: [u8]) {
+inline fn carry(edit number: [u8]) {
+  hint.cold_path()
   for edit byte in reverse number {
     byte = byte +% 1
     if byte != 0 { return }

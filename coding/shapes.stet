@@ -5,7 +5,7 @@
 // condition, while the stalest shape is wiped to take its place.
 
 import ./batch { Batch, Beliefs, batches_of, lane_count }
-import ./bell
+import ./bell { Intervals }
 import ./belief { Belief, rough_log2 }
 import ./histogram { BucketCount, Count, Histogram }
 import ./odds { Odds }
@@ -55,8 +55,14 @@ pub inline fn Shapes.put(edit self, edit writer: Writer, splits: [Split]) -> Ran
     }
   }
 
-  for at, split in splits {
-    put_split(edit writer, batches[at / lane_count].beliefs.get(at % lane_count), split)
+  // No split has a larger total than the first.
+  if splits.first() is some(first) and first.total >= bell.small_limit {
+    for split in splits { put_split(edit writer, @ranked[0].belief(split.node), split) }
+  } else {
+    for batch in batches {
+      Intervals { starts, widths } = batch.intervals()
+      writer.put_each(batch.size, lane => (u64(starts[lane]), u64(widths[lane])))
+    }
   }
 
   for batch in batches { @ranked[0].learn(batch) }
@@ -90,9 +96,9 @@ pub inline fn Shapes.get(edit self, edit reader: Reader, total: Count) -> Histog
   histogram
 }
 
-inline fn put_split(edit writer: Writer, belief: Belief, split: Split) {
+fn put_split(edit writer: Writer, belief: Belief, split: Split) {
   if split.total == 1 {
-    edge = belief.lone_edge()
+    edge = Int(belief.lone_edge())
     writer.put(edge * split.lower, edge + (point_count - edge) * split.lower)
   } else {
     bell.put(edit writer, belief.forecast(split.total), split.lower)
@@ -102,7 +108,7 @@ inline fn put_split(edit writer: Writer, belief: Belief, split: Split) {
 // Reads how many of a split's requests are in its lower half.
 inline fn get_split(edit reader: Reader, belief: Belief, total: Count) -> Count fails Invalid {
   if total != 1 { return bell.get(edit reader, belief.forecast(total)) }
-  edge = belief.lone_edge()
+  edge = Int(belief.lone_edge())
   lower = Int(reader.is_at_least(edge))
   reader.consume(edge * lower, edge + (point_count - edge) * lower)
   lower

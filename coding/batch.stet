@@ -2,7 +2,7 @@
 
 import ./belief { Belief, blank }
 import ./bell { Intervals }
-import ./tree { Node, Split }
+import ./histogram { Count }
 
 pub const lane_count = 16
 
@@ -31,24 +31,21 @@ pub data Batch {
   totals: Lanes = [1.0; lane_count],
   lowers: Lanes = [0.0; lane_count],
   beliefs: Beliefs = Beliefs {},
-  nodes: [Node; lane_count] = [0; lane_count],
+  // Where each belief is stored.
+  slots: [u16; lane_count] = [0; lane_count],
   size: LaneCount = 0,
 }
 
-// Returns the splits in batches, with blank beliefs.
-pub inline fn batches_of(splits: [Split]) -> List<Batch> {
-  var batches = List.filled(splits.size.ceil_div(lane_count), Batch {})
-  for at, edit batch in batches {
-    part = splits[at * lane_count..min((at + 1) * lane_count, splits.size)]
-    batch.size = part.size
-    for lane, split in part {
-      batch.nodes[lane] = split.node
-      batch.totals[lane] = F32(split.total)
-      batch.lowers[lane] = F32(split.lower)
-    }
-  }
-
-  batches
+pub inline fn Batch.set(
+  edit self,
+  lane: Lane,
+  slot: u16,
+  belief: Belief,
+  total: Count,
+  lower: Count,
+) {
+  (@slots[lane], @totals[lane], @lowers[lane]) = (slot, F32(total), F32(lower))
+  @beliefs.set(lane, belief)
 }
 
 // Adds what the splits would cost under some beliefs. They're added in order, since another order

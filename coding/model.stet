@@ -7,7 +7,6 @@ import ./histogram { BucketCount, Histogram }
 import ./load { Load }
 import ./range_coder { Invalid, Reader, Writer }
 import ./shapes { Shapes }
-import ./tree
 
 pub type Model { load: Load, shapes: Shapes }
 
@@ -18,7 +17,7 @@ pub fn Model.new(bucket_count: BucketCount) -> Model {
 pub simd fn Model.put(edit self, edit writer: Writer, histogram: Histogram) {
   @load.put(edit writer, histogram.total)
   if histogram.total == 0 { return }
-  _ = @shapes.put(edit writer, tree.split(histogram))
+  _ = @shapes.put(edit writer, histogram)
 }
 
 pub simd fn Model.get(edit self, edit reader: Reader) -> Histogram fails Invalid {

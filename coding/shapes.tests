@@ -16,7 +16,7 @@ fn shapes_used(centers: [Int]) -> List<Int> {
   var names = List.filled_by(rank_count, rank => rank)
   sent = centers.map(center => around(center, edit rng))
   used = sent.map(one => {
-    rank = shapes.put(edit writer, tree.split(one))
+    rank = shapes.put(edit writer, one)
     names[..rank + 1].rotate_right(1)
     names[0]
   })
@@ -45,33 +45,30 @@ test "an eighth condition replaces the stalest, and the others are kept" {
 test "the last shape is always blank" (places: [u8]) {
   var rng = random.new(1), shapes = Shapes.new(bucket_count), writer = Writer.new()
   for place in places {
-    _ = shapes.put(edit writer, tree.split(around(16 + 20 * (Int(place) % 12), edit rng)))
-    var other = copy shapes
+    _ = shapes.put(edit writer, around(16 + 20 * (Int(place) % 12), edit rng))
+    var other = copy shapes.store
     other.promote(rank_count - 1)
-    for node in 0..bucket_count { expect other.ranked[0].belief(u16(node)) == belief.blank }
+    for node in 1..bucket_count { expect other.belief(other.slot_of(node)) == belief.blank }
   }
 }
 
 // The bytes that the splits really take under one rank's shape.
-fn true_size(take shapes: Shapes, rank: Rank, splits: [Split]) -> Size {
+fn true_size(take shapes: Shapes, rank: Rank, sent: Histogram) -> Size {
   var writer = Writer.new()
   shapes.rank_odds.put(edit writer, rank)
-  shapes.promote(rank)
-  for split in splits {
-    put_split(edit writer, shapes.ranked[0].belief(split.node), split)
-  }
-
+  shapes.store.promote(rank)
+  shapes.put_singly(edit writer, tree.ranges_of(sent))
   writer.finish().size
 }
 
 test "the shape that's chosen is within a byte of the best one" {
   var rng = random.new(2), shapes = Shapes.new(bucket_count), writer = Writer.new()
   for _ in 0..200 {
-    splits = tree.split(around([30, 33, 40, 120, 200][rng.below(5)], edit rng))
+    sent = around([30, 33, 40, 120, 200][rng.below(5)], edit rng)
     before = shapes
-    rank = shapes.put(edit writer, splits)
+    rank = shapes.put(edit writer, sent)
     for other in 0..rank_count {
-      expect true_size(before, rank, splits) <= true_size(before, other, splits) + 1
+      expect true_size(before, rank, sent) <= true_size(before, other, sent) + 1
     }
   }
 }

@@ -13,8 +13,11 @@ import ./histogram { BucketCount, Count, Entry, Histogram }
 // 2n and 2n + 1.
 pub type Node = u16
 
-// A cell of one bucket isn't cut, and is only listed while `split` is at work.
-pub data Split { node: Node, is_cut: Bool = true, total: Count, lower: Count }
+// An occupied range, and how many of its requests are in its lower half. It's a split if it has two
+// halves, and not if it's a cell of one bucket.
+pub data Range { total: Count, lower: Count, node: u32, halves: u32 = 2 }
+
+pub inline fn Range.is_split(self) -> Bool { @halves == 2 }
 
 // Returns how many levels there are above the cells.
 inline fn cell_depth(bucket_count: BucketCount) -> Int { u64((bucket_count - 1) / 2).bit_width() }
@@ -26,18 +29,19 @@ pub fn node_count(bucket_count: BucketCount) -> Size { 2 << cell_depth(bucket_co
 // it's the upper of the pair.
 type Place = u32
 
-// Returns the place of each entry. Eight of them go down the tree at once.
+// Returns 0, and then the place of each entry. Sixteen of them go down the tree at once.
 inline fn places_of(entries: [Entry], bucket_count: BucketCount) -> List<Place> {
   var places = List<Place>()
-  places.reserve(entries.size + 7)
-  for start in 0..entries.size by 8 {
-    var offsets = [i32(0); 8], sizes = [i32(bucket_count); 8], nodes = [i32(1); 8]
-    for lane in 0..8 {
+  places.reserve(entries.size + 16)
+  places.push(0)
+  for start in 0..entries.size by 16 {
+    var offsets = [i32(0); 16], sizes = [i32(bucket_count); 16], nodes = [i32(1); 16]
+    for lane in 0..16 {
       offsets[lane] = i32(entries[min(start + lane, entries.size - 1)].bucket)
     }
 
     for _ in 0..cell_depth(bucket_count) {
-      for lane in 0..8 {
+      for lane in 0..16 {
         half = sizes[lane] >> 1
         is_upper = offsets[lane] >= half
         offsets[lane] = if is_upper { offsets[lane] -% half } else { offsets[lane] }
@@ -46,64 +50,57 @@ inline fn places_of(entries: [Entry], bucket_count: BucketCount) -> List<Place> 
       }
     }
 
-    var found = [u32(0); 8]
-    for lane in 0..8 {
+    var found = [u32(0); 16]
+    for lane in 0..16 {
       found[lane] = u32.wrap((nodes[lane] <<% 2) | (sizes[lane] & 2) | offsets[lane])
     }
 
     places.extend(found)
   }
 
-  places.truncate(entries.size)
+  places.truncate(entries.size + 1)
   places
 }
 
-// Returns a histogram's splits.
+// Returns a histogram's occupied ranges from the last to the first, since each total is the sum of
+// its halves'.
 //
-// They're worked out from the last to the first, since a range's total is the sum of its halves'.
-// Each half writes the whole split, as a branch on whether it's the first would be mispredicted.
-pub inline fn split(histogram: Histogram) -> List<Split> {
-  tested claim every split in result { split.total > 0 }
+// Each pass of a loop takes one half or both. A branch on which would be mispredicted.
+pub inline fn ranges_of(histogram: Histogram) -> List<Range> {
+  tested claim every range in result { range.total > 0 }
 
-  if histogram.entries.is_empty() { return [] }
-  places = places_of(histogram.entries, histogram.bucket_count)
-
-  // An entry adds the ranges that are below the last one that it shares with the entry before.
-  var size = cell_depth(histogram.bucket_count) + 1
-  for at in 1..places.size { size += u64((places[at] ^ places[at - 1]) >> 2).bit_width() }
-  var splits = List.filled(size, Split { node: 0, total: 0, lower: 0 })
-
-  var start = size, previous: u32 = 0, total = 0
-  for at, place in reverse places {
-    count = histogram.entries[at].count
-    is_new = place >> 2 != previous
-    start -= Int(is_new)
-    total = count + (if is_new { 0 } else { total })
-    previous = place >> 2
-    lower = if place & 1 == 0 { count } else { 0 }
-    splits[start] = Split { node: u16(previous), total, lower, is_cut: place & 2 != 0 }
+  entries = histogram.entries[..]
+  places = places_of(entries, histogram.bucket_count)
+  var ranges = List<Range>(), left = entries.size
+  ranges.reserve(2 * entries.size + 16)
+  while left > 0 {
+    (place, count) = (places[left], entries[left - 1].count)
+    has_both = place ^ places[left - 1] == 1
+    other = entries[left - 1 - Int(has_both)].count * Int(has_both)
+    lower = if place & 1 == 0 { count } else { other }
+    ranges.push(Range { total: count + other, lower, node: place >> 2, halves: place & 2 })
+    left -= 1 + Int(has_both)
   }
 
-  first_cell = start
-  for at in reverse 1..size {
-    half = splits[at]
-    is_new = half.node >> 1 != previous
-    start -= Int(is_new)
-    total = half.total + (if is_new { 0 } else { total })
-    previous = half.node >> 1
-    lower = if half.node & 1 == 0 { half.total } else { 0 }
-    splits[start] = Split { node: half.node >> 1, total, lower }
+  var at: Size = 0
+  while at + 1 < ranges.size {
+    (half, next) = (ranges[at], ranges[at + 1])
+    has_both = half.node ^ next.node == 1
+    other = next.total * Int(has_both)
+    lower = if half.node & 1 == 0 { half.total } else { other }
+    ranges.push(Range { total: half.total + other, lower, node: half.node >> 1 })
+    at += 1 + Int(has_both)
   }
 
-  var end = first_cell
-  for at in first_cell..size {
-    cell = splits[at]
-    splits[end] = cell
-    end += Int(cell.is_cut)
+  // From here up, one half has all of the requests.
+  var node = ranges.last()?.node else return ranges
+  while node > 1 {
+    lower = if node & 1 == 0 { histogram.total } else { 0 }
+    node >>= 1
+    ranges.push(Range { total: histogram.total, lower, node })
   }
 
-  splits.truncate(end)
-  splits
+  ranges
 }
 
 // The buckets first..=last, which hold `total` requests.

@@ -1,10 +1,14 @@
 // The splits as SPEC.md words them, by recursion over every count.
-fn plain_splits(counts: [Int], node: Int) -> List<Split> {
+fn plain_splits(counts: [Int], node: Int) -> List<Range> {
   if counts.size == 1 or counts.sum() == 0 { return [] }
   half = counts.size / 2
-  [Split { node: u16(node), total: counts.sum(), lower: counts[..half].sum() }]
+  [Range { node: u32(node), total: counts.sum(), lower: counts[..half].sum() }]
     + plain_splits(counts[..half], 2 * node)
     + plain_splits(counts[half..], 2 * node + 1)
+}
+
+fn split(histogram: Histogram) -> List<Range> {
+  ranges_of(histogram).reversed().filter(range => range.is_split())
 }
 
 fn check(counts: [Int]) {
@@ -18,7 +22,7 @@ fn check(counts: [Int]) {
   joined = join(counts.size, histogram.total, (node, total) => {
     next = splits[asked]
     asked += 1
-    expect (node, total) == (next.node, next.total)
+    expect node == next.node and total == next.total
     next.lower
   })
 
@@ -28,9 +32,9 @@ fn check(counts: [Int]) {
 test "the splits, worked by hand" {
   // The ranges are the buckets 0 to 4, 2 to 4, and 3 to 4.
   expect split(Histogram.of_counts([0, 0, 3, 0, 4])) == [
-    Split { node: 1, total: 7, lower: 0 },
-    Split { node: 3, total: 7, lower: 3 },
-    Split { node: 7, total: 4, lower: 0 },
+    Range { node: 1, total: 7, lower: 0 },
+    Range { node: 3, total: 7, lower: 3 },
+    Range { node: 7, total: 4, lower: 0 },
   ]
 }
 

@@ -5,12 +5,16 @@
 // can still be coded. Floats only place the curve. The intervals are worked out in integers, so no
 // rounding can make two of them overlap.
 
+import arrays
 import ./histogram { Count }
-import ./range_coder { Edge, Invalid, Point, Reader, Writer, point_count }
+import ./range_coder { Edge, Invalid, Point, Reader, Writer, point_count, rough_count }
 
 // The slices share 2^21 points, so a surprise costs about 11 bits more than a flat code would.
 const slice_bits = 21
 const curve_points = point_count - (1 << slice_bits)
+
+// A count is coded whole if its limit is below this.
+pub const small_limit = 1 << slice_bits
 
 // The curve is tabled for 16 standard deviations on each side of its mean.
 const steps_per_deviation = 32
@@ -18,6 +22,7 @@ const step_count = 32 * steps_per_deviation
 
 // A position in the table has this many bits after the point.
 const fraction_bits = 32
+const middle_position = (step_count / 2) << fraction_bits
 
 // The curve is never narrower than this, since a count that's all but certain still varies.
 const min_variance: F32 = 0.04
@@ -33,15 +38,73 @@ pub data Forecast { mean: F32, variance: F32, limit: Count }
 pub inline fn put(edit writer: Writer, forecast: Forecast, count: Count) {
   require count <= forecast.limit
 
-  if forecast.limit >= 1 << slice_bits { return put_large(edit writer, forecast, count) }
+  if forecast.limit >= small_limit { return put_large(edit writer, forecast, count) }
   curve = Curve.new(forecast)
   writer.put(curve.edge(count), curve.edge(count + 1))
 }
 
-pub inline fn get(edit reader: Reader, forecast: Forecast) -> Count fails Invalid {
-  if forecast.limit >= 1 << slice_bits { return get_large(edit reader, forecast) }
+pub fn get(edit reader: Reader, forecast: Forecast) -> Count fails Invalid {
+  if forecast.limit >= small_limit { return get_large(edit reader, forecast) }
   Curve.new(forecast).get(edit reader)
 }
+
+// The floats that place a forecast's curve. They're slow to come, so a reader asks for them early.
+pub data Placement {
+  // How far each count moves a position in the table, and how far before its middle the count 0 is.
+  stride: F32 = 0.0,
+  shift: F32 = 0.0,
+  // These two only guide a reader's first guess.
+  center: F32 = 0.0,
+  deviation: F32 = 0.0,
+}
+
+pub inline fn Placement.new(mean: F32, variance: F32) -> Placement {
+  deviation = (variance + min_variance).sqrt()
+  stride = F32(steps_per_deviation << fraction_bits) / deviation
+  Placement { stride, shift: (mean + 0.5) * stride, center: mean + 0.5, deviation }
+}
+
+// A quick `get`, which guesses the count and reads it if that's right, as it nearly always is. If
+// not, it reads nothing and returns none.
+//
+// The variance can't be negative, and the mean has to be within a half of 0..=limit. Then none of a
+// Curve's clamps does anything inside the table.
+pub inline fn try_get(edit reader: Reader, placement: Placement, limit: Count) -> Count?
+    fails Invalid {
+  if not (1 <= limit < small_limit) { return none }
+  stride = placement.stride.to_int_clamped()
+  origin = middle_position -% placement.shift.to_int_clamped()
+  slice = u32(slice_for(limit))
+  count = placement.guess(reader.rough_point(), limit)
+
+  // As u64s, positions that are before the table are too large.
+  left = u64.wrap(origin +% count *% stride)
+  right = u64.wrap((origin +% stride) +% count *% stride)
+  if left >> fraction_bits >= step_count or right >> fraction_bits >= step_count { return none }
+
+  // Points wrap at 2^32, so the last interval ends at 0.
+  slices = u32(count) *% slice
+  before_left = area_at(left) +% slices
+  before_right = area_at(right) +% (slices +% slice)
+  start = if count == 0 { 0 } else { before_left }
+  end = if count == limit { 0 } else { before_right }
+  if reader.try_consume(start, end -% start) { count } else { none }
+}
+
+// `area_before`, for a position that has all of its bits and is inside the table.
+inline fn area_at(position: u64) -> u32 {
+  (area, rise) = steps[Int(position >> fraction_bits)]
+  area +% u32.wrap((u64(rise) * (u32.wrap(position) >> 16)) >> 16)
+}
+
+// Returns the count that probably owns a rough point. Integers get there sooner than floats would.
+inline fn Placement.guess(self, rough_point: Int, limit: Coarse) -> Coarse {
+  center = (@center * 256.0).to_int_clamped(0, 1 << 30) << 14
+  deviation = (@deviation * 1024.0).to_int_clamped(0, 1 << 30)
+  ((center + deviation * quantiles[rough_point]) >> 22).clamp(0, limit)
+}
+
+inline fn slice_for(limit: Coarse) -> Int { (1 << slice_bits) >> u64(limit).bit_width() }
 
 // There are too many counts for each to have a slice, so their low bits are sent as they are. Those
 // bits are almost always noise.
@@ -79,23 +142,18 @@ type Curve {
   // The position in the table at which the count 0 begins, and how far each count moves it.
   origin: Int where -(1 << 61) <= it <= 1 << 61,
   stride: Int where 0 <= it <= 1 << 40,
-  // These two only guide a reader's first guess.
-  center: F32,
-  deviation: F32,
+  placement: Placement,
 }
   claim @limit * @slice < 1 << slice_bits
 
 inline fn Curve.new(forecast: Forecast) -> Curve {
-  deviation = (forecast.variance + min_variance).sqrt()
-  stride = F32(steps_per_deviation << fraction_bits) / deviation
-  center = forecast.mean + 0.5
+  placement = Placement.new(forecast.mean, forecast.variance)
   Curve {
     limit: forecast.limit,
-    slice: (1 << slice_bits) >> u64(forecast.limit).bit_width(),
-    origin: ((step_count / 2) << fraction_bits) - (center * stride).to_int_clamped(0, 1 << 61),
-    stride: stride.to_int_clamped(0, 1 << 40),
-    center,
-    deviation,
+    slice: slice_for(forecast.limit),
+    origin: middle_position - placement.shift.to_int_clamped(0, 1 << 61),
+    stride: placement.stride.to_int_clamped(0, 1 << 40),
+    placement,
   }
 }
 
@@ -119,9 +177,6 @@ inline fn area_before(position: Position) -> Int {
   Int(areas[step]) + (((Int(areas[step + 1]) - Int(areas[step])) * (position & 0xffff)) >> 16)
 }
 
-// Counts with a limit below this can be coded side by side, by `intervals`.
-pub const small_limit = 1 << slice_bits
-
 pub data Intervals<n> { starts: [u32; n], widths: [u32; n] }
 
 // Returns the interval that `put` would write for each of n counts, all worked out at once. The
@@ -137,9 +192,8 @@ pub inline fn intervals<n>(
 ) -> Intervals<n> {
   var lefts = [u32(0); n], rights = [u32(0); n]
   for lane in 0..n {
-    stride = F32(steps_per_deviation << fraction_bits) / (variances[lane] + min_variance).sqrt()
-    origin = F64((step_count / 2) << fraction_bits) - F64(((means[lane] + 0.5) * stride).trunc())
-    left = origin + F64(counts[lane]) * F64(stride.trunc())
+    Placement { stride, shift, .. } = Placement.new(means[lane], variances[lane])
+    left = F64(middle_position) - F64(shift.trunc()) + F64(counts[lane]) * F64(stride.trunc())
     lefts[lane] = to_position(left)
     rights[lane] = to_position(left + F64(stride.trunc()))
   }
@@ -185,7 +239,7 @@ inline fn areas_before<n>(positions: [u32; n]) -> [u32; n] {
 
 inline fn Curve.get(self, edit reader: Reader) -> Coarse fails Invalid {
   point = reader.point()
-  var count = (@center + @deviation * quantiles[point >> quantile_shift]).to_int_clamped(0, @limit)
+  var count = @placement.guess(point / (point_count / rough_count), @limit)
   var start = @edge(count), end = @edge(count + 1)
   if point < start or point >= end {
     count = @search(point, count)
@@ -246,21 +300,17 @@ fn running_shares(width: F64, squarings: Int) -> List<F64> {
   sums.map(before => before / sum)
 }
 
-// The inverse of `areas`: for a point's top bits, how many deviations it is from the mean.
-const quantile_shift = 21
-const quantiles: [F32; point_count >> quantile_shift] = table_quantiles()
+// The area before each step, and the rise over it.
+const steps: [(u32, u32); step_count] =
+  arrays.filled_by(step => { (areas[step], areas[step + 1] - areas[step]) })
 
-fn table_quantiles() -> [F32; point_count >> quantile_shift] {
-  var table = [F32(0); point_count >> quantile_shift]
-  for index in 0..table.size {
-    area = (2 * index + 1) * curve_points / (2 * table.size)
-    step = areas.partition_point(before => before <= area) - 1
-    fraction = F32(area - areas[step]) / F32(areas[step + 1] - areas[step])
-    table[index] = (F32(step - step_count / 2) + fraction) / F32(steps_per_deviation)
-  }
-
-  table
-}
+// The inverse of `areas`: for a rough point, how many 4,096ths of a deviation it is from the mean.
+const quantiles: [i16; rough_count + 1] = arrays.filled_by(rough_point => {
+  area = (2 * min(rough_point, rough_count - 1) + 1) * curve_points / (2 * rough_count)
+  step = areas.partition_point(before => before <= area) - 1
+  per_step = 4096 / steps_per_deviation
+  i16(per_step * (step - step_count / 2) + per_step * (area - areas[step]) / steps[step].1)
+})
 
 // However the curve was placed, every count has an interval of its own to be coded by.
 pub proof fn every_count_has_room(curve: Curve, count: Coarse) {

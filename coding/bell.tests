@@ -87,3 +87,19 @@ test "intervals that are worked out side by side are the curve's" (seed: u32) {
     }
   }
 }
+
+test "a guess is nearly always right, and reads just what `get` would" (seed: u32) {
+  var rng = random.new(seed), misses = 0
+  var reader = Reader.new(List.filled_by(1000, _ => u8(rng.below(255))))
+  for _ in 0..200 {
+    limit = 1 + rng.below((2 << rng.below(slice_bits)) - 1)
+    forecast = Forecast { mean: F32(F64(limit) * rng.float()), variance: F32(rng.below(50)), limit }
+    var quick = copy reader
+    guessed = try_get(edit quick, Placement.new(forecast.mean, forecast.variance), limit)
+    if guessed is none { expect quick == reader }
+    count = get(edit reader, forecast)
+    if guessed is none { misses += 1 } else { expect guessed == count and quick == reader }
+  }
+
+  expect misses < 20
+}

@@ -30,7 +30,9 @@ pub fn Load.put(edit self, edit writer: Writer, total: Count) {
 
 pub fn Load.get(edit self, edit reader: Reader) -> Count fails Invalid {
   forecast = @forecast()
-  var total = bell.get(edit reader, forecast)
+  placement = bell.Placement.new(forecast.mean, forecast.variance)
+  var total =
+    bell.try_get(edit reader, placement, forecast.limit) else bell.get(edit reader, forecast)
   if total == forecast.limit { total = reader.get_bits(reader.get_bits(6)) }
   @learn(total)
   total

@@ -134,21 +134,45 @@ pub inline fn Reader.point(self) -> Point fails Invalid {
   Int(point)
 }
 
-// Whether `point()` is at least `edge`, which takes no division.
-pub inline fn Reader.is_at_least(self, edge: Point) -> Bool {
-  @offset >= (@range >> point_bits) * u64(edge)
-}
+// A rough point is about the top 11 bits of `point()`, and is quicker to find. It's from 0 up to
+// and including this.
+pub const rough_count = 1 << 11
+
+pub inline fn Reader.rough_point(self) -> Int { u32(@offset >> 32) / u32(@range >> (32 + 11)) }
 
 // Moves past the symbol that owns the points start..end, which have to include `point()`.
 pub inline fn Reader.consume(edit self, start: Edge, end: Edge) fails Invalid {
   require start < end
 
   unit = @range >> point_bits
-  range = unit * u64(end - start)
+  @narrow(@offset - unit * u64(start), unit * u64(end - start))
+}
+
+// Moves past the symbol that owns `width` points from `start`, or returns false if it isn't next.
+pub inline fn Reader.try_consume(edit self, start: u32, width: u32) -> Bool fails Invalid {
+  // An input that's below the interval wraps to far above it.
+  unit = @range >> point_bits
+  offset = @offset -% unit * start
+  if offset >= unit * width { return false }
+  @narrow(offset, unit * width)
+  true
+}
+
+// Reads one of two symbols, and returns whether it's the one that owns the points from `edge` up.
+pub inline fn Reader.get_side(edit self, edge: u32) -> Bool fails Invalid {
+  unit = @range >> point_bits
+  below = unit * edge
+  is_above = @offset >= below
+  offset = if is_above { @offset -% below } else { @offset }
+  range = if is_above { (unit << point_bits) - below } else { below }
+  @narrow(offset, range)
+  is_above
+}
+
+inline fn Reader.narrow(edit self, offset: u64, range: u64) fails Invalid {
+  if offset >= range { fail Invalid {} }
   shift = settled_bits(range)
   following = @bytes.be64(@next) else fail Invalid {}
-  offset = @offset - unit * u64(start)
-  if offset >= range { fail Invalid {} }
   @offset = (offset <<% shift) | (following >> 1 >> (63 - shift))
   @range = range <<% shift
   @next += shift / 8

@@ -1,5 +1,11 @@
 import random
 
+fn is_at_least(take reader: Reader, edge: Point) -> Bool { reader.get_side(u32(edge)) }
+
+fn would_consume(take reader: Reader, start: Point, end: Edge) -> Bool {
+  reader.try_consume(u32(start), u32(end - start))
+}
+
 // Writes each interval, checks that they all read back, and returns the bytes.
 fn round_trip(intervals: [(Edge, Edge)]) -> List<u8> {
   var writer = Writer.new()
@@ -9,7 +15,11 @@ fn round_trip(intervals: [(Edge, Edge)]) -> List<u8> {
   var reader = Reader.new(bytes)
   for (start, end) in intervals {
     expect start <= reader.point() < end
-    expect reader.is_at_least(start) and (end == point_count or not reader.is_at_least(end))
+    expect (reader.rough_point() - reader.point() * rough_count / point_count).abs() <= 1
+    expect is_at_least(reader, start) and (end == point_count or not is_at_least(reader, end))
+    expect start == 0 or not would_consume(reader, 0, start)
+    expect end == point_count or not would_consume(reader, end, point_count)
+    expect end - start == point_count or would_consume(reader, start, end)
     reader.consume(start, end)
   }
 
@@ -62,6 +72,6 @@ test "reading past the end fails" {
 
 test "input above every interval fails, even if no point is asked for" {
   var reader = Reader.new(List.filled(8, u8(0xff)))
-  expect reader.is_at_least(point_count / 2)
+  expect reader.get_side(point_count / 2) fails Invalid {}
   expect reader.consume(point_count / 2, point_count) fails Invalid {}
 }

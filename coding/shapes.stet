@@ -6,13 +6,13 @@
 
 import hint
 import ./batch { Batch, Beliefs, lane_count }
-import ./bell { Intervals }
+import ./bell { Intervals, Placement }
 import ./belief { Belief, rough_log2 }
 import ./histogram { BucketCount, Count, Histogram }
 import ./odds { Odds }
 import ./range_coder { Invalid, Reader, Writer, point_count }
-import ./store { Store, max_learned }
-import ./tree { Range }
+import ./store { Slot, Store, max_learned }
+import ./tree { Range, Span }
 
 const rank_count = max_learned + 1
 
@@ -90,42 +90,54 @@ fn Shapes.put_singly(edit self, edit writer: Writer, ranges: [Range]) {
 }
 
 // Reads which shape a histogram uses, and then its splits.
+//
+// Each split's curve is placed before the split ahead of it is read, where that's possible, so that
+// the processor can work on both at once.
 pub inline fn Shapes.get(edit self, edit reader: Reader, total: Count) -> Histogram fails Invalid {
   tested claim before get_split(total: count) { count > 0 }
 
   rank = @rank_odds.get(edit reader)
   if rank > 0 or @store.learned_count == 0 { @store.promote(rank) }
-  var batch = Batch {}
-  histogram = tree.join(@bucket_count, total, (node, count) => {
-    if batch.size == lane_count {
-      @learn(batch)
-      batch.size = 0
-    }
-
-    slot = @store.slot_of(node)
+  var batch = Batch {}, upcoming: (Slot, Placement)? = none
+  histogram = tree.join(@bucket_count, total, (span, next) => {
+    (slot, placement) = upcoming else @prepare(span)
+    upcoming = if next is some(known) { @prepare(known) } else { none }
     belief = @store.belief(slot)
-    lower = get_split(edit reader, belief, count)
-    batch.set(batch.size, slot, belief, count, lower)
-    batch.size += 1
+    lower = get_split(edit reader, belief, placement, span.total)
+
+    lane = batch.size % lane_count
+    batch.set(lane, slot, belief, span.total, lower)
+    batch.size = lane + 1
+    if batch.size == lane_count { @learn(batch) }
     lower
   })
 
-  @learn(batch)
+  if batch.size < lane_count { @learn(batch) }
   histogram
+}
+
+inline fn Shapes.prepare(edit self, span: Span) -> (Slot, Placement) {
+  slot = @store.slot_of(span.node)
+  belief = @store.belief(slot)
+  (slot, Placement.new(belief.mean(F32(span.total)), belief.variance(F32(span.total))))
+}
+
+// Reads how many of a split's requests are in its lower half.
+inline fn get_split(
+  edit reader: Reader,
+  belief: Belief,
+  placement: Placement,
+  total: Count,
+) -> Count fails Invalid {
+  if total == 1 { return Int(reader.get_side(belief.lone_edge())) }
+  if bell.try_get(edit reader, placement, total) is some(lower) { return lower }
+  hint.cold_path()
+  bell.get(edit reader, belief.forecast(total))
 }
 
 simd fn Shapes.learn(edit self, batch: Batch) {
   hint.no_inline()
   @store.learn(batch)
-}
-
-// Reads how many of a split's requests are in its lower half.
-inline fn get_split(edit reader: Reader, belief: Belief, total: Count) -> Count fails Invalid {
-  if total != 1 { return bell.get(edit reader, belief.forecast(total)) }
-  edge = Int(belief.lone_edge())
-  lower = Int(reader.is_at_least(edge))
-  reader.consume(edge * lower, edge + (point_count - edge) * lower)
-  lower
 }
 
 // Returns the position of the lowest cost, and the first of those if there's a tie.

@@ -7,6 +7,7 @@
 // The ranges in a level differ in size by one at most. So the last level is made of *cells*, which
 // have one bucket or a pair, and every range above it is cut.
 
+import hint
 import ./histogram { BucketCount, Count, Entry, Histogram }
 
 // Numbers the ranges in the order that they're cut. The whole range is 1, and the halves of n are
@@ -104,16 +105,18 @@ pub inline fn ranges_of(histogram: Histogram) -> List<Range> {
 }
 
 // The buckets first..=last, which hold `total` requests.
-data Span { node: Node, first: u16, last: u16, total: Count }
+pub data Span { total: Count, node: u32, first: u16, last: u16 }
 
-// Builds the histogram of `total` requests. `lower_of` is given each split's node and total, and
-// returns how many of those are in the lower half.
+const no_span = Span { total: 0, node: 0, first: 0, last: 0 }
+
+// Builds the histogram of `total` requests. `lower_of` is given each split's span, and returns how
+// many of its requests are in the lower half. It's also shown the next one, if that's known yet.
 //
-// Both halves are stored, and an empty one is then dropped. A branch would be mispredicted.
+// What may not be needed is stored anyway, and then overwritten. A branch would be mispredicted.
 pub inline fn join<E>(
   bucket_count: BucketCount,
   total: Count,
-  lower_of: fn(Node, Count) -> Count fails E,
+  lower_of: fn(Span, Span?) -> Count fails E,
 ) -> Histogram fails E {
   require total > 0
 
@@ -121,31 +124,53 @@ pub inline fn join<E>(
     result.total == total and result.bucket_count == bucket_count
   }
 
-  var queue = List<Span>(), head: Size = 0
-  queue.reserve(128)
-  queue.push(Span { node: 1, first: 0, last: u16(bucket_count - 1), total })
+  var queue = List.filled(64, no_span), head: Size = 0, tail: Size = 1
+  queue[0] = Span { total, node: 1, first: 0, last: u16(bucket_count - 1) }
   first_cell = 1 << cell_depth(bucket_count)
   while queue[head].node < first_cell {
     span = queue[head]
     head += 1
-    lower = lower_of(span.node, span.total)
+    has_next = head < tail and queue[head].node < first_cell
+    lower = lower_of(span, if has_next { queue[head] } else { none })
     upper = span.total - lower
+    if tail + 2 > queue.size { (head, tail) = make_room(edit queue, head, tail) }
     middle = u16((Int(span.first) + Int(span.last) + 1) / 2)
-    queue.push(Span { node: 2 * span.node, first: span.first, last: middle - 1, total: lower })
-    queue.truncate(queue.size - Int(lower == 0))
-    queue.push(Span { node: 2 * span.node + 1, first: middle, last: span.last, total: upper })
-    queue.truncate(queue.size - Int(upper == 0))
+    queue[tail] = Span { total: lower, node: 2 * span.node, first: span.first, last: middle - 1 }
+    tail += Int(lower > 0)
+    queue[tail] = Span { total: upper, node: 2 * span.node + 1, first: middle, last: span.last }
+    tail += Int(upper > 0)
   }
 
-  var entries = List<Entry>()
-  entries.reserve(2 * (queue.size - head))
-  for cell in queue[head..] {
-    lower = if cell.first == cell.last { 0 } else { lower_of(cell.node, cell.total) }
-    entries.push(Entry { bucket: cell.first, count: lower })
-    entries.truncate(entries.size - Int(lower == 0))
-    entries.push(Entry { bucket: cell.last, count: cell.total - lower })
-    entries.truncate(entries.size - Int(lower == cell.total))
+  cells = queue[head..tail]
+  var pairs = List.filled(cells.size + 1, no_span), pair_count: Size = 0
+  for cell in cells {
+    pairs[pair_count] = cell
+    pair_count += Int(cell.first != cell.last)
   }
 
+  for at in 0..pair_count {
+    pairs[at].total = lower_of(pairs[at], if at + 1 < pair_count { pairs[at + 1] } else { none })
+  }
+
+  var entries = List.filled(cells.size + pair_count + 1, Entry { bucket: 0, count: 0 })
+  var size: Size = 0, pair: Size = 0
+  for cell in cells {
+    lower = pairs[pair].total * Int(cell.first != cell.last)
+    pair += Int(cell.first != cell.last)
+    entries[size] = Entry { bucket: cell.first, count: lower }
+    size += Int(lower > 0)
+    entries[size] = Entry { bucket: cell.last, count: cell.total - lower }
+    size += Int(lower < cell.total)
+  }
+
+  entries.truncate(size)
   Histogram.of_entries(bucket_count, total, entries)
+}
+
+// Moves the spans that are waiting to the front of the queue, and returns where they are.
+inline fn make_room(edit queue: List<Span>, head: Size, tail: Size) -> (Size, Size) {
+  hint.cold_path()
+  queue.copy_items(head, 0, tail - head)
+  queue.grow_to(2 * (tail - head) + 2, no_span)
+  (0, tail - head)
 }

@@ -19,11 +19,15 @@ fn check(counts: [Int]) {
   if histogram.total == 0 { return }
 
   var asked = 0
-  joined = join(counts.size, histogram.total, (node, total) => {
-    next = splits[asked]
+  joined = join(counts.size, histogram.total, (span, next) => {
+    expected = splits[asked]
     asked += 1
-    expect node == next.node and total == next.total
-    next.lower
+    expect span.node == expected.node and span.total == expected.total
+    if next is some(shown) {
+      expect shown.node == splits[asked].node and shown.total == splits[asked].total
+    }
+
+    expected.lower
   })
 
   expect joined == histogram and asked == splits.size

@@ -1,5 +1,7 @@
 // A histogram that stores only its occupied buckets.
 
+import masks
+
 // The stream's header has 16 bits for the number of buckets.
 pub const max_bucket_count = 1 << 16
 
@@ -46,12 +48,37 @@ pub fn Histogram.new(bucket_count: BucketCount) -> Histogram {
 }
 
 // Returns the histogram that has a bucket for each of these counts.
-pub fn Histogram.of_counts(counts: [Int]) -> Histogram fails BadCount {
+pub simd fn Histogram.of_counts(counts: [Int]) -> Histogram fails BadCount {
   require 1 <= counts.size <= max_bucket_count
 
-  var histogram = Histogram.new(counts.size)
-  for bucket, count in counts { histogram.add(bucket, count) }
-  histogram
+  var entries = List<Entry>(), total = 0
+  for start in 0..counts.size by 64 {
+    var occupied = occupied_at(counts, start)
+    entries.reserve(occupied.count_ones())
+    while occupied != 0 {
+      bucket = start + masks.first_set_bit(occupied)
+      occupied = masks.clear_first_set_bit(occupied)
+      count = counts[bucket]
+      if count < 0 { fail :negative(count) }
+      total = total.checked_add(count) else fail :total_too_large
+      entries.push(Entry { bucket, count })
+    }
+  }
+
+  Histogram { bucket_count: counts.size, total, entries }
+}
+
+// Returns a bit for each of the 64 counts from `start` that isn't 0.
+inline fn occupied_at(counts: [Int], start: Size) -> u64 {
+  if start + 64 <= counts.size { return masks.bitmask_x64(lane => counts[start + lane] != 0) }
+  if counts.size >= 64 {
+    last = counts.size - 64
+    return masks.bitmask_x64(lane => counts[last + lane] != 0) >> (start - last)
+  }
+
+  var occupied: u64 = 0
+  for lane, count in counts { occupied |= u64(Int(count != 0)) << lane }
+  occupied
 }
 
 // Returns the histogram whose occupied buckets are these.

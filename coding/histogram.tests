@@ -26,3 +26,26 @@ test "the total can be the largest Int" {
   expect Histogram.of_counts([Int.max_value() - 1, 1]).total == Int.max_value()
   expect Histogram.of_counts([Int.max_value(), 1]) fails :total_too_large
 }
+
+test "a list of any length agrees with adding its counts one at a time" (
+  size: u8,
+  changes: [(u8, Int)],
+) {
+  var counts = List.filled(1 + Int(size), 0)
+  for (place, count) in changes { counts[Int(place) % counts.size] = count }
+  for list in [counts, counts.map(count => count & 0xffff), counts.map(count => (count & 1) ^ 1)] {
+    var expected = Histogram.new(list.size), refusal: BadCount? = none
+    {
+      for bucket, count in list { expected.add(bucket, count) }
+    } catch e {
+      refusal = e
+    }
+
+    found = Histogram.of_counts(list) catch e {
+      expect e == refusal
+      continue
+    }
+
+    expect refusal is none and found == expected
+  }
+}

@@ -104,7 +104,10 @@ pub fn Decoder.new(
 }
 
 // Takes the stream's next bytes, which may be cut anywhere.
-pub fn Decoder.push(edit self, bytes: [u8]) { @frames.push(bytes) }
+pub fn Decoder.push(edit self, bytes: [u8]) {
+  if not bytes.is_empty() { @model.prefetch() }
+  @frames.push(bytes)
+}
 
 // Returns the next histogram, or none if more bytes are needed. Each histogram depends on all of
 // those before it, so once this has failed, it always fails.

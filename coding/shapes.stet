@@ -28,8 +28,12 @@ pub fn Shapes.new(bucket_count: BucketCount) -> Shapes {
   Shapes { bucket_count, rank_odds: Odds.new(), store: Store.new(bucket_count) }
 }
 
+// Starts to load the shape that a reader will probably need.
+pub inline fn Shapes.prefetch_first(self) { @store.prefetch(1) }
+
 // Writes which rank's shape is cheapest for a histogram, and then its splits. Returns that rank.
 pub inline fn Shapes.put(edit self, edit writer: Writer, histogram: Histogram) -> Rank {
+  @store.prefetch(max_learned)
   ranges = tree.ranges_of(histogram)
   var batches = @batches_of(ranges)
   rank = cheapest(@estimate_costs(batches))

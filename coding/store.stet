@@ -31,6 +31,18 @@ pub fn Store.new(bucket_count: BucketCount) -> Store {
   store
 }
 
+// In a fleet, a stream's memory has left the cache by its next turn, and waiting for it a line at a
+// time takes as long as coding does. So a coder asks ahead for the first few shapes, as far as this
+// node and this slot, which is all of them for up to 512 buckets.
+const prefetch_limit = 512
+
+pub inline fn Store.prefetch(self, shape_count: Size) {
+  for node in 0..min(@slots.size, prefetch_limit) by 32 { @slots.prefetch(node) }
+  for shape in @shapes[..min(shape_count, @learned_count)] {
+    for slot in 0..min(shape.size, prefetch_limit) by 5 { shape.prefetch(slot) }
+  }
+}
+
 // Returns a node's slot. If it has none, it's given one, unless it doesn't need one.
 pub inline fn Store.slot_of(edit self, node: Int, is_needed: Bool = true) -> Slot {
   slot = @slots[node]

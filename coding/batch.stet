@@ -48,18 +48,15 @@ pub inline fn Batch.set(
   @beliefs.set(lane, belief)
 }
 
-// Adds what the splits would cost under some beliefs. They're added in order, since another order
-// would round differently, and could choose another shape.
-pub inline fn Batch.add_costs(self, beliefs: Beliefs, edit bits: F32) {
+// Returns what each split would cost under some beliefs, and 0 for the lanes that aren't in use.
+pub inline fn Batch.costs(self, beliefs: Beliefs) -> Lanes {
   var costs = [F32(0); lane_count]
   for lane in 0..lane_count {
     cost = beliefs.get(lane).cost(@totals[lane], @lowers[lane])
     costs[lane] = if i32(lane) < i32(@size) { cost } else { 0.0 }
   }
 
-  var sum = bits
-  for lane in 0..lane_count { sum += costs[lane] }
-  bits = sum
+  costs
 }
 
 // Returns the interval that codes each split. The totals have to be below `bell.small_limit`.

@@ -5,7 +5,7 @@
 // condition, while the stalest shape is wiped to take its place.
 
 import hint
-import ./batch { Batch, Beliefs, lane_count }
+import ./batch { Batch, Beliefs, Lanes, lane_count }
 import ./bell { Intervals, Placement }
 import ./belief { Belief, rough_log2 }
 import ./histogram { BucketCount, Count, Histogram }
@@ -36,7 +36,7 @@ pub inline fn Shapes.put(edit self, edit writer: Writer, histogram: Histogram) -
   @store.prefetch(max_learned)
   ranges = tree.ranges_of(histogram)
   var batches = @batches_of(ranges)
-  rank = cheapest(@estimate_costs(batches))
+  rank = if @is_first_clearly_cheapest(batches) { 0 } else { cheapest(@estimate_costs(batches)) }
   @rank_odds.put(edit writer, rank)
   if rank > 0 or @store.learned_count == 0 {
     @store.promote(rank)
@@ -48,13 +48,14 @@ pub inline fn Shapes.put(edit self, edit writer: Writer, histogram: Histogram) -
   if histogram.total < bell.small_limit {
     for batch in batches {
       Intervals { starts, widths } = batch.intervals()
+      @store.learn(batch)
       writer.put_each(batch.size, lane => (u64(starts[lane]), u64(widths[lane])))
     }
   } else {
     @put_singly(edit writer, ranges)
+    for batch in batches { @learn(batch) }
   }
 
-  for batch in batches { @store.learn(batch) }
   rank
 }
 
@@ -144,6 +145,58 @@ simd fn Shapes.learn(edit self, batch: Batch) {
   @store.learn(batch)
 }
 
+// The first rank is nearly always the cheapest by far, and then it's enough to add up the costs of
+// `estimate_costs` in whatever order is quickest.
+inline fn Shapes.is_first_clearly_cheapest(self, batches: [Batch]) -> Bool {
+  var first = [F32(0); lane_count], blanks = [F32(0); lane_count]
+  for batch in batches {
+    first = plus(first, batch.costs(batch.beliefs))
+    blanks = plus(blanks, batch.costs(Beliefs {}))
+  }
+
+  var others = [sum(blanks); rank_count], beliefs = Beliefs {}
+  for rank in 1..@store.learned_count {
+    var bits = [F32(0); lane_count]
+    for batch in batches {
+      @store.look_up(rank, batch.slots[..batch.size], edit beliefs)
+      bits = plus(bits, batch.costs(beliefs))
+    }
+
+    others[rank] = sum(bits)
+  }
+
+  // In any order, n terms add up to within n / 2^24 of the sum of their sizes. No term is below -2,
+  // so that's at most 4n more than their sum. This allows twice what two such sums could differ by.
+  terms = F32((batches.size + 1) * lane_count)
+  error = terms / F32(1 << 22)
+  first_bits = sum(first)
+  most = first_bits + error * (first_bits + 4.0 * terms) - @name_discount(0)
+  var is_close = 0
+  for rank in 0..rank_count {
+    least = others[rank] - error * (others[rank] + 4.0 * terms) - @name_discount(rank)
+    is_close |= Int(least <= most) << rank
+  }
+
+  is_close <= 1
+}
+
+inline fn Shapes.name_discount(self, rank: Rank) -> F32 {
+  rough_log2(F32(i32(@rank_odds.weights[rank])))
+}
+
+inline fn plus(a: Lanes, b: Lanes) -> Lanes {
+  var sums = a
+  for lane in 0..lane_count { sums[lane] += b[lane] }
+  sums
+}
+
+inline fn sum(lanes: Lanes) -> F32 {
+  var halves = [F32(0); 8], quarters = [F32(0); 4]
+  for lane in 0..8 { halves[lane] = lanes[lane] + lanes[lane + 8] }
+  for lane in 0..4 { quarters[lane] = halves[lane] + halves[lane + 4] }
+  (quarters[0] + quarters[2]) + (quarters[1] + quarters[3])
+}
+
 // Returns the position of the lowest cost, and the first of those if there's a tie.
 fn cheapest(costs: [Int; rank_count]) -> Rank {
   claim every rank in 0..rank_count { costs[result] <= costs[rank] }
@@ -159,22 +212,21 @@ fn cheapest(costs: [Int; rank_count]) -> Rank {
 
 // Returns what it would cost to name each rank and code the splits with its shape, in 256ths of a
 // bit. The costs leave out an amount that's the same for all of them.
-inline fn Shapes.estimate_costs(self, batches: [Batch]) -> [Int; rank_count] {
+simd fn Shapes.estimate_costs(self, batches: [Batch]) -> [Int; rank_count] {
+  hint.no_inline()
   var bits = [F32(0); rank_count], blank_bits = F32(0), beliefs = Beliefs {}
   for batch in batches {
-    batch.add_costs(Beliefs {}, edit blank_bits)
-    batch.add_costs(batch.beliefs, edit bits[0])
-    for rank in 1..@store.learned_count {
+    for cost in batch.costs(Beliefs {}) { blank_bits += cost }
+    for rank in 0..@store.learned_count {
       @store.look_up(rank, batch.slots[..batch.size], edit beliefs)
-      batch.add_costs(beliefs, edit bits[rank])
+      for cost in batch.costs(beliefs) { bits[rank] += cost }
     }
   }
 
   var costs = [0; rank_count]
   for rank in 0..rank_count {
     splits_bits = if rank < @store.learned_count { bits[rank] } else { blank_bits }
-    costs[rank] =
-      (256.0 * (splits_bits - rough_log2(F32(@rank_odds.weights[rank])))).to_int_clamped()
+    costs[rank] = (256.0 * (splits_bits - @name_discount(rank))).to_int_clamped()
   }
 
   costs

@@ -72,3 +72,17 @@ test "the shape that's chosen is within a byte of the best one" {
     }
   }
 }
+
+test "the quick check only passes a first rank that's the cheapest, and nearly always does" {
+  var rng = random.new(3), shapes = Shapes.new(bucket_count), writer = Writer.new(), missed = 0
+  for _ in 0..400 {
+    sent = around([30, 31, 33, 40, 200][rng.below(5)], edit rng)
+    batches = shapes.batches_of(tree.ranges_of(sent))
+    is_clear = shapes.is_first_clearly_cheapest(batches)
+    rank = cheapest(shapes.estimate_costs(batches))
+    expect shapes.put(edit writer, sent) == rank
+    missed += Int(rank == 0 and not is_clear)
+  }
+
+  expect missed <= 4
+}

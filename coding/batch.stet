@@ -71,10 +71,8 @@ pub inline fn Batch.intervals(self) -> Intervals<lane_count> {
   for lane in 0..lane_count {
     edge = @beliefs.get(lane).lone_edge()
     (is_lone, is_upper) = (@totals[lane] == 1.0, @lowers[lane] == 0.0)
-    lone_start = if is_upper { 0 } else { edge }
-    lone_width = if is_upper { edge } else { 0 -% edge }
-    found.starts[lane] = if is_lone { lone_start } else { found.starts[lane] }
-    found.widths[lane] = if is_lone { lone_width } else { found.widths[lane] }
+    found.starts.set_if(is_lone, lane, if is_upper { 0 } else { edge })
+    found.ends.set_if(is_lone, lane, if is_upper { edge } else { 0 })
   }
 
   found

@@ -177,10 +177,32 @@ inline fn area_before(position: Position) -> Int {
   Int(areas[step]) + (((Int(areas[step + 1]) - Int(areas[step])) * (position & 0xffff)) >> 16)
 }
 
-pub data Intervals<n> { starts: [u32; n], widths: [u32; n] }
+// An edge for each lane, as the area before a position in the table plus some more points. Looking
+// those up is left to the range coder's loop, which has time to spare.
+pub data Edges<n> { positions: [u32; n] = [0; n], extras: [u32; n] = [0; n] }
+
+// Points wrap at 2^32, so the last interval ends at 0.
+inline fn Edges.get(self, lane: Size) -> u32 {
+  area_at(u64(@positions[lane]) << (fraction_bits - 16)) +% @extras[lane]
+}
+
+// Moves a lane's edge to a point if `is_wanted`, in a way that a vector can.
+pub inline fn Edges.set_if(edit self, is_wanted: Bool, lane: Size, point: u32) {
+  @positions[lane] = if is_wanted { 0 } else { @positions[lane] }
+  @extras[lane] = if is_wanted { point } else { @extras[lane] }
+}
+
+pub data Intervals<n> { starts: Edges<n>, ends: Edges<n> }
+
+// Returns a lane's first point, and how many points it has.
+pub inline fn Intervals.get(self, lane: Size) -> (u64, u64) {
+  start = @starts.get(lane)
+  (u64(start), u64(@ends.get(lane) -% start))
+}
 
 // Returns the interval that `put` would write for each of n counts, all worked out at once. The
-// counts and their limits are whole numbers, and the limits are from 1 up to `small_limit`.
+// forecasts have to be as `try_get` says. The counts and their limits are whole numbers, and the
+// limits are from 1 up to `small_limit`.
 //
 // Vectors can't multiply 64-bit integers, so the positions are found in F64s. They're exact
 // wherever they're inside the table.
@@ -190,28 +212,24 @@ pub inline fn intervals<n>(
   limits: [F32; n],
   counts: [F32; n],
 ) -> Intervals<n> {
-  var lefts = [u32(0); n], rights = [u32(0); n]
+  var starts = Edges<n> {}, ends = Edges<n> {}
   for lane in 0..n {
     Placement { stride, shift, .. } = Placement.new(means[lane], variances[lane])
     left = F64(middle_position) - F64(shift.trunc()) + F64(counts[lane]) * F64(stride.trunc())
-    lefts[lane] = to_position(left)
-    rights[lane] = to_position(left + F64(stride.trunc()))
+    starts.positions[lane] = to_position(left)
+    ends.positions[lane] = to_position(left + F64(stride.trunc()))
   }
 
-  before_lefts = areas_before(lefts)
-  before_rights = areas_before(rights)
-  var found = Intervals { starts: [u32(0); n], widths: [u32(0); n] }
   for lane in 0..n {
-    // A slice is 2^slice_bits over the power of two that's above the limit.
+    // This is `slice_for`, from the limit's exponent.
     slice = F32.from_bits(((253 + slice_bits) << 23) -% (limits[lane].bits() & 0x7f80_0000))
-    before_left = before_lefts[lane] +% to_u32(counts[lane] * slice)
-    before_right = before_rights[lane] +% to_u32((counts[lane] + 1.0) * slice)
-    start = if counts[lane] == 0.0 { 0 } else { before_left }
-    end = if counts[lane] == limits[lane] { u32.wrap(point_count) } else { before_right }
-    (found.starts[lane], found.widths[lane]) = (start, end -% start)
+    starts.extras[lane] = to_u32(counts[lane] * slice)
+    ends.extras[lane] = to_u32((counts[lane] + 1.0) * slice)
+    starts.set_if(counts[lane] == 0.0, lane, 0)
+    ends.set_if(counts[lane] == limits[lane], lane, 0)
   }
 
-  found
+  Intervals { starts, ends }
 }
 
 inline fn to_position(exact: F64) -> u32 {
@@ -219,23 +237,6 @@ inline fn to_position(exact: F64) -> u32 {
 }
 
 inline fn to_u32(whole: F32) -> u32 { u32(whole.to_int_clamped(0, 1 << slice_bits)) }
-
-// `area_before` in 32 bits, for which the rise over a step is multiplied in two parts.
-inline fn areas_before<n>(positions: [u32; n]) -> [u32; n] {
-  var lows = [u32(0); n], highs = [u32(0); n], found = [u32(0); n]
-  for lane in 0..n {
-    step = Int(positions[lane] >> 16) % step_count
-    (lows[lane], highs[lane]) = (areas[step], areas[step + 1])
-  }
-
-  for lane in 0..n {
-    rise = highs[lane] -% lows[lane]
-    part = positions[lane] & 0xffff
-    found[lane] = lows[lane] +% (rise >> 16) *% part +% (((rise & 0xffff) *% part) >> 16)
-  }
-
-  found
-}
 
 inline fn Curve.get(self, edit reader: Reader) -> Coarse fails Invalid {
   point = reader.point()

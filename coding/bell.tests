@@ -82,8 +82,8 @@ test "intervals that are worked out side by side are the curve's" (seed: u32) {
     found = intervals([mean; 4], [variance; 4], [F32(limit); 4], arrays.map(counts, n => F32(n)))
     curve = Curve.new(Forecast { mean, variance, limit })
     for lane, count in counts {
-      expect found.starts[lane] == curve.edge(count)
-      expect found.widths[lane] == curve.edge(count + 1) - curve.edge(count)
+      (start, width) = found.get(lane)
+      expect start == curve.edge(count) and start + width == curve.edge(count + 1)
     }
   }
 }

@@ -6,7 +6,7 @@
 
 import hint
 import ./batch { Batch, Beliefs, Lanes, lane_count }
-import ./bell { Intervals, Placement }
+import ./bell { Placement }
 import ./belief { Belief, rough_log2 }
 import ./histogram { BucketCount, Count, Histogram }
 import ./odds { Odds }
@@ -47,9 +47,9 @@ pub inline fn Shapes.put(edit self, edit writer: Writer, histogram: Histogram) -
 
   if histogram.total < bell.small_limit {
     for batch in batches {
-      Intervals { starts, widths } = batch.intervals()
+      intervals = batch.intervals()
       @store.learn(batch)
-      writer.put_each(batch.size, lane => (u64(starts[lane]), u64(widths[lane])))
+      writer.put_each(batch.size, lane => intervals.get(lane))
     }
   } else {
     @put_singly(edit writer, ranges)

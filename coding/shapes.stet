@@ -12,7 +12,7 @@ import ./histogram { BucketCount, Count, Histogram }
 import ./odds { Odds }
 import ./range_coder { Invalid, Reader, Writer, point_count }
 import ./store { Slot, Store, max_learned }
-import ./tree { Range, Span }
+import ./tree { Span }
 
 const rank_count = max_learned + 1
 
@@ -34,8 +34,7 @@ pub inline fn Shapes.prefetch_first(self) { @store.prefetch(1) }
 // Writes which rank's shape is cheapest for a histogram, and then its splits. Returns that rank.
 pub inline fn Shapes.put(edit self, edit writer: Writer, histogram: Histogram) -> Rank {
   @store.prefetch(max_learned)
-  ranges = tree.ranges_of(histogram)
-  var batches = @batches_of(ranges)
+  var batches = @batches_of(histogram)
   rank = if @is_first_clearly_cheapest(batches) { 0 } else { cheapest(@estimate_costs(batches)) }
   @rank_odds.put(edit writer, rank)
   if rank > 0 or @store.learned_count == 0 {
@@ -46,34 +45,34 @@ pub inline fn Shapes.put(edit self, edit writer: Writer, histogram: Histogram) -
   }
 
   if histogram.total < bell.small_limit {
-    for batch in batches {
+    for batch in reverse batches {
       intervals = batch.intervals()
       @store.learn(batch)
-      writer.put_each(batch.size, lane => intervals.get(lane))
+      writer.put_each(batch.size, at => intervals.get(batch.size - 1 - at))
     }
   } else {
-    @put_singly(edit writer, ranges)
+    @put_singly(edit writer, histogram)
     for batch in batches { @learn(batch) }
   }
 
   rank
 }
 
-// Returns the splits in order, with the first shape's beliefs. A range that isn't a split is stored
-// too, and then overwritten.
-inline fn Shapes.batches_of(edit self, ranges: [Range]) -> List<Batch> {
-  var batches = List.filled(ranges.size.ceil_div(lane_count), Batch {}), size: Size = 0
-  for range in reverse ranges {
-    slot = @store.slot_of(range.node, range.is_split())
-    batches[size / lane_count].set(
-      size % lane_count,
-      slot,
-      @store.belief(slot),
-      range.total,
-      range.lower,
-    )
-    size += Int(range.is_split())
-  }
+// Returns a histogram's splits from the last to the first, with the first shape's beliefs. A range
+// that isn't a split is stored too, and then overwritten.
+inline fn Shapes.batches_of(edit self, histogram: Histogram) -> List<Batch> {
+  var batches = List.filled(2 + histogram.entries.size / 12, Batch {}), size: Size = 0
+  tree.visit_backward(histogram, range => {
+    slot = @store.slot_of(range.node, range.is_split)
+    if size / lane_count >= batches.size {
+      hint.cold_path()
+      batches.push(Batch {})
+    }
+
+    edit batch = batches[size / lane_count]
+    batch.set(size % lane_count, slot, @store.belief(slot), range.total, range.lower)
+    size += Int(range.is_split)
+  })
 
   batches.truncate(size.ceil_div(lane_count))
   for at, edit batch in batches { batch.size = min(size - at * lane_count, lane_count) }
@@ -81,15 +80,14 @@ inline fn Shapes.batches_of(edit self, ranges: [Range]) -> List<Batch> {
 }
 
 // Writes splits with the first shape, however large their totals are.
-fn Shapes.put_singly(edit self, edit writer: Writer, ranges: [Range]) {
-  for range in reverse ranges {
-    if not range.is_split() { continue }
-    belief = @store.belief(@store.slot_of(range.node))
-    if range.total == 1 {
+fn Shapes.put_singly(edit self, edit writer: Writer, histogram: Histogram) {
+  for split in tree.splits_of(histogram) {
+    belief = @store.belief(@store.slot_of(split.node))
+    if split.total == 1 {
       edge = Int(belief.lone_edge())
-      writer.put(edge * range.lower, edge + (point_count - edge) * range.lower)
+      writer.put(edge * split.lower, edge + (point_count - edge) * split.lower)
     } else {
-      bell.put(edit writer, belief.forecast(range.total), range.lower)
+      bell.put(edit writer, belief.forecast(split.total), split.lower)
     }
   }
 }
@@ -212,14 +210,17 @@ fn cheapest(costs: [Int; rank_count]) -> Rank {
 
 // Returns what it would cost to name each rank and code the splits with its shape, in 256ths of a
 // bit. The costs leave out an amount that's the same for all of them.
+//
+// They're added up in the splits' order. Another would round differently, and could change a
+// choice.
 simd fn Shapes.estimate_costs(self, batches: [Batch]) -> [Int; rank_count] {
   hint.no_inline()
   var bits = [F32(0); rank_count], blank_bits = F32(0), beliefs = Beliefs {}
-  for batch in batches {
-    for cost in batch.costs(Beliefs {}) { blank_bits += cost }
+  for batch in reverse batches {
+    for cost in reverse batch.costs(Beliefs {}) { blank_bits += cost }
     for rank in 0..@store.learned_count {
       @store.look_up(rank, batch.slots[..batch.size], edit beliefs)
-      for cost in batch.costs(beliefs) { bits[rank] += cost }
+      for cost in reverse batch.costs(beliefs) { bits[rank] += cost }
     }
   }
 

@@ -57,7 +57,7 @@ fn true_size(take shapes: Shapes, rank: Rank, sent: Histogram) -> Size {
   var writer = Writer.new()
   shapes.rank_odds.put(edit writer, rank)
   shapes.store.promote(rank)
-  shapes.put_singly(edit writer, tree.ranges_of(sent))
+  shapes.put_singly(edit writer, sent)
   writer.finish().size
 }
 
@@ -77,7 +77,7 @@ test "the quick check only passes a first rank that's the cheapest, and nearly a
   var rng = random.new(3), shapes = Shapes.new(bucket_count), writer = Writer.new(), missed = 0
   for _ in 0..400 {
     sent = around([30, 31, 33, 40, 200][rng.below(5)], edit rng)
-    batches = shapes.batches_of(tree.ranges_of(sent))
+    batches = shapes.batches_of(sent)
     is_clear = shapes.is_first_clearly_cheapest(batches)
     rank = cheapest(shapes.estimate_costs(batches))
     expect shapes.put(edit writer, sent) == rank

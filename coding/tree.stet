@@ -12,13 +12,11 @@ import ./histogram { BucketCount, Count, Entry, Histogram }
 
 // Numbers the ranges in the order that they're cut. The whole range is 1, and the halves of n are
 // 2n and 2n + 1.
-pub type Node = u16
+pub type Node = Int
 
-// An occupied range, and how many of its requests are in its lower half. It's a split if it has two
-// halves, and not if it's a cell of one bucket.
-pub data Range { total: Count, lower: Count, node: u32, halves: u32 = 2 }
-
-pub inline fn Range.is_split(self) -> Bool { @halves == 2 }
+// An occupied range, and how many of its requests are in its lower half. Only a cell of one bucket
+// isn't a split.
+pub data Range { total: Count, lower: Count, node: Node, is_split: Bool = true }
 
 // Returns how many levels there are above the cells.
 inline fn cell_depth(bucket_count: BucketCount) -> Int { u64((bucket_count - 1) / 2).bit_width() }
@@ -63,45 +61,56 @@ inline fn places_of(entries: [Entry], bucket_count: BucketCount) -> List<Place> 
   places
 }
 
-// Returns a histogram's occupied ranges from the last to the first, since each total is the sum of
+// A range that's waiting to be added to its other half.
+data Half { total: Count, node: Int }
+
+// Visits a histogram's occupied ranges from the last to the first, since each total is the sum of
 // its halves'.
 //
 // Each pass of a loop takes one half or both. A branch on which would be mispredicted.
-pub inline fn ranges_of(histogram: Histogram) -> List<Range> {
-  tested claim every range in result { range.total > 0 }
-
+pub inline fn visit_backward(histogram: Histogram, visit: fn(Range)) {
   entries = histogram.entries[..]
   places = places_of(entries, histogram.bucket_count)
-  var ranges = List<Range>(), left = entries.size
-  ranges.reserve(2 * entries.size + 16)
+  var queue = List<Half>(), left = entries.size
+  queue.reserve(2 * entries.size + 16)
   while left > 0 {
     (place, count) = (places[left], entries[left - 1].count)
     has_both = place ^ places[left - 1] == 1
     other = entries[left - 1 - Int(has_both)].count * Int(has_both)
     lower = if place & 1 == 0 { count } else { other }
-    ranges.push(Range { total: count + other, lower, node: place >> 2, halves: place & 2 })
+    queue.push(Half { total: count + other, node: place >> 2 })
+    visit(Range { total: count + other, lower, node: place >> 2, is_split: place & 2 != 0 })
     left -= 1 + Int(has_both)
   }
 
-  var at: Size = 0
-  while at + 1 < ranges.size {
-    (half, next) = (ranges[at], ranges[at + 1])
+  var head: Size = 0
+  while head + 1 < queue.size {
+    (half, next) = (queue[head], queue[head + 1])
     has_both = half.node ^ next.node == 1
     other = next.total * Int(has_both)
     lower = if half.node & 1 == 0 { half.total } else { other }
-    ranges.push(Range { total: half.total + other, lower, node: half.node >> 1 })
-    at += 1 + Int(has_both)
+    queue.push(Half { total: half.total + other, node: half.node >> 1 })
+    visit(Range { total: half.total + other, lower, node: half.node >> 1 })
+    head += 1 + Int(has_both)
   }
 
   // From here up, one half has all of the requests.
-  var node = ranges.last()?.node else return ranges
+  var node = queue.last()?.node else return
   while node > 1 {
     lower = if node & 1 == 0 { histogram.total } else { 0 }
     node >>= 1
-    ranges.push(Range { total: histogram.total, lower, node })
+    visit(Range { total: histogram.total, lower, node })
   }
+}
 
-  ranges
+// Returns a histogram's splits, in order.
+pub fn splits_of(histogram: Histogram) -> List<Range> {
+  tested claim every split in result { split.total > 0 }
+
+  var splits = List<Range>()
+  visit_backward(histogram, range => if range.is_split { splits.push(range) })
+  splits.reverse()
+  splits
 }
 
 // The buckets first..=last, which hold `total` requests.

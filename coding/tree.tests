@@ -2,18 +2,14 @@
 fn plain_splits(counts: [Int], node: Int) -> List<Range> {
   if counts.size == 1 or counts.sum() == 0 { return [] }
   half = counts.size / 2
-  [Range { node: u32(node), total: counts.sum(), lower: counts[..half].sum() }]
+  [Range { node, total: counts.sum(), lower: counts[..half].sum() }]
     + plain_splits(counts[..half], 2 * node)
     + plain_splits(counts[half..], 2 * node + 1)
 }
 
-fn split(histogram: Histogram) -> List<Range> {
-  ranges_of(histogram).reversed().filter(range => range.is_split())
-}
-
 fn check(counts: [Int]) {
   histogram = Histogram.of_counts(counts)
-  splits = split(histogram)
+  splits = splits_of(histogram)
   expect splits == plain_splits(counts, 1).sorted_by(one => one.node)
   expect splits.all(one => one.node < node_count(counts.size))
   if histogram.total == 0 { return }
@@ -35,7 +31,7 @@ fn check(counts: [Int]) {
 
 test "the splits, worked by hand" {
   // The ranges are the buckets 0 to 4, 2 to 4, and 3 to 4.
-  expect split(Histogram.of_counts([0, 0, 3, 0, 4])) == [
+  expect splits_of(Histogram.of_counts([0, 0, 3, 0, 4])) == [
     Range { node: 1, total: 7, lower: 0 },
     Range { node: 3, total: 7, lower: 3 },
     Range { node: 7, total: 4, lower: 0 },
@@ -60,5 +56,5 @@ test "hundreds of buckets match the plain version" (extra: u8, additions: [(u16,
 test "one occupied bucket of 65,536 takes 16 splits" {
   var histogram = Histogram.new(65_536)
   histogram.add(each(0, 31_000, 65_535), 1000)
-  expect split(histogram).size == 16
+  expect splits_of(histogram).size == 16
 }

@@ -61,6 +61,7 @@ pub fn Encoder.add(edit self, next: Histogram) fails WrongBucketCount {
     fail WrongBucketCount { expected: @bucket_count, found: next.bucket_count }
   }
 
+  if next.total > 0 { @model.prefetch_to_put() }
   if edit @payload is some(writer) {
     @flags.put(edit writer, more_follow)
     @model.put(edit writer, next)
@@ -105,7 +106,7 @@ pub fn Decoder.new(
 
 // Takes the stream's next bytes, which may be cut anywhere.
 pub fn Decoder.push(edit self, bytes: [u8]) {
-  if not bytes.is_empty() { @model.prefetch() }
+  if not bytes.is_empty() { @model.prefetch_to_get() }
   @frames.push(bytes)
 }
 
@@ -132,7 +133,10 @@ pub fn Decoder.finish(take self) fails BadStream {
 }
 
 fn Decoder.read(edit self) -> Histogram? {
-  if @payload is none { @payload = Reader.new(try @frames.next()) }
+  if @payload is none {
+    @payload = Reader.new(try @frames.next(spare: range_coder.padding))
+  }
+
   edit reader = try @payload
   found = @model.get(edit reader)
   if @flags.get(edit reader) == frame_ends {

@@ -90,8 +90,9 @@ pub fn FrameReader.push(edit self, bytes: [u8]) {
   @buffer.extend(bytes)
 }
 
-// Returns the next frame's payload, or none if it hasn't all arrived.
-pub fn FrameReader.next(edit self) -> List<u8>? fails BadStream {
+// Returns the next frame's payload, or none if it hasn't all arrived. The list has room for `spare`
+// more bytes.
+pub fn FrameReader.next(edit self, spare: Size = 0) -> List<u8>? fails BadStream {
   input = @buffer[@used..]
   var start = 0
   if not @has_begun {
@@ -110,10 +111,19 @@ pub fn FrameReader.next(edit self) -> List<u8>? fails BadStream {
   checksum = try input.le32(end)
   if crc.crc32(@checksum, input[start..end]) != checksum { fail :bad_checksum }
 
-  payload = copy input[at..end]
+  var payload = List<u8>()
+  payload.reserve_exact(end - at + spare)
+  payload.extend(input[at..end])
   @has_begun = true
   @checksum = checksum
   @used += end + checksum_size
+
+  // Between frames there's no buffer to keep, or to fetch back into the cache.
+  if @used == @buffer.size {
+    @used = 0
+    @buffer = []
+  }
+
   payload
 }
 

@@ -20,8 +20,9 @@ pub simd fn Model.put(edit self, edit writer: Writer, histogram: Histogram) {
   _ = @shapes.put(edit writer, histogram)
 }
 
-// Hints that `get` will be called soon.
-pub fn Model.prefetch(self) { @shapes.prefetch_first() }
+// These hint that `put` or `get` will be called soon.
+pub fn Model.prefetch_to_put(self) { @shapes.prefetch_all() }
+pub fn Model.prefetch_to_get(self) { @shapes.prefetch_first() }
 
 pub simd fn Model.get(edit self, edit reader: Reader) -> Histogram fails Invalid {
   // Whatever the bytes are, the buckets add up to the total that was read.

@@ -111,7 +111,7 @@ inline fn carry(edit number: [u8]) {
 }
 
 // A Reader holds eight bytes from the one that it has reached, and loads the eight after those.
-const padding = 15
+pub const padding = 15
 
 pub type Reader {
   bytes: List<u8>,
@@ -121,8 +121,7 @@ pub type Reader {
   range: u64,
 }
 
-pub fn Reader.new(input: [u8]) -> Reader {
-  var bytes = copy input
+pub fn Reader.new(take bytes: List<u8>) -> Reader {
   bytes.grow_by(padding, 0)
   Reader { offset: bytes.load_be64(0), bytes, next: 8, range: u64.max_value() }
 }

@@ -28,12 +28,12 @@ pub fn Shapes.new(bucket_count: BucketCount) -> Shapes {
   Shapes { bucket_count, rank_odds: Odds.new(), store: Store.new(bucket_count) }
 }
 
-// Starts to load the shape that a reader will probably need.
+// Starts to load what `put` needs, or what `get` probably will.
+pub inline fn Shapes.prefetch_all(self) { @store.prefetch(max_learned) }
 pub inline fn Shapes.prefetch_first(self) { @store.prefetch(1) }
 
 // Writes which rank's shape is cheapest for a histogram, and then its splits. Returns that rank.
 pub inline fn Shapes.put(edit self, edit writer: Writer, histogram: Histogram) -> Rank {
-  @store.prefetch(max_learned)
   var batches = @batches_of(histogram)
   rank = if @is_first_clearly_cheapest(batches) { 0 } else { cheapest(@estimate_costs(batches)) }
   @rank_odds.put(edit writer, rank)

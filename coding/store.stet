@@ -49,11 +49,19 @@ pub inline fn Store.slot_of(edit self, node: Int, is_needed: Bool = true) -> Slo
   if (slot == 0) & is_needed { @add_slot(node) } else { slot }
 }
 
-fn Store.add_slot(edit self, node: Int) -> Slot {
+inline fn Store.add_slot(edit self, node: Int) -> Slot {
   hint.cold_path()
   @slots[node] = u16(@shapes[0].size)
-  @shapes[0].push(blank)
+  grow(edit @shapes[0], @shapes[0].size + 1)
   @slots[node]
+}
+
+// Adds blank beliefs, up to `size`. Shapes are most of a coder's memory, so their room grows by 16
+// slots or by an eighth, and not by doubling.
+inline fn grow(edit shape: List<Belief>, size: Size) {
+  step = 1 << max(u64(size).bit_width() - 4, 4)
+  shape.reserve_exact(size.round_up(step) - shape.size)
+  shape.grow_to(size, blank)
 }
 
 // Returns what the first shape believes.
@@ -81,7 +89,7 @@ pub fn Store.promote(edit self, rank: Size) {
   is_blank = rank >= @learned_count
   if is_blank { @learned_count = min(@learned_count + 1, max_learned) }
   @shapes[..min(rank + 1, @learned_count)].rotate_right(1)
-  @shapes[0].grow_to(slot_count, blank)
+  grow(edit @shapes[0], slot_count)
   if is_blank { @wipe(1) }
 }
 

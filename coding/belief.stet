@@ -30,6 +30,11 @@ pub inline fn Belief.forecast(self, total: Count) -> Forecast {
   Forecast { mean: @mean(F32(total)), variance: @variance(F32(total)), limit: total }
 }
 
+// Whether one half will probably have all of the requests.
+pub inline fn Belief.is_one_sided(self, total: F32) -> Bool {
+  total * @share * (1.0 - @share) < 0.15
+}
+
 // A binomial curve peaks a little nearer to its short side than its mean is.
 pub inline fn Belief.mean(self, total: F32) -> F32 { total * @share + 0.25 * (@share - 0.5) }
 

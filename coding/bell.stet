@@ -6,6 +6,7 @@
 // rounding can make two of them overlap.
 
 import arrays
+import hint
 import ./histogram { Count }
 import ./range_coder { Edge, Invalid, Point, Reader, Writer, point_count, rough_count }
 
@@ -44,6 +45,7 @@ pub inline fn put(edit writer: Writer, forecast: Forecast, count: Count) {
 }
 
 pub fn get(edit reader: Reader, forecast: Forecast) -> Count fails Invalid {
+  hint.no_inline()
   if forecast.limit >= small_limit { return get_large(edit reader, forecast) }
   Curve.new(forecast).get(edit reader)
 }
@@ -72,10 +74,21 @@ pub inline fn Placement.new(mean: F32, variance: F32) -> Placement {
 pub inline fn try_get(edit reader: Reader, placement: Placement, limit: Count) -> Count?
     fails Invalid {
   if not (1 <= limit < small_limit) { return none }
+  try_count(edit reader, placement, limit, placement.guess(reader.rough_point(), limit))
+}
+
+// `try_get`, for a caller that has a guess of its own.
+pub inline fn try_count(
+  edit reader: Reader,
+  placement: Placement,
+  limit: Coarse,
+  count: Coarse,
+) -> Count? fails Invalid {
+  require 1 <= limit, count <= limit
+
   stride = placement.stride.to_int_clamped()
   origin = middle_position -% placement.shift.to_int_clamped()
   slice = u32(slice_for(limit))
-  count = placement.guess(reader.rough_point(), limit)
 
   // As u64s, positions that are before the table are too large.
   left = u64.wrap(origin +% count *% stride)

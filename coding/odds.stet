@@ -25,16 +25,17 @@ pub fn Odds.put(edit self, edit writer: Writer, choice: Size) {
 }
 
 pub fn Odds.get(edit self, edit reader: Reader) -> Size fails Invalid {
-  point = reader.point()
-  var choice: Size = 0, start = 0
-  while point >= to_points(start + @weights[choice]) {
-    start += @weights[choice]
-    choice += 1
+  var start = 0
+  for choice, weight in @weights {
+    if reader.try_consume(u32(to_points(start)), u32(to_points(weight))) {
+      @learn(choice)
+      return choice
+    }
+
+    start += weight
   }
 
-  reader.consume(to_points(start), to_points(start + @weights[choice]))
-  @learn(choice)
-  choice
+  fail Invalid {}
 }
 
 fn to_points(weight: Int) -> Int { weight << (point_bits - weight_bits) }

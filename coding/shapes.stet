@@ -133,6 +133,14 @@ inline fn get_split(
   total: Count,
 ) -> Count fails Invalid {
   if total == 1 { return Int(reader.get_side(belief.lone_edge())) }
+
+  // Near the top of the tree, all of the requests nearly always go the same way. Guessing that lets
+  // the processor start on the next level without waiting for this one.
+  if belief.is_one_sided(F32(total)) & (3 < total < bell.small_limit) {
+    all_or_none = total * Int(belief.share > 0.5)
+    if bell.try_count(edit reader, placement, total, all_or_none) is some(lower) { return lower }
+  }
+
   if bell.try_get(edit reader, placement, total) is some(lower) { return lower }
   hint.cold_path()
   bell.get(edit reader, belief.forecast(total))

@@ -87,16 +87,16 @@ pub inline fn try_count(
   require 1 <= limit, count <= limit
 
   stride = placement.stride.to_int_clamped()
-  origin = middle_position -% placement.shift.to_int_clamped()
+  origin = middle_position - placement.shift.to_int_clamped()
   slice = u32(slice_for(limit))
 
   // As u64s, positions that are before the table are too large.
-  left = u64.wrap(origin +% count *% stride)
-  right = u64.wrap((origin +% stride) +% count *% stride)
+  left = u64.wrap(origin + count * stride)
+  right = u64.wrap((origin + stride) + count * stride)
   if left >> fraction_bits >= step_count or right >> fraction_bits >= step_count { return none }
 
   // Points wrap at 2^32, so the last interval ends at 0.
-  slices = u32(count) *% slice
+  slices = u32(count) * slice
   before_left = area_at(left) +% slices
   before_right = area_at(right) +% (slices +% slice)
   start = if count == 0 { 0 } else { before_left }
@@ -235,7 +235,7 @@ pub inline fn intervals<n>(
 
   for lane in 0..n {
     // This is `slice_for`, from the limit's exponent.
-    slice = F32.from_bits(((253 + slice_bits) << 23) -% (limits[lane].bits() & 0x7f80_0000))
+    slice = F32.from_bits(((253 + slice_bits) << 23) - (limits[lane].bits() & 0x7f80_0000))
     starts.extras[lane] = to_u32(counts[lane] * slice)
     ends.extras[lane] = to_u32((counts[lane] + 1.0) * slice)
     starts.set_if(counts[lane] == 0.0, lane, 0)

@@ -53,10 +53,19 @@ pub simd fn Histogram.of_counts(counts: [Int]) -> Histogram fails BadCount {
 
   var entries = List<Entry>(), total = 0
   for start in 0..counts.size by 64 {
+    invariant are_entries(entries, total, min(start, counts.size))
+
     var occupied = occupied_at(counts, start)
+    spec var from = 0
     entries.reserve(occupied.count_ones())
     while occupied != 0 {
+      invariant 0 <= from <= 64 and are_entries(entries, total, min(start + from, counts.size))
+      invariant every lane in 0..64 {
+        has_bit(occupied, lane) == (lane >= from and is_occupied(counts, start + lane))
+      }
+
       bucket = start + masks.first_set_bit(occupied)
+      spec from = bucket - start + 1
       occupied = masks.clear_first_set_bit(occupied)
       count = counts[bucket]
       if count < 0 { fail :negative(count) }
@@ -68,36 +77,57 @@ pub simd fn Histogram.of_counts(counts: [Int]) -> Histogram fails BadCount {
   Histogram { bucket_count: counts.size, total, entries }
 }
 
-// Returns a bit for each of the 64 counts from `start` that isn't 0.
-inline fn occupied_at(counts: [Int], start: Size) -> u64 {
-  if start + 64 <= counts.size { return masks.bitmask_x64(lane => counts[start + lane] != 0) }
-  if counts.size >= 64 {
-    last = counts.size - 64
-    return masks.bitmask_x64(lane => counts[last + lane] != 0) >> (start - last)
-  }
-
-  var occupied: u64 = 0
-  for lane, count in counts { occupied |= u64(Int(count != 0)) << lane }
-  occupied
+// Whether these are the entries of a histogram that has nothing from the bucket `end` on.
+spec fn are_entries(entries: [Entry], total: Int, end: Int) -> Bool {
+  total == entries.sum(entry => entry.count)
+    and every entry in entries { entry.count > 0 and entry.bucket < end }
+    and every later in 0..entries.size {
+      every earlier in 0..later { entries[earlier].bucket < entries[later].bucket }
+    }
 }
 
-// Returns the histogram whose occupied buckets are these.
+spec fn is_occupied(counts: [Int], bucket: Int) -> Bool {
+  0 <= bucket < counts.size and counts[bucket] != 0
+}
+
+// Returns a bit for each of the 64 counts from `start` that isn't 0.
+inline fn occupied_at(counts: [Int], start: Size) -> u64 {
+  require start < counts.size
+
+  claim every lane in 0..64 { has_bit(result, lane) == is_occupied(counts, start + lane) }
+
+  if start + 64 <= counts.size { return masks.bitmask_x64(lane => counts[start + lane] != 0) }
+  if counts.size < 64 {
+    return masks.bitmask_x64(lane => start + lane < counts.size and counts[start + lane] != 0)
+  }
+
+  last = counts.size - 64
+  masks.bitmask_x64(lane => counts[last + lane] != 0) >> (start - last)
+}
+
+// Returns the histogram whose occupied buckets are these. Their order is checked on every call.
 internal inline fn Histogram.of_entries(
   bucket_count: BucketCount,
   total: Count,
   take entries: List<Entry>,
 ) -> Histogram {
-  var left = total, previous = -1
-  for entry in entries {
-    if entry.bucket <= previous or entry.count == 0 {
-      panic("the entries are occupied and in order")
+  proved require total == entries.sum(entry => entry.count)
+  proved require every entry in entries { entry.count > 0 }
+
+  claim result.total == total and result.bucket_count == bucket_count
+
+  var end = 0
+  for at, entry in entries {
+    invariant every later in 0..at {
+      entries[later].bucket < end
+        and every earlier in 0..later { entries[earlier].bucket < entries[later].bucket }
     }
 
-    left -= entry.count
-    previous = entry.bucket
+    if entry.bucket < end { panic("the entries are in order") }
+    end = entry.bucket + 1
   }
 
-  if left != 0 or previous >= bucket_count { panic("the entries share out the total") }
+  if end > bucket_count { panic("the entries are in the histogram") }
   Histogram { bucket_count, total, entries }
 }
 

@@ -26,7 +26,7 @@ pub fn Model.prefetch_to_get(self) { @shapes.prefetch_first() }
 
 pub simd fn Model.get(edit self, edit reader: Reader) -> Histogram fails Invalid {
   // Whatever the bytes are, the buckets add up to the total that was read.
-  tested claim if succeeds { last Load.get returned coded and result.total == coded }
+  claim if succeeds { last Load.get returned coded and result.total == coded }
 
   total = @load.get(edit reader)
   if total == 0 { return Histogram.new(@shapes.bucket_count) }

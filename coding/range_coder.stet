@@ -162,7 +162,7 @@ pub inline fn Reader.get_side(edit self, edge: u32) -> Bool fails Invalid {
   unit = @range >> point_bits
   below = unit * edge
   is_above = @offset >= below
-  offset = if is_above { @offset -% below } else { @offset }
+  offset = if is_above { @offset - below } else { @offset }
   range = if is_above { (unit << point_bits) - below } else { below }
   @narrow(offset, range)
   is_above

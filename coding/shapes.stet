@@ -34,6 +34,10 @@ pub inline fn Shapes.prefetch_first(self) { @store.prefetch(1) }
 
 // Writes which rank's shape is cheapest for a histogram, and then its splits. Returns that rank.
 pub inline fn Shapes.put(edit self, edit writer: Writer, histogram: Histogram) -> Rank {
+  spec costs = (old self).costs_of(histogram)
+
+  tested claim every rank in 0..rank_count { costs[result] <= costs[rank] }
+
   var batches = @batches_of(histogram)
   rank = if @is_first_clearly_cheapest(batches) { 0 } else { cheapest(@estimate_costs(batches)) }
   @rank_odds.put(edit writer, rank)
@@ -58,9 +62,17 @@ pub inline fn Shapes.put(edit self, edit writer: Writer, histogram: Histogram) -
   rank
 }
 
+// The costs that `put` has to choose the lowest of.
+fn Shapes.costs_of(take self, histogram: Histogram) -> [Int; rank_count] {
+  batches = @batches_of(histogram)
+  @estimate_costs(batches)
+}
+
 // Returns a histogram's splits from the last to the first, with the first shape's beliefs. A range
 // that isn't a split is stored too, and then overwritten.
 inline fn Shapes.batches_of(edit self, histogram: Histogram) -> List<Batch> {
+  claim before Batch.set(total: count) { count > 0 }
+
   var batches = List.filled(2 + histogram.entries.size / 12, Batch {}), size: Size = 0
   tree.visit_backward(histogram, range => {
     slot = @store.slot_of(range.node, range.is_split)
@@ -97,7 +109,7 @@ fn Shapes.put_singly(edit self, edit writer: Writer, histogram: Histogram) {
 // Each split's curve is placed before the split ahead of it is read, where that's possible, so that
 // the processor can work on both at once.
 pub inline fn Shapes.get(edit self, edit reader: Reader, total: Count) -> Histogram fails Invalid {
-  tested claim before get_split(total: count) { count > 0 }
+  claim before get_split(total: count) { count > 0 }
 
   rank = @rank_odds.get(edit reader)
   if rank > 0 or @store.learned_count == 0 { @store.promote(rank) }

@@ -79,7 +79,7 @@ test "the quick check only passes a first rank that's the cheapest, and nearly a
     sent = around([30, 31, 33, 40, 200][rng.below(5)], edit rng)
     batches = shapes.batches_of(sent)
     is_clear = shapes.is_first_clearly_cheapest(batches)
-    rank = cheapest(shapes.estimate_costs(batches))
+    rank = cheapest(shapes.costs_of(sent))
     expect shapes.put(edit writer, sent) == rank
     missed += Int(rank == 0 and not is_clear)
   }

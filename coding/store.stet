@@ -97,6 +97,8 @@ pub fn Store.promote(edit self, rank: Size) {
 fn Store.wipe(edit self, node: Size) {
   slot = @slots.get(node) else return
   if replace(edit @shapes[0][slot], blank) == blank { return }
+
+  // allow(may-not-terminate): the node doubles, and there are at most 2^16.
   @wipe(2 * node)
   @wipe(2 * node + 1)
 }

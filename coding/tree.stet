@@ -43,15 +43,15 @@ inline fn places_of(entries: [Entry], bucket_count: BucketCount) -> List<Place> 
       for lane in 0..16 {
         half = sizes[lane] >> 1
         is_upper = offsets[lane] >= half
-        offsets[lane] = if is_upper { offsets[lane] -% half } else { offsets[lane] }
-        sizes[lane] = if is_upper { sizes[lane] -% half } else { half }
-        nodes[lane] = (nodes[lane] <<% 1) | (if is_upper { 1 } else { 0 })
+        offsets[lane] = if is_upper { offsets[lane] - half } else { offsets[lane] }
+        sizes[lane] = if is_upper { sizes[lane] - half } else { half }
+        nodes[lane] = (nodes[lane] << 1) | (if is_upper { 1 } else { 0 })
       }
     }
 
     var found = [u32(0); 16]
     for lane in 0..16 {
-      found[lane] = u32.wrap((nodes[lane] <<% 2) | (sizes[lane] & 2) | offsets[lane])
+      found[lane] = u32((nodes[lane] << 2) | (sizes[lane] & 2) | offsets[lane])
     }
 
     places.extend(found)
@@ -74,6 +74,8 @@ pub inline fn visit_backward(histogram: Histogram, visit: fn(Range)) {
   var queue = List<Half>(), left = entries.size
   queue.reserve(2 * entries.size + 16)
   while left > 0 {
+    invariant every waiting in queue { waiting.total > 0 }
+
     (place, count) = (places[left], entries[left - 1].count)
     has_both = place ^ places[left - 1] == 1
     other = entries[left - 1 - Int(has_both)].count * Int(has_both)
@@ -85,6 +87,8 @@ pub inline fn visit_backward(histogram: Histogram, visit: fn(Range)) {
 
   var head: Size = 0
   while head + 1 < queue.size {
+    invariant every waiting in queue { waiting.total > 0 }
+
     (half, next) = (queue[head], queue[head + 1])
     has_both = half.node ^ next.node == 1
     other = next.total * Int(has_both)
@@ -105,16 +109,25 @@ pub inline fn visit_backward(histogram: Histogram, visit: fn(Range)) {
 
 // Returns a histogram's splits, in order.
 pub fn splits_of(histogram: Histogram) -> List<Range> {
-  tested claim every split in result { split.total > 0 }
+  claim every split in result { split.total > 0 }
 
   var splits = List<Range>()
-  visit_backward(histogram, range => if range.is_split { splits.push(range) })
+  visit_backward(histogram, range => {
+    invariant every split in splits { split.total > 0 }
+
+    if range.is_split { splits.push(range) }
+  })
+
   splits.reverse()
   splits
 }
 
 // The buckets first..=last, which hold `total` requests.
 pub data Span { total: Count, node: u32, first: u16, last: u16 }
+
+spec fn are_shares_of(spans: [Span], total: Int) -> Bool {
+  spans.sum(span => span.total) == total and every span in spans { span.total > 0 }
+}
 
 const no_span = Span { total: 0, node: 0, first: 0, last: 0 }
 
@@ -129,7 +142,7 @@ pub inline fn join<E>(
 ) -> Histogram fails E {
   require total > 0
 
-  tested claim if succeeds {
+  claim if succeeds {
     result.total == total and result.bucket_count == bucket_count
   }
 
@@ -137,33 +150,41 @@ pub inline fn join<E>(
   queue[0] = Span { total, node: 1, first: 0, last: u16(bucket_count - 1) }
   first_cell = 1 << cell_depth(bucket_count)
   while queue[head].node < first_cell {
+    invariant head < tail <= queue.size and are_shares_of(queue[head..tail], total)
+
     span = queue[head]
     head += 1
+    prove queue[head..tail].sum(waiting => waiting.total) == total - span.total
     has_next = head < tail and queue[head].node < first_cell
+    prove span.total > 0  // An empty half is never explored.
     lower = lower_of(span, if has_next { queue[head] } else { none })
-    upper = span.total - lower
     if tail + 2 > queue.size { (head, tail) = make_room(edit queue, head, tail) }
-    middle = u16((Int(span.first) + Int(span.last) + 1) / 2)
-    queue[tail] = Span { total: lower, node: 2 * span.node, first: span.first, last: middle - 1 }
-    tail += Int(lower > 0)
-    queue[tail] = Span { total: upper, node: 2 * span.node + 1, first: middle, last: span.last }
-    tail += Int(upper > 0)
+    prove queue[head..tail].sum(waiting => waiting.total) == total - span.total
+    tail = add_halves(edit queue, head, tail, span, lower)
   }
 
   cells = queue[head..tail]
   var pairs = List.filled(cells.size + 1, no_span), pair_count: Size = 0
   for cell in cells {
+    invariant pair_count < pairs.size and every at in 0..pair_count { pairs[at].total > 0 }
+
     pairs[pair_count] = cell
     pair_count += Int(cell.first != cell.last)
   }
 
+  // Each pair's total is replaced by the count in its lower bucket.
   for at in 0..pair_count {
+    invariant pair_count < pairs.size and every later in at..pair_count { pairs[later].total > 0 }
+
     pairs[at].total = lower_of(pairs[at], if at + 1 < pair_count { pairs[at + 1] } else { none })
   }
 
   var entries = List.filled(cells.size + pair_count + 1, Entry { bucket: 0, count: 0 })
   var size: Size = 0, pair: Size = 0
-  for cell in cells {
+  for at, cell in cells {
+    invariant size <= entries.size and every done in 0..size { entries[done].count > 0 }
+    invariant entries[..size].sum(entry => entry.count) == cells[..at].sum(span => span.total)
+
     lower = pairs[pair].total * Int(cell.first != cell.last)
     pair += Int(cell.first != cell.last)
     entries[size] = Entry { bucket: cell.first, count: lower }
@@ -176,8 +197,32 @@ pub inline fn join<E>(
   Histogram.of_entries(bucket_count, total, entries)
 }
 
+// Adds a span's occupied halves to queue[head..tail], and returns its new tail.
+inline fn add_halves(edit queue: [Span], head: Size, tail: Size, span: Span, lower: Count) -> Size {
+  proved require head <= tail and tail + 2 <= queue.size and span.total > 0
+  proved require every waiting in queue[head..tail] { waiting.total > 0 }
+
+  claim tail < result <= tail + 2
+  claim are_shares_of(
+    queue[head..result],
+    (old queue)[head..tail].sum(one => one.total) + span.total,
+  )
+
+  upper = span.total - lower
+  middle = u16((Int(span.first) + Int(span.last) + 1) / 2)
+  queue[tail] = Span { total: lower, node: 2 * span.node, first: span.first, last: middle - 1 }
+  next = tail + Int(lower > 0)
+  queue[next] = Span { total: upper, node: 2 * span.node + 1, first: middle, last: span.last }
+  next + Int(upper > 0)
+}
+
 // Moves the spans that are waiting to the front of the queue, and returns where they are.
 inline fn make_room(edit queue: List<Span>, head: Size, tail: Size) -> (Size, Size) {
+  proved require head <= tail <= queue.size
+
+  claim result == (0, tail - head) and tail - head + 2 <= queue.size
+  claim queue[..tail - head] == (old queue)[head..tail]
+
   hint.cold_path()
   queue.copy_items(head, 0, tail - head)
   queue.grow_to(2 * (tail - head) + 2, no_span)

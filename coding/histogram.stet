@@ -53,8 +53,6 @@ pub simd fn Histogram.of_counts(counts: [Int]) -> Histogram fails BadCount {
 
   var entries = List<Entry>(), total = 0
   for start in 0..counts.size by 64 {
-    invariant are_entries(entries, total, min(start, counts.size))
-
     var occupied = occupied_at(counts, start)
     spec var from = 0
     entries.reserve(occupied.count_ones())

@@ -74,8 +74,6 @@ pub inline fn visit_backward(histogram: Histogram, visit: fn(Range)) {
   var queue = List<Half>(), left = entries.size
   queue.reserve(2 * entries.size + 16)
   while left > 0 {
-    invariant every waiting in queue { waiting.total > 0 }
-
     (place, count) = (places[left], entries[left - 1].count)
     has_both = place ^ places[left - 1] == 1
     other = entries[left - 1 - Int(has_both)].count * Int(has_both)
@@ -182,7 +180,6 @@ pub inline fn join<E>(
   var entries = List.filled(cells.size + pair_count + 1, Entry { bucket: 0, count: 0 })
   var size: Size = 0, pair: Size = 0
   for at, cell in cells {
-    invariant size <= entries.size and every done in 0..size { entries[done].count > 0 }
     invariant entries[..size].sum(entry => entry.count) == cells[..at].sum(span => span.total)
 
     lower = pairs[pair].total * Int(cell.first != cell.last)

@@ -2,11 +2,11 @@
 //
 // The curve's area over each count is that count's interval, and the area beyond either end goes to
 // 0 or to the limit. Every count also gets a thin slice of its own, so that the most unlikely one
-// can still be coded. Floats only place the curve. The intervals are worked out in integers, so no
+// can still be coded. Floats only place the curve. The intervals are worked out exactly, so no
 // rounding can make two of them overlap.
+//
+// A Curve defines the intervals. `try_get` and `intervals` are quicker ways to the same ones.
 
-import arrays
-import hint
 import ./histogram { Count }
 import ./range_coder { Edge, Invalid, Point, Reader, Writer, point_count, rough_count }
 
@@ -45,7 +45,6 @@ pub inline fn put(edit writer: Writer, forecast: Forecast, count: Count) {
 }
 
 pub fn get(edit reader: Reader, forecast: Forecast) -> Count fails Invalid {
-  hint.no_inline()
   if forecast.limit >= small_limit { return get_large(edit reader, forecast) }
   Curve.new(forecast).get(edit reader)
 }
@@ -315,16 +314,29 @@ fn running_shares(width: F64, squarings: Int) -> List<F64> {
 }
 
 // The area before each step, and the rise over it.
-const steps: [(u32, u32); step_count] =
-  arrays.filled_by(step => { (areas[step], areas[step + 1] - areas[step]) })
+const steps: [(u32, u32); step_count] = table_steps()
+
+fn table_steps() -> [(u32, u32); step_count] {
+  var table = [(u32(0), u32(0)); step_count]
+  for step in 0..step_count { table[step] = (areas[step], areas[step + 1] - areas[step]) }
+  table
+}
 
 // The inverse of `areas`: for a rough point, how many 4,096ths of a deviation it is from the mean.
-const quantiles: [i16; rough_count + 1] = arrays.filled_by(rough_point => {
-  area = (2 * min(rough_point, rough_count - 1) + 1) * curve_points / (2 * rough_count)
-  step = areas.partition_point(before => before <= area) - 1
+const quantiles: [i16; rough_count + 1] = table_quantiles()
+
+fn table_quantiles() -> [i16; rough_count + 1] {
+  var table = [i16(0); rough_count + 1]
   per_step = 4096 / steps_per_deviation
-  i16(per_step * (step - step_count / 2) + per_step * (area - areas[step]) / steps[step].1)
-})
+  for index in 0..table.size {
+    area = (2 * min(index, rough_count - 1) + 1) * curve_points / (2 * rough_count)
+    step = areas.partition_point(before => before <= area) - 1
+    fraction = per_step * (area - areas[step]) / steps[step].1
+    table[index] = i16(per_step * (step - step_count / 2) + fraction)
+  }
+
+  table
+}
 
 // However the curve was placed, every count has an interval of its own to be coded by.
 pub proof fn every_count_has_room(curve: Curve, count: Coarse) {

@@ -1,4 +1,3 @@
-import arrays
 import random
 
 fn round_trip(cases: [(Forecast, Count)]) -> Size {
@@ -79,7 +78,8 @@ test "intervals that are worked out side by side are the curve's" (seed: u32) {
     near = (F64(mean) + 8.0 * deviation * rng.normal()).to_int_clamped(0, limit)
     counts = [0, near, rng.below(limit), limit]
     variance = F32(deviation * deviation)
-    found = intervals([mean; 4], [variance; 4], [F32(limit); 4], arrays.map(counts, n => F32(n)))
+    floats = [F32(counts[0]), F32(counts[1]), F32(counts[2]), F32(counts[3])]
+    found = intervals([mean; 4], [variance; 4], [F32(limit); 4], floats)
     curve = Curve.new(Forecast { mean, variance, limit })
     for lane, count in counts {
       (start, width) = found.get(lane)

@@ -3,8 +3,6 @@
 // Each symbol owns an interval of the points 0..2^32, as wide as the symbol is likely. The output
 // is one long fraction that lies inside every interval that was written.
 
-import hint
-
 pub const point_bits = 32
 pub const point_count = 1 << point_bits
 
@@ -46,7 +44,7 @@ pub inline fn Writer.put(edit self, start: Edge, end: Edge) {
 // Writes `count` symbols. `interval` gives each one's first point, and how many points it owns.
 pub inline fn Writer.put_each(edit self, count: Size, interval: fn(Size) -> (u64, u64)) {
   room = @size + max_settled * count + 8
-  if room > @bytes.size { @make_room(room) }
+  if room > @bytes.size { @bytes.grow_to(room + room / 2, 0) }
   edit bytes = @bytes[..]
   var size = @size, low = @low, range = @range
   for at in 0..count {
@@ -64,11 +62,6 @@ pub inline fn Writer.put_each(edit self, count: Size, interval: fn(Size) -> (u64
   }
 
   (@size, @low, @range) = (size, low, range)
-}
-
-fn Writer.make_room(edit self, size: Size) {
-  hint.no_inline()
-  @bytes.grow_to(size + size / 2, 0)
 }
 
 // Writes the low `count` bits of a value, each at a cost of one bit.
@@ -101,7 +94,6 @@ inline fn raised(low: u64, amount: u64, edit bytes: [u8], size: Size) -> u64 {
 
 // Adds one to a big-endian number. The whole fraction stays below 1, so the number can't overflow.
 inline fn carry(edit number: [u8]) {
-  hint.cold_path()
   for edit byte in reverse number {
     byte = byte +% 1
     if byte != 0 { return }

@@ -4,7 +4,6 @@
 // that's like none of the others is cheapest under the blank one, which then learns the new
 // condition, while the stalest shape is wiped to take its place.
 
-import hint
 import ./batch { Batch, Beliefs, Lanes, lane_count }
 import ./bell { Placement }
 import ./belief { Belief, rough_log2 }
@@ -56,7 +55,7 @@ pub inline fn Shapes.put(edit self, edit writer: Writer, histogram: Histogram) -
     }
   } else {
     @put_singly(edit writer, histogram)
-    for batch in batches { @learn(batch) }
+    for batch in batches { @store.learn(batch) }
   }
 
   rank
@@ -76,11 +75,7 @@ inline fn Shapes.batches_of(edit self, histogram: Histogram) -> List<Batch> {
   var batches = List.filled(2 + histogram.entries.size / 12, Batch {}), size: Size = 0
   tree.visit_backward(histogram, range => {
     slot = @store.slot_of(range.node, range.is_split)
-    if size / lane_count >= batches.size {
-      hint.cold_path()
-      batches.push(Batch {})
-    }
-
+    if size / lane_count >= batches.size { batches.push(Batch {}) }
     edit batch = batches[size / lane_count]
     batch.set(size % lane_count, slot, @store.belief(slot), range.total, range.lower)
     size += Int(range.is_split)
@@ -123,11 +118,11 @@ pub inline fn Shapes.get(edit self, edit reader: Reader, total: Count) -> Histog
     lane = batch.size % lane_count
     batch.set(lane, slot, belief, span.total, lower)
     batch.size = lane + 1
-    if batch.size == lane_count { @learn(batch) }
+    if batch.size == lane_count { @store.learn(batch) }
     lower
   })
 
-  if batch.size < lane_count { @learn(batch) }
+  if batch.size < lane_count { @store.learn(batch) }
   histogram
 }
 
@@ -154,13 +149,7 @@ inline fn get_split(
   }
 
   if bell.try_get(edit reader, placement, total) is some(lower) { return lower }
-  hint.cold_path()
   bell.get(edit reader, belief.forecast(total))
-}
-
-simd fn Shapes.learn(edit self, batch: Batch) {
-  hint.no_inline()
-  @store.learn(batch)
 }
 
 // The first rank is nearly always the cheapest by far, and then it's enough to add up the costs of
@@ -234,7 +223,6 @@ fn cheapest(costs: [Int; rank_count]) -> Rank {
 // They're added up in the splits' order. Another would round differently, and could change a
 // choice.
 simd fn Shapes.estimate_costs(self, batches: [Batch]) -> [Int; rank_count] {
-  hint.no_inline()
   var bits = [F32(0); rank_count], blank_bits = F32(0), beliefs = Beliefs {}
   for batch in reverse batches {
     for cost in reverse batch.costs(Beliefs {}) { blank_bits += cost }

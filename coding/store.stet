@@ -4,7 +4,6 @@
 // the same slot. So memory goes only to the delays that a server has had, and the beliefs that it
 // uses together are mostly side by side.
 
-import hint
 import ./batch { Batch, Beliefs }
 import ./belief { Belief, blank }
 import ./histogram { BucketCount }
@@ -44,13 +43,12 @@ pub inline fn Store.prefetch(self, shape_count: Size) {
 }
 
 // Returns a node's slot. If it has none, it's given one, unless it doesn't need one.
-pub inline fn Store.slot_of(edit self, node: Int, is_needed: Bool = true) -> Slot {
+pub inline fn Store.slot_of(edit self, node: Node, is_needed: Bool = true) -> Slot {
   slot = @slots[node]
   if (slot == 0) & is_needed { @add_slot(node) } else { slot }
 }
 
-inline fn Store.add_slot(edit self, node: Int) -> Slot {
-  hint.cold_path()
+inline fn Store.add_slot(edit self, node: Node) -> Slot {
   @slots[node] = u16(@shapes[0].size)
   grow(edit @shapes[0], @shapes[0].size + 1)
   @slots[node]

@@ -7,7 +7,6 @@
 // The ranges in a level differ in size by one at most. So the last level is made of *cells*, which
 // have one bucket or a pair, and every range above it is cut.
 
-import hint
 import ./histogram { BucketCount, Count, Entry, Histogram }
 
 // Numbers the ranges in the order that they're cut. The whole range is 1, and the halves of n are
@@ -220,7 +219,6 @@ inline fn make_room(edit queue: List<Span>, head: Size, tail: Size) -> (Size, Si
   claim result == (0, tail - head) and tail - head + 2 <= queue.size
   claim queue[..tail - head] == (old queue)[head..tail]
 
-  hint.cold_path()
   queue.copy_items(head, 0, tail - head)
   queue.grow_to(2 * (tail - head) + 2, no_span)
   (0, tail - head)

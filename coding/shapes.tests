@@ -86,3 +86,48 @@ test "the quick check only passes a first rank that's the cheapest, and nearly a
 
   expect missed <= 4
 }
+
+// Counts that are `part` of the way from one list to another. They move one request at a time, so
+// their costs change in very small steps.
+fn between(from: [Int], to: [Int], part: Int) -> Histogram {
+  Histogram.of_counts(List.filled_by(from.size, bucket => {
+    from[bucket] + ((to[bucket] - from[bucket]) * part + bucket * (whole / from.size)) / whole
+  }))
+}
+
+const whole = 1 << 30
+
+fn chosen(take shapes: Shapes, sent: Histogram) -> Rank {
+  var writer = Writer.new()
+  shapes.put(edit writer, sent)
+}
+
+// The quick check adds the costs in another order, so near a tie it can have them the wrong way up.
+test "on both sides of a near tie, the shape that's chosen is the cheapest" {
+  var rng = random.new(each(1, 2, 3, 4))
+  size = each(20, 400, 3000)
+  stale = List.filled_by(size, _ => 1_000_000 + rng.below(100_000))
+  latest = stale.map(count => count + rng.below(200_000))
+  var shapes = Shapes.new(size)
+  for counts in [stale, latest] {
+    sent = Histogram.of_counts(counts)
+    shapes.store.promote(rank_count - 1)
+    for _ in 0..5 {
+      for batch in shapes.batches_of(sent) { shapes.store.learn(batch) }
+    }
+  }
+
+  var below = 0, above = whole
+  while above - below > 1 {
+    middle = (below + above) / 2
+    is_first = cheapest(shapes.costs_of(between(latest, stale, middle))) == 0
+    if is_first { below = middle } else { above = middle }
+  }
+
+  tied = shapes.costs_of(between(latest, stale, above))
+  expect cheapest(tied) == 1 and tied[0] - tied[1] < 16
+  for step in -20..=20 {
+    sent = between(latest, stale, above + 256 * step)
+    expect chosen(shapes, sent) == cheapest(shapes.costs_of(sent))
+  }
+}

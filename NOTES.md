@@ -20,4 +20,4 @@
 - A range with an odd number of buckets has the extra one in its upper half.
 - A flush with nothing to send returns no bytes, and no bytes are a valid, empty stream.
 - Once a decoder has failed, it gives the same failure from then on.
-- Any change to how totals, odds or shapes are forecast or learned makes saved streams unreadable, so it needs a new version in coding/frames.stet, and the same change in tests/plain.tests.
+- Any change to how totals, odds or shapes are forecast or learned makes saved streams unreadable, so it needs a new version in coding/frames.stet, and the same change in tests/plain.stet.

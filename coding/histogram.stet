@@ -38,8 +38,10 @@ pub type Histogram {
 
 pub Histogram is Equal
 
-pub spec fn Histogram.count_in(self, bucket: Int) -> Int {
-  @entries.sum(entry => if entry.bucket == bucket { entry.count } else { 0 })
+pub spec fn Histogram.count_in(self, bucket: Int) -> Int { count_among(@entries, bucket) }
+
+spec fn count_among(entries: [Entry], bucket: Int) -> Int {
+  entries.sum(entry => if entry.bucket == bucket { entry.count } else { 0 })
 }
 
 // Returns a histogram with no requests in it.
@@ -51,18 +53,31 @@ pub fn Histogram.new(bucket_count: BucketCount) -> Histogram {
 pub simd fn Histogram.of_counts(counts: [Int]) -> Histogram fails BadCount {
   require 1 <= counts.size <= max_bucket_count
 
+  claim succeeds == (every count in counts { count >= 0 } and counts.sum() <= Int.max_value())
+  claim if succeeds {
+    result.bucket_count == counts.size and result.total == counts.sum()
+  }
+
+  claim if succeeds {
+    every bucket in 0..counts.size { result.count_in(bucket) == counts[bucket] }
+  }
+
   var entries = List<Entry>(), total = 0
   for start in 0..counts.size by 64 {
+    invariant are_entries_of(counts[..min(start, counts.size)], entries, total)
+
     var occupied = occupied_at(counts, start)
     spec var from = 0
     entries.reserve(occupied.count_ones())
     while occupied != 0 {
-      invariant 0 <= from <= 64 and are_entries(entries, total, min(start + from, counts.size))
+      invariant 0 <= from <= 64 and start + from <= counts.size
+      invariant are_entries_of(counts[..start + from], entries, total)
       invariant every lane in 0..64 {
         has_bit(occupied, lane) == (lane >= from and is_occupied(counts, start + lane))
       }
 
       bucket = start + masks.first_set_bit(occupied)
+      proof zeros_add_nothing(counts, start + from, bucket, entries, total)
       spec from = bucket - start + 1
       occupied = masks.clear_first_set_bit(occupied)
       count = counts[bucket]
@@ -70,18 +85,31 @@ pub simd fn Histogram.of_counts(counts: [Int]) -> Histogram fails BadCount {
       total = total.checked_add(count) else fail :total_too_large
       entries.push(Entry { bucket, count })
     }
+
+    proof zeros_add_nothing(counts, start + from, min(start + 64, counts.size), entries, total)
   }
 
   Histogram { bucket_count: counts.size, total, entries }
 }
 
-// Whether these are the entries of a histogram that has nothing from the bucket `end` on.
-spec fn are_entries(entries: [Entry], total: Int, end: Int) -> Bool {
+// Whether these are the entries and the total of a histogram that has these counts.
+spec fn are_entries_of(counts: [Int], entries: [Entry], total: Int) -> Bool {
   total == entries.sum(entry => entry.count)
-    and every entry in entries { entry.count > 0 and entry.bucket < end }
+    and total == counts.sum()
+    and every entry in entries { entry.count > 0 and entry.bucket < counts.size }
     and every later in 0..entries.size {
       every earlier in 0..later { entries[earlier].bucket < entries[later].bucket }
     }
+    and every bucket in 0..counts.size {
+      counts[bucket] >= 0 and count_among(entries, bucket) == counts[bucket]
+    }
+}
+
+proof fn zeros_add_nothing(counts: [Int], from: Int, to: Int, entries: [Entry], total: Int) {
+  require 0 <= from <= to <= counts.size, are_entries_of(counts[..from], entries, total)
+  require every bucket in from..to { counts[bucket] == 0 }
+
+  claim are_entries_of(counts[..to], entries, total)
 }
 
 spec fn is_occupied(counts: [Int], bucket: Int) -> Bool {
@@ -158,7 +186,18 @@ pub fn Histogram.add(edit self, bucket: Int, count: Int = 1) fails BadCount {
 
 // Returns the count of every bucket, including the empty ones.
 pub fn Histogram.counts(self) -> List<Int> {
+  claim result.size == @bucket_count
+  claim every bucket in 0..@bucket_count { result[bucket] == @count_in(bucket) }
+
   var counts = List.filled(@bucket_count, 0)
-  for entry in @entries { counts[entry.bucket] = entry.count }
+  for at, entry in @entries {
+    invariant counts.size == @bucket_count
+    invariant every bucket in 0..counts.size {
+      counts[bucket] == count_among(@entries[..at], bucket)
+    }
+
+    counts[entry.bucket] = entry.count
+  }
+
   counts
 }

@@ -10,6 +10,21 @@ const total_weight = 1 << weight_bits
 const decay_shift = 5
 
 pub type Odds<n> { pub readonly weights: [Int; n] }
+  // Every choice can be coded, and together they own every point.
+  claim @weights.sum() == total_weight and every weight in @weights { weight > 0 }
+
+// A choice's first point, and how many points it owns.
+pub spec fn Odds.start_of(self, choice: Int) -> Int {
+  require 0 <= choice < n
+
+  @weights[..choice].sum() << (point_bits - weight_bits)
+}
+
+pub spec fn Odds.width_of(self, choice: Int) -> Int {
+  require 0 <= choice < n
+
+  @weights[choice] << (point_bits - weight_bits)
+}
 
 // Returns odds by which each choice is half as likely as the one before, and the last two are even.
 pub fn Odds.new() -> Odds<n> {
@@ -19,14 +34,31 @@ pub fn Odds.new() -> Odds<n> {
 }
 
 pub fn Odds.put(edit self, edit writer: Writer, choice: Size) {
+  require choice < n
+
+  spec odds = old self
+
+  claim writer.window()
+    == (old writer).window().narrowed(odds.start_of(choice), odds.width_of(choice))
+
   start = @weights[..choice].sum()
   writer.put(to_points(start), to_points(start + @weights[choice]))
   @learn(choice)
 }
 
 pub fn Odds.get(edit self, edit reader: Reader) -> Size fails Invalid {
+  spec odds = old self
+
+  claim if succeeds {
+    result < n
+      and (old reader).is_at(odds.start_of(result), odds.width_of(result))
+      and reader.has_read(old reader, odds.start_of(result), odds.width_of(result))
+  }
+
   var start = 0
   for choice, weight in @weights {
+    invariant start == @weights[..choice].sum() and reader == old reader and self == old self
+
     if reader.try_consume(u32(to_points(start)), u32(to_points(weight))) {
       @learn(choice)
       return choice
@@ -41,6 +73,8 @@ pub fn Odds.get(edit self, edit reader: Reader) -> Size fails Invalid {
 fn to_points(weight: Int) -> Int { weight << (point_bits - weight_bits) }
 
 fn Odds.learn(edit self, choice: Size) {
+  require choice < n
+
   var freed = 0
   for edit weight in @weights {
     freed += weight >> decay_shift

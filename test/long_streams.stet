@@ -77,7 +77,7 @@ fn compare_after_calm(calm: List<Int>, edit rng: random.Rng) {
       List.filled_by(calm.size, bucket => Int(bucket == lone))
     }))
 
-    comparison.send([calm.map(_ => rng.below(1 << bits)), calm])
+    comparison.send([calm.map(_ => rng.below(1 << bits))])
   }
 }
 

@@ -86,6 +86,8 @@ fn Coder.count(edit self, given: Int, mean: F32, variance: F32, limit: Int) -> I
     shift = u64(limit >> 21).bit_width()
     scale = F32(1 << shift)
     coarse_mean = (mean + 0.5) / scale - 0.5
+
+    // allow(may-not-terminate): the coarser limit is below 2^21.
     high = @count(given >> shift, coarse_mean, variance / (scale * scale), limit >> shift)
     count = (high << shift) + @bits(given, shift)
     if count > limit { fail Malformed {} }

@@ -7,6 +7,8 @@
 //
 // A Curve defines the intervals. `try_get` and `intervals` are quicker ways to the same ones.
 
+part proofs/bell
+
 import ./histogram { Count }
 import ./range_coder { Edge, Invalid, Point, Reader, Writer, point_count, rough_count }
 
@@ -45,6 +47,10 @@ pub inline fn put(edit writer: Writer, forecast: Forecast, count: Count) {
 }
 
 pub fn get(edit reader: Reader, forecast: Forecast) -> Count fails Invalid {
+  claim never panics
+  claim terminates
+  claim if succeeds { result <= forecast.limit }
+
   if forecast.limit >= small_limit { return get_large(edit reader, forecast) }
   Curve.new(forecast).get(edit reader)
 }
@@ -65,13 +71,17 @@ pub inline fn Placement.new(mean: F32, variance: F32) -> Placement {
   Placement { stride, shift: (mean + 0.5) * stride, center: mean + 0.5, deviation }
 }
 
+// The position in the table at which the count 0 begins, and how far each count moves it.
+inline fn Placement.origin(self) -> Int { middle_position - @shift.to_int_clamped(0, 1 << 61) }
+inline fn Placement.whole_stride(self) -> Int { @stride.to_int_clamped(0, 1 << 40) }
+
 // A quick `get`, which guesses the count and reads it if that's right, as it nearly always is. If
 // not, it reads nothing and returns none.
-//
-// The variance can't be negative, and the mean has to be within a half of 0..=limit. Then none of a
-// Curve's clamps does anything inside the table.
 pub inline fn try_get(edit reader: Reader, placement: Placement, limit: Count) -> Count?
     fails Invalid {
+  claim never panics
+  claim if succeeds and result is some(count) { count <= limit }
+
   if not (1 <= limit < small_limit) { return none }
   try_count(edit reader, placement, limit, placement.guess(reader.rough_point(), limit))
 }
@@ -85,8 +95,15 @@ pub inline fn try_count(
 ) -> Count? fails Invalid {
   require 1 <= limit, count <= limit
 
-  stride = placement.stride.to_int_clamped()
-  origin = middle_position - placement.shift.to_int_clamped()
+  spec curve = Curve.placed(placement, limit)
+
+  claim never panics
+  claim if succeeds and result is none { reader == old reader }
+  claim if succeeds and result is some(found) {
+    found == count and curve.was_read(count, old reader, reader)
+  }
+
+  (origin, stride) = (placement.origin(), placement.whole_stride())
   slice = u32(slice_for(limit))
 
   // As u64s, positions that are before the table are too large.
@@ -95,6 +112,7 @@ pub inline fn try_count(
   if left >> fraction_bits >= step_count or right >> fraction_bits >= step_count { return none }
 
   // Points wrap at 2^32, so the last interval ends at 0.
+  proof quick_edges_are_the_curves(curve, count)
   slices = u32(count) * slice
   before_left = area_at(left) +% slices
   before_right = area_at(right) +% (slices +% slice)
@@ -111,12 +129,18 @@ inline fn area_at(position: u64) -> u32 {
 
 // Returns the count that probably owns a rough point. Integers get there sooner than floats would.
 inline fn Placement.guess(self, rough_point: Int, limit: Coarse) -> Coarse {
+  claim result <= limit
+
   center = (@center * 256.0).to_int_clamped(0, 1 << 30) << 14
   deviation = (@deviation * 1024.0).to_int_clamped(0, 1 << 30)
   ((center + deviation * quantiles[rough_point]) >> 22).clamp(0, limit)
 }
 
-inline fn slice_for(limit: Coarse) -> Int { (1 << slice_bits) >> u64(limit).bit_width() }
+inline fn slice_for(limit: Coarse) -> Int {
+  claim result >= 1 and (limit + 1) * result <= 1 << slice_bits by { cases u64(limit).bit_width() }
+
+  (1 << slice_bits) >> u64(limit).bit_width()
+}
 
 // There are too many counts for each to have a slice, so their low bits are sent as they are. Those
 // bits are almost always noise.
@@ -128,6 +152,9 @@ fn put_large(edit writer: Writer, forecast: Forecast, count: Count) {
 }
 
 fn get_large(edit reader: Reader, forecast: Forecast) -> Count fails Invalid {
+  claim never panics
+  claim if succeeds { result <= forecast.limit }
+
   shift = excess_bits(forecast.limit)
   high = Curve.new(forecast.coarser(shift)).get(edit reader)
   count = (high << shift) + reader.get_bits(shift)
@@ -135,7 +162,11 @@ fn get_large(edit reader: Reader, forecast: Forecast) -> Count fails Invalid {
   count
 }
 
-fn excess_bits(limit: Count) -> Int { u64(limit >> slice_bits).bit_width() }
+fn excess_bits(limit: Count) -> Int {
+  claim 0 <= result <= 63 - slice_bits and limit >> result < small_limit
+
+  u64(limit >> slice_bits).bit_width()
+}
 
 // The forecast for a count without its low bits.
 fn Forecast.coarser(self, shift: Int) -> Forecast {
@@ -151,7 +182,6 @@ fn Forecast.coarser(self, shift: Int) -> Forecast {
 type Curve {
   limit: Coarse,
   slice: Int where 1 <= it <= 1 << slice_bits,
-  // The position in the table at which the count 0 begins, and how far each count moves it.
   origin: Int where -(1 << 61) <= it <= 1 << 61,
   stride: Int where 0 <= it <= 1 << 40,
   placement: Placement,
@@ -159,14 +189,24 @@ type Curve {
   claim @limit * @slice < 1 << slice_bits
 
 inline fn Curve.new(forecast: Forecast) -> Curve {
-  placement = Placement.new(forecast.mean, forecast.variance)
+  Curve.placed(Placement.new(forecast.mean, forecast.variance), forecast.limit)
+}
+
+inline fn Curve.placed(placement: Placement, limit: Coarse) -> Curve {
   Curve {
-    limit: forecast.limit,
-    slice: slice_for(forecast.limit),
-    origin: middle_position - placement.shift.to_int_clamped(0, 1 << 61),
-    stride: placement.stride.to_int_clamped(0, 1 << 40),
+    limit,
+    slice: slice_for(limit),
+    origin: placement.origin(),
+    stride: placement.whole_stride(),
     placement,
   }
+}
+
+// Whether a reader was at a count's interval, and has moved past it.
+spec fn Curve.was_read(self, count: Int, before: Reader, after: Reader) -> Bool {
+  0 <= count <= @limit
+    and before.is_at(@edge(count), @edge(count + 1) - @edge(count))
+    and after.has_read(before, @edge(count), @edge(count + 1) - @edge(count))
 }
 
 // Returns the first point of a count's interval, which is also the end of the one before.
@@ -185,7 +225,10 @@ inline fn Curve.position(self, count: Int) -> Position {
 
 // Interpolates between two steps of the table.
 inline fn area_before(position: Position) -> Int {
+  claim 0 <= result <= curve_points
+
   step = position >> 16
+  proof table_rises(step, step + 1)
   Int(areas[step]) + (((Int(areas[step + 1]) - Int(areas[step])) * (position & 0xffff)) >> 16)
 }
 
@@ -251,6 +294,9 @@ inline fn to_position(exact: F64) -> u32 {
 inline fn to_u32(whole: F32) -> u32 { u32(whole.to_int_clamped(0, 1 << slice_bits)) }
 
 inline fn Curve.get(self, edit reader: Reader) -> Coarse fails Invalid {
+  claim never panics
+  claim if succeeds { @was_read(result, old reader, reader) }
+
   point = reader.point()
   var count = @placement.guess(point / (point_count / rough_count), @limit)
   var start = @edge(count), end = @edge(count + 1)
@@ -267,13 +313,26 @@ inline fn Curve.get(self, edit reader: Reader) -> Coarse fails Invalid {
 fn Curve.search(self, point: Point, guess: Coarse) -> Coarse {
   require guess <= @limit
 
+  claim never panics
+  claim terminates
+  claim result <= @limit and @edge(result) <= point < @edge(result + 1)
+
   var low: Int = guess, high = guess + 1
-  while point < @edge(low) { (low, high) = (max(low - 2 * (high - low), 0), low) }
+  while point < @edge(low) {
+    invariant 0 <= low < high <= @limit + 1
+
+    (low, high) = (max(low - 2 * (high - low), 0), low)
+  }
+
   while point >= @edge(high) {
+    invariant 0 <= low < high <= @limit + 1 and @edge(low) <= point
+
     (low, high) = (high, min(high + 2 * (high - low), @limit + 1))
   }
 
   while high - low > 1 {
+    invariant 0 <= low < high <= @limit + 1 and @edge(low) <= point < @edge(high)
+
     middle = (low + high) / 2
     if point < @edge(middle) { high = middle } else { low = middle }
   }
@@ -336,33 +395,4 @@ fn table_quantiles() -> [i16; rough_count + 1] {
   }
 
   table
-}
-
-// However the curve was placed, every count has an interval of its own to be coded by.
-pub proof fn every_count_has_room(curve: Curve, count: Coarse) {
-  require count <= curve.limit
-
-  claim curve.edge(count) < curve.edge(count + 1)
-
-  area_rises(curve.position(count), curve.position(count + 1))
-}
-
-proof fn area_rises(a: Position, b: Position) {
-  require a <= b
-
-  claim 0 <= area_before(a) <= area_before(b) <= curve_points
-
-  table_rises(a >> 16, (a >> 16) + 1)
-  table_rises(b >> 16, (b >> 16) + 1)
-  if a >> 16 < b >> 16 { table_rises((a >> 16) + 1, b >> 16) }
-}
-
-proof fn table_rises(from: Size, to: Size) {
-  require from <= to <= step_count
-
-  claim areas[from] <= areas[to]
-
-  prove every step in 0..step_count { areas[step] <= areas[step + 1] }
-
-  if from < to { table_rises(from, to - 1) }
 }

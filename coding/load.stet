@@ -29,6 +29,9 @@ pub fn Load.put(edit self, edit writer: Writer, total: Count) {
 }
 
 pub fn Load.get(edit self, edit reader: Reader) -> Count fails Invalid {
+  claim never panics
+  claim terminates
+
   forecast = @forecast()
   placement = bell.Placement.new(forecast.mean, forecast.variance)
   var total =

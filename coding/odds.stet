@@ -49,6 +49,7 @@ pub fn Odds.put(edit self, edit writer: Writer, choice: Size) {
 pub fn Odds.get(edit self, edit reader: Reader) -> Size fails Invalid {
   spec odds = old self
 
+  claim never panics
   claim if succeeds {
     result < n
       and (old reader).is_at(odds.start_of(result), odds.width_of(result))

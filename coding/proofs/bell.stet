@@ -1,0 +1,69 @@
+// The lemmas behind bell.stet's claims.
+
+part of bell
+
+// However the curve was placed, every count has an interval of its own to be coded by.
+pub proof fn every_count_has_room(curve: Curve, count: Coarse) {
+  require count <= curve.limit
+
+  claim curve.edge(count) < curve.edge(count + 1)
+
+  area_rises(curve.position(count), curve.position(count + 1))
+}
+
+proof fn area_rises(a: Position, b: Position) {
+  require a <= b
+
+  claim 0 <= area_before(a) <= area_before(b) <= curve_points
+
+  table_rises(a >> 16, (a >> 16) + 1)
+  table_rises(b >> 16, (b >> 16) + 1)
+  if a >> 16 < b >> 16 { table_rises((a >> 16) + 1, b >> 16) }
+}
+
+proof fn table_rises(from: Size, to: Size) {
+  require from <= to <= step_count
+
+  claim areas[from] <= areas[to] <= curve_points
+
+  prove every step in 0..step_count { areas[step] <= areas[step + 1] <= curve_points }
+
+  if from < to { table_rises(from, to - 1) }
+}
+
+proof fn steps_match_areas(step: Size) {
+  require step < step_count
+
+  claim steps[step].0 == areas[step] and steps[step].1 == areas[step + 1] - areas[step]
+
+  prove every at in 0..step_count {
+    steps[at].0 == areas[at] and steps[at].1 == areas[at + 1] - areas[at]
+  }
+}
+
+proof fn area_at_is_area_before(position: Int) {
+  require 0 <= position < step_count << fraction_bits
+
+  claim area_at(u64(position)) == area_before(position >> 16)
+
+  steps_match_areas(position >> fraction_bits)
+  table_rises(position >> fraction_bits, (position >> fraction_bits) + 1)
+}
+
+proof fn quick_edges_are_the_curves(curve: Curve, count: Coarse) {
+  spec left = curve.origin + count * curve.stride
+  spec right = left + curve.stride
+
+  require count <= curve.limit, left >= 0, right < step_count << fraction_bits
+
+  claim count == 0 or curve.edge(count) == area_at(u64(left)) + count * curve.slice
+  claim count == curve.limit
+    or curve.edge(count + 1) == area_at(u64(right)) + count * curve.slice + curve.slice
+  claim curve.edge(count) < curve.edge(count + 1)
+  claim 0 <= count * curve.slice <= curve.limit * curve.slice
+  claim count == curve.limit or curve.edge(count + 1) < point_count
+
+  area_at_is_area_before(left)
+  area_at_is_area_before(right)
+  every_count_has_room(curve, count)
+}

@@ -72,13 +72,12 @@ fn Shapes.costs_of(take self, histogram: Histogram) -> [Int; rank_count] {
 inline fn Shapes.batches_of(edit self, histogram: Histogram) -> List<Batch> {
   claim before Batch.set(total: count) { count > 0 }
 
-  var batches = List.filled(2 + histogram.entries.size / 12, Batch {}), size: Size = 0
-  tree.visit_backward(histogram, range => {
+  var batches = List.filled(2 + histogram.entries.size / 12, Batch {})
+  size = tree.visit_backward(histogram, (done, range) => {
     slot = @store.slot_of(range.node, range.is_split)
-    if size / lane_count >= batches.size { batches.push(Batch {}) }
-    edit batch = batches[size / lane_count]
-    batch.set(size % lane_count, slot, @store.belief(slot), range.total, range.lower)
-    size += Int(range.is_split)
+    if done / lane_count >= batches.size { batches.push(Batch {}) }
+    edit batch = batches[done / lane_count]
+    batch.set(done % lane_count, slot, @store.belief(slot), range.total, range.lower)
   })
 
   batches.truncate(size.ceil_div(lane_count))

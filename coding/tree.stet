@@ -7,6 +7,8 @@
 // The ranges in a level differ in size by one at most. So the last level is made of *cells*, which
 // have one bucket or a pair, and every range above it is cut.
 
+part proofs/ranges, proofs/splitting
+
 import ./histogram { BucketCount, Count, Entry, Histogram }
 
 // Numbers the ranges in the order that they're cut. The whole range is 1, and the halves of n are
@@ -17,11 +19,80 @@ pub type Node = Int
 // isn't a split.
 pub data Range { total: Count, lower: Count, node: Node, is_split: Bool = true }
 
+// A node's buckets are start..end.
+pub spec data Bounds { start: Int, end: Int }
+
+pub spec fn bounds_of(bucket_count: Int, node: Int) -> Bounds {
+  opaque
+
+  require bucket_count >= 1
+
+  claim 0 <= result.start <= result.end <= bucket_count
+
+  if node <= 1 { return Bounds { start: 0, end: bucket_count } }
+  whole = bounds_of(bucket_count, node / 2)
+  middle = (whole.start + whole.end) / 2
+  if node % 2 == 0 { Bounds { ..whole, end: middle } } else { Bounds { ..whole, start: middle } }
+}
+
+pub spec fn requests_in(histogram: Histogram, node: Int) -> Int {
+  opaque
+
+  claim 0 <= result <= histogram.total by {
+    bounds = bounds_of(histogram.bucket_count, node)
+    part_of_the_sum(histogram.entries, bounds.start, bounds.end)
+  }
+
+  bounds = bounds_of(histogram.bucket_count, node)
+  sum_between(histogram.entries, bounds.start, bounds.end)
+}
+
+spec fn sum_between(entries: [Entry], start: Int, end: Int) -> Int {
+  entries.sum(entry => if start <= entry.bucket < end { entry.count } else { 0 })
+}
+
+pub spec fn has_halves(bucket_count: BucketCount, node: Int) -> Bool {
+  bounds_of(bucket_count, node).end - bounds_of(bucket_count, node).start >= 2
+}
+
+// What a histogram's splits are: one for each occupied range of two or more buckets, from this node
+// on. All of them are `splits_from(histogram, 1)`.
+pub spec fn splits_from(histogram: Histogram, node: Int) -> List<Range> {
+  opaque
+
+  require node >= 1
+  decreases node_count(histogram.bucket_count) - node
+
+  if node >= node_count(histogram.bucket_count) { return [] }
+  later = splits_from(histogram, node + 1)
+  if requests_in(histogram, node) == 0 or not has_halves(histogram.bucket_count, node) {
+    return later
+  }
+
+  [Range { total: requests_in(histogram, node), lower: requests_in(histogram, 2 * node), node }]
+    + later
+}
+
 // Returns how many levels there are above the cells.
-inline fn cell_depth(bucket_count: BucketCount) -> Int { u64((bucket_count - 1) / 2).bit_width() }
+inline fn cell_depth(bucket_count: BucketCount) -> Int {
+  claim 0 <= result <= 15 and 1 << result <= bucket_count <= 2 << result
+  claim result == 0 or 1 << result < bucket_count
+
+  u64((bucket_count - 1) / 2).bit_width()
+}
+
+inline fn first_cell(bucket_count: BucketCount) -> Size {
+  claim 1 <= result <= 1 << 15
+
+  1 << cell_depth(bucket_count)
+}
 
 // Returns a number that's above every node.
-pub fn node_count(bucket_count: BucketCount) -> Size { 2 << cell_depth(bucket_count) }
+pub fn node_count(bucket_count: BucketCount) -> Size {
+  claim 2 <= result <= 1 << 16
+
+  2 * first_cell(bucket_count)
+}
 
 // Where a bucket is: its cell's node, a bit that's set if the cell is a pair, and one that's set if
 // it's the upper of the pair.
@@ -29,93 +100,206 @@ type Place = u32
 
 // Returns 0, and then the place of each entry. Sixteen of them go down the tree at once.
 inline fn places_of(entries: [Entry], bucket_count: BucketCount) -> List<Place> {
+  proved require every entry in entries { entry.bucket < bucket_count }
+
+  claim are_places(result, entries, bucket_count)
+
   var places = List<Place>()
   places.reserve(entries.size + 16)
   places.push(0)
   for start in 0..entries.size by 16 {
-    var offsets = [i32(0); 16], sizes = [i32(bucket_count); 16], nodes = [i32(1); 16]
-    for lane in 0..16 {
-      offsets[lane] = i32(entries[min(start + lane, entries.size - 1)].bucket)
+    invariant places.size == start + 1 and places[0] == 0
+    invariant every at in 0..min(start, entries.size) {
+      is_place(places[at + 1], entries[at].bucket, bucket_count)
     }
 
-    for _ in 0..cell_depth(bucket_count) {
-      for lane in 0..16 {
-        half = sizes[lane] >> 1
-        is_upper = offsets[lane] >= half
-        offsets[lane] = if is_upper { offsets[lane] - half } else { offsets[lane] }
-        sizes[lane] = if is_upper { sizes[lane] - half } else { half }
-        nodes[lane] = (nodes[lane] << 1) | (if is_upper { 1 } else { 0 })
+    var buckets = [i32(0); 16]
+    for lane in 0..16 {
+      invariant every done in 0..lane {
+        buckets[done] == entries[min(start + done, entries.size - 1)].bucket
       }
+
+      buckets[lane] = i32(entries[min(start + lane, entries.size - 1)].bucket)
     }
 
-    var found = [u32(0); 16]
-    for lane in 0..16 {
-      found[lane] = u32((nodes[lane] << 2) | (sizes[lane] & 2) | offsets[lane])
-    }
-
-    places.extend(found)
+    places.extend(find_places(buckets, bucket_count))
   }
 
   places.truncate(entries.size + 1)
   places
 }
 
+inline fn find_places(buckets: [i32; 16], bucket_count: BucketCount) -> [Place; 16] {
+  proved require every bucket in buckets { 0 <= bucket < bucket_count }
+
+  claim every lane in 0..16 { is_place(result[lane], buckets[lane], bucket_count) }
+
+  var offsets = buckets, sizes = [i32(bucket_count); 16], nodes = [i32(1); 16]
+  proof the_root_has_all(bucket_count)
+  for depth in 0..cell_depth(bucket_count) {
+    invariant every at in 0..16 {
+      is_inside(buckets[at], bucket_count, depth, nodes[at], sizes[at], offsets[at])
+    }
+
+    for lane in 0..16 {
+      invariant every at in 0..16 {
+        is_inside(
+          buckets[at],
+          bucket_count,
+          depth + Int(at < lane),
+          nodes[at],
+          sizes[at],
+          offsets[at],
+        )
+      }
+
+      proof halves_meet(bucket_count, nodes[lane])
+      half = sizes[lane] >> 1
+      is_upper = offsets[lane] >= half
+      offsets[lane] = if is_upper { offsets[lane] - half } else { offsets[lane] }
+      sizes[lane] = if is_upper { sizes[lane] - half } else { half }
+      nodes[lane] = (nodes[lane] << 1) | (if is_upper { 1 } else { 0 })
+    }
+  }
+
+  var found = [u32(0); 16]
+  for lane in 0..16 {
+    invariant every at in 0..lane { is_place(found[at], buckets[at], bucket_count) }
+
+    proof packing_gives_a_place(
+      buckets[lane],
+      bucket_count,
+      nodes[lane],
+      sizes[lane],
+      offsets[lane],
+    )
+    found[lane] = u32((nodes[lane] << 2) | (sizes[lane] & 2) | offsets[lane])
+  }
+
+  found
+}
+
 // A range that's waiting to be added to its other half.
 data Half { total: Count, node: Int }
 
 // Visits a histogram's occupied ranges from the last to the first, since each total is the sum of
-// its halves'.
+// its halves'. `visit` is also told how many splits it has had. Returns how many there are.
 //
 // Each pass of a loop takes one half or both. A branch on which would be mispredicted.
-pub inline fn visit_backward(histogram: Histogram, visit: fn(Range)) {
+pub inline fn visit_backward(histogram: Histogram, visit: fn(Int, Range)) -> Size {
+  claim result == splits_from(histogram, 1).size
+
   entries = histogram.entries[..]
   places = places_of(entries, histogram.bucket_count)
-  var queue = List<Half>(), left = entries.size
+  var queue = List<Half>(), left = entries.size, done = 0
   queue.reserve(2 * entries.size + 16)
+  proof no_cell_is_taken_at_first(histogram)
   while left > 0 {
-    (place, count) = (places[left], entries[left - 1].count)
-    has_both = place ^ places[left - 1] == 1
-    other = entries[left - 1 - Int(has_both)].count * Int(has_both)
-    lower = if place & 1 == 0 { count } else { other }
-    queue.push(Half { total: count + other, node: place >> 2 })
-    visit(Range { total: count + other, lower, node: place >> 2, is_split: place & 2 != 0 })
-    left -= 1 + Int(has_both)
+    invariant has_taken_cells(histogram, left, queue)
+    invariant done == splits_from(histogram, last_node(histogram, queue)).size
+
+    (range, taken) = last_cell(histogram, places, left, proof_only(queue))
+    queue.push(Half { total: range.total, node: range.node })
+    visit(done, range)
+    done += Int(range.is_split)
+    left -= taken
   }
 
   var head: Size = 0
+  proof cells_are_halves(histogram, queue)
+  if queue.is_empty() { return done }
   while head + 1 < queue.size {
-    invariant every waiting in queue { waiting.total > 0 }
+    invariant head < queue.size and are_halves(histogram, queue[head..])
+    invariant done == splits_from(histogram, last_node(histogram, queue)).size
+    decreases last_node(histogram, queue)
 
-    (half, next) = (queue[head], queue[head + 1])
-    has_both = half.node ^ next.node == 1
-    other = next.total * Int(has_both)
-    lower = if half.node & 1 == 0 { half.total } else { other }
-    queue.push(Half { total: half.total + other, node: half.node >> 1 })
-    visit(Range { total: half.total + other, lower, node: half.node >> 1 })
-    head += 1 + Int(has_both)
+    (range, taken) = next_whole(queue, head, proof_only(histogram))
+    queue.push(Half { total: range.total, node: range.node })
+    visit(done, range)
+    done += 1
+    head += taken
   }
 
   // From here up, one half has all of the requests.
-  var node = queue.last()?.node else return
+  var node = queue[head].node
+  proof last_half_is_alone(histogram, queue[head..])
   while node > 1 {
+    invariant node >= 1 and done == splits_from(histogram, node).size
+    invariant is_alone(histogram, node)
+
+    proof lone_half_has_all(histogram, node)
     lower = if node & 1 == 0 { histogram.total } else { 0 }
     node >>= 1
-    visit(Range { total: histogram.total, lower, node })
+    range = Range { total: histogram.total, lower, node }
+    visit(done, range)
+    done += 1
   }
+
+  done
+}
+
+// Returns the cell that the first `left` entries end in, and how many of them it has.
+inline fn last_cell(
+  histogram: Histogram,
+  places: [Place],
+  left: Size,
+  queue: ProofOnly<List<Half>>,
+) -> (Range, Size) {
+  proved require left > 0 and has_taken_cells(histogram, left, queue)
+  proved require are_places(places, histogram.entries, histogram.bucket_count)
+
+  claim never panics
+  claim 1 <= result.1 <= left and comes_before(histogram, result.0, last_node(histogram, queue))
+  claim has_taken_cells(histogram, left - result.1, queue + [half_of(result.0)])
+
+  entries = histogram.entries[..]
+  proof taking_a_cell(histogram, places, left, queue)
+  (place, count) = (places[left], entries[left - 1].count)
+  has_both = place ^ places[left - 1] == 1
+  other = entries[left - 1 - Int(has_both)].count * Int(has_both)
+  lower = if place & 1 == 0 { count } else { other }
+  range = Range { total: count + other, lower, node: place >> 2, is_split: place & 2 != 0 }
+  proof visiting_in_order(histogram, range, last_node(histogram, queue))
+  (range, 1 + Int(has_both))
+}
+
+// Returns the range that queue[head] is a half of, and how many of its halves are waiting.
+inline fn next_whole(queue: [Half], head: Size, histogram: ProofOnly<Histogram>) -> (Range, Size) {
+  proved require head + 1 < queue.size and are_halves(histogram, queue[head..])
+
+  claim never panics
+  claim 1 <= result.1 <= 2 and result.0.is_split
+  claim comes_before(histogram, result.0, last_node(histogram, queue))
+  claim are_halves(histogram, (queue + [half_of(result.0)])[head + result.1..])
+
+  (half, next) = (queue[head], queue[head + 1])
+  proof taking_halves(histogram, queue[head..])
+  has_both = half.node ^ next.node == 1
+  other = next.total * Int(has_both)
+  lower = if half.node & 1 == 0 { half.total } else { other }
+  range = Range { total: half.total + other, lower, node: half.node >> 1 }
+  proof visiting_in_order(histogram, range, last_node(histogram, queue))
+  prove (queue + [half_of(range)])[head + 1 + Int(has_both)..]
+    == queue[head..][1 + Int(has_both)..] + [half_of(range)]
+  (range, 1 + Int(has_both))
 }
 
 // Returns a histogram's splits, in order.
 pub fn splits_of(histogram: Histogram) -> List<Range> {
+  claim result == splits_from(histogram, 1)
   claim every split in result { split.total > 0 }
 
   var splits = List<Range>()
-  visit_backward(histogram, range => {
-    invariant every split in splits { split.total > 0 }
+  spec all = splits_from(histogram, 1)
+  _ = visit_backward(histogram, (done, range) => {
+    invariant splits.size == done and done <= all.size
+    invariant every at in 0..done { splits[at] == all[all.size - 1 - at] }
 
     if range.is_split { splits.push(range) }
   })
 
   splits.reverse()
+  proof splits_are_sound(histogram, 1)
   splits
 }
 
@@ -145,14 +329,14 @@ pub inline fn join<E>(
 
   var queue = List.filled(64, no_span), head: Size = 0, tail: Size = 1
   queue[0] = Span { total, node: 1, first: 0, last: u16(bucket_count - 1) }
-  first_cell = 1 << cell_depth(bucket_count)
-  while queue[head].node < first_cell {
+  cells_start = first_cell(bucket_count)
+  while queue[head].node < cells_start {
     invariant head < tail <= queue.size and are_shares_of(queue[head..tail], total)
 
     span = queue[head]
     head += 1
     prove queue[head..tail].sum(waiting => waiting.total) == total - span.total
-    has_next = head < tail and queue[head].node < first_cell
+    has_next = head < tail and queue[head].node < cells_start
     prove span.total > 0  // An empty half is never explored.
     lower = lower_of(span, if has_next { queue[head] } else { none })
     if tail + 2 > queue.size { (head, tail) = make_room(edit queue, head, tail) }

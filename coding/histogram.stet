@@ -94,12 +94,8 @@ pub simd fn Histogram.of_counts(counts: [Int]) -> Histogram fails BadCount {
 
 // Whether these are the entries and the total of a histogram that has these counts.
 spec fn are_entries_of(counts: [Int], entries: [Entry], total: Int) -> Bool {
-  total == entries.sum(entry => entry.count)
+  are_entries(entries, total, counts.size)
     and total == counts.sum()
-    and every entry in entries { entry.count > 0 and entry.bucket < counts.size }
-    and every later in 0..entries.size {
-      every earlier in 0..later { entries[earlier].bucket < entries[later].bucket }
-    }
     and every bucket in 0..counts.size {
       counts[bucket] >= 0 and count_among(entries, bucket) == counts[bucket]
     }
@@ -131,29 +127,26 @@ inline fn occupied_at(counts: [Int], start: Size) -> u64 {
   masks.bitmask_x64(lane => counts[last + lane] != 0) >> (start - last)
 }
 
-// Returns the histogram whose occupied buckets are these. Their order is checked on every call.
+// Whether these are the entries of a histogram that has nothing from the bucket `end` on.
+internal spec fn are_entries(entries: [Entry], total: Int, end: Int) -> Bool {
+  total == entries.sum(entry => entry.count)
+    and every entry in entries { entry.count > 0 and entry.bucket < end }
+    and every later in 0..entries.size {
+      every earlier in 0..later { entries[earlier].bucket < entries[later].bucket }
+    }
+}
+
+// Returns the histogram whose occupied buckets are these.
 internal inline fn Histogram.of_entries(
   bucket_count: BucketCount,
   total: Count,
   take entries: List<Entry>,
 ) -> Histogram {
-  proved require total == entries.sum(entry => entry.count)
-  proved require every entry in entries { entry.count > 0 }
+  proved require are_entries(entries, total, bucket_count)
 
   claim result.total == total and result.bucket_count == bucket_count
+  claim result.entries == old entries
 
-  var end = 0
-  for at, entry in entries {
-    invariant every later in 0..at {
-      entries[later].bucket < end
-        and every earlier in 0..later { entries[earlier].bucket < entries[later].bucket }
-    }
-
-    if entry.bucket < end { panic("the entries are in order") }
-    end = entry.bucket + 1
-  }
-
-  if end > bucket_count { panic("the entries are in the histogram") }
   Histogram { bucket_count, total, entries }
 }
 

@@ -108,7 +108,7 @@ pub inline fn Shapes.get(edit self, edit reader: Reader, total: Count) -> Histog
   rank = @rank_odds.get(edit reader)
   if rank > 0 or @store.learned_count == 0 { @store.promote(rank) }
   var batch = Batch {}, upcoming: (Slot, Placement)? = none
-  histogram = tree.join(@bucket_count, total, (span, next) => {
+  histogram = tree.join(@bucket_count, total, (_, span, next) => {
     (slot, placement) = upcoming else @prepare(span)
     upcoming = if next is some(known) { @prepare(known) } else { none }
     belief = @store.belief(slot)

@@ -7,9 +7,9 @@
 // The ranges in a level differ in size by one at most. So the last level is made of *cells*, which
 // have one bucket or a pair, and every range above it is cut.
 
-part proofs/ranges, proofs/splitting
+part proofs/ranges, proofs/splitting, proofs/joining
 
-import ./histogram { BucketCount, Count, Entry, Histogram }
+import ./histogram { BucketCount, Count, Entry, Histogram, are_entries }
 
 // Numbers the ranges in the order that they're cut. The whole range is 1, and the halves of n are
 // 2n and 2n + 1.
@@ -306,65 +306,152 @@ pub fn splits_of(histogram: Histogram) -> List<Range> {
 // The buckets first..=last, which hold `total` requests.
 pub data Span { total: Count, node: u32, first: u16, last: u16 }
 
-spec fn are_shares_of(spans: [Span], total: Int) -> Bool {
-  spans.sum(span => span.total) == total and every span in spans { span.total > 0 }
-}
-
 const no_span = Span { total: 0, node: 0, first: 0, last: 0 }
 
-// Builds the histogram of `total` requests. `lower_of` is given each split's span, and returns how
-// many of its requests are in the lower half. It's also shown the next one, if that's known yet.
+// Builds the histogram of `total` requests. `lower_of` is given each split's number and span, and
+// returns how many of its requests are in the lower half. It's also shown the next span, if that's
+// known yet.
+//
+// `sent` is only for proofs. As long as the answers are those of its splits, so are the questions,
+// and it's what gets built.
 //
 // What may not be needed is stored anyway, and then overwritten. A branch would be mispredicted.
 pub inline fn join<E>(
   bucket_count: BucketCount,
   total: Count,
-  lower_of: fn(Span, Span?) -> Count fails E,
+  lower_of: fn(Int, Span, Span?) -> Count fails E,
+  sent: ProofOnly<Histogram> = unknown(),
 ) -> Histogram fails E {
   require total > 0
+
+  spec splits = splits_from(sent, 1)
+  spec is_alike = sent.bucket_count == bucket_count and sent.total == total
 
   claim if succeeds {
     result.total == total and result.bucket_count == bucket_count
   }
 
-  var queue = List.filled(64, no_span), head: Size = 0, tail: Size = 1
+  claim if succeeds and is_alike and was_told(splits) {
+    result == sent and ask.calls.size == splits.size
+  }
+
+  claim before ask(number: number) { number == ask.calls.size }
+
+  var queue = List.filled(64, no_span), head: Size = 0, tail: Size = 1, done = 0
   queue[0] = Span { total, node: 1, first: 0, last: u16(bucket_count - 1) }
   cells_start = first_cell(bucket_count)
+  proof the_root_is_waiting(queue[..1], bucket_count, total, sent)
   while queue[head].node < cells_start {
-    invariant head < tail <= queue.size and are_shares_of(queue[head..tail], total)
+    invariant head < tail <= queue.size and are_waiting(queue[head..tail], bucket_count, total)
+    invariant 0 <= done < queue[head].node and done == ask.calls.size
+    invariant if is_alike and was_told(splits) { are_from(sent, queue[head..tail], done) }
+    decreases node_count(bucket_count) - queue[head].node
 
+    spec waiting = queue[head..tail]
+    proof the_first_is_a_split(waiting, bucket_count, total, sent, done)
     span = queue[head]
     head += 1
-    prove queue[head..tail].sum(waiting => waiting.total) == total - span.total
     has_next = head < tail and queue[head].node < cells_start
-    prove span.total > 0  // An empty half is never explored.
-    lower = lower_of(span, if has_next { queue[head] } else { none })
+    lower = ask(lower_of, done, span, if has_next { queue[head] } else { none })
     if tail + 2 > queue.size { (head, tail) = make_room(edit queue, head, tail) }
-    prove queue[head..tail].sum(waiting => waiting.total) == total - span.total
+    prove queue[head..tail] == waiting[1..]
     tail = add_halves(edit queue, head, tail, span, lower)
+    proof cutting_the_first(waiting, lower, bucket_count, total, sent, done)
+    done += 1
   }
 
   cells = queue[head..tail]
-  var pairs = List.filled(cells.size + 1, no_span), pair_count: Size = 0
-  for cell in cells {
-    invariant pair_count < pairs.size and every at in 0..pair_count { pairs[at].total > 0 }
-
-    pairs[pair_count] = cell
-    pair_count += Int(cell.first != cell.last)
-  }
+  spec wanted = cells.filter(is_pair)
+  proof the_pairs_are_the_last_splits(cells, bucket_count, total, sent, done)
+  var (pairs, pair_count) = pairs_among(cells)
 
   // Each pair's total is replaced by the count in its lower bucket.
   for at in 0..pair_count {
-    invariant pair_count < pairs.size and every later in at..pair_count { pairs[later].total > 0 }
+    invariant pair_count < pairs.size
+      and every later in at..pair_count { pairs[later] == wanted[later] }
+    invariant done + at == ask.calls.size
+    invariant every earlier in 0..at { pairs[earlier].total <= wanted[earlier].total }
+    invariant if is_alike and was_told(splits) {
+      are_from(sent, cells, done)
+        and every earlier in 0..at { pairs[earlier].total == splits[done + earlier].lower }
+    }
 
-    pairs[at].total = lower_of(pairs[at], if at + 1 < pair_count { pairs[at + 1] } else { none })
+    lower =
+      ask(lower_of, done + at, pairs[at], if at + 1 < pair_count { pairs[at + 1] } else { none })
+    set_lower(edit pairs[at], lower)
   }
 
-  var entries = List.filled(cells.size + pair_count + 1, Entry { bucket: 0, count: 0 })
+  joined =
+    Histogram.of_entries(bucket_count, total, entries_of(cells, pairs, proof_only(bucket_count)))
+  proof if is_alike and was_told(splits) {
+    the_cells_give_it_back(joined, sent, cells, pairs, done)
+  }
+
+  joined
+}
+
+// Every question goes through here, so that a claim can speak of the answers.
+inline fn ask<E>(
+  lower_of: fn(Int, Span, Span?) -> Count fails E,
+  number: Int,
+  span: Span,
+  next: Span?,
+) -> Count fails E {
+  lower_of(number, span, next)
+}
+
+// Whether each answer so far was that of the split with its number.
+spec fn was_told(splits: [Range]) -> Bool {
+  every ask(number: number) returned lower { splits.get(number)?.lower == lower }
+}
+
+inline fn unknown() -> ProofOnly<Histogram> { proof_only(Histogram.new(1)) }
+
+// Returns a list that starts with the cells that are pairs, and how many those are.
+inline fn pairs_among(cells: [Span]) -> (List<Span>, Size) {
+  proved require cells.size <= 1 << 16
+
+  claim never panics
+  claim result.1 < result.0.size and result.0[..result.1] == cells.filter(is_pair)
+
+  var pairs = List.filled(cells.size + 1, no_span), count: Size = 0
+  for at, cell in cells {
+    invariant count <= at and pairs.size == cells.size + 1
+    invariant pairs[..count] == cells[..at].filter(is_pair)
+
+    pairs[count] = cell
+    count += Int(cell.first != cell.last)
+  }
+
+  (pairs, count)
+}
+
+inline fn set_lower(edit pair: Span, lower: Count) {
+  require lower <= pair.total
+
+  pair.total = lower
+}
+
+// Returns the cells' occupied buckets. `pairs` has the count in each pair's lower bucket.
+inline fn entries_of(
+  cells: [Span],
+  pairs: [Span],
+  bucket_count: ProofOnly<BucketCount>,
+) -> List<Entry> {
+  proved require are_cells(cells, bucket_count) and have_lowers(pairs, cells)
+
+  claim never panics
+  claim result == entries_for(cells, pairs)
+  claim are_entries(result, cells.sum(cell => cell.total), bucket_count)
+
+  var entries = List.filled(2 * cells.size + 1, Entry { bucket: 0, count: 0 })
   var size: Size = 0, pair: Size = 0
   for at, cell in cells {
-    invariant entries[..size].sum(entry => entry.count) == cells[..at].sum(span => span.total)
+    invariant size <= 2 * at and entries.size == 2 * cells.size + 1
+    invariant pair == cells[..at].filter(is_pair).size
+    invariant entries[..size] == entries_for(cells[..at], pairs)
 
+    proof one_more_cell(cells, pairs, at)
     lower = pairs[pair].total * Int(cell.first != cell.last)
     pair += Int(cell.first != cell.last)
     entries[size] = Entry { bucket: cell.first, count: lower }
@@ -373,20 +460,19 @@ pub inline fn join<E>(
     size += Int(lower < cell.total)
   }
 
+  proof cells_give_entries(cells, pairs, bucket_count, cells.size)
   entries.truncate(size)
-  Histogram.of_entries(bucket_count, total, entries)
+  entries
 }
 
 // Adds a span's occupied halves to queue[head..tail], and returns its new tail.
 inline fn add_halves(edit queue: [Span], head: Size, tail: Size, span: Span, lower: Count) -> Size {
-  proved require head <= tail and tail + 2 <= queue.size and span.total > 0
-  proved require every waiting in queue[head..tail] { waiting.total > 0 }
+  require lower <= span.total
+  proved require head <= tail and tail + 2 <= queue.size and can_be_cut(span)
 
+  claim never panics
   claim tail < result <= tail + 2
-  claim are_shares_of(
-    queue[head..result],
-    (old queue)[head..tail].sum(one => one.total) + span.total,
-  )
+  claim queue[head..result] == (old queue)[head..tail] + halves_of(span, lower)
 
   upper = span.total - lower
   middle = u16((Int(span.first) + Int(span.last) + 1) / 2)
@@ -398,8 +484,9 @@ inline fn add_halves(edit queue: [Span], head: Size, tail: Size, span: Span, low
 
 // Moves the spans that are waiting to the front of the queue, and returns where they are.
 inline fn make_room(edit queue: List<Span>, head: Size, tail: Size) -> (Size, Size) {
-  proved require head <= tail <= queue.size
+  proved require head <= tail <= queue.size and tail - head <= 1 << 16
 
+  claim never panics
   claim result == (0, tail - head) and tail - head + 2 <= queue.size
   claim queue[..tail - head] == (old queue)[head..tail]
 

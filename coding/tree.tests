@@ -15,7 +15,8 @@ fn check(counts: [Int]) {
   if histogram.total == 0 { return }
 
   var asked = 0
-  joined = join(counts.size, histogram.total, (span, next) => {
+  joined = join(counts.size, histogram.total, (done, span, next) => {
+    expect done == asked
     expected = splits[asked]
     asked += 1
     expect span.node == expected.node and span.total == expected.total

@@ -1,6 +1,6 @@
 // A few of one histogram's splits, side by side, so that they can be worked on in vectors.
 
-import ./belief { Belief, blank }
+import ./belief { Belief, blank, is_blank }
 import ./bell { Intervals }
 import ./histogram { Count }
 
@@ -80,8 +80,12 @@ pub inline fn Batch.intervals(self) -> Intervals<lane_count> {
 
 // Returns the batch's beliefs as they are after seeing its splits.
 pub inline fn Batch.learned(self) -> Beliefs {
+  claim every lane in 0..lane_count { not is_blank(result.get(lane)) }
+
   var learned = Beliefs {}
   for lane in 0..lane_count {
+    invariant every done in 0..lane { not is_blank(learned.get(done)) }
+
     learned.set(lane, @beliefs.get(lane).after(@totals[lane], @lowers[lane]))
   }
 

@@ -16,6 +16,8 @@ pub data Belief {
 
 pub const blank = Belief { share: 0.5, doubt: 0.5, wobble: 0.001 }
 
+pub spec fn is_blank(belief: Belief) -> Bool { identical(belief, blank) }
+
 // Neither half is ever ruled out.
 const min_share: F32 = 1.0 / 1_048_576.0
 
@@ -49,6 +51,8 @@ inline fn Belief.inflation(self, total: F32) -> F32 { 1.0 + (total - 1.0) * (@do
 // Returns the belief after seeing a split. It's a Kalman filter, whose rates were tuned on
 // simulated traffic. They're part of the format.
 pub inline fn Belief.after(self, total: F32, lower: F32) -> Belief {
+  claim not is_blank(result)
+
   miss = lower - total * @share
   surprise = min(miss * miss / (@variance(total) + 0.04), 4.5)
   weight = 1.0 / @inflation(total)

@@ -1,0 +1,109 @@
+// The terms and lemmas behind store.stet's claims.
+
+part of store
+
+spec fn are_distinct(slots: [Slot]) -> Bool {
+  every a in 0..slots.size {
+    every b in 0..slots.size { a == b or slots[a] == 0 or slots[a] != slots[b] }
+  }
+}
+
+// Whether a shape has learned about a node, but not about the range that it's in.
+spec fn is_orphan(shape: [Belief], slots: [Slot], node: Int) -> Bool {
+  node >= 2
+    and not is_blank(belief_in(shape, slots, node))
+    and is_blank(belief_in(shape, slots, node / 2))
+}
+
+spec fn is_rooted(shape: [Belief], slots: [Slot]) -> Bool {
+  is_blank(shape.get(0) else blank)
+    and every node in 0..slots.size { not is_orphan(shape, slots, node) }
+}
+
+spec fn is_grown(shape: [Belief], before: [Belief]) -> Bool {
+  shape.size >= before.size
+    and every slot, belief in shape { identical(belief, before.get(slot) else blank) }
+}
+
+spec fn is_taught(shape: [Belief], before: [Belief], slots: [Slot]) -> Bool {
+  shape.size == before.size and every slot, belief in shape {
+    if any taught in slots { taught == slot } {
+      not is_blank(belief)
+    } else {
+      identical(belief, before[slot])
+    }
+  }
+}
+
+// Whether a node is now blank, nothing has been learned, and no orphan has been made.
+spec fn is_wiped(shape: [Belief], before: [Belief], slots: [Slot], node: Int) -> Bool {
+  shape.size == before.size
+    and is_blank(belief_in(shape, slots, node))
+    and every slot, belief in shape { is_blank(belief) or not is_blank(before[slot]) }
+    and every other in 0..slots.size {
+      is_orphan(before, slots, other) or not is_orphan(shape, slots, other)
+    }
+}
+
+proof fn a_slot_is_left(slots: [Slot], node: Int) {
+  require 1 <= node < slots.size, slots[0] == 0, slots[node] == 0
+
+  claim slots.count(slot => slot != 0) <= slots.size - 2
+
+  prove slots == [slots[0]] + slots[1..node] + [slots[node]] + slots[node + 1..]
+}
+
+proof fn growing_changes_no_belief(shape: [Belief], before: [Belief], slots: [Slot]) {
+  require is_grown(shape, before), is_rooted(before, slots)
+
+  claim every node in 0..slots.size {
+    identical(belief_in(shape, slots, node), belief_in(before, slots, node))
+  }
+
+  claim is_rooted(shape, slots)
+}
+
+proof fn a_new_slot_is_blank(before: Store, after: Store, node: Int) {
+  require 1 <= node < before.slots.size, before.slots[node] == 0, before.shapes[0].size < 1 << 16
+  require after.slots == before.slots.with_item_at(node, u16(before.shapes[0].size))
+  require after.learned_count == before.learned_count, is_grown(after.shapes[0], before.shapes[0])
+  require every rank in 1..max_learned { identical(after.shapes[rank], before.shapes[rank]) }
+
+  claim if before.is_tidy() { after.is_tidy() and after.is_like(before) }
+
+  if before.is_tidy() {
+    unfold before.is_tidy()
+    prove every rank in 0..max_learned {
+      every other in 0..after.slots.size {
+        identical(
+          belief_in(after.shapes[rank], after.slots, other),
+          belief_in(before.shapes[rank], before.slots, other),
+        )
+      }
+    }
+
+    prove every rank in 0..max_learned { is_rooted(after.shapes[rank], after.slots) }
+    unfold after.is_tidy()
+  }
+}
+
+proof fn a_wiped_shape_is_blank(shape: [Belief], before: [Belief], slots: [Slot]) {
+  require is_rooted(before, slots), is_wiped(shape, before, slots, 1), slots.get(0) == 0
+
+  claim is_rooted(shape, slots)
+  claim every node in 0..slots.size { is_blank(belief_in(shape, slots, node)) } by {
+    all_below_a_blank_root(shape, slots, node)
+  }
+
+  prove is_rooted(shape, slots)
+}
+
+proof fn all_below_a_blank_root(shape: [Belief], slots: [Slot], node: Int) {
+  require is_rooted(shape, slots), is_blank(belief_in(shape, slots, 1)), slots.get(0) == 0
+  require 0 <= node < slots.size
+  decreases node
+
+  claim is_blank(belief_in(shape, slots, node))
+
+  if node >= 2 { all_below_a_blank_root(shape, slots, node / 2) }
+}

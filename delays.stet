@@ -95,6 +95,8 @@ pub fn Decoder.new(
   bucket_count: BucketCount,
   max_frame_size: Size = system.default_decode_limit,
 ) -> Decoder {
+  claim never panics
+
   Decoder {
     model: Model.new(bucket_count),
     flags: Odds.new(),
@@ -106,6 +108,9 @@ pub fn Decoder.new(
 
 // Takes the stream's next bytes, which may be cut anywhere.
 pub fn Decoder.push(edit self, bytes: [u8]) {
+  claim never panics
+  claim terminates
+
   if not bytes.is_empty() { @model.prefetch_to_get() }
   @frames.push(bytes)
 }
@@ -113,6 +118,14 @@ pub fn Decoder.push(edit self, bytes: [u8]) {
 // Returns the next histogram, or none if more bytes are needed. Each histogram depends on all of
 // those before it, so once this has failed, it always fails.
 pub fn Decoder.next(edit self) -> Histogram? fails BadStream {
+  // Whatever bytes were pushed, this returns or fails.
+  claim never panics except ["deep recursion"]
+  claim terminates
+
+  // A failure is for good.
+  claim if old @failure is some(earlier) { fails earlier }
+  claim if fails { @failure is not none }
+
   if @failure is some(failure) { fail failure }
   @read() catch e {
     failure = match e {
@@ -128,6 +141,9 @@ pub fn Decoder.next(edit self) -> Histogram? fails BadStream {
 // Checks that every byte has been read. Call it when no more will come, since `next` can't tell a
 // frame that was cut short from one that's still on its way.
 pub fn Decoder.finish(take self) fails BadStream {
+  claim never panics except ["deep recursion"]
+  claim terminates
+
   if @next() is not none { fail :more_histograms }
   if @frames.has_unread_bytes() { fail :truncated }
 }

@@ -25,8 +25,13 @@ pub fn Model.prefetch_to_put(self) { @shapes.prefetch_all() }
 pub fn Model.prefetch_to_get(self) { @shapes.prefetch_first() }
 
 pub simd fn Model.get(edit self, edit reader: Reader) -> Histogram fails Invalid {
+  claim never panics except ["deep recursion"]
+  claim terminates
+
   // Whatever the bytes are, the buckets add up to the total that was read.
   claim if succeeds { last Load.get returned coded and result.total == coded }
+
+  claim if succeeds { result.bucket_count == @shapes.bucket_count }
 
   total = @load.get(edit reader)
   if total == 0 { return Histogram.new(@shapes.bucket_count) }

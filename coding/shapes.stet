@@ -22,6 +22,7 @@ pub type Shapes {
   rank_odds: Odds<rank_count>,
   store: Store,
 }
+  claim @store.node_count() == tree.node_count(@bucket_count)
 
 pub fn Shapes.new(bucket_count: BucketCount) -> Shapes {
   Shapes { bucket_count, rank_odds: Odds.new(), store: Store.new(bucket_count) }
@@ -103,12 +104,24 @@ fn Shapes.put_singly(edit self, edit writer: Writer, histogram: Histogram) {
 // Each split's curve is placed before the split ahead of it is read, where that's possible, so that
 // the processor can work on both at once.
 pub inline fn Shapes.get(edit self, edit reader: Reader, total: Count) -> Histogram fails Invalid {
+  require total > 0
+
+  claim never panics except ["deep recursion"]
+  claim terminates
   claim before get_split(total: count) { count > 0 }
+  claim if succeeds {
+    result.total == total and result.bucket_count == @bucket_count
+  }
 
   rank = @rank_odds.get(edit reader)
   if rank > 0 or @store.learned_count == 0 { @store.promote(rank) }
   var batch = Batch {}, upcoming: (Slot, Placement)? = none
   histogram = tree.join(@bucket_count, total, (_, span, next) => {
+    invariant @store.node_count() == tree.node_count(@bucket_count)
+      and @bucket_count == old @bucket_count
+    invariant every slot in batch.slots { slot < @store.slot_count() }
+    invariant if upcoming is some((slot, _)) { slot < @store.slot_count() }
+
     (slot, placement) = upcoming else @prepare(span)
     upcoming = if next is some(known) { @prepare(known) } else { none }
     belief = @store.belief(slot)
@@ -126,6 +139,9 @@ pub inline fn Shapes.get(edit self, edit reader: Reader, total: Count) -> Histog
 }
 
 inline fn Shapes.prepare(edit self, span: Span) -> (Slot, Placement) {
+  claim result.0 < @store.slot_count() and @store.slot_count() >= (old self).store.slot_count()
+  claim @bucket_count == old @bucket_count
+
   slot = @store.slot_of(span.node)
   belief = @store.belief(slot)
   (slot, Placement.new(belief.mean(F32(span.total)), belief.variance(F32(span.total))))
@@ -138,6 +154,10 @@ inline fn get_split(
   placement: Placement,
   total: Count,
 ) -> Count fails Invalid {
+  claim never panics
+  claim terminates
+  claim if succeeds { result <= total }
+
   if total == 1 { return Int(reader.get_side(belief.lone_edge())) }
 
   // Near the top of the tree, all of the requests nearly always go the same way. Guessing that lets

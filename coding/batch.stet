@@ -3,6 +3,7 @@
 import ./belief { Belief, blank, is_blank }
 import ./bell { Intervals }
 import ./histogram { Count }
+import ./range_coder { Interval }
 
 pub const lane_count = 16
 
@@ -59,16 +60,36 @@ pub inline fn Batch.costs(self, beliefs: Beliefs) -> Lanes {
   costs
 }
 
+pub spec fn Batch.interval(self, lane: Lane) -> Interval {
+  @beliefs.get(lane).interval(@totals[lane], @lowers[lane])
+}
+
 // Returns the interval that codes each split. The totals have to be below `bell.small_limit`.
 pub inline fn Batch.intervals(self) -> Intervals<lane_count> {
+  claim never panics
+  claim result.is_in_table()
+  claim every lane in 0..lane_count { result.get(lane) == @interval(lane) }
+
   var means = [F32(0); lane_count], variances = [F32(0); lane_count]
   for lane in 0..lane_count {
+    invariant every at in 0..lane {
+      identical(means[at], @beliefs.get(at).mean(@totals[at]))
+        and identical(variances[at], @beliefs.get(at).variance(@totals[at]))
+    }
+
     belief = @beliefs.get(lane)
     (means[lane], variances[lane]) = (belief.mean(@totals[lane]), belief.variance(@totals[lane]))
   }
 
   var found = bell.intervals(means, variances, @totals, @lowers)
+  spec curves = found
   for lane in 0..lane_count {
+    invariant found.is_in_table()
+    invariant every at in lane..lane_count { found.get(at) == curves.get(at) }
+    invariant every at in 0..lane { found.get(at) == @interval(at) }
+
+    proof bell.the_table_starts_at_zero()
+    proof unfold @beliefs.get(lane).interval(@totals[lane], @lowers[lane])
     edge = @beliefs.get(lane).lone_edge()
     (is_lone, is_upper) = (@totals[lane] == 1.0, @lowers[lane] == 0.0)
     found.starts.set_if(is_lone, lane, if is_upper { 0 } else { edge })

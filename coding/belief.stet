@@ -2,7 +2,7 @@
 
 import ./bell { Forecast }
 import ./histogram { Count }
-import ./range_coder { point_bits }
+import ./range_coder { Interval, is_symbol, point_bits }
 
 // `doubt` and `wobble` are variances of the share, over the most that a share's variance could be.
 pub data Belief {
@@ -25,11 +25,41 @@ const min_share: F32 = 1.0 / 1_048_576.0
 //
 // The share is never 0 or 1, and taking it from 1 leaves a multiple of 2^-24.
 pub inline fn Belief.lone_edge(self) -> u32 {
+  claim result > 0
+
   u32(((1.0 - @share) * F32(1 << 24)).to_int_clamped(1, (1 << 24) - 1)) << (point_bits - 24)
 }
 
 pub inline fn Belief.forecast(self, total: Count) -> Forecast {
   Forecast { mean: @mean(F32(total)), variance: @variance(F32(total)), limit: total }
+}
+
+// The interval that codes a split whose total is below `bell.small_limit`.
+pub spec fn Belief.interval(self, total: F32, lower: F32) -> Interval {
+  opaque
+
+  if total != 1.0 {
+    return bell.quick_interval(@mean(total), @variance(total), total, lower)
+  }
+
+  if lower == 0.0 { bell.between(0, @lone_edge()) } else { bell.between(@lone_edge(), 0) }
+}
+
+// Whatever is believed, every such split has an interval to be coded by.
+pub proof fn every_split_has_room(belief: Belief, total: Count, lower: Count) {
+  require 1 <= total < bell.small_limit, lower <= total
+
+  spec found = belief.interval(F32(total), F32(lower))
+
+  claim is_symbol(found.0, found.1)
+
+  bell.every_quick_interval_has_room(
+    belief.mean(F32(total)),
+    belief.variance(F32(total)),
+    total,
+    lower,
+  )
+  unfold belief.interval(F32(total), F32(lower))
 }
 
 // Whether one half will probably have all of the requests.

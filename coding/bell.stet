@@ -10,7 +10,8 @@
 part proofs/bell
 
 import ./histogram { Count }
-import ./range_coder { Edge, Invalid, Point, Reader, Writer, point_count, rough_count }
+import ./range_coder { Edge, Interval, Invalid, Point, Reader, Writer, is_symbol }
+import ./range_coder { point_count, rough_count }
 
 // The slices share 2^21 points, so a surprise costs about 11 bits more than a flat code would.
 const slice_bits = 21
@@ -31,6 +32,9 @@ const middle_position = (step_count / 2) << fraction_bits
 const min_variance: F32 = 0.04
 
 type Coarse = Int where 0 <= it < 1 << slice_bits
+
+// The same, in a vector's lane.
+type Narrow = u32 where it < 1 << slice_bits
 
 // A position in the table, with only 16 of its bits after the point.
 type Position = Int where 0 <= it < step_count << 16
@@ -236,9 +240,11 @@ inline fn area_before(position: Position) -> Int {
 // those up is left to the range coder's loop, which has time to spare.
 pub data Edges<n> { positions: [u32; n] = [0; n], extras: [u32; n] = [0; n] }
 
+inline fn Edges.get(self, lane: Size) -> u32 { point_at(@positions[lane], @extras[lane]) }
+
 // Points wrap at 2^32, so the last interval ends at 0.
-inline fn Edges.get(self, lane: Size) -> u32 {
-  area_at(u64(@positions[lane]) << (fraction_bits - 16)) +% @extras[lane]
+inline fn point_at(position: u32, extra: u32) -> u32 {
+  area_at(u64(position) << (fraction_bits - 16)) +% extra
 }
 
 // Moves a lane's edge to a point if `is_wanted`, in a way that a vector can.
@@ -249,49 +255,110 @@ pub inline fn Edges.set_if(edit self, is_wanted: Bool, lane: Size, point: u32) {
 
 pub data Intervals<n> { starts: Edges<n>, ends: Edges<n> }
 
-// Returns a lane's first point, and how many points it has.
-pub inline fn Intervals.get(self, lane: Size) -> (u64, u64) {
-  start = @starts.get(lane)
-  (u64(start), u64(@ends.get(lane) -% start))
+pub spec fn Intervals.is_in_table(self) -> Bool {
+  every lane in 0..n {
+    @starts.positions[lane] < step_count << 16 and @ends.positions[lane] < step_count << 16
+  }
+}
+
+pub inline fn Intervals.get(self, lane: Size) -> Interval {
+  between(@starts.get(lane), @ends.get(lane))
+}
+
+pub inline fn between(start: u32, end: u32) -> Interval { (u64(start), u64(end -% start)) }
+
+// What `intervals` finds in each lane. `every_quick_interval_has_room` is about this.
+pub spec fn quick_interval(mean: F32, variance: F32, limit: F32, count: F32) -> Interval {
+  opaque
+
+  (left, right) = positions_of(mean, variance, count)
+  (before, through) = slices_of(to_u32(limit), to_u32(count))
+  between(
+    if to_u32(count) == 0 { 0 } else { point_at(left, before) },
+    if to_u32(count) == to_u32(limit) { 0 } else { point_at(right, through) },
+  )
 }
 
 // Returns the interval that `put` would write for each of n counts, all worked out at once. The
-// forecasts have to be as `try_get` says. The counts and their limits are whole numbers, and the
-// limits are from 1 up to `small_limit`.
+// counts and their limits are whole numbers, and the limits are from 1 up to `small_limit`.
 //
-// Vectors can't multiply 64-bit integers, so the positions are found in F64s. They're exact
-// wherever they're inside the table.
+// The intervals are only those of a Curve if none of its clamps does anything inside the table. So
+// the variance can't be negative, and the mean has to be within a half of 0..=limit.
 pub inline fn intervals<n>(
   means: [F32; n],
   variances: [F32; n],
   limits: [F32; n],
   counts: [F32; n],
 ) -> Intervals<n> {
-  var starts = Edges<n> {}, ends = Edges<n> {}
-  for lane in 0..n {
-    Placement { stride, shift, .. } = Placement.new(means[lane], variances[lane])
-    left = F64(middle_position) - F64(shift.trunc()) + F64(counts[lane]) * F64(stride.trunc())
-    starts.positions[lane] = to_position(left)
-    ends.positions[lane] = to_position(left + F64(stride.trunc()))
+  claim never panics
+  claim result.is_in_table()
+  claim every lane in 0..n {
+    result.get(lane) == quick_interval(means[lane], variances[lane], limits[lane], counts[lane])
   }
 
+  var starts = Edges<n> {}, ends = Edges<n> {}
   for lane in 0..n {
-    // This is `slice_for`, from the limit's exponent.
-    slice = F32.from_bits(((253 + slice_bits) << 23) - (limits[lane].bits() & 0x7f80_0000))
-    starts.extras[lane] = to_u32(counts[lane] * slice)
-    ends.extras[lane] = to_u32((counts[lane] + 1.0) * slice)
-    starts.set_if(counts[lane] == 0.0, lane, 0)
-    ends.set_if(counts[lane] == limits[lane], lane, 0)
+    invariant every at in 0..lane {
+      (starts.positions[at], ends.positions[at])
+        == positions_of(means[at], variances[at], counts[at])
+    }
+
+    (left, right) = positions_of(means[lane], variances[lane], counts[lane])
+    (starts.positions[lane], ends.positions[lane]) = (left, right)
+  }
+
+  spec placed = Intervals { starts, ends }
+  prove placed.is_in_table()
+  for lane in 0..n {
+    invariant Intervals { starts, ends }.is_in_table()
+    invariant every at in lane..n {
+      starts.positions[at] == placed.starts.positions[at]
+        and ends.positions[at] == placed.ends.positions[at]
+    }
+
+    invariant every at in 0..lane {
+      Intervals { starts, ends }.get(at)
+        == quick_interval(means[at], variances[at], limits[at], counts[at])
+    }
+
+    proof the_table_starts_at_zero()
+    proof unfold quick_interval(means[lane], variances[lane], limits[lane], counts[lane])
+    (limit, count) = (to_u32(limits[lane]), to_u32(counts[lane]))
+    (starts.extras[lane], ends.extras[lane]) = slices_of(limit, count)
+    starts.set_if(count == 0, lane, 0)
+    ends.set_if(count == limit, lane, 0)
   }
 
   Intervals { starts, ends }
+}
+
+// Returns the positions in the table at which a count begins and ends.
+//
+// Vectors can't multiply 64-bit integers, so they're found in F64s. They're exact wherever they're
+// inside the table.
+inline fn positions_of(mean: F32, variance: F32, count: F32) -> (u32, u32) {
+  claim never panics
+  claim result.0 <= result.1 < step_count << 16
+
+  Placement { stride, shift, .. } = Placement.new(mean, variance)
+  exact = F64(middle_position) - F64(shift.trunc()) + F64(count) * F64(stride.trunc())
+  left = to_position(exact)
+
+  // Only a variance that isn't a number would put the end first.
+  (left, max(left, to_position(exact + F64(stride.trunc()))))
+}
+
+// Returns how many points the slices before a count have, and those with its own.
+inline fn slices_of(limit: Narrow, count: Narrow) -> (u32, u32) {
+  slice = u32(1 << slice_bits) >> limit.bit_width()
+  (count *% slice, count *% slice +% slice)
 }
 
 inline fn to_position(exact: F64) -> u32 {
   u32((exact / F64(1 << (fraction_bits - 16))).to_int_clamped(0, (step_count << 16) - 1))
 }
 
-inline fn to_u32(whole: F32) -> u32 { u32(whole.to_int_clamped(0, 1 << slice_bits)) }
+inline fn to_u32(whole: F32) -> Narrow { u32((whole + 0.5).to_int_clamped(0, small_limit - 1)) }
 
 inline fn Curve.get(self, edit reader: Reader) -> Coarse fails Invalid {
   claim never panics

@@ -11,6 +11,31 @@ pub proof fn every_count_has_room(curve: Curve, count: Coarse) {
   area_rises(curve.position(count), curve.position(count + 1))
 }
 
+// So does every count whose interval is worked out side by side with others, whatever the floats.
+pub proof fn every_quick_interval_has_room(mean: F32, variance: F32, limit: Count, count: Count) {
+  require 1 <= limit < small_limit, count <= limit
+
+  spec found = quick_interval(mean, variance, F32(limit), F32(count))
+
+  claim is_symbol(found.0, found.1)
+
+  (left, right) = positions_of(mean, variance, F32(count))
+  slice = slice_for(limit)
+  prove to_u32(F32(limit)) == limit and to_u32(F32(count)) == count
+  prove 0 <= count * slice and count * slice + slice <= 1 << slice_bits
+  prove count == limit or count * slice + slice < 1 << slice_bits
+  prove slices_of(u32(limit), u32(count)) == (u32(count * slice), u32(count * slice + slice)) by {
+    cases u64(limit).bit_width()
+  }
+
+  area_rises(left, right)
+  area_at_is_area_before(left << 16)
+  area_at_is_area_before(right << 16)
+  unfold quick_interval(mean, variance, F32(limit), F32(count))
+}
+
+pub proof fn the_table_starts_at_zero() { claim point_at(0, 0) == 0 }
+
 proof fn area_rises(a: Position, b: Position) {
   require a <= b
 

@@ -44,6 +44,7 @@ pub type Encoder {
   // The payload of the frame that's been begun.
   payload: Writer?,
 }
+  claim @model.can_put(@bucket_count)
 
 pub fn Encoder.new(bucket_count: BucketCount) -> Encoder {
   Encoder {
@@ -57,6 +58,12 @@ pub fn Encoder.new(bucket_count: BucketCount) -> Encoder {
 
 // Adds a histogram to the stream. Its bytes come from the next `flush`.
 pub fn Encoder.add(edit self, next: Histogram) fails WrongBucketCount {
+  // Any histogram can be coded, whatever came before it.
+  claim succeeds == (next.bucket_count == @bucket_count)
+  claim never panics except ["deep recursion"]
+  claim terminates
+  claim @bucket_count == old @bucket_count
+
   if next.bucket_count != @bucket_count {
     fail WrongBucketCount { expected: @bucket_count, found: next.bucket_count }
   }
@@ -75,6 +82,9 @@ pub fn Encoder.add(edit self, next: Histogram) fails WrongBucketCount {
 // Returns the bytes of the histograms that were added since the last flush, or no bytes if there
 // were none. A flush costs about six bytes, and the stream keeps all that it has learned.
 pub fn Encoder.flush(edit self) -> List<u8> {
+  claim never panics
+  claim terminates
+
   var writer = @payload.take() else return []
   @flags.put(edit writer, frame_ends)
   @frames.wrap(writer.finish())

@@ -10,7 +10,7 @@
 part proofs/bell
 
 import ./histogram { Count }
-import ./range_coder { Edge, Interval, Invalid, Point, Reader, Writer, is_symbol }
+import ./range_coder { Edge, Interval, Invalid, Point, Reader, Window, Writer, is_symbol }
 import ./range_coder { point_count, rough_count }
 
 // The slices share 2^21 points, so a surprise costs about 11 bits more than a flat code would.
@@ -45,9 +45,26 @@ pub data Forecast { mean: F32, variance: F32, limit: Count }
 pub inline fn put(edit writer: Writer, forecast: Forecast, count: Count) {
   require count <= forecast.limit
 
+  claim never panics
+  claim writer.window() == after((old writer).window(), forecast, count)
+
   if forecast.limit >= small_limit { return put_large(edit writer, forecast, count) }
   curve = Curve.new(forecast)
+  proof every_count_has_room(curve, count)
   writer.put(curve.edge(count), curve.edge(count + 1))
+}
+
+// The window after a count has been written.
+pub spec fn after(window: Window, forecast: Forecast, count: Count) -> Window {
+  if count > forecast.limit { return window }
+  if forecast.limit < small_limit { return Curve.new(forecast).after(window, count) }
+  shift = excess_bits(forecast.limit)
+  Curve.new(forecast.coarser(shift)).after(window, count >> shift).after_bits(count, shift, 0)
+}
+
+spec fn Curve.after(self, window: Window, count: Int) -> Window {
+  if not (0 <= count <= @limit) { return window }
+  window.narrowed(@edge(count), @edge(count + 1) - @edge(count))
 }
 
 pub fn get(edit reader: Reader, forecast: Forecast) -> Count fails Invalid {
@@ -149,8 +166,14 @@ inline fn slice_for(limit: Coarse) -> Int {
 // There are too many counts for each to have a slice, so their low bits are sent as they are. Those
 // bits are almost always noise.
 fn put_large(edit writer: Writer, forecast: Forecast, count: Count) {
+  proved require count <= forecast.limit and forecast.limit >= small_limit
+
+  claim never panics
+  claim writer.window() == after((old writer).window(), forecast, count)
+
   shift = excess_bits(forecast.limit)
   curve = Curve.new(forecast.coarser(shift))
+  proof every_count_has_room(curve, count >> shift)
   writer.put(curve.edge(count >> shift), curve.edge((count >> shift) + 1))
   writer.put_bits(count, shift)
 }
@@ -174,6 +197,10 @@ fn excess_bits(limit: Count) -> Int {
 
 // The forecast for a count without its low bits.
 fn Forecast.coarser(self, shift: Int) -> Forecast {
+  require 0 <= shift < 63
+
+  claim never panics
+
   scale = F32(1 << shift)
   Forecast {
     mean: (@mean + 0.5) / scale - 0.5,
@@ -193,6 +220,10 @@ type Curve {
   claim @limit * @slice < 1 << slice_bits
 
 inline fn Curve.new(forecast: Forecast) -> Curve {
+  require forecast.limit < small_limit
+
+  claim never panics
+
   Curve.placed(Placement.new(forecast.mean, forecast.variance), forecast.limit)
 }
 
@@ -244,6 +275,10 @@ inline fn Edges.get(self, lane: Size) -> u32 { point_at(@positions[lane], @extra
 
 // Points wrap at 2^32, so the last interval ends at 0.
 inline fn point_at(position: u32, extra: u32) -> u32 {
+  require position < step_count << 16
+
+  claim never panics
+
   area_at(u64(position) << (fraction_bits - 16)) +% extra
 }
 
@@ -262,6 +297,11 @@ pub spec fn Intervals.is_in_table(self) -> Bool {
 }
 
 pub inline fn Intervals.get(self, lane: Size) -> Interval {
+  require lane < n
+  require @starts.positions[lane] < step_count << 16, @ends.positions[lane] < step_count << 16
+
+  claim never panics
+
   between(@starts.get(lane), @ends.get(lane))
 }
 

@@ -17,6 +17,8 @@ pub type Load {
 pub fn Load.new() -> Load { Load {} }
 
 pub fn Load.put(edit self, edit writer: Writer, total: Count) {
+  claim never panics
+
   forecast = @forecast()
   bell.put(edit writer, forecast, min(total, forecast.limit))
   if total >= forecast.limit {

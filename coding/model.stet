@@ -10,11 +10,23 @@ import ./shapes { Shapes }
 
 pub type Model { load: Load, shapes: Shapes }
 
+pub spec fn Model.can_put(self, bucket_count: Int) -> Bool {
+  @shapes.bucket_count == bucket_count and @shapes.is_tidy()
+}
+
 pub fn Model.new(bucket_count: BucketCount) -> Model {
+  claim result.can_put(bucket_count)
+
   Model { load: Load.new(), shapes: Shapes.new(bucket_count) }
 }
 
 pub simd fn Model.put(edit self, edit writer: Writer, histogram: Histogram) {
+  proved require @can_put(histogram.bucket_count)
+
+  claim never panics except ["deep recursion"]
+  claim terminates
+  claim @can_put(histogram.bucket_count)
+
   @load.put(edit writer, histogram.total)
   if histogram.total == 0 { return }
   _ = @shapes.put(edit writer, histogram)

@@ -38,6 +38,7 @@ pub fn Odds.put(edit self, edit writer: Writer, choice: Size) {
 
   spec odds = old self
 
+  claim never panics
   claim writer.window()
     == (old writer).window().narrowed(odds.start_of(choice), odds.width_of(choice))
 

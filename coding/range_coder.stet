@@ -47,6 +47,21 @@ pub spec fn Window.narrowed(self, start: Int, width: Int) -> Window {
   Window { low: @low + unit * start, range: unit * width, size: @size }.settled()
 }
 
+pub spec fn Window.after(self, symbols: [Interval]) -> Window {
+  (start, width) = symbols.last() else return self
+  @after(symbols[..symbols.size - 1]).narrowed(start, width)
+}
+
+// The window after a value's bits from..count, the highest first.
+pub spec fn Window.after_bits(self, value: Int, count: Int, from: Int) -> Window {
+  require from >= 0
+  decreases count - from
+
+  if from >= count { return self }
+  half = point_count / 2
+  @after_bits(value, count, from + 1).narrowed(((value >> from) & 1) * half, half)
+}
+
 // The same outputs, with as many more bytes as bring the range back to 2^56.
 spec fn Window.settled(self) -> Window {
   if @range >= 1 << 56 { return self }
@@ -103,13 +118,25 @@ pub fn Writer.new() -> Writer {
 pub inline fn Writer.put(edit self, start: Edge, end: Edge) {
   require start < end
 
+  claim never panics
   claim @window() == (old self).window().narrowed(start, end - start)
 
-  @put_each(1, _ => (u64(start), u64(end - start)))
+  interval = (u64(start), u64(end - start))
+  @put_each(1, _ => interval, proof_only([interval]))
 }
 
-// Writes `count` symbols. `interval` gives each one's first point, and how many points it owns.
-pub inline fn Writer.put_each(edit self, count: Size, interval: fn(Size) -> Interval) {
+// Writes `count` symbols, whose intervals come from `interval`. `symbols` lists those for proofs.
+pub inline fn Writer.put_each(
+  edit self,
+  count: Size,
+  interval: fn(Size) -> Interval,
+  symbols: ProofOnly<List<Interval>>,
+) {
+  proved require symbols.size == count and every at in 0..count { interval(at) == symbols[at] }
+  proved require every (start, width) in symbols { is_symbol(start, width) }
+
+  claim @window() == (old self).window().after(symbols)
+
   room = @size + max_settled * count + 8
   if room > @bytes.size { @bytes.grow_to(room + room / 2, 0) }
   edit bytes = @bytes[..]
@@ -117,6 +144,7 @@ pub inline fn Writer.put_each(edit self, count: Size, interval: fn(Size) -> Inte
   for at in 0..count {
     invariant size + max_settled * (count - at) + 8 <= bytes.size
     invariant window_of(bytes, size, low, range).is_sound()
+    invariant window_of(bytes, size, low, range) == (old self).window().after(symbols[..at])
 
     (start, width) = interval(at)
     (size, low, range) = put_one(edit bytes, size, low, range, start, width)
@@ -137,6 +165,7 @@ inline fn put_one(
   require 0 < width <= point_count, start <= point_count - width
   proved require size + 8 <= bytes.size and window_of(bytes, size, low, range).is_sound()
 
+  claim never panics
   claim size <= result.0 <= size + max_settled
   claim window_of(bytes, result.0, result.1, result.2)
     == window_of(old bytes, size, low, range).narrowed(start, width)
@@ -158,7 +187,12 @@ inline fn put_one(
 
 // Writes the low `count` bits of a value, each at a cost of one bit.
 pub fn Writer.put_bits(edit self, value: Int, count: BitCount) {
+  claim never panics
+  claim @window() == (old self).window().after_bits(value, count, 0)
+
   for bit in reverse 0..count {
+    invariant @window() == (old self).window().after_bits(value, count, bit)
+
     start = ((value >> bit) & 1) * (point_count / 2)
     @put(start, start + point_count / 2)
   }
@@ -166,6 +200,7 @@ pub fn Writer.put_bits(edit self, value: Int, count: BitCount) {
 
 // Returns all that was written, which is at least one byte.
 pub fn Writer.finish(take self) -> List<u8> {
+  claim never panics
   claim result.size == (old self).window().size
   claim (old self).window().has(result + repeated_byte(0, padding))
 

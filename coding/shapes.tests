@@ -57,7 +57,7 @@ fn true_size(take shapes: Shapes, rank: Rank, sent: Histogram) -> Size {
   var writer = Writer.new()
   shapes.rank_odds.put(edit writer, rank)
   shapes.store.promote(rank)
-  shapes.put_singly(edit writer, sent)
+  put_singly(shapes.store, edit writer, sent)
   writer.finish().size
 }
 

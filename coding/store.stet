@@ -36,7 +36,12 @@ pub type Store {
 
 pub spec fn Store.node_count(self) -> Int { @slots.size }
 pub spec fn Store.slot_count(self) -> Int { @shapes[0].size }
-pub spec fn Store.slot(self, node: Int) -> Slot { @slots.get(node) else 0 }
+
+pub spec fn Store.slot(self, node: Int) -> Slot {
+  claim result < @slot_count()
+
+  @slots.get(node) else 0
+}
 
 // What the shape at a rank believes about a node. The ranks after the learned ones are blank.
 pub spec fn Store.belief_of(self, rank: Int, node: Int) -> Belief {
@@ -140,6 +145,13 @@ pub inline fn Store.belief(self, slot: Slot) -> Belief {
   }
 
   @shapes[0][slot]
+}
+
+// The same, about a node that may have no slot.
+pub fn Store.belief_about(self, node: Node) -> Belief {
+  claim if @is_tidy() { identical(result, @belief_of(0, node)) }
+
+  @belief(@slots[node])
 }
 
 // Gives a batch the beliefs of the shape at a rank.

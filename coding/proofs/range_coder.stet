@@ -183,3 +183,11 @@ proof fn every_window_has_the_output(symbols: [(Edge, Edge)], at: Int, padded: [
   prove window_after(symbols[..at + 1]).has(padded)
   wider_window_has_it(window, symbols[at].0, symbols[at].1 - symbols[at].0, padded)
 }
+
+pub proof fn one_after_another(window: Window, first: [Interval], second: [Interval]) {
+  decreases second.size
+
+  claim window.after(first).after(second) == window.after(first + second)
+
+  if second.size > 0 { one_after_another(window, first, second[..second.size - 1]) }
+}

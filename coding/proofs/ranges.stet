@@ -208,3 +208,32 @@ pub proof fn splits_are_sound(histogram: Histogram, node: Int) {
     halves_add_up(histogram, node)
   }
 }
+
+pub spec fn nodes_of(splits: [Range]) -> List<Int> { splits.map(split => split.node) }
+
+proof fn which_nodes_are_split(histogram: Histogram, from: Int, node: Int) {
+  require from >= 1
+  decreases node_count(histogram.bucket_count) - from
+
+  claim nodes_of(splits_from(histogram, from)).has(node)
+    == (from <= node < node_count(histogram.bucket_count)
+      and requests_in(histogram, node) > 0
+      and has_halves(histogram.bucket_count, node))
+
+  unfold splits_from(histogram, from)
+  if from < node_count(histogram.bucket_count) { which_nodes_are_split(histogram, from + 1, node) }
+}
+
+// A range is only split if the range that it's in is.
+pub proof fn splits_start_at_the_top(histogram: Histogram) {
+  spec nodes = nodes_of(splits_from(histogram, 1))
+
+  claim every node in nodes { node == 1 or nodes.has(node / 2) } by {
+    which_nodes_are_split(histogram, 1, node)
+    which_nodes_are_split(histogram, 1, node / 2)
+    if node > 1 {
+      halves_add_up(histogram, node / 2)
+      halves_meet(histogram.bucket_count, node / 2)
+    }
+  }
+}

@@ -107,3 +107,60 @@ proof fn all_below_a_blank_root(shape: [Belief], slots: [Slot], node: Int) {
 
   if node >= 2 { all_below_a_blank_root(shape, slots, node / 2) }
 }
+
+// Whether the first shape has learned about these nodes, and nothing else has changed.
+pub spec fn Store.has_learned_about(self, before: Store, nodes: [Int]) -> Bool {
+  opaque
+
+  @slots == before.slots
+    and @learned_count == before.learned_count
+    and every rank in 1..max_learned { identical(@shapes[rank], before.shapes[rank]) }
+    and identical(@shapes[0].get(0), before.shapes[0].get(0))
+    and every node in 0..@slots.size {
+      is_blank(belief_in(@shapes[0], @slots, node))
+        == (is_blank(belief_in(before.shapes[0], @slots, node)) and not nodes.has(node))
+    }
+}
+
+pub proof fn nothing_is_learned_at_first(store: Store) {
+  claim store.has_learned_about(store, []) by { unfold store.has_learned_about(store, []) }
+}
+
+// The slots are those of the nodes from..to, from the last to the first.
+pub proof fn learning_more(
+  first: Store,
+  before: Store,
+  after: Store,
+  slots: [Slot],
+  nodes: [Int],
+  from: Int,
+  to: Int,
+) {
+  require 0 <= from <= to <= nodes.size, slots.size == to - from
+  require before.has_learned_about(first, nodes[..from]), after.has_learned(before, slots)
+  require every lane, slot in slots { slot != 0 and slot == first.slot(nodes[to - 1 - lane]) }
+
+  claim after.has_learned_about(first, nodes[..to])
+
+  unfold before.has_learned_about(first, nodes[..from])
+  prove every at in from..to { slots[to - 1 - at] == first.slot(nodes[at]) }
+  prove every node in 0..first.slots.size {
+    nodes[from..to].has(node) == any slot in slots { slot == first.slots[node] }
+  }
+
+  prove nodes[..to] == nodes[..from] + nodes[from..to]
+  unfold after.has_learned_about(first, nodes[..to])
+}
+
+pub proof fn learning_from_the_top_is_tidy(before: Store, after: Store, nodes: [Int]) {
+  require before.is_tidy(), before.learned_count > 0, after.has_learned_about(before, nodes)
+  require every node in nodes { node == 1 or nodes.has(node / 2) }
+
+  claim after.is_tidy()
+
+  unfold before.is_tidy()
+  unfold after.has_learned_about(before, nodes)
+  prove is_rooted(before.shapes[0], before.slots)
+  prove is_rooted(after.shapes[0], after.slots)
+  unfold after.is_tidy()
+}

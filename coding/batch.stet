@@ -49,10 +49,19 @@ pub inline fn Batch.set(
   @beliefs.set(lane, belief)
 }
 
+spec fn Batch.cost(self, beliefs: Beliefs, lane: Lane) -> F32 {
+  if lane < @size { beliefs.get(lane).cost(@totals[lane], @lowers[lane]) } else { 0.0 }
+}
+
 // Returns what each split would cost under some beliefs, and 0 for the lanes that aren't in use.
 pub inline fn Batch.costs(self, beliefs: Beliefs) -> Lanes {
+  claim never panics
+  claim every lane in 0..lane_count { identical(result[lane], @cost(beliefs, lane)) }
+
   var costs = [F32(0); lane_count]
   for lane in 0..lane_count {
+    invariant every done in 0..lane { identical(costs[done], @cost(beliefs, done)) }
+
     cost = beliefs.get(lane).cost(@totals[lane], @lowers[lane])
     costs[lane] = if i32(lane) < i32(@size) { cost } else { 0.0 }
   }

@@ -100,17 +100,25 @@ pub inline fn Belief.after(self, total: F32, lower: F32) -> Belief {
   }
 }
 
+// No price is outside these. The variance is at least 1/8, so none is below -1.5 anyway.
+pub const min_cost: F32 = -2.0
+pub const max_cost: F32 = 2000.0
+
 // Prices a split in bits, by a Student's t curve, which is close to the one that codes it. The
 // price leaves out an amount that's the same for every belief.
 pub inline fn Belief.cost(self, total: F32, lower: F32) -> F32 {
+  claim min_cost <= result <= max_cost
+
   variance = @variance(total) + 0.125  // This allows for counts being whole numbers.
   miss = lower - total * @share
   surprise = miss * miss / variance
-  0.5 * rough_log2(variance) + 8.5 * rough_log2(1.0 + surprise / 16.0)
+  max(0.5 * rough_log2(variance) + 8.5 * rough_log2(1.0 + surprise / 16.0), min_cost)
 }
 
 // A float's bits are close to its logarithm, and a parabola mends all but 0.01 of the difference.
 pub inline fn rough_log2(x: F32) -> F32 {
+  claim -400.0 <= result <= 140.0
+
   bits = i32.wrap(x.bits())
   fraction = F32(bits & 0x7f_ffff) / F32(1 << 23)
   F32((bits >> 23) - 127) + fraction * (1.346 - 0.346 * fraction)

@@ -6,7 +6,7 @@
 
 part proofs/shapes
 
-import ./batch { Batch, Beliefs, Lane, LaneCount, Lanes, lane_count }
+import ./batch { Batch, Beliefs, Lane, LaneCount, lane_count }
 import ./bell { Intervals, Placement }
 import ./belief { Belief, rough_log2 }
 import ./histogram { BucketCount, Count, Histogram }
@@ -14,6 +14,9 @@ import ./odds { Odds }
 import ./range_coder { Invalid, Interval, Reader, Window, Writer, is_symbol, point_count }
 import ./store { Slot, Store, max_learned }
 import ./store { learning_from_the_top_is_tidy, learning_more, nothing_is_learned_at_first }
+import ./sums {
+  add_by_lanes, add_in_order, are_costs, are_lane_sums, in_order, is_row, is_sum_from,
+}
 import ./tree { Range, Span, nodes_of, splits_from }
 
 const rank_count = max_learned + 1
@@ -37,6 +40,33 @@ spec fn beliefs_about(store: Store, rank: Int, splits: [Range]) -> List<Belief> 
   claim every at, split in splits { identical(result[at], store.belief_of(rank, split.node)) }
 
   splits.map(split => store.belief_of(rank, split.node))
+}
+
+// What each of some splits costs with the shape at a rank.
+spec fn costs_with(store: Store, rank: Int, splits: [Range]) -> List<F32> {
+  opaque
+
+  claim result.size == splits.size
+  claim every at, split in splits {
+    identical(
+      result[at],
+      store.belief_of(rank, split.node).cost(F32(split.total), F32(split.lower)),
+    )
+  }
+
+  splits.map(split => store.belief_of(rank, split.node).cost(F32(split.total), F32(split.lower)))
+}
+
+// What it would cost to name a rank and code some splits with its shape, in 256ths of a bit. It
+// leaves out an amount that's the same for every rank.
+pub spec fn Shapes.estimate(self, rank: Rank, splits: [Range]) -> Int {
+  to_cost(in_order(costs_with(@store, rank, splits)) - @name_discount(rank))
+}
+
+// Whether a rank has the lowest estimate, and is the latest used of those that do.
+pub spec fn Shapes.is_cheapest(self, rank: Rank, splits: [Range]) -> Bool {
+  every other in 0..rank_count { @estimate(rank, splits) <= @estimate(other, splits) }
+    and every earlier in 0..rank { @estimate(rank, splits) < @estimate(earlier, splits) }
 }
 
 // The window after a rank is named, and each of a histogram's splits is coded with its shape.
@@ -99,18 +129,18 @@ pub inline fn Shapes.prefetch_first(self) { @store.prefetch(1) }
 pub inline fn Shapes.put(edit self, edit writer: Writer, histogram: Histogram) -> Rank {
   proved require histogram.bucket_count == @bucket_count and @is_tidy()
 
-  spec costs = (old self).costs_of(histogram)
   spec splits = splits_from(histogram, 1)
 
   claim never panics except ["deep recursion"]
   claim terminates
   claim @bucket_count == old @bucket_count and @is_tidy()
-  tested claim every rank in 0..rank_count { costs[result] <= costs[rank] }
+  claim (old self).is_cheapest(result, splits)
   claim writer.window() == (old self).coded_with(result, histogram, (old writer).window())
 
   proof tree.splits_are_sound(histogram, 1)
   var batches = @batches_of(histogram)
-  rank = if @is_first_clearly_cheapest(batches) { 0 } else { cheapest(@estimate_costs(batches)) }
+  rank = @choose(batches, proof_only(splits))
+  proof same_choice(self, old self, rank, splits)
   spec beliefs = beliefs_about(old @store, rank, splits)
   proof same_beliefs(@store, rank, old @store, rank, splits)
   @rank_odds.put(edit writer, rank)
@@ -121,14 +151,6 @@ pub inline fn Shapes.put(edit self, edit writer: Writer, histogram: Histogram) -
   prove identical(beliefs_about(@store, 0, splits), beliefs)
   put_splits(edit @store, edit writer, histogram, batches)
   rank
-}
-
-// The costs that `put` has to choose the lowest of.
-fn Shapes.costs_of(take self, histogram: Histogram) -> [Int; rank_count] {
-  require histogram.bucket_count == @bucket_count
-
-  batches = @batches_of(histogram)
-  @estimate_costs(batches)
 }
 
 // Returns a histogram's splits from the last to the first, with the first shape's beliefs. A range
@@ -404,57 +426,114 @@ inline fn get_split(
   bell.get(edit reader, belief.forecast(total))
 }
 
-// The first rank is nearly always the cheapest by far, and then it's enough to add up the costs of
-// `estimate_costs` in whatever order is quickest.
-inline fn Shapes.is_first_clearly_cheapest(self, batches: [Batch]) -> Bool {
+// Returns the rank whose shape is cheapest for the splits that some batches have.
+inline fn Shapes.choose(self, batches: [Batch], splits: ProofOnly<List<Range>>) -> Rank {
+  proved require @is_tidy() and are_batches(batches, splits, @store)
+
+  claim never panics
+  claim @is_cheapest(result, splits)
+
+  if @is_first_clearly_cheapest(batches, splits) {
+    0
+  } else {
+    cheapest(@estimate_costs(batches, splits))
+  }
+}
+
+// The first rank is nearly always the cheapest by far, and then it's enough to add up the costs in
+// whatever order is quickest.
+inline fn Shapes.is_first_clearly_cheapest(
+  self,
+  batches: [Batch],
+  splits: ProofOnly<List<Range>>,
+) -> Bool {
+  proved require @is_tidy() and are_batches(batches, splits, @store)
+
+  claim never panics
+  claim if result { @is_cheapest(0, splits) }
+
+  spec first_costs = costs_with(@store, 0, splits)
+  spec blank_costs = costs_with(@store, max_learned, splits)
   var first = [F32(0); lane_count], blanks = [F32(0); lane_count]
-  for batch in batches {
-    first = plus(first, batch.costs(batch.beliefs))
-    blanks = plus(blanks, batch.costs(Beliefs {}))
+  for at, batch in batches {
+    invariant are_lane_sums(first, first_costs, at) and are_lane_sums(blanks, blank_costs, at)
+
+    proof a_batch_has_its_costs(batch, batch.beliefs, at, splits, @store, 0)
+    proof a_batch_has_its_costs(batch, Beliefs {}, at, splits, @store, max_learned)
+    first = add_by_lanes(first, batch.costs(batch.beliefs), proof_only(first_costs), at)
+    blanks = add_by_lanes(blanks, batch.costs(Beliefs {}), proof_only(blank_costs), at)
   }
 
-  var others = [sum(blanks); rank_count], beliefs = Beliefs {}
+  proof costs_are_in_range(@store, 0, splits)
+  proof costs_are_in_range(@store, max_learned, splits)
+  proof blank_ranks_cost_the_same(@store, splits)
+  var others = [sums.bounds_of(blanks, proof_only(blank_costs), batches.size); rank_count]
   for rank in 1..@store.learned_count {
-    var bits = [F32(0); lane_count]
-    for batch in batches {
-      @store.look_up(rank, batch.slots[..batch.size], edit beliefs)
-      bits = plus(bits, batch.costs(beliefs))
+    invariant every other in 1..rank_count {
+      rank <= other < @store.learned_count
+        or others[other].has(in_order(costs_with(@store, other, splits)))
     }
 
-    others[rank] = sum(bits)
+    others[rank] = @rough_bits(rank, batches, splits)
   }
 
-  // In any order, n terms add up to within n / 2^24 of the sum of their sizes. No term is below -2,
-  // so that's at most 4n more than their sum. This allows twice what two such sums could differ by.
-  terms = F32((batches.size + 1) * lane_count)
-  error = terms / F32(1 << 22)
-  first_bits = sum(first)
-  most = first_bits + error * (first_bits + 4.0 * terms) - @name_discount(0)
-  var is_close = 0
-  for rank in 0..rank_count {
-    least = others[rank] - error * (others[rank] + 4.0 * terms) - @name_discount(rank)
-    is_close |= Int(least <= most) << rank
+  first_bounds = sums.bounds_of(first, proof_only(first_costs), batches.size)
+  most = first_bounds.most - @name_discount(0)
+  var close_count = 0
+  for rank in 1..rank_count {
+    invariant 0 <= close_count < rank
+    invariant close_count > 0
+      or every other in 1..rank { @estimate(0, splits) <= @estimate(other, splits) }
+
+    proof clear_gap_is_kept(
+      first_bounds,
+      in_order(first_costs),
+      @name_discount(0),
+      others[rank],
+      in_order(costs_with(@store, rank, splits)),
+      @name_discount(rank),
+    )
+    close_count += Int(others[rank].least - @name_discount(rank) <= most)
   }
 
-  is_close <= 1
+  close_count == 0
+}
+
+// Returns about what the splits cost with a learned shape.
+inline fn Shapes.rough_bits(
+  self,
+  rank: Rank,
+  batches: [Batch],
+  splits: ProofOnly<List<Range>>,
+) -> sums.Bounds {
+  proved require @is_tidy() and are_batches(batches, splits, @store) and rank < @store.learned_count
+
+  spec costs = costs_with(@store, rank, splits)
+
+  claim never panics
+  claim result.has(in_order(costs))
+
+  var bits = [F32(0); lane_count], beliefs = Beliefs {}
+  for at, batch in batches {
+    invariant are_lane_sums(bits, costs, at)
+
+    @store.look_up(rank, batch.slots[..batch.size], edit beliefs)
+    proof a_batch_has_its_costs(batch, beliefs, at, splits, @store, rank)
+    bits = add_by_lanes(bits, batch.costs(beliefs), proof_only(costs), at)
+  }
+
+  proof costs_are_in_range(@store, rank, splits)
+  sums.bounds_of(bits, proof_only(costs), batches.size)
 }
 
 inline fn Shapes.name_discount(self, rank: Rank) -> F32 {
+  claim never panics
+  claim -400.0 <= result <= 140.0
+
   rough_log2(F32(i32(@rank_odds.weights[rank])))
 }
 
-inline fn plus(a: Lanes, b: Lanes) -> Lanes {
-  var sums = a
-  for lane in 0..lane_count { sums[lane] += b[lane] }
-  sums
-}
-
-inline fn sum(lanes: Lanes) -> F32 {
-  var halves = [F32(0); 8], quarters = [F32(0); 4]
-  for lane in 0..8 { halves[lane] = lanes[lane] + lanes[lane + 8] }
-  for lane in 0..4 { quarters[lane] = halves[lane] + halves[lane + 4] }
-  (quarters[0] + quarters[2]) + (quarters[1] + quarters[3])
-}
+inline fn to_cost(bits: F32) -> Int { (256.0 * bits).to_int_clamped() }
 
 // Returns the position of the lowest cost, and the first of those if there's a tie.
 fn cheapest(costs: [Int; rank_count]) -> Rank {
@@ -469,26 +548,49 @@ fn cheapest(costs: [Int; rank_count]) -> Rank {
   best
 }
 
-// Returns what it would cost to name each rank and code the splits with its shape, in 256ths of a
-// bit. The costs leave out an amount that's the same for all of them.
-//
-// They're added up in the splits' order. Another would round differently, and could change a
-// choice.
-simd fn Shapes.estimate_costs(self, batches: [Batch]) -> [Int; rank_count] {
+// Returns each rank's estimate. The costs are added up in the splits' order. Another would round
+// differently, and could change a choice.
+simd fn Shapes.estimate_costs(
+  self,
+  batches: [Batch],
+  splits: ProofOnly<List<Range>>,
+) -> [Int; rank_count] {
+  proved require @is_tidy() and are_batches(batches, splits, @store)
+
+  claim never panics
+  claim every rank in 0..rank_count { result[rank] == @estimate(rank, splits) }
+
+  spec blank_costs = costs_with(@store, max_learned, splits)
   var bits = [F32(0); rank_count], blank_bits = F32(0), beliefs = Beliefs {}
-  for batch in reverse batches {
-    for cost in reverse batch.costs(Beliefs {}) { blank_bits += cost }
+  for at, batch in reverse batches {
+    invariant is_sum_from(blank_bits, blank_costs, at)
+    invariant every other in 0..@store.learned_count {
+      is_sum_from(bits[other], costs_with(@store, other, splits), at)
+    }
+
+    proof a_batch_has_its_costs(batch, Beliefs {}, at, splits, @store, max_learned)
+    blank_bits = add_in_order(blank_bits, batch.costs(Beliefs {}), proof_only(blank_costs), at)
     for rank in 0..@store.learned_count {
+      invariant every other in 0..@store.learned_count {
+        is_sum_from(bits[other], costs_with(@store, other, splits), at + Int(other >= rank))
+      }
+
+      spec costs = costs_with(@store, rank, splits)
       @store.look_up(rank, batch.slots[..batch.size], edit beliefs)
-      for cost in reverse batch.costs(beliefs) { bits[rank] += cost }
+      proof a_batch_has_its_costs(batch, beliefs, at, splits, @store, rank)
+      bits[rank] = add_in_order(bits[rank], batch.costs(beliefs), proof_only(costs), at)
     }
   }
 
-  var costs = [0; rank_count]
+  proof blank_ranks_cost_the_same(@store, splits)
+  var estimates = [0; rank_count]
   for rank in 0..rank_count {
+    invariant every other in 0..rank { estimates[other] == @estimate(other, splits) }
+
     splits_bits = if rank < @store.learned_count { bits[rank] } else { blank_bits }
-    costs[rank] = (256.0 * (splits_bits - @name_discount(rank))).to_int_clamped()
+    prove identical(splits_bits, in_order(costs_with(@store, rank, splits)))
+    estimates[rank] = to_cost(splits_bits - @name_discount(rank))
   }
 
-  costs
+  estimates
 }

@@ -2,6 +2,14 @@ import random
 
 const bucket_count = 256
 
+fn splits_in(sent: Histogram) -> ProofOnly<List<Range>> { proof_only(splits_from(sent, 1)) }
+
+// The costs that `put` has to choose the lowest of.
+fn Shapes.costs_of(take self, sent: Histogram) -> [Int; rank_count] {
+  batches = @batches_of(sent)
+  @estimate_costs(batches, splits_in(sent))
+}
+
 // 40 requests that are spread around one bucket.
 fn around(center: Int, edit rng: random.Rng) -> Histogram {
   var made = Histogram.new(bucket_count)
@@ -78,7 +86,7 @@ test "the quick check only passes a first rank that's the cheapest, and nearly a
   for _ in 0..400 {
     sent = around([30, 31, 33, 40, 200][rng.below(5)], edit rng)
     batches = shapes.batches_of(sent)
-    is_clear = shapes.is_first_clearly_cheapest(batches)
+    is_clear = shapes.is_first_clearly_cheapest(batches, splits_in(sent))
     rank = cheapest(shapes.costs_of(sent))
     expect shapes.put(edit writer, sent) == rank
     missed += Int(rank == 0 and not is_clear)

@@ -72,3 +72,82 @@ proof fn a_batch_has_its_symbols(batch: Batch, at: Int, splits: [Range], store: 
     belief.every_split_has_room(store.belief_of(0, split.node), split.total, split.lower)
   }
 }
+
+proof fn same_costs(a: Store, a_rank: Int, b: Store, b_rank: Int, splits: [Range]) {
+  require every split in splits {
+    identical(a.belief_of(a_rank, split.node), b.belief_of(b_rank, split.node))
+  }
+
+  claim identical(costs_with(a, a_rank, splits), costs_with(b, b_rank, splits))
+}
+
+proof fn blank_ranks_cost_the_same(store: Store, splits: [Range]) {
+  claim every rank in store.learned_count..rank_count {
+    identical(costs_with(store, rank, splits), costs_with(store, max_learned, splits))
+  } by {
+    same_costs(store, rank, store, max_learned, splits)
+  }
+}
+
+// Giving nodes their slots changes no estimate.
+proof fn same_choice(now: Shapes, before: Shapes, chosen: Rank, splits: [Range]) {
+  require now.store.is_like(before.store), now.rank_odds == before.rank_odds
+  require every split in splits { 0 <= split.node < now.store.node_count() }
+  require now.is_cheapest(chosen, splits)
+
+  claim before.is_cheapest(chosen, splits)
+
+  prove every rank in 0..rank_count {
+    now.estimate(rank, splits) == before.estimate(rank, splits)
+  } by {
+    same_costs(now.store, rank, before.store, rank, splits)
+  }
+}
+
+proof fn costs_are_in_range(store: Store, rank: Int, splits: [Range]) {
+  require splits.size < 1 << 16
+
+  claim are_costs(costs_with(store, rank, splits))
+}
+
+proof fn a_batch_has_its_costs(
+  batch: Batch,
+  beliefs: Beliefs,
+  at: Int,
+  splits: [Range],
+  store: Store,
+  rank: Int,
+) {
+  require has_splits(batch, at, splits, store), has_beliefs(beliefs, at, splits, store, rank)
+
+  claim is_row(batch.costs(beliefs), costs_with(store, rank, splits), at)
+}
+
+// Rounding never puts two numbers the wrong way up, so a gap between their bounds decides it.
+proof fn clear_gap_is_kept(
+  first: sums.Bounds,
+  first_bits: F32,
+  first_discount: F32,
+  other: sums.Bounds,
+  other_bits: F32,
+  other_discount: F32,
+) {
+  require first.has(first_bits), other.has(other_bits)
+  require first_discount.abs() <= 400.0, other_discount.abs() <= 400.0
+
+  claim other.least - other_discount <= first.most - first_discount
+    or to_cost(first_bits - first_discount) <= to_cost(other_bits - other_discount)
+
+  prove first_bits - first_discount <= first.most - first_discount
+  prove other.least - other_discount <= other_bits - other_discount
+
+  if other.least - other_discount > first.most - first_discount {
+    costs_keep_their_order(first_bits - first_discount, other_bits - other_discount)
+  }
+}
+
+proof fn costs_keep_their_order(a: F32, b: F32) {
+  require -1e11 <= a <= b <= 1e11
+
+  claim to_cost(a) <= to_cost(b)
+}

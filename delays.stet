@@ -8,6 +8,9 @@
 
 pub module
 
+must only panic explicitly
+must terminate
+
 import system
 import ./coding/frames { FrameReader, FrameWriter }
 import ./coding/histogram
@@ -60,7 +63,7 @@ pub fn Encoder.new(bucket_count: BucketCount) -> Encoder {
 pub fn Encoder.add(edit self, next: Histogram) fails WrongBucketCount {
   // Any histogram can be coded, whatever came before it.
   claim succeeds == (next.bucket_count == @bucket_count)
-  claim never panics except ["deep recursion"]
+  claim never panics
   claim terminates
   claim @bucket_count == old @bucket_count
 
@@ -129,7 +132,7 @@ pub fn Decoder.push(edit self, bytes: [u8]) {
 // those before it, so once this has failed, it always fails.
 pub fn Decoder.next(edit self) -> Histogram? fails BadStream {
   // Whatever bytes were pushed, this returns or fails.
-  claim never panics except ["deep recursion"]
+  claim never panics
   claim terminates
 
   // A failure is for good.
@@ -151,7 +154,7 @@ pub fn Decoder.next(edit self) -> Histogram? fails BadStream {
 // Checks that every byte has been read. Call it when no more will come, since `next` can't tell a
 // frame that was cut short from one that's still on its way.
 pub fn Decoder.finish(take self) fails BadStream {
-  claim never panics except ["deep recursion"]
+  claim never panics
   claim terminates
 
   if @next() is not none { fail :more_histograms }

@@ -76,7 +76,6 @@ pub spec fn Batch.interval(self, lane: Lane) -> Interval {
 // Returns the interval that codes each split. The totals have to be below `bell.small_limit`.
 pub inline fn Batch.intervals(self) -> Intervals<lane_count> {
   claim never panics
-  claim result.is_in_table()
   claim every lane in 0..lane_count { result.get(lane) == @interval(lane) }
 
   var means = [F32(0); lane_count], variances = [F32(0); lane_count]
@@ -93,7 +92,6 @@ pub inline fn Batch.intervals(self) -> Intervals<lane_count> {
   var found = bell.intervals(means, variances, @totals, @lowers)
   spec curves = found
   for lane in 0..lane_count {
-    invariant found.is_in_table()
     invariant every at in lane..lane_count { found.get(at) == curves.get(at) }
     invariant every at in 0..lane { found.get(at) == @interval(at) }
 

@@ -32,12 +32,11 @@ const middle_position = (step_count / 2) << fraction_bits
 const min_variance: F32 = 0.04
 
 type Coarse = Int where 0 <= it < 1 << slice_bits
-
-// The same, in a vector's lane.
-type Narrow = u32 where it < 1 << slice_bits
+type NarrowCoarse = u32 where it < 1 << slice_bits
 
 // A position in the table, with only 16 of its bits after the point.
 type Position = Int where 0 <= it < step_count << 16
+type NarrowPosition = u32 where it < step_count << 16
 
 // What's expected of a count, which is somewhere from 0 to `limit`.
 pub data Forecast { mean: F32, variance: F32, limit: Count }
@@ -269,14 +268,12 @@ inline fn area_before(position: Position) -> Int {
 
 // An edge for each lane, as the area before a position in the table plus some more points. Looking
 // those up is left to the range coder's loop, which has time to spare.
-pub data Edges<n> { positions: [u32; n] = [0; n], extras: [u32; n] = [0; n] }
+pub data Edges<n> { positions: [NarrowPosition; n] = [0; n], extras: [u32; n] = [0; n] }
 
 inline fn Edges.get(self, lane: Size) -> u32 { point_at(@positions[lane], @extras[lane]) }
 
 // Points wrap at 2^32, so the last interval ends at 0.
-inline fn point_at(position: u32, extra: u32) -> u32 {
-  require position < step_count << 16
-
+inline fn point_at(position: NarrowPosition, extra: u32) -> u32 {
   claim never panics
 
   area_at(u64(position) << (fraction_bits - 16)) +% extra
@@ -284,21 +281,16 @@ inline fn point_at(position: u32, extra: u32) -> u32 {
 
 // Moves a lane's edge to a point if `is_wanted`, in a way that a vector can.
 pub inline fn Edges.set_if(edit self, is_wanted: Bool, lane: Size, point: u32) {
+  require lane < n
+
   @positions[lane] = if is_wanted { 0 } else { @positions[lane] }
   @extras[lane] = if is_wanted { point } else { @extras[lane] }
 }
 
 pub data Intervals<n> { starts: Edges<n>, ends: Edges<n> }
 
-pub spec fn Intervals.is_in_table(self) -> Bool {
-  every lane in 0..n {
-    @starts.positions[lane] < step_count << 16 and @ends.positions[lane] < step_count << 16
-  }
-}
-
 pub inline fn Intervals.get(self, lane: Size) -> Interval {
   require lane < n
-  require @starts.positions[lane] < step_count << 16, @ends.positions[lane] < step_count << 16
 
   claim never panics
 
@@ -331,7 +323,6 @@ pub inline fn intervals<n>(
   counts: [F32; n],
 ) -> Intervals<n> {
   claim never panics
-  claim result.is_in_table()
   claim every lane in 0..n {
     result.get(lane) == quick_interval(means[lane], variances[lane], limits[lane], counts[lane])
   }
@@ -348,9 +339,7 @@ pub inline fn intervals<n>(
   }
 
   spec placed = Intervals { starts, ends }
-  prove placed.is_in_table()
   for lane in 0..n {
-    invariant Intervals { starts, ends }.is_in_table()
     invariant every at in lane..n {
       starts.positions[at] == placed.starts.positions[at]
         and ends.positions[at] == placed.ends.positions[at]
@@ -376,9 +365,9 @@ pub inline fn intervals<n>(
 //
 // Vectors can't multiply 64-bit integers, so they're found in F64s. They're exact wherever they're
 // inside the table.
-inline fn positions_of(mean: F32, variance: F32, count: F32) -> (u32, u32) {
+inline fn positions_of(mean: F32, variance: F32, count: F32) -> (NarrowPosition, NarrowPosition) {
   claim never panics
-  claim result.0 <= result.1 < step_count << 16
+  claim result.0 <= result.1
 
   Placement { stride, shift, .. } = Placement.new(mean, variance)
   exact = F64(middle_position) - F64(shift.trunc()) + F64(count) * F64(stride.trunc())
@@ -389,16 +378,18 @@ inline fn positions_of(mean: F32, variance: F32, count: F32) -> (u32, u32) {
 }
 
 // Returns how many points the slices before a count have, and those with its own.
-inline fn slices_of(limit: Narrow, count: Narrow) -> (u32, u32) {
+inline fn slices_of(limit: NarrowCoarse, count: NarrowCoarse) -> (u32, u32) {
   slice = u32(1 << slice_bits) >> limit.bit_width()
   (count *% slice, count *% slice +% slice)
 }
 
-inline fn to_position(exact: F64) -> u32 {
+inline fn to_position(exact: F64) -> NarrowPosition {
   u32((exact / F64(1 << (fraction_bits - 16))).to_int_clamped(0, (step_count << 16) - 1))
 }
 
-inline fn to_u32(whole: F32) -> Narrow { u32((whole + 0.5).to_int_clamped(0, small_limit - 1)) }
+inline fn to_u32(whole: F32) -> NarrowCoarse {
+  u32((whole + 0.5).to_int_clamped(0, small_limit - 1))
+}
 
 inline fn Curve.get(self, edit reader: Reader) -> Coarse fails Invalid {
   claim never panics
@@ -498,7 +489,8 @@ fn table_quantiles() -> [i16; rough_count + 1] {
     area = (2 * min(index, rough_count - 1) + 1) * curve_points / (2 * rough_count)
     step = areas.partition_point(before => before <= area) - 1
     fraction = per_step * (area - areas[step]) / steps[step].1
-    table[index] = i16(per_step * (step - step_count / 2) + fraction)
+    table[index] =
+      i16.of(per_step * (step - step_count / 2) + fraction) else panic("it's within 8 deviations")
   }
 
   table

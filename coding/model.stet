@@ -23,7 +23,7 @@ pub fn Model.new(bucket_count: BucketCount) -> Model {
 pub simd fn Model.put(edit self, edit writer: Writer, histogram: Histogram) {
   proved require @can_put(histogram.bucket_count)
 
-  claim never panics except ["deep recursion"]
+  claim never panics
   claim terminates
   claim @can_put(histogram.bucket_count)
 
@@ -37,7 +37,7 @@ pub fn Model.prefetch_to_put(self) { @shapes.prefetch_all() }
 pub fn Model.prefetch_to_get(self) { @shapes.prefetch_first() }
 
 pub simd fn Model.get(edit self, edit reader: Reader) -> Histogram fails Invalid {
-  claim never panics except ["deep recursion"]
+  claim never panics
   claim terminates
 
   // Whatever the bytes are, the buckets add up to the total that was read.

@@ -72,7 +72,11 @@ pub fn Odds.get(edit self, edit reader: Reader) -> Size fails Invalid {
   fail Invalid {}
 }
 
-fn to_points(weight: Int) -> Int { weight << (point_bits - weight_bits) }
+fn to_points(weight: Int) -> Int {
+  require 0 <= weight <= total_weight
+
+  weight << (point_bits - weight_bits)
+}
 
 fn Odds.learn(edit self, choice: Size) {
   require choice < n

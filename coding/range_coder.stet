@@ -308,15 +308,15 @@ pub inline fn Reader.rough_point(self) -> Int {
   u32(@offset >> 32) / u32(@range >> (32 + 11))
 }
 
-// Moves past the symbol that owns the points start..end, which have to include `point()`.
+// Moves past the symbol that owns the points start..end, and fails if it isn't next.
 pub inline fn Reader.consume(edit self, start: Edge, end: Edge) fails Invalid {
   require start < end
 
-  claim if (old self).is_at(start, end - start) and (old self).has_more_bytes() { succeeds }
+  claim succeeds == ((old self).is_at(start, end - start) and (old self).has_more_bytes())
   claim if succeeds { @has_read(old self, start, end - start) }
 
   unit = @range >> point_bits
-  @narrow(@offset - unit * u64(start), unit * u64(end - start))
+  @narrow(@offset -% unit * u64(start), unit * u64(end - start))
 }
 
 // Moves past the symbol that owns `width` points from `start`, or returns false if it isn't next.

@@ -131,7 +131,7 @@ pub inline fn Shapes.put(edit self, edit writer: Writer, histogram: Histogram) -
 
   spec splits = splits_from(histogram, 1)
 
-  claim never panics except ["deep recursion"]
+  claim never panics
   claim terminates
   claim @bucket_count == old @bucket_count and @is_tidy()
   claim (old self).is_cheapest(result, splits)
@@ -233,7 +233,7 @@ inline fn bring_to_front(
 ) {
   proved require store.is_tidy() and are_batches(batches, splits, store)
 
-  claim never panics except ["deep recursion"]
+  claim never panics
   claim terminates
   claim store.is_tidy()
     and store.learned_count > 0
@@ -318,7 +318,7 @@ inline fn put_batch(
   size: LaneCount,
   symbols: ProofOnly<List<Interval>>,
 ) {
-  proved require intervals.is_in_table() and symbols.size == size
+  proved require symbols.size == size
   proved require every at, (start, width) in symbols {
     is_symbol(start, width) and intervals.get(size - 1 - at) == (start, width)
   }
@@ -361,7 +361,7 @@ fn put_singly(store: Store, edit writer: Writer, histogram: Histogram) {
 pub inline fn Shapes.get(edit self, edit reader: Reader, total: Count) -> Histogram fails Invalid {
   require total > 0
 
-  claim never panics except ["deep recursion"]
+  claim never panics
   claim terminates
   claim before get_split(total: count) { count > 0 }
   claim if succeeds {

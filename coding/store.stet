@@ -104,6 +104,7 @@ pub inline fn Store.slot_of(edit self, node: Node, is_needed: Bool = true) -> Sl
   claim @learned_count == old @learned_count and @keeps_slots_of(old self)
   claim if (old self).is_tidy() { @is_tidy() and @is_like(old self) }
 
+  if not (1 <= node < @slots.size) { panic("the node is in this store's tree") }
   slot = @slots[node]
   if (slot == 0) & is_needed { @add_slot(node) } else { slot }
 }
@@ -144,11 +145,13 @@ pub inline fn Store.belief(self, slot: Slot) -> Belief {
     }
   }
 
-  @shapes[0][slot]
+  @shapes[0].get(slot) else panic("the slot came from this store")
 }
 
 // The same, about a node that may have no slot.
 pub fn Store.belief_about(self, node: Node) -> Belief {
+  require 0 <= node < @slots.size
+
   claim if @is_tidy() { identical(result, @belief_of(0, node)) }
 
   @belief(@slots[node])
@@ -188,6 +191,7 @@ pub inline fn Store.learn(edit self, batch: Batch) {
   for lane in 0..batch.size {
     invariant is_taught(shape, (old @shapes)[0], batch.slots[..lane])
 
+    if batch.slots[lane] >= shape.size { panic("a batch's slots came from this store") }
     shape[batch.slots[lane]] = learned.get(lane)
   }
 }
@@ -205,7 +209,7 @@ pub spec fn Store.has_learned(self, before: Store, slots: [Slot]) -> Bool {
 pub fn Store.promote(edit self, rank: Size) {
   require rank <= max_learned
 
-  claim never panics except ["deep recursion"]
+  claim never panics
   claim terminates
   claim @learned_count > 0 and @keeps_slots_of(old self)
 
@@ -231,32 +235,46 @@ pub fn Store.promote(edit self, rank: Size) {
 
   grow(edit @shapes[0], slot_count)
   spec grown = @shapes[0]
-  if is_new { wipe(edit @shapes[0], @slots, 1) }
+  if is_new { wipe(edit @shapes[0], @slots) }
   proof if (old self).is_tidy() {
     unfold (old self).is_tidy()
     growing_changes_no_belief(grown, (old @shapes)[count - 1], @slots)
-    if is_new { a_wiped_shape_is_blank(@shapes[0], grown, @slots) }
     prove is_rooted(@shapes[0], @slots)
     unfold @is_tidy()
   }
 }
 
 // Nothing is learned about a range before the range that it's in, so this stops at a blank belief.
-fn wipe(edit shape: [Belief], slots: [Slot], node: Size) {
-  proved require node >= 1 and slots.size <= 1 << 16
+fn wipe(edit shape: [Belief], slots: [Slot]) {
   proved require every slot in slots { slot < shape.size }
-  decreases 17 - u64(min(node, 1 << 16)).bit_width()
 
-  claim never panics except ["deep recursion"]
+  spec was_rooted = is_rooted(old shape, slots) and are_distinct(slots) and slots.get(0) == 0
+
+  claim never panics
   claim terminates
-  claim if is_blank((old shape).get(0) else blank) and are_distinct(slots) {
-    is_wiped(shape, old shape, slots, node)
+  claim if was_rooted { is_rooted(shape, slots) }
+  claim if was_rooted {
+    every node in 0..slots.size { is_blank(belief_in(shape, slots, node)) }
   }
 
-  slot = slots.get(node) else return
-  if replace(edit shape[slot], blank) == blank { return }
+  var waiting: List<Size> = [1]
 
-  // allow(deep-input): the node doubles, and there are at most 2^16.
-  wipe(edit shape, slots, 2 * node)
-  wipe(edit shape, slots, 2 * node + 1)
+  // Only a belief that's wiped adds to the list, and it adds two.
+  for pass in 0..2 * shape.size + 1 {
+    invariant if was_rooted { has_every_top(waiting, shape, slots) }
+    invariant waiting.size + 2 * shape.count(belief => not is_blank(belief)) + pass
+      <= 2 * shape.size + 1
+
+    node = waiting.pop() else break
+    slot = slots.get(node) else continue
+    if replace(edit shape[slot], blank) != blank { waiting.extend([2 * node + 1, 2 * node]) }
+  }
+
+  prove if was_rooted {
+    every node in 0..slots.size { is_blank(belief_in(shape, slots, node)) }
+  } by {
+    prove every node in 0..slots.size { is_blank(belief_in(shape, slots, node)) } by {
+      no_top_means_blank(shape, slots, node)
+    }
+  }
 }

@@ -208,11 +208,14 @@ pub inline fn visit_backward(histogram: Histogram, visit: fn(Int, Range)) -> Siz
   var head: Size = 0
   proof cells_are_halves(histogram, queue)
   if queue.is_empty() { return done }
-  while head + 1 < queue.size {
+
+  // No node is visited twice.
+  for pass in 0..node_count(histogram.bucket_count) {
     invariant head < queue.size and are_halves(histogram, queue[head..])
     invariant done == splits_from(histogram, last_node(histogram, queue)).size
-    decreases last_node(histogram, queue)
+    invariant last_node(histogram, queue) + pass <= node_count(histogram.bucket_count)
 
+    if head + 1 == queue.size { break }
     (range, taken) = next_whole(queue, head, proof_only(histogram))
     queue.push(Half { total: range.total, node: range.node })
     visit(done, range)
@@ -341,12 +344,14 @@ pub inline fn join<E>(
   queue[0] = Span { total, node: 1, first: 0, last: u16(bucket_count - 1) }
   cells_start = first_cell(bucket_count)
   proof the_root_is_waiting(queue[..1], bucket_count, total, sent)
-  while queue[head].node < cells_start {
-    invariant head < tail <= queue.size and are_waiting(queue[head..tail], bucket_count, total)
-    invariant 0 <= done < queue[head].node and done == ask.calls.size
-    invariant if is_alike and was_told(splits) { are_from(sent, queue[head..tail], done) }
-    decreases node_count(bucket_count) - queue[head].node
 
+  // Each range above the cells is cut at most once.
+  for pass in 0..cells_start {
+    invariant head < tail <= queue.size and are_waiting(queue[head..tail], bucket_count, total)
+    invariant done == pass and done < queue[head].node and done == ask.calls.size
+    invariant if is_alike and was_told(splits) { are_from(sent, queue[head..tail], done) }
+
+    if queue[head].node >= cells_start { break }
     spec waiting = queue[head..tail]
     proof the_first_is_a_split(waiting, bucket_count, total, sent, done)
     span = queue[head]
@@ -357,7 +362,7 @@ pub inline fn join<E>(
     prove queue[head..tail] == waiting[1..]
     tail = add_halves(edit queue, head, tail, span, lower)
     proof cutting_the_first(waiting, lower, bucket_count, total, sent, done)
-    done += 1
+    done = pass + 1
   }
 
   cells = queue[head..tail]

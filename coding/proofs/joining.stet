@@ -8,12 +8,17 @@ pub data WrongSplit {}
 pub fn joins_what_was_split(histogram: Histogram) -> Bool fails WrongSplit {
   require histogram.total > 0
 
+  claim never panics
+  claim terminates
   claim succeeds and result
 
   splits = splits_of(histogram)
   joined = join(histogram.bucket_count, histogram.total, (done, span, _) => {
     split = splits.get(done) else fail WrongSplit {}
-    if split.node != span.node or split.total != span.total { fail WrongSplit {} }
+    if split.node != span.node or split.total != span.total or split.lower > span.total {
+      fail WrongSplit {}
+    }
+
     split.lower
   }, proof_only(histogram))
 

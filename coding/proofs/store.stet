@@ -35,14 +35,11 @@ spec fn is_taught(shape: [Belief], before: [Belief], slots: [Slot]) -> Bool {
   }
 }
 
-// Whether a node is now blank, nothing has been learned, and no orphan has been made.
-spec fn is_wiped(shape: [Belief], before: [Belief], slots: [Slot], node: Int) -> Bool {
-  shape.size == before.size
-    and is_blank(belief_in(shape, slots, node))
-    and every slot, belief in shape { is_blank(belief) or not is_blank(before[slot]) }
-    and every other in 0..slots.size {
-      is_orphan(before, slots, other) or not is_orphan(shape, slots, other)
-    }
+// Whether a list has each node that's been learned about, and isn't in a range that has.
+spec fn has_every_top(nodes: [Size], shape: [Belief], slots: [Slot]) -> Bool {
+  is_blank(shape.get(0) else blank)
+    and (nodes.has(1) or is_blank(belief_in(shape, slots, 1)))
+    and every node in 0..slots.size { nodes.has(node) or not is_orphan(shape, slots, node) }
 }
 
 proof fn a_slot_is_left(slots: [Slot], node: Int) {
@@ -87,25 +84,13 @@ proof fn a_new_slot_is_blank(before: Store, after: Store, node: Int) {
   }
 }
 
-proof fn a_wiped_shape_is_blank(shape: [Belief], before: [Belief], slots: [Slot]) {
-  require is_rooted(before, slots), is_wiped(shape, before, slots, 1), slots.get(0) == 0
-
-  claim is_rooted(shape, slots)
-  claim every node in 0..slots.size { is_blank(belief_in(shape, slots, node)) } by {
-    all_below_a_blank_root(shape, slots, node)
-  }
-
-  prove is_rooted(shape, slots)
-}
-
-proof fn all_below_a_blank_root(shape: [Belief], slots: [Slot], node: Int) {
-  require is_rooted(shape, slots), is_blank(belief_in(shape, slots, 1)), slots.get(0) == 0
-  require 0 <= node < slots.size
+proof fn no_top_means_blank(shape: [Belief], slots: [Slot], node: Int) {
+  require has_every_top([], shape, slots), slots.get(0) == 0, 0 <= node < slots.size
   decreases node
 
   claim is_blank(belief_in(shape, slots, node))
 
-  if node >= 2 { all_below_a_blank_root(shape, slots, node / 2) }
+  if node >= 2 { no_top_means_blank(shape, slots, node / 2) }
 }
 
 // Whether the first shape has learned about these nodes, and nothing else has changed.

@@ -66,6 +66,8 @@ pub fn Encoder.add(edit self, next: Histogram) fails WrongBucketCount {
   claim never panics
   claim terminates
   claim @bucket_count == old @bucket_count
+  claim if succeeds { Model.put.calls.size == 1 } else { Model.put never called }
+  claim before Model.put(histogram: coded) { coded == next }
 
   if next.bucket_count != @bucket_count {
     fail WrongBucketCount { expected: @bucket_count, found: next.bucket_count }

@@ -6,7 +6,8 @@
 import ./histogram { BucketCount, Histogram }
 import ./load { Load }
 import ./range_coder { Invalid, Reader, Writer }
-import ./shapes { Shapes }
+import ./shapes { Shapes, rank_count }
+import ./tree
 
 pub type Model { load: Load, shapes: Shapes }
 
@@ -23,9 +24,20 @@ pub fn Model.new(bucket_count: BucketCount) -> Model {
 pub simd fn Model.put(edit self, edit writer: Writer, histogram: Histogram) {
   proved require @can_put(histogram.bucket_count)
 
+  spec after_total = (old @load).coded(histogram.total, (old writer).window())
+
   claim never panics
   claim terminates
   claim @can_put(histogram.bucket_count)
+
+  // What's written is the histogram's own total, and then its splits with the cheapest shape.
+  claim if histogram.total == 0 { writer.window() == after_total }
+  claim if histogram.total > 0 {
+    any rank in 0..rank_count {
+      (old @shapes).is_cheapest(rank, tree.splits_from(histogram, 1))
+        and writer.window() == (old @shapes).coded_with(rank, histogram, after_total)
+    }
+  }
 
   @load.put(edit writer, histogram.total)
   if histogram.total == 0 { return }

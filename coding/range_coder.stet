@@ -378,13 +378,18 @@ inline fn Reader.narrow(edit self, offset: u64, range: u64) fails Invalid {
 
 pub fn Reader.get_bits(edit self, count: BitCount) -> Int fails Invalid {
   claim if succeeds { 0 <= result < 1 << count }
+  claim if succeeds {
+    @window() == (old self).window().after_bits(result, count, 0)
+  }
 
   var value = 0
   for done in 0..count {
     invariant 0 <= value < 1 << done
+    invariant @window() == (old self).window().after_bits(value, done, 0)
 
     bit = @point() / (point_count / 2)
     @consume(bit * (point_count / 2), (bit + 1) * (point_count / 2))
+    proof one_more_bit((old self).window(), value, bit, done, 0)
     value = 2 * value + bit
   }
 

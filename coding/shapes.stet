@@ -19,7 +19,7 @@ import ./sums {
 }
 import ./tree { Range, Span, nodes_of, splits_from }
 
-const rank_count = max_learned + 1
+pub const rank_count = max_learned + 1
 
 pub type Rank = Int where 0 <= it < rank_count
 

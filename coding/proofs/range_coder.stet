@@ -191,3 +191,16 @@ pub proof fn one_after_another(window: Window, first: [Interval], second: [Inter
 
   if second.size > 0 { one_after_another(window, first, second[..second.size - 1]) }
 }
+
+proof fn one_more_bit(window: Window, value: Int, bit: Int, count: Int, from: Int) {
+  require value >= 0, 0 <= bit <= 1, 0 <= from <= count < 63
+  decreases count - from
+
+  claim window.after_bits(2 * value + bit, count + 1, from + 1)
+    == window.after_bits(value, count, from)
+
+  if from < count {
+    one_more_bit(window, value, bit, count, from + 1)
+    prove (2 * value + bit) >> (from + 1) == value >> from by { cases from }
+  }
+}

@@ -162,7 +162,7 @@ inline fn put_one(
   start: u64,
   width: u64,
 ) -> (Size, u64, u64) {
-  require 0 < width <= point_count, start <= point_count - width
+  proved require is_symbol(start, width)
   proved require size + 8 <= bytes.size and window_of(bytes, size, low, range).is_sound()
 
   claim never panics

@@ -467,36 +467,42 @@ inline fn Shapes.is_first_clearly_cheapest(
   proof costs_are_in_range(@store, 0, splits)
   proof costs_are_in_range(@store, max_learned, splits)
   proof blank_ranks_cost_the_same(@store, splits)
-  var others = [sums.bounds_of(blanks, proof_only(blank_costs), batches.size); rank_count]
+  blank_bounds = sums.bounds_of(blanks, proof_only(blank_costs), batches.size)
+  var leasts = [blank_bounds.least; rank_count]
   for rank in 1..@store.learned_count {
     invariant every other in 1..rank_count {
       rank <= other < @store.learned_count
-        or others[other].has(in_order(costs_with(@store, other, splits)))
+        or -1e10 <= leasts[other] <= in_order(costs_with(@store, other, splits)) <= 1e10
     }
 
-    others[rank] = @rough_bits(rank, batches, splits)
+    leasts[rank] = @rough_bits(rank, batches, splits).least
   }
 
   first_bounds = sums.bounds_of(first, proof_only(first_costs), batches.size)
   most = first_bounds.most - @name_discount(0)
-  var close_count = 0
-  for rank in 1..rank_count {
-    invariant 0 <= close_count < rank
-    invariant close_count > 0
-      or every other in 1..rank { @estimate(0, splits) <= @estimate(other, splits) }
+  var is_close = [false; rank_count]
+  for rank in 0..rank_count {
+    invariant every other in 1..rank {
+      is_close[other] or @estimate(0, splits) <= @estimate(other, splits)
+    }
 
-    proof clear_gap_is_kept(
-      first_bounds,
-      in_order(first_costs),
-      @name_discount(0),
-      others[rank],
-      in_order(costs_with(@store, rank, splits)),
-      @name_discount(rank),
-    )
-    close_count += Int(others[rank].least - @name_discount(rank) <= most)
+    proof if rank > 0 {
+      clear_gap_is_kept(
+        first_bounds,
+        in_order(first_costs),
+        @name_discount(0),
+        leasts[rank],
+        in_order(costs_with(@store, rank, splits)),
+        @name_discount(rank),
+      )
+    }
+
+    is_close[rank] = leasts[rank] - @name_discount(rank) <= most
   }
 
-  close_count == 0
+  var close_bits = 0
+  for rank in 0..rank_count { close_bits |= Int(is_close[rank]) << rank }
+  close_bits <= 1
 }
 
 // Returns about what the splits cost with a learned shape.

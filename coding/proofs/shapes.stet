@@ -128,20 +128,20 @@ proof fn clear_gap_is_kept(
   first: sums.Bounds,
   first_bits: F32,
   first_discount: F32,
-  other: sums.Bounds,
+  other_least: F32,
   other_bits: F32,
   other_discount: F32,
 ) {
-  require first.has(first_bits), other.has(other_bits)
+  require first.has(first_bits), -1e10 <= other_least <= other_bits <= 1e10
   require first_discount.abs() <= 400.0, other_discount.abs() <= 400.0
 
-  claim other.least - other_discount <= first.most - first_discount
+  claim other_least - other_discount <= first.most - first_discount
     or to_cost(first_bits - first_discount) <= to_cost(other_bits - other_discount)
 
   prove first_bits - first_discount <= first.most - first_discount
-  prove other.least - other_discount <= other_bits - other_discount
+  prove other_least - other_discount <= other_bits - other_discount
 
-  if other.least - other_discount > first.most - first_discount {
+  if other_least - other_discount > first.most - first_discount {
     costs_keep_their_order(first_bits - first_discount, other_bits - other_discount)
   }
 }

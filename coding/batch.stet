@@ -60,8 +60,6 @@ pub inline fn Batch.costs(self, beliefs: Beliefs) -> Lanes {
 
   var costs = [F32(0); lane_count]
   for lane in 0..lane_count {
-    invariant every done in 0..lane { identical(costs[done], @cost(beliefs, done)) }
-
     cost = beliefs.get(lane).cost(@totals[lane], @lowers[lane])
     costs[lane] = if i32(lane) < i32(@size) { cost } else { 0.0 }
   }
@@ -112,8 +110,6 @@ pub inline fn Batch.learned(self) -> Beliefs {
 
   var learned = Beliefs {}
   for lane in 0..lane_count {
-    invariant every done in 0..lane { not is_blank(learned.get(done)) }
-
     learned.set(lane, @beliefs.get(lane).after(@totals[lane], @lowers[lane]))
   }
 

@@ -59,7 +59,6 @@ pub proof fn every_split_has_room(belief: Belief, total: Count, lower: Count) {
     total,
     lower,
   )
-  unfold belief.interval(F32(total), F32(lower))
 }
 
 // Whether one half will probably have all of the requests.

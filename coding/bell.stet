@@ -157,7 +157,7 @@ inline fn Placement.guess(self, rough_point: Int, limit: Coarse) -> Coarse {
 }
 
 inline fn slice_for(limit: Coarse) -> Int {
-  claim result >= 1 and (limit + 1) * result <= 1 << slice_bits by { cases u64(limit).bit_width() }
+  claim result >= 1 and (limit + 1) * result <= 1 << slice_bits
 
   (1 << slice_bits) >> u64(limit).bit_width()
 }
@@ -262,7 +262,6 @@ inline fn area_before(position: Position) -> Int {
   claim 0 <= result <= curve_points
 
   step = position >> 16
-  proof table_rises(step, step + 1)
   Int(areas[step]) + (((Int(areas[step + 1]) - Int(areas[step])) * (position & 0xffff)) >> 16)
 }
 
@@ -416,11 +415,7 @@ fn Curve.search(self, point: Point, guess: Coarse) -> Coarse {
   claim result <= @limit and @edge(result) <= point < @edge(result + 1)
 
   var low: Int = guess, high = guess + 1
-  while point < @edge(low) {
-    invariant 0 <= low < high <= @limit + 1
-
-    (low, high) = (max(low - 2 * (high - low), 0), low)
-  }
+  while point < @edge(low) { (low, high) = (max(low - 2 * (high - low), 0), low) }
 
   while point >= @edge(high) {
     invariant 0 <= low < high <= @limit + 1 and @edge(low) <= point

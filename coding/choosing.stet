@@ -59,10 +59,6 @@ inline fn Shapes.is_first_clearly_cheapest(
   spec blank_costs = costs_with(@store, max_learned, splits)
   var first = [F32(0); lane_count], blanks = [F32(0); lane_count]
   for at, batch in batches {
-    invariant are_lane_sums(first, first_costs, at) and are_lane_sums(blanks, blank_costs, at)
-
-    proof a_batch_has_its_costs(batch, batch.beliefs, at, splits, @store, 0)
-    proof a_batch_has_its_costs(batch, Beliefs {}, at, splits, @store, max_learned)
     first = add_by_lanes(first, batch.costs(batch.beliefs), proof_only(first_costs), at)
     blanks = add_by_lanes(blanks, batch.costs(Beliefs {}), proof_only(blank_costs), at)
   }
@@ -85,10 +81,6 @@ inline fn Shapes.is_first_clearly_cheapest(
   most = first_bounds.most - @name_discount(0)
   var is_close = [false; rank_count]
   for rank in 0..rank_count {
-    invariant every other in 1..rank {
-      is_close[other] or @estimate(0, splits) <= @estimate(other, splits)
-    }
-
     proof if rank > 0 {
       clear_gap_is_kept(
         first_bounds,
@@ -124,14 +116,10 @@ inline fn Shapes.rough_bits(
 
   var bits = [F32(0); lane_count], beliefs = Beliefs {}
   for at, batch in batches {
-    invariant are_lane_sums(bits, costs, at)
-
     @store.look_up(rank, batch.slots[..batch.size], edit beliefs)
-    proof a_batch_has_its_costs(batch, beliefs, at, splits, @store, rank)
     bits = add_by_lanes(bits, batch.costs(beliefs), proof_only(costs), at)
   }
 
-  proof costs_are_in_range(@store, rank, splits)
   sums.bounds_of(bits, proof_only(costs), batches.size)
 }
 
@@ -172,7 +160,6 @@ simd fn Shapes.estimate_costs(
   spec blank_costs = costs_with(@store, max_learned, splits)
   var bits = [F32(0); rank_count], blank_bits = F32(0), beliefs = Beliefs {}
   for at, batch in reverse batches {
-    invariant is_sum_from(blank_bits, blank_costs, at)
     invariant every other in 0..@store.learned_count {
       is_sum_from(bits[other], costs_with(@store, other, splits), at)
     }
@@ -194,8 +181,6 @@ simd fn Shapes.estimate_costs(
   proof blank_ranks_cost_the_same(@store, splits)
   var estimates = [0; rank_count]
   for rank in 0..rank_count {
-    invariant every other in 0..rank { estimates[other] == @estimate(other, splits) }
-
     splits_bits = if rank < @store.learned_count { bits[rank] } else { blank_bits }
     prove identical(splits_bits, in_order(costs_with(@store, rank, splits)))
     estimates[rank] = to_cost(splits_bits - @name_discount(rank))

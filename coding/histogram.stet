@@ -183,14 +183,7 @@ pub fn Histogram.counts(self) -> List<Int> {
   claim every bucket in 0..@bucket_count { result[bucket] == @count_in(bucket) }
 
   var counts = List.filled(@bucket_count, 0)
-  for at, entry in @entries {
-    invariant counts.size == @bucket_count
-    invariant every bucket in 0..counts.size {
-      counts[bucket] == count_among(@entries[..at], bucket)
-    }
-
-    counts[entry.bucket] = entry.count
-  }
+  for entry in @entries { counts[entry.bucket] = entry.count }
 
   counts
 }

@@ -147,9 +147,7 @@ inline fn bring_to_front(
   claim identical(beliefs_about(store, 0, splits), beliefs_about(old store, rank, splits))
 
   store.promote(rank)
-  proof same_beliefs(store, 0, old store, rank, splits)
   for at, edit batch in batches {
-    invariant batches.size == (old batches).size
     invariant every other in 0..batches.size {
       has_splits(batches[other], other, splits, store)
         and (other >= at or has_beliefs(batches[other].beliefs, other, splits, store, 0))
@@ -187,12 +185,10 @@ inline fn put_splits(
   spec symbols = intervals_of(splits, beliefs)
   spec nodes = nodes_of(splits)
   proof tree.splits_are_sound(histogram, 1)
-  proof nothing_is_learned_at_first(store)
   for at, batch in reverse batches {
     spec done = max(splits.size - lane_count * at, 0)
 
     invariant store.has_learned_about(old store, nodes[..done])
-    invariant store.learned_count > 0 and store.keeps_slots_of(old store)
     invariant writer.window() == if is_small { first.after(symbols[..done]) } else { first }
 
     spec to = splits.size - lane_count * at
@@ -201,7 +197,6 @@ inline fn put_splits(
     prove has_splits(batch, at, splits, old store)
       and has_beliefs(batch.beliefs, at, splits, old store, 0)
     intervals = batch.intervals()
-    prove every lane in 0..batch.size { batch.slots[lane] < store.slot_count() }
     store.learn(batch)
     proof learning_more(old store, before, store, batch.slots[..batch.size], nodes, from, to)
     if is_small {

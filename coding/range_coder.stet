@@ -142,7 +142,6 @@ pub inline fn Writer.put_each(
   edit bytes = @bytes[..]
   var size = @size, low = @low, range = @range
   for at in 0..count {
-    invariant size + max_settled * (count - at) + 8 <= bytes.size
     invariant window_of(bytes, size, low, range).is_sound()
     invariant window_of(bytes, size, low, range) == (old self).window().after(symbols[..at])
 
@@ -237,9 +236,6 @@ inline fn carry(edit number: [u8]) {
   claim big_endian(number) == big_endian(old number) + 1
 
   for at in reverse 0..number.size {
-    invariant number[..at] == (old number)[..at]
-    invariant every later in at..number.size { (old number)[later] == 255 and number[later] == 0 }
-
     number[at] = number[at] +% 1
     if number[at] != 0 {
       proof carrying_adds_one(old number, number, at)
@@ -284,7 +280,6 @@ pub fn Reader.new(take bytes: List<u8>) -> Reader {
   claim result.bytes == old bytes + repeated_byte(0, padding) and result.window() == whole_window()
 
   bytes.grow_by(padding, 0)
-  proof loads_64(bytes, 0)
   Reader { offset: bytes.load_be64(0), bytes, next: 8, range: u64.max_value() }
 }
 

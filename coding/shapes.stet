@@ -55,18 +55,15 @@ pub inline fn Shapes.put(edit self, edit writer: Writer, histogram: Histogram) -
   claim (old self).is_cheapest(result, splits)
   claim writer.window() == (old self).coded_with(result, histogram, (old writer).window())
 
-  proof tree.splits_are_sound(histogram, 1)
   var batches = @batches_of(histogram)
   rank = @choose(batches, proof_only(splits))
   proof same_choice(self, old self, rank, splits)
-  spec beliefs = beliefs_about(old @store, rank, splits)
   proof same_beliefs(@store, rank, old @store, rank, splits)
   @rank_odds.put(edit writer, rank)
   if rank > 0 or @store.learned_count == 0 {
     bring_to_front(edit @store, rank, edit batches, proof_only(splits))
   }
 
-  prove identical(beliefs_about(@store, 0, splits), beliefs)
   put_splits(edit @store, edit writer, histogram, batches)
   rank
 }

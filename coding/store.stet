@@ -117,10 +117,10 @@ inline fn Store.add_slot(edit self, node: Node) -> Slot {
   claim @learned_count == old @learned_count and @keeps_slots_of(old self)
   claim if (old self).is_tidy() { @is_tidy() and @is_like(old self) }
 
-  proof a_slot_is_left(@slots, node)
+  // Neither this node nor the node 0 has a slot, so the next one fits in 16 bits.
+  prove @shapes[0].size < 1 << 16
   @slots[node] = u16(@shapes[0].size)
   grow(edit @shapes[0], @shapes[0].size + 1)
-  proof a_new_slot_is_blank(old self, self, node)
   @slots[node]
 }
 
@@ -172,10 +172,6 @@ pub inline fn Store.look_up(self, rank: Size, slots: [Slot], edit beliefs: Belie
 
   shape = @shapes[rank][..]
   for lane, slot in slots {
-    invariant every done in 0..lane {
-      identical(beliefs.get(done), shape[if slots[done] < shape.size { slots[done] } else { 0 }])
-    }
-
     beliefs.set(lane, shape[if slot < shape.size { slot } else { 0 }])
   }
 }
@@ -228,19 +224,12 @@ pub fn Store.promote(edit self, rank: Size) {
   if is_new { @learned_count = min(@learned_count + 1, max_learned) }
   count = min(rank + 1, @learned_count)
   @shapes[..count].rotate_right(1)
-  prove identical(@shapes[0], (old @shapes)[count - 1])
-  prove every later in 1..max_learned {
-    identical(@shapes[later], (old @shapes)[later - Int(later < count)])
-  }
 
   grow(edit @shapes[0], slot_count)
   spec grown = @shapes[0]
   if is_new { wipe(edit @shapes[0], @slots) }
   proof if (old self).is_tidy() {
-    unfold (old self).is_tidy()
     growing_changes_no_belief(grown, (old @shapes)[count - 1], @slots)
-    prove is_rooted(@shapes[0], @slots)
-    unfold @is_tidy()
   }
 }
 

@@ -66,13 +66,7 @@ pub inline fn add_by_lanes(
   claim are_lane_sums(result, costs, at + 1)
 
   var found = sums
-  for lane in 0..lane_count {
-    invariant every other in 0..lane_count {
-      identical(found[other], lane_sum(costs, other, at + Int(other < lane)))
-    }
-
-    found[lane] += row[lane]
-  }
+  for lane in 0..lane_count { found[lane] += row[lane] }
 
   found
 }
@@ -113,16 +107,10 @@ inline fn sum_of_lanes(sums: Lanes, costs: ProofOnly<List<F32>>, count: Size) ->
   for lane in 0..8 {
     invariant every done in 0..lane { is_near(halves[done], lanes_tally(costs, count, done, 8)) }
 
-    proof folding(sums[lane], sums[lane + 8], costs, count, lane, 8)
     halves[lane] = sums[lane] + sums[lane + 8]
   }
 
-  for lane in 0..4 {
-    invariant every done in 0..lane { is_near(quarters[done], lanes_tally(costs, count, done, 4)) }
-
-    proof folding(halves[lane], halves[lane + 4], costs, count, lane, 4)
-    quarters[lane] = halves[lane] + halves[lane + 4]
-  }
+  for lane in 0..4 { quarters[lane] = halves[lane] + halves[lane + 4] }
 
   (even, odd) = (quarters[0] + quarters[2], quarters[1] + quarters[3])
   proof folding(quarters[0], quarters[2], costs, count, 0, 2)

@@ -109,16 +109,9 @@ inline fn places_of(entries: [Entry], bucket_count: BucketCount) -> List<Place> 
   places.push(0)
   for start in 0..entries.size by 16 {
     invariant places.size == start + 1 and places[0] == 0
-    invariant every at in 0..min(start, entries.size) {
-      is_place(places[at + 1], entries[at].bucket, bucket_count)
-    }
 
     var buckets = [i32(0); 16]
     for lane in 0..16 {
-      invariant every done in 0..lane {
-        buckets[done] == entries[min(start + done, entries.size - 1)].bucket
-      }
-
       buckets[lane] = i32(entries[min(start + lane, entries.size - 1)].bucket)
     }
 
@@ -135,7 +128,6 @@ inline fn find_places(buckets: [i32; 16], bucket_count: BucketCount) -> [Place; 
   claim every lane in 0..16 { is_place(result[lane], buckets[lane], bucket_count) }
 
   var offsets = buckets, sizes = [i32(bucket_count); 16], nodes = [i32(1); 16]
-  proof the_root_has_all(bucket_count)
   for depth in 0..cell_depth(bucket_count) {
     invariant every at in 0..16 {
       is_inside(buckets[at], bucket_count, depth, nodes[at], sizes[at], offsets[at])
@@ -164,8 +156,6 @@ inline fn find_places(buckets: [i32; 16], bucket_count: BucketCount) -> [Place; 
 
   var found = [u32(0); 16]
   for lane in 0..16 {
-    invariant every at in 0..lane { is_place(found[at], buckets[at], bucket_count) }
-
     proof packing_gives_a_place(
       buckets[lane],
       bucket_count,
@@ -282,8 +272,6 @@ inline fn next_whole(queue: [Half], head: Size, histogram: ProofOnly<Histogram>)
   lower = if half.node & 1 == 0 { half.total } else { other }
   range = Range { total: half.total + other, lower, node: half.node >> 1 }
   proof visiting_in_order(histogram, range, last_node(histogram, queue))
-  prove (queue + [half_of(range)])[head + 1 + Int(has_both)..]
-    == queue[head..][1 + Int(has_both)..] + [half_of(range)]
   (range, 1 + Int(has_both))
 }
 
@@ -420,10 +408,7 @@ inline fn pairs_among(cells: [Span]) -> (List<Span>, Size) {
   claim result.1 < result.0.size and result.0[..result.1] == cells.filter(is_pair)
 
   var pairs = List.filled(cells.size + 1, no_span), count: Size = 0
-  for at, cell in cells {
-    invariant count <= at and pairs.size == cells.size + 1
-    invariant pairs[..count] == cells[..at].filter(is_pair)
-
+  for cell in cells {
     pairs[count] = cell
     count += Int(cell.first != cell.last)
   }
@@ -452,7 +437,6 @@ inline fn entries_of(
   var entries = List.filled(2 * cells.size + 1, Entry { bucket: 0, count: 0 })
   var size: Size = 0, pair: Size = 0
   for at, cell in cells {
-    invariant size <= 2 * at and entries.size == 2 * cells.size + 1
     invariant pair == cells[..at].filter(is_pair).size
     invariant entries[..size] == entries_for(cells[..at], pairs)
 

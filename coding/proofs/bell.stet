@@ -60,10 +60,6 @@ proof fn steps_match_areas(step: Size) {
   require step < step_count
 
   claim steps[step].0 == areas[step] and steps[step].1 == areas[step + 1] - areas[step]
-
-  prove every at in 0..step_count {
-    steps[at].0 == areas[at] and steps[at].1 == areas[at + 1] - areas[at]
-  }
 }
 
 proof fn area_at_is_area_before(position: Int) {
@@ -72,7 +68,6 @@ proof fn area_at_is_area_before(position: Int) {
   claim area_at(u64(position)) == area_before(position >> 16)
 
   steps_match_areas(position >> fraction_bits)
-  table_rises(position >> fraction_bits, (position >> fraction_bits) + 1)
 }
 
 proof fn quick_edges_are_the_curves(curve: Curve, count: Coarse) {
@@ -89,6 +84,5 @@ proof fn quick_edges_are_the_curves(curve: Curve, count: Coarse) {
   claim count == curve.limit or curve.edge(count + 1) < point_count
 
   area_at_is_area_before(left)
-  area_at_is_area_before(right)
   every_count_has_room(curve, count)
 }

@@ -79,11 +79,6 @@ proof fn the_root_is_waiting(
 
   claim are_waiting(spans, bucket_count, total)
   claim sent.total != total or are_from(sent, spans, 0)
-
-  the_root_has_all(bucket_count)
-  the_root_has_the_total(sent)
-  unfold are_waiting(spans, bucket_count, total)
-  unfold are_from(sent, spans, 0)
 }
 
 proof fn rising_spans_are_few(spans: [Span]) {
@@ -123,13 +118,9 @@ proof fn the_first_is_a_split(
       and splits[done].lower <= spans[0].total
   }
 
-  unfold are_waiting(spans, bucket_count, total)
-  unfold are_from(sent, spans, done)
   rising_spans_are_few(spans)
   ranges_above_cells_have_halves(bucket_count, spans[0].node)
   later_splits_are_the_last(sent, spans[0].node)
-  halves_add_up(sent, spans[0].node)
-  unfold splits_from(sent, spans[0].node)
 }
 
 spec fn halves_of(span: Span, lower: Count) -> List<Span> {
@@ -209,16 +200,10 @@ proof fn pairs_are_splits(sent: Histogram, cells: [Span], end: Int) {
   claim are_splits_of(sent, splits_from(sent, cells[0].node), cells.filter(is_pair))
 
   next = cells.get(1)?.node else end
-  if cells.size > 1 {
-    prove is_rising_run(sent, cells[1..], end)
-    pairs_are_splits(sent, cells[1..], end)
-  }
+  if cells.size > 1 { pairs_are_splits(sent, cells[1..], end) }
 
   empty_nodes_have_no_splits(sent, cells[0].node + 1, next)
-  unfold splits_from(sent, cells[0].node)
-  unfold splits_from(sent, end)
   prove cells == [cells[0]] + cells[1..]
-  prove cells.filter(is_pair) == [cells[0]].filter(is_pair) + cells[1..].filter(is_pair)
 }
 
 proof fn the_pairs_are_the_last_splits(
@@ -244,9 +229,7 @@ proof fn the_pairs_are_the_last_splits(
     }
   }
 
-  unfold are_waiting(cells, bucket_count, total)
   rising_spans_are_few(cells)
-  prove every cell in cells { is_cell(bucket_count, cell.node) }
   prove every cell in cells { cell.first <= cell.last <= cell.first + 1 } by {
     cells_have_one_or_two(bucket_count, cell.node)
   }
@@ -256,7 +239,6 @@ proof fn the_pairs_are_the_last_splits(
   }
 
   if sent.bucket_count == bucket_count and are_from(sent, cells, done) {
-    unfold are_from(sent, cells, done)
     pairs_are_splits(sent, cells, 2 * cells[0].node)
     later_splits_are_the_last(sent, cells[0].node)
     splits_are_sound(sent, 1)
@@ -301,11 +283,6 @@ proof fn one_more_cell(cells: [Span], pairs: [Span], at: Int) {
   claim not is_pair(cells[at]) or cells.filter(is_pair).get(pair) == cells[at]
   claim entries_for(cells[..at + 1], pairs)
     == entries_for(cells[..at], pairs) + entries_in(cells[at], lower)
-
-  prove cells == cells[..at] + [cells[at]] + cells[at + 1..]
-  prove cells.filter(is_pair)
-    == cells[..at].filter(is_pair) + [cells[at]].filter(is_pair) + cells[at + 1..].filter(is_pair)
-  unfold entries_for(cells[..at + 1], pairs)
 }
 
 proof fn cells_give_entries(cells: [Span], pairs: [Span], bucket_count: Int, count: Int) {
@@ -346,17 +323,11 @@ proof fn cells_agree(sent: Histogram, cells: [Span], pairs: [Span], count: Int) 
 
   claim agree_with(entries_for(cells[..count], pairs), sent.entries)
 
-  if count == 0 {
-    unfold entries_for(cells[..count], pairs)
-  } else {
+  if count == 0 {} else {
     node = cells[count - 1].node
     cells_agree(sent, cells, pairs, count - 1)
     one_more_cell(cells, pairs, count - 1)
-    halves_meet(sent.bucket_count, node)
     halves_add_up(sent, node)
-    unfold requests_in(sent, node)
-    unfold requests_in(sent, 2 * node)
-    unfold requests_in(sent, 2 * node + 1)
   }
 }
 
@@ -376,17 +347,9 @@ proof fn agreeing_entries(entries: [Entry], others: [Entry], end: Int) {
   if entries.last() is some(entry) {
     if others.last() is some(other) {
       rest = others[..others.size - 1]
-      prove others == rest + [other]
-      prove every bucket in 0..other.bucket {
-        sum_between(others, bucket, bucket + 1) == sum_between(rest, bucket, bucket + 1)
-      }
 
-      if entry.bucket > other.bucket {
-        sum_of_a_run(others, entry.bucket, entry.bucket + 1, 0, 0)
-      } else if entry.bucket == other.bucket {
-        sum_of_a_run(others, entry.bucket, entry.bucket + 1, rest.size, others.size)
+      if entry.bucket > other.bucket {} else if entry.bucket == other.bucket {
         agreeing_entries(entries[..entries.size - 1], rest, end)
-        prove entries == entries[..entries.size - 1] + [other]
       } else {
         agreeing_entries(entries, rest, end)
       }
@@ -413,7 +376,6 @@ proof fn the_cells_give_it_back(
 
   claim joined == sent
 
-  unfold are_from(sent, cells, done)
   cells_agree(sent, cells, pairs, cells.size)
   agreeing_entries(joined.entries, sent.entries, sent.bucket_count)
 }

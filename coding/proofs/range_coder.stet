@@ -44,11 +44,7 @@ proof fn narrowing_is_sound(window: Window, start: Int, width: Int) {
   claim unit * start + unit * width <= window.range
   claim window.narrowed(start, width).is_sound()
 
-  prove unit * (start + width) <= unit * point_count
   prove pow256(window.size) == 256 * pow256(window.size - 1)
-  prove pow256(window.size + 1) == 256 * pow256(window.size)
-  prove pow256(window.size + 2) == 256 * pow256(window.size + 1)
-  prove pow256(window.size + 3) == 256 * pow256(window.size + 2)
 }
 
 // The number that the first bytes make, with each of the next few added.
@@ -77,9 +73,7 @@ proof fn storing_settles(before: [u8], bytes: [u8], size: Size, low: u64, range:
 
   claim 0 <= shift <= 32
   claim window_of(bytes, size + shift / 8, low <<% shift, range <<% shift)
-      == window_of(before, size, low, range).settled() by {
-    cases shift / 8
-  }
+    == window_of(before, size, low, range).settled()
 
   next_bytes(bytes, size)
   settled_bits_by_range(range)
@@ -91,17 +85,13 @@ proof fn loading_settles(bytes: [u8], next: Size, offset: u64, range: u64) {
   spec shift = settled_bits(range)
   spec shifted = (offset <<% shift) | (bytes.load_be64(next) >> 1 >> (63 - shift))
 
-  claim 0 <= shift <= 32 and shifted < range <<% shift and range <<% shift >= 1 << 56 by {
-    cases shift / 8
-  }
+  claim 0 <= shift <= 32 and shifted < range <<% shift and range <<% shift >= 1 << 56
 
   claim Window {
     low: big_endian(bytes[..next + shift / 8]) - shifted,
     range: range <<% shift,
     size: next + shift / 8 - 7,
-  } == Window { low: big_endian(bytes[..next]) - offset, range, size: next - 7 }.settled() by {
-    cases shift / 8
-  }
+  } == Window { low: big_endian(bytes[..next]) - offset, range, size: next - 7 }.settled()
 
   next_bytes(bytes, next)
   settled_bits_by_range(range)
@@ -134,9 +124,7 @@ proof fn last_byte_is_enough(bytes: [u8], low: u64) {
     == (big_endian(bytes) << 64) + ((low >> top_byte_shift) << top_byte_shift)
 
   big_endian_join(bytes[..1], bytes[1..])
-  prove bytes[..1] + bytes[1..] == bytes
   prove big_endian(bytes[1..]) == big_endian(bytes)
-  prove (output + repeated_byte(0, padding))[..bytes.size + 7] == output + repeated_byte(0, 7)
   big_endian_join(output, repeated_byte(0, 7))
   prove big_endian(repeated_byte(0, 7)) == 0
 }
@@ -151,7 +139,6 @@ proof fn wider_window_has_it(window: Window, start: Int, width: Int, padded: [u8
   claim unit * start <= big_endian(padded[..window.size + 7]) - window.low < unit * (start + width)
 
   narrowing_is_sound(window, start, width)
-  next_bytes(padded, window.size + 7)
 }
 
 proof fn every_window_is_sound(symbols: [(Edge, Edge)]) {
@@ -180,7 +167,6 @@ proof fn every_window_has_the_output(symbols: [(Edge, Edge)], at: Int, padded: [
 
   if at + 1 < symbols.size { every_window_has_the_output(symbols, at + 1, padded) }
   every_window_is_sound(symbols[..at])
-  prove window_after(symbols[..at + 1]).has(padded)
   wider_window_has_it(window, symbols[at].0, symbols[at].1 - symbols[at].0, padded)
 }
 
@@ -201,6 +187,6 @@ proof fn one_more_bit(window: Window, value: Int, bit: Int, count: Int, from: In
 
   if from < count {
     one_more_bit(window, value, bit, count, from + 1)
-    prove (2 * value + bit) >> (from + 1) == value >> from by { cases from }
+    prove (2 * value + bit) >> (from + 1) == value >> from
   }
 }

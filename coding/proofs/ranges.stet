@@ -2,25 +2,15 @@
 
 part of tree
 
-proof fn the_root_has_all(bucket_count: BucketCount) {
-  claim bounds_of(bucket_count, 1) == Bounds { start: 0, end: bucket_count } by {
-    unfold bounds_of(bucket_count, 1)
-  }
-}
-
 proof fn halves_meet(bucket_count: BucketCount, node: Int) {
   require node >= 1
 
   spec whole = bounds_of(bucket_count, node)
   spec middle = (whole.start + whole.end) / 2
 
-  claim bounds_of(bucket_count, 2 * node) == Bounds { ..whole, end: middle } by {
-    unfold bounds_of(bucket_count, 2 * node)
-  }
+  claim bounds_of(bucket_count, 2 * node) == Bounds { ..whole, end: middle }
 
-  claim bounds_of(bucket_count, 2 * node + 1) == Bounds { ..whole, start: middle } by {
-    unfold bounds_of(bucket_count, 2 * node + 1)
-  }
+  claim bounds_of(bucket_count, 2 * node + 1) == Bounds { ..whole, start: middle }
 }
 
 // A level's ranges are each within a bucket of an even share, and they follow one another.
@@ -31,15 +21,10 @@ proof fn level_is_even(bucket_count: BucketCount, depth: Int, node: Int) {
   spec bounds = bounds_of(bucket_count, node)
   spec size = bounds.end - bounds.start
 
-  claim (size - 1) << depth < bucket_count < (size + 1) << depth by { cases depth }
+  claim (size - 1) << depth < bucket_count < (size + 1) << depth
   claim node + 1 == 2 << depth or bounds.end == bounds_of(bucket_count, node + 1).start
 
-  the_root_has_all(bucket_count)
-  if depth > 0 {
-    level_is_even(bucket_count, depth - 1, node / 2)
-    halves_meet(bucket_count, node / 2)
-    halves_meet(bucket_count, node / 2 + 1)
-  }
+  if depth > 0 { level_is_even(bucket_count, depth - 1, node / 2) }
 }
 
 spec fn is_cell(bucket_count: BucketCount, node: Int) -> Bool {
@@ -51,7 +36,7 @@ proof fn cells_have_one_or_two(bucket_count: BucketCount, node: Int) {
 
   spec bounds = bounds_of(bucket_count, node)
 
-  claim 1 <= bounds.end - bounds.start <= 2 by { cases cell_depth(bucket_count) }
+  claim 1 <= bounds.end - bounds.start <= 2
 
   level_is_even(bucket_count, cell_depth(bucket_count), node)
 }
@@ -62,10 +47,7 @@ proof fn ranges_above_cells_have_halves(bucket_count: BucketCount, node: Int) {
   claim has_halves(bucket_count, node)
 
   depth = u64(node).bit_width() - 1
-  prove 0 <= depth < 15 and 1 << depth <= node < 2 << depth
-  prove 2 << depth <= first_cell(bucket_count) < bucket_count
   level_is_even(bucket_count, depth, node)
-  prove has_halves(bucket_count, node) by { cases depth }
 }
 
 proof fn cells_are_in_order(bucket_count: BucketCount, earlier: Int, later: Int) {
@@ -82,60 +64,15 @@ proof fn part_of_the_sum(entries: [Entry], start: Int, end: Int) {
   claim 0 <= sum_between(entries, start, end) <= entries.sum(entry => entry.count)
 }
 
-proof fn sums_meet(entries: [Entry], start: Int, middle: Int, end: Int) {
-  require start <= middle <= end
-
-  claim sum_between(entries, start, end)
-    == sum_between(entries, start, middle) + sum_between(entries, middle, end)
-}
-
 proof fn halves_add_up(histogram: Histogram, node: Int) {
   require node >= 1
 
   claim requests_in(histogram, node)
     == requests_in(histogram, 2 * node) + requests_in(histogram, 2 * node + 1)
-
-  whole = bounds_of(histogram.bucket_count, node)
-  halves_meet(histogram.bucket_count, node)
-  sums_meet(histogram.entries, whole.start, (whole.start + whole.end) / 2, whole.end)
-  unfold requests_in(histogram, node)
-  unfold requests_in(histogram, 2 * node)
-  unfold requests_in(histogram, 2 * node + 1)
-}
-
-// A node has the requests of the entries from..to, if just those are in its range.
-proof fn requests_of_a_run(histogram: Histogram, node: Int, from: Int, to: Int) {
-  spec bounds = bounds_of(histogram.bucket_count, node)
-
-  require 0 <= from <= to <= histogram.entries.size
-  require every at, entry in histogram.entries {
-    (from <= at < to) == (bounds.start <= entry.bucket < bounds.end)
-  }
-
-  claim requests_in(histogram, node) == histogram.entries[from..to].sum(entry => entry.count)
-
-  sum_of_a_run(histogram.entries, bounds.start, bounds.end, from, to)
-  unfold requests_in(histogram, node)
-}
-
-proof fn sum_of_a_run(entries: [Entry], start: Int, end: Int, from: Int, to: Int) {
-  require 0 <= from <= to <= entries.size
-  require every at, entry in entries { (from <= at < to) == (start <= entry.bucket < end) }
-  decreases entries.size
-
-  claim sum_between(entries, start, end) == entries[from..to].sum(entry => entry.count)
-
-  last = entries.size - 1
-  if last >= 0 {
-    sum_of_a_run(entries[..last], start, end, min(from, last), min(to, last))
-  }
 }
 
 proof fn the_root_has_the_total(histogram: Histogram) {
   claim requests_in(histogram, 1) == histogram.total
-
-  the_root_has_all(histogram.bucket_count)
-  requests_of_a_run(histogram, 1, 0, histogram.entries.size)
 }
 
 spec fn are_empty(histogram: Histogram, from: Int, to: Int) -> Bool {
@@ -160,11 +97,7 @@ proof fn empty_nodes_have_no_splits(histogram: Histogram, from: Int, to: Int) {
 
   claim splits_from(histogram, from) == splits_from(histogram, to)
 
-  if from < to {
-    empty_nodes_have_no_splits(histogram, from + 1, to)
-    unfold splits_from(histogram, from)
-    unfold splits_from(histogram, from + 1)
-  }
+  if from < to { empty_nodes_have_no_splits(histogram, from + 1, to) }
 }
 
 proof fn later_splits_are_the_last(histogram: Histogram, node: Int) {
@@ -176,11 +109,7 @@ proof fn later_splits_are_the_last(histogram: Histogram, node: Int) {
 
   claim later.size <= all.size and all[all.size - later.size..] == later
 
-  if node > 1 {
-    later_splits_are_the_last(histogram, node - 1)
-    unfold splits_from(histogram, node - 1)
-    unfold splits_from(histogram, node)
-  }
+  if node > 1 { later_splits_are_the_last(histogram, node - 1) }
 }
 
 pub spec fn is_sound(split: Range, histogram: Histogram) -> Bool {
@@ -202,11 +131,7 @@ pub proof fn splits_are_sound(histogram: Histogram, node: Int) {
     every earlier in 0..later { splits[earlier].node < splits[later].node }
   }
 
-  unfold splits_from(histogram, node)
-  if node < node_count(histogram.bucket_count) {
-    splits_are_sound(histogram, node + 1)
-    halves_add_up(histogram, node)
-  }
+  if node < node_count(histogram.bucket_count) { splits_are_sound(histogram, node + 1) }
 }
 
 pub spec fn nodes_of(splits: [Range]) -> List<Int> { splits.map(split => split.node) }
@@ -220,7 +145,6 @@ proof fn which_nodes_are_split(histogram: Histogram, from: Int, node: Int) {
       and requests_in(histogram, node) > 0
       and has_halves(histogram.bucket_count, node))
 
-  unfold splits_from(histogram, from)
   if from < node_count(histogram.bucket_count) { which_nodes_are_split(histogram, from + 1, node) }
 }
 
@@ -231,9 +155,5 @@ pub proof fn splits_start_at_the_top(histogram: Histogram) {
   claim every node in nodes { node == 1 or nodes.has(node / 2) } by {
     which_nodes_are_split(histogram, 1, node)
     which_nodes_are_split(histogram, 1, node / 2)
-    if node > 1 {
-      halves_add_up(histogram, node / 2)
-      halves_meet(histogram.bucket_count, node / 2)
-    }
   }
 }

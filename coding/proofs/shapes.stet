@@ -84,8 +84,6 @@ proof fn same_costs(a: Store, a_rank: Int, b: Store, b_rank: Int, splits: [Range
 proof fn blank_ranks_cost_the_same(store: Store, splits: [Range]) {
   claim every rank in store.learned_count..rank_count {
     identical(costs_with(store, rank, splits), costs_with(store, max_learned, splits))
-  } by {
-    same_costs(store, rank, store, max_learned, splits)
   }
 }
 
@@ -137,9 +135,6 @@ proof fn clear_gap_is_kept(
 
   claim other_least - other_discount <= first.most - first_discount
     or to_cost(first_bits - first_discount) <= to_cost(other_bits - other_discount)
-
-  prove first_bits - first_discount <= first.most - first_discount
-  prove other_least - other_discount <= other_bits - other_discount
 
   if other_least - other_discount > first.most - first_discount {
     costs_keep_their_order(first_bits - first_discount, other_bits - other_discount)

@@ -49,7 +49,6 @@ proof fn packing_gives_a_place(
 
   cells_have_one_or_two(bucket_count, node)
   prove (node << 2) | (size & 2) | offset == 4 * node + 2 * (size - 1) + offset
-  unfold is_place(4 * node + 2 * (size - 1) + offset, bucket, bucket_count)
 }
 
 spec fn half_of(range: Range) -> Half { Half { total: range.total, node: range.node } }
@@ -83,9 +82,7 @@ proof fn visiting_in_order(histogram: Histogram, range: Range, last: Int) {
 
   claim comes_before(histogram, range, last)
 
-  halves_add_up(histogram, range.node)
   empty_nodes_have_no_splits(histogram, range.node + 1, last)
-  unfold splits_from(histogram, range.node)
   later_splits_are_the_last(histogram, range.node)
   splits_are_sound(histogram, 1)
 }
@@ -122,9 +119,6 @@ spec fn has_taken_cells(histogram: Histogram, left: Int, queue: [Half]) -> Bool 
 proof fn no_cell_is_taken_at_first(histogram: Histogram) {
   claim has_taken_cells(histogram, histogram.entries.size, [])
   claim splits_from(histogram, node_count(histogram.bucket_count)) == []
-
-  unfold has_taken_cells(histogram, histogram.entries.size, [])
-  unfold splits_from(histogram, node_count(histogram.bucket_count))
 }
 
 // The cells between the entries that are left and those that were taken are empty.
@@ -143,17 +137,11 @@ proof fn cells_between_are_empty(histogram: Histogram, left: Int, queue: [Half],
   unfold has_taken_cells(histogram, left, queue)
   if from < last {
     if from + 1 < last { cells_are_in_order(histogram.bucket_count, from, from + 1) }
-    if not queue.is_empty() { cells_are_in_order(histogram.bucket_count, from, last) }
     cells_between_are_empty(histogram, left, queue, from + 1)
-    requests_of_a_run(histogram, from, left, left)
   }
 }
 
 proof fn same_cell(a: Place, b: Place) { claim (a ^ b == 1) == (a / 2 == b / 2 and a != b) by bits }
-
-proof fn same_whole(a: u32, b: u32) {
-  claim (Int(a) ^ Int(b) == 1) == (a / 2 == b / 2 and a != b) by bits
-}
 
 proof fn taking_a_cell(histogram: Histogram, places: [Place], left: Size, queue: [Half]) {
   require left > 0, has_taken_cells(histogram, left, queue)
@@ -183,40 +171,14 @@ proof fn taking_a_cell(histogram: Histogram, places: [Place], left: Size, queue:
 
   bucket_count = histogram.bucket_count
   bounds = bounds_of(bucket_count, node)
-  from = left - 1 - Int(has_both)
-  unfold has_taken_cells(histogram, left, queue)
-  unfold is_place(place, entries[left - 1].bucket, bucket_count)
   prove is_place(place, entries[left - 1].bucket, bucket_count)
   same_cell(place, places[left - 1])
-  if left >= 2 {
-    earlier = places[left - 1] / 4
-    unfold is_place(places[left - 1], entries[left - 2].bucket, bucket_count)
-    prove is_place(places[left - 1], entries[left - 2].bucket, bucket_count)
-    if earlier != node {
-      cells_are_in_order(bucket_count, min(earlier, node), max(earlier, node))
-    }
-
-    prove has_both == (entries[left - 2].bucket >= bounds.start)
-  }
+  if left >= 2 { prove has_both == (entries[left - 2].bucket >= bounds.start) }
 
   if last < node { cells_are_in_order(bucket_count, last, node) }
-  prove node < last
-  if not queue.is_empty() { cells_are_in_order(bucket_count, node, last) }
-  prove from == 0 or entries[from - 1].bucket < bounds.start
-  prove every at, entry in entries { (at < from) == (entry.bucket < bounds.start) }
   prove every at, entry in entries { (at < left) == (entry.bucket < bounds.end) }
-  requests_of_a_run(histogram, node, from, left)
-  prove requests_in(histogram, node) == count + other
-  halves_meet(bucket_count, node)
-  if place % 4 >= 2 {
-    requests_of_a_run(histogram, 2 * node, from, left - place % 2)
-  }
 
-  if node + 1 < last { cells_are_in_order(bucket_count, node, node + 1) }
   cells_between_are_empty(histogram, left, queue, node + 1)
-  longer = queue + [Half { total: requests_in(histogram, node), node }]
-  prove is_falling_run(histogram, longer)
-  unfold has_taken_cells(histogram, from, longer)
 }
 
 // Whether these are all of the halves whose wholes haven't been visited.
@@ -240,17 +202,9 @@ proof fn cells_are_halves(histogram: Histogram, queue: [Half]) {
     are_halves(histogram, queue)
   }
 
-  unfold has_taken_cells(histogram, 0, queue)
-  if queue.is_empty() {
-    prove histogram.entries.size == 0 by {
-      if histogram.entries.size > 0 { prove histogram.entries[0].bucket < histogram.bucket_count }
-    }
-
-    empty_nodes_have_no_splits(histogram, 1, last)
-  } else {
+  if queue.is_empty() {} else {
     cells_between_are_empty(histogram, 0, queue, first_cell(histogram.bucket_count))
     empty_with_their_halves(histogram, first_cell(histogram.bucket_count), last)
-    unfold are_halves(histogram, queue)
   }
 }
 
@@ -272,23 +226,8 @@ proof fn taking_halves(histogram: Histogram, halves: [Half]) {
     halves[1 + Int(has_both)..] + [Half { total: requests_in(histogram, node), node }],
   )
 
-  unfold are_halves(histogram, halves)
-  prove 1 <= halves[1].node < half.node < 1 << 16
-  prove are_empty(histogram, halves[1].node + 1, half.node)
-  same_whole(u32(half.node), u32(halves[1].node))
   halves_add_up(histogram, node)
   ranges_above_cells_have_halves(histogram.bucket_count, node)
-  empty_with_their_halves(histogram, node + 1, last)
-  prove are_empty(histogram, node + 1, last)
-  prove requests_in(histogram, node) == half.total + other
-  rest = halves[1 + Int(has_both)..] + [Half { total: requests_in(histogram, node), node }]
-  prove is_falling_run(histogram, halves[1 + Int(has_both)..])
-  prove is_falling_run(histogram, rest)
-  if has_both and halves.size > 2 {
-    prove are_empty(histogram, halves[2].node + 1, halves[1].node)
-  }
-
-  unfold are_halves(histogram, rest)
 }
 
 // Whether a node is occupied, and no other is between it and its own halves.
@@ -304,9 +243,6 @@ proof fn last_half_is_alone(histogram: Histogram, halves: [Half]) {
   require halves.size == 1, are_halves(histogram, halves)
 
   claim halves[0].node >= 1 and is_alone(histogram, halves[0].node)
-
-  unfold are_halves(histogram, halves)
-  unfold is_alone(histogram, halves[0].node)
 }
 
 proof fn lone_half_has_all(histogram: Histogram, node: Node) {
@@ -319,12 +255,7 @@ proof fn lone_half_has_all(histogram: Histogram, node: Node) {
   claim comes_before(histogram, Range { total: histogram.total, lower, node: node / 2 }, node)
 
   whole = node / 2
-  unfold is_alone(histogram, node)
-  empty_with_their_halves(histogram, whole + 1, node)
   halves_add_up(histogram, whole)
-  prove requests_in(histogram, whole) == requests_in(histogram, node)
-  unfold is_alone(histogram, whole)
-  prove is_alone(histogram, whole)
   if whole > 1 { lone_half_has_all(histogram, whole) } else { the_root_has_the_total(histogram) }
   ranges_above_cells_have_halves(histogram.bucket_count, whole)
   visiting_in_order(histogram, Range { total: histogram.total, lower, node: whole }, node)

@@ -42,14 +42,6 @@ spec fn has_every_top(nodes: [Size], shape: [Belief], slots: [Slot]) -> Bool {
     and every node in 0..slots.size { nodes.has(node) or not is_orphan(shape, slots, node) }
 }
 
-proof fn a_slot_is_left(slots: [Slot], node: Int) {
-  require 1 <= node < slots.size, slots[0] == 0, slots[node] == 0
-
-  claim slots.count(slot => slot != 0) <= slots.size - 2
-
-  prove slots == [slots[0]] + slots[1..node] + [slots[node]] + slots[node + 1..]
-}
-
 proof fn growing_changes_no_belief(shape: [Belief], before: [Belief], slots: [Slot]) {
   require is_grown(shape, before), is_rooted(before, slots)
 
@@ -58,30 +50,6 @@ proof fn growing_changes_no_belief(shape: [Belief], before: [Belief], slots: [Sl
   }
 
   claim is_rooted(shape, slots)
-}
-
-proof fn a_new_slot_is_blank(before: Store, after: Store, node: Int) {
-  require 1 <= node < before.slots.size, before.slots[node] == 0, before.shapes[0].size < 1 << 16
-  require after.slots == before.slots.with_item_at(node, u16(before.shapes[0].size))
-  require after.learned_count == before.learned_count, is_grown(after.shapes[0], before.shapes[0])
-  require every rank in 1..max_learned { identical(after.shapes[rank], before.shapes[rank]) }
-
-  claim if before.is_tidy() { after.is_tidy() and after.is_like(before) }
-
-  if before.is_tidy() {
-    unfold before.is_tidy()
-    prove every rank in 0..max_learned {
-      every other in 0..after.slots.size {
-        identical(
-          belief_in(after.shapes[rank], after.slots, other),
-          belief_in(before.shapes[rank], before.slots, other),
-        )
-      }
-    }
-
-    prove every rank in 0..max_learned { is_rooted(after.shapes[rank], after.slots) }
-    unfold after.is_tidy()
-  }
 }
 
 proof fn no_top_means_blank(shape: [Belief], slots: [Slot], node: Int) {
@@ -107,9 +75,7 @@ pub spec fn Store.has_learned_about(self, before: Store, nodes: [Int]) -> Bool {
     }
 }
 
-pub proof fn nothing_is_learned_at_first(store: Store) {
-  claim store.has_learned_about(store, []) by { unfold store.has_learned_about(store, []) }
-}
+pub proof fn nothing_is_learned_at_first(store: Store) { claim store.has_learned_about(store, []) }
 
 // The slots are those of the nodes from..to, from the last to the first.
 pub proof fn learning_more(
@@ -126,15 +92,6 @@ pub proof fn learning_more(
   require every lane, slot in slots { slot != 0 and slot == first.slot(nodes[to - 1 - lane]) }
 
   claim after.has_learned_about(first, nodes[..to])
-
-  unfold before.has_learned_about(first, nodes[..from])
-  prove every at in from..to { slots[to - 1 - at] == first.slot(nodes[at]) }
-  prove every node in 0..first.slots.size {
-    nodes[from..to].has(node) == any slot in slots { slot == first.slots[node] }
-  }
-
-  prove nodes[..to] == nodes[..from] + nodes[from..to]
-  unfold after.has_learned_about(first, nodes[..to])
 }
 
 pub proof fn learning_from_the_top_is_tidy(before: Store, after: Store, nodes: [Int]) {
@@ -142,10 +99,4 @@ pub proof fn learning_from_the_top_is_tidy(before: Store, after: Store, nodes: [
   require every node in nodes { node == 1 or nodes.has(node / 2) }
 
   claim after.is_tidy()
-
-  unfold before.is_tidy()
-  unfold after.has_learned_about(before, nodes)
-  prove is_rooted(before.shapes[0], before.slots)
-  prove is_rooted(after.shapes[0], after.slots)
-  unfold after.is_tidy()
 }

@@ -35,10 +35,6 @@ proof fn a_term_is_near(x: F32) {
   require min_cost <= x <= max_cost
 
   claim is_near(x, Tally { exact: fixed(x), count: 1 })
-
-  prove -2 * one <= fixed(x) <= 2000 * one
-
-  unfold is_near(x, Tally { exact: fixed(x), count: 1 })
 }
 
 proof fn sizes_in_floats(a: F32, b: F32, step: Int) {
@@ -70,17 +66,11 @@ proof fn adding(a: F32, first: Tally, b: F32, second: Tally) {
 
   both = first.plus(second)
   step = both.mass() / 13_000_000 + 1
-  unfold is_near(a, first)
-  unfold is_near(b, second)
-  prove first.count * first.mass() <= max_terms * first.mass()
-  prove second.count * second.mass() <= max_terms * second.mass()
-  prove fixed(a).abs() + fixed(b).abs() <= 14_000_000 * step
   sizes_in_floats(a, b, step)
   one_rounding(a, b, step + 1)
   prove first.count * first.mass() + second.count * second.mass() + both.mass()
     <= both.count * both.mass()
   small_in_floats(a + b)
-  unfold is_near(a + b, both)
 }
 
 // The terms from..to, counting back from the last cost.
@@ -116,13 +106,10 @@ proof fn in_order_is_near(costs: [F32], from: Int, to: Int) {
     next = term(costs, from)
     in_order_is_near(costs, from + 1, to)
     first_term_of(costs, from, to)
-    a_term_is_near(next)
     adding(earlier, Tally { exact: exact_sum(costs, from + 1, to), count: to - from }, next, Tally {
       exact: fixed(next),
       count: 1,
     })
-
-    prove identical(in_order(costs[..max(costs.size - from, 0)]), earlier + next)
   }
 }
 
@@ -160,7 +147,6 @@ proof fn a_lane_is_near(costs: [F32], lane: Int, count: Int) {
   } else {
     next = term(costs, lane_count * (count - 1) + lane)
     a_lane_is_near(costs, lane, count - 1)
-    a_term_is_near(next)
     adding(
       lane_sum(costs, lane, count - 1),
       Tally { exact: exact_in_lane(costs, lane, count - 1), count },
@@ -184,9 +170,7 @@ proof fn terms_in_lanes(costs: [F32], count: Int, lane: Int, stride: Int) {
   require stride == 1 or stride == 2 or stride == 4 or stride == 8 or stride == 16
   decreases lane_count - stride
 
-  claim lanes_tally(costs, count, lane, stride).count == lane_count / stride * (count + 1) by {
-    cases stride
-  }
+  claim lanes_tally(costs, count, lane, stride).count == lane_count / stride * (count + 1)
 
   if stride < lane_count {
     terms_in_lanes(costs, count, lane, 2 * stride)
@@ -205,7 +189,6 @@ proof fn folding(a: F32, b: F32, costs: [F32], count: Int, lane: Int, stride: In
   claim is_near(a + b, lanes_tally(costs, count, lane, stride))
 
   terms_in_lanes(costs, count, lane, stride)
-  prove first.count + second.count <= max_terms by { cases stride }
   adding(a, first, b, second)
 }
 
@@ -250,7 +233,6 @@ proof fn folding_has_every_lane(costs: [F32], count: Int) {
   claim lanes_tally(costs, count, 0, 1).exact == exact_in_lanes(costs, lane_count, count)
 
   unfold lanes_tally(costs, count, 0, 1) 5
-  unfold exact_in_lanes(costs, lane_count, count) 17
 }
 
 proof fn both_are_near(a: Int, b: Int, exact: Int, terms: Int) {
@@ -285,16 +267,10 @@ proof fn the_margin_is_enough(costs: [F32], bits: F32, count: Int) {
   claim -1e10 <= bits - margin <= in_order(costs) <= bits + margin <= 1e10
 
   exact = exact_sum(costs, 0, lane_count * count)
-  ordered = Tally { exact, count: 1 + lane_count * count }
-  by_lanes = Tally { exact, count: terms }
   in_order_is_near(costs, 0, lane_count * count)
   same_exact_sum(costs, count)
   folding_has_every_lane(costs, count)
   terms_in_lanes(costs, count, 0, 1)
-  prove is_near(in_order(costs), ordered) and is_near(bits, by_lanes)
-  unfold is_near(in_order(costs), ordered)
-  unfold is_near(bits, by_lanes)
-  prove ordered.count * ordered.mass() <= terms * by_lanes.mass()
   both_are_near(fixed(in_order(costs)), fixed(bits), exact, terms)
   margin_in_floats(in_order(costs), bits, terms)
 }

@@ -50,6 +50,8 @@ pub type Encoder {
   claim @model.can_put(@bucket_count)
 
 pub fn Encoder.new(bucket_count: BucketCount) -> Encoder {
+  claim never panics
+
   Encoder {
     bucket_count,
     model: Model.new(bucket_count),
@@ -139,7 +141,7 @@ pub fn Decoder.next(edit self) -> Histogram? fails BadStream {
 
   // A failure is for good.
   claim if old @failure is some(earlier) { fails earlier }
-  claim if fails { @failure is not none }
+  claim if fails problem { @failure == problem }
 
   if @failure is some(failure) { fail failure }
   @read() catch e {

@@ -53,6 +53,7 @@ pub fn Histogram.new(bucket_count: BucketCount) -> Histogram {
 pub simd fn Histogram.of_counts(counts: [Int]) -> Histogram fails BadCount {
   require 1 <= counts.size <= max_bucket_count
 
+  claim never panics
   claim succeeds == (every count in counts { count >= 0 } and counts.sum() <= Int.max_value())
   claim if succeeds {
     result.bucket_count == counts.size and result.total == counts.sum()
@@ -152,6 +153,7 @@ internal inline fn Histogram.of_entries(
 
 // Counts more requests in a bucket. It's quickest when the buckets come in rising order.
 pub fn Histogram.add(edit self, bucket: Int, count: Int = 1) fails BadCount {
+  claim never panics
   claim succeeds == (0 <= bucket < @bucket_count and 0 <= count <= Int.max_value() - old @total)
   claim if succeeds { @total == old @total + count } else { self == old self }
   claim if succeeds { @count_in(bucket) == (old self).count_in(bucket) + count }
@@ -179,6 +181,7 @@ pub fn Histogram.add(edit self, bucket: Int, count: Int = 1) fails BadCount {
 
 // Returns the count of every bucket, including the empty ones.
 pub fn Histogram.counts(self) -> List<Int> {
+  claim never panics
   claim result.size == @bucket_count
   claim every bucket in 0..@bucket_count { result[bucket] == @count_in(bucket) }
 

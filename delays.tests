@@ -158,6 +158,15 @@ test "a frame over the decoder's limit is refused" {
   expect decoder.next() fails :frame_too_large(_)
 }
 
+test "a frame over the decoder's limit isn't kept as the rest of it arrives" {
+  var frames = FrameWriter.new(300), decoder = Decoder.new(300, max_frame_size: 10)
+  for chunk in frames.wrap(List.filled(5000, u8(7))).chunks(100) {
+    decoder.push(chunk)
+    expect decoder.next() fails :frame_too_large(5000)
+    expect not decoder.frames.has_unread_bytes()
+  }
+}
+
 test "finishing before the last histogram is an error" {
   var decoder = Decoder.new(3)
   decoder.push(encode(3, [Histogram.new(3), Histogram.new(3)]))

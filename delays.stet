@@ -105,6 +105,8 @@ pub type Decoder {
   payload: Reader?,
   failure: BadStream?,
 }
+  // Once it has failed, it keeps none of the stream's bytes.
+  claim @failure is none or (@payload is none and @frames.held_size() == 0)
 
 // A frame is held in memory until all of it has come, so a server should give `max_frame_size`, in
 // bytes.
@@ -142,6 +144,9 @@ pub fn Decoder.next(edit self) -> Histogram? fails BadStream {
   // A failure is for good.
   claim if old @failure is some(earlier) { fails earlier }
   claim if fails problem { @failure == problem }
+
+  // It only waits for more while it has less than one frame of the size that's allowed.
+  claim if succeeds and result is none { @payload is none and @frames.is_within_limit() }
 
   if @failure is some(failure) { fail failure }
   @read() catch e {

@@ -80,6 +80,14 @@ pub type FrameReader {
   used: Size = 0,
 } where used <= buffer.size
 
+// How many bytes it holds, including those that have been read.
+pub spec fn FrameReader.held_size(self) -> Int { @buffer.size }
+
+// Whether what's unread is less than a header and the largest frame that's allowed.
+pub spec fn FrameReader.is_within_limit(self) -> Bool {
+  @buffer.size - @used < header_size + leb128.max_size + @max_frame_size + checksum_size
+}
+
 pub fn FrameReader.new(bucket_count: BucketCount, max_frame_size: Size) -> FrameReader {
   FrameReader { bucket_count, max_frame_size }
 }
@@ -93,6 +101,8 @@ pub fn FrameReader.push(edit self, bytes: [u8]) {
 // Returns the next frame's payload, or none if it hasn't all arrived. The list has room for `spare`
 // more bytes.
 pub fn FrameReader.next(edit self, spare: Size = 0) -> List<u8>? fails BadStream {
+  claim if succeeds and result is none { @is_within_limit() }
+
   input = @buffer[@used..]
   var start = 0
   if not @has_begun {

@@ -19,5 +19,5 @@
 - An eighth condition replaces the shape that has gone unused for longest.
 - A range with an odd number of buckets has the extra one in its upper half.
 - A flush with nothing to send returns no bytes, and no bytes are a valid, empty stream.
-- Once a decoder has failed, it gives the same failure from then on.
+- Once a decoder has failed, it gives the same failure from then on, and ignores any more bytes.
 - Any change to how totals, odds or shapes are forecast or learned makes saved streams unreadable, so it needs a new version in coding/frames.stet, and the same change in tests/plain.stet.

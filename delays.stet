@@ -125,11 +125,12 @@ pub fn Decoder.new(
   }
 }
 
-// Takes the stream's next bytes, which may be cut anywhere.
+// Takes the stream's next bytes, which may be cut anywhere. They're ignored once `next` has failed.
 pub fn Decoder.push(edit self, bytes: [u8]) {
   claim never panics
   claim terminates
 
+  if @failure is not none { return }
   if not bytes.is_empty() { @model.prefetch_to_get() }
   @frames.push(bytes)
 }
@@ -155,6 +156,8 @@ pub fn Decoder.next(edit self) -> Histogram? fails BadStream {
       Invalid(_) => BadStream.malformed
     }
 
+    @payload = none
+    @frames.drop_buffer()
     @failure = failure
     fail failure
   }

@@ -129,12 +129,13 @@ pub fn FrameReader.next(edit self, spare: Size = 0) -> List<u8>? fails BadStream
   @used += end + checksum_size
 
   // Between frames there's no buffer to keep, or to fetch back into the cache.
-  if @used == @buffer.size {
-    @used = 0
-    @buffer = []
-  }
-
+  if @used == @buffer.size { @drop_buffer() }
   payload
+}
+
+pub inline fn FrameReader.drop_buffer(edit self) {
+  @used = 0
+  @buffer = []
 }
 
 pub fn FrameReader.has_unread_bytes(self) -> Bool { @used < @buffer.size }

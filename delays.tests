@@ -119,6 +119,13 @@ test "every cut and every flipped bit is an error, and gives no histogram" {
   }
 }
 
+test "a damaged header is an error for a decoder of the size that it names, too" {
+  var bytes = encode(4, [Histogram.of_counts([0, 9, 0, 0])])
+  bytes[2] ^= 1
+  expect decode(4, bytes) fails :other_bucket_count(3)
+  expect decode(3, bytes) fails :bad_checksum
+}
+
 test "after a failure, even a good frame is refused" {
   var frames = FrameWriter.new(3), decoder = Decoder.new(3)
   decoder.push(frames.wrap(List.filled(8, u8(0xff))))

@@ -2,6 +2,7 @@ import random
 import ./coding/frames { FrameWriter }
 
 const version_1: [u8] = embed "golden/version_1.bin"
+const version_2: [u8] = embed "golden/version_2.bin"
 
 fn encode(bucket_count: BucketCount, histograms: [Histogram]) -> List<u8> {
   var encoder = Encoder.new(bucket_count)
@@ -197,11 +198,12 @@ fn varied_stream() -> List<Histogram> {
 }
 
 // If this fails, saved streams can't be read any more, and the format needs a new version.
-test "a stream that was saved by version 1 reads back" {
+test "a stream that was saved by each version reads back" {
   expect decode(300, version_1) == varied_stream()
+  expect decode(300, version_2) == varied_stream()
 }
 
-test "the encoder still writes that stream" { expect encode(300, varied_stream()) == version_1 }
+test "the encoder still writes that stream" { expect encode(300, varied_stream()) == version_2 }
 
 // Random bytes seldom get far, so this starts from a real payload and gives it a good checksum.
 test "a real payload that's been tampered with gives sound histograms or an error" (

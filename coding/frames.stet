@@ -10,17 +10,19 @@
 //
 //   LEB128   the payload's size
 //            the payload
-//   4 bytes  the CRC-32 of the sizes and payloads of all the frames so far, low byte first
+//   4 bytes  the CRC-32 of the header and of every size and payload so far, low byte first
 //
 // A payload only makes sense after all of those before it. The checksum runs on from frame to frame
 // so that it also catches one that's lost, repeated or from another stream.
+//
+// Version 1 is still read. It differs only in leaving the header out of the checksum.
 
 import crc
 import leb128
 import ./histogram { BucketCount }
 
 const magic = 0xd7
-const version = 1
+const version = 2
 const header_size = 4
 const checksum_size = 4
 
@@ -38,7 +40,7 @@ pub BadStream is Shown {
   fn text(self) -> Text {
     match self {
       :not_a_stream => "the bytes aren't the start of a stream of histograms"
-      :other_version(found) => "the stream's format is version {found}, and not {version}"
+      :other_version(found) => "the stream's format is version {found}, and not 1 to {version}"
       :other_bucket_count(found) => "the stream is for {found} buckets, and the decoder isn't"
       :frame_too_large(size) => "a frame has {size} bytes, which is more than max_frame_size"
       :bad_checksum => "a frame is damaged, or isn't the one that comes next"
@@ -62,10 +64,9 @@ pub fn FrameWriter.wrap(edit self, payload: [u8]) -> List<u8> {
     @has_begun = true
   }
 
-  start = bytes.size
   leb128.put(edit bytes, u64(payload.size))
   bytes.extend(payload)
-  @checksum = crc.crc32(@checksum, bytes[start..])
+  @checksum = crc.crc32(@checksum, bytes)
   bytes.put_le32(@checksum)
   bytes
 }
@@ -104,10 +105,11 @@ pub fn FrameReader.next(edit self, spare: Size = 0) -> List<u8>? fails BadStream
   claim if succeeds and result is none { @is_within_limit() }
 
   input = @buffer[@used..]
-  var start = 0
+  var start = 0, checked_from = 0
   if not @has_begun {
-    check_header(try input.slice(0, header_size), @bucket_count)
+    found_version = read_header(try input.slice(0, header_size), @bucket_count)
     start = header_size
+    if found_version == 1 { checked_from = header_size }
   }
 
   var at = start
@@ -119,7 +121,7 @@ pub fn FrameReader.next(edit self, spare: Size = 0) -> List<u8>? fails BadStream
   if size > u64(@max_frame_size) { fail :frame_too_large(size) }
   end = at + Int(size)
   checksum = try input.le32(end)
-  if crc.crc32(@checksum, input[start..end]) != checksum { fail :bad_checksum }
+  if crc.crc32(@checksum, input[checked_from..end]) != checksum { fail :bad_checksum }
 
   var payload = List<u8>()
   payload.reserve_exact(end - at + spare)
@@ -140,11 +142,13 @@ pub inline fn FrameReader.drop_buffer(edit self) {
 
 pub fn FrameReader.has_unread_bytes(self) -> Bool { @used < @buffer.size }
 
-fn check_header(header: [u8], bucket_count: BucketCount) fails BadStream {
+// Checks a header, and returns its version.
+fn read_header(header: [u8], bucket_count: BucketCount) -> u8 fails BadStream {
   require header.size == header_size
 
   if header[0] != magic { fail :not_a_stream }
-  if header[1] != version { fail :other_version(header[1]) }
+  if not (1 <= header[1] <= version) { fail :other_version(header[1]) }
   found = Int(header.load_le16(2)) + 1
   if found != bucket_count { fail :other_bucket_count(found) }
+  header[1]
 }

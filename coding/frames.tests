@@ -15,11 +15,26 @@ fn read_all(chunks: [List<u8>]) -> List<List<u8>> {
 }
 
 test "the format, worked by hand" {
-  // The checksums are zlib's, of 02 61 62 and of 02 61 62 01 63.
+  // The checksums are zlib's, of d7 02 2b 01 02 61 62 and of that followed by 01 63.
   expect frames_of([['a', 'b'], ['c']]) == [
+    [0xd7, 2, 0x2b, 0x01, 2, 'a', 'b', 0x32, 0xb4, 0xb3, 0x6c],
+    [1, 'c', 0x0b, 0x5c, 0x05, 0xad],
+  ]
+}
+
+test "version 1 is read, whose checksums leave out the header" {
+  // The checksums are zlib's, of 02 61 62 and of 02 61 62 01 63.
+  expect read_all([
     [0xd7, 1, 0x2b, 0x01, 2, 'a', 'b', 0xee, 0x57, 0x9f, 0x23],
     [1, 'c', 0xf6, 0x2a, 0x8b, 0xb9],
-  ]
+  ]) == [['a', 'b'], ['c']]
+}
+
+test "a stream can't pass for the other version" {
+  var frame = frames_of([['a', 'b']])[0]
+  frame[1] = 1
+  expect read_all([frame]) fails :bad_checksum
+  expect read_all([[0xd7, 2, 0x2b, 1, 2, 'a', 'b', 0xee, 0x57, 0x9f, 0x23]]) fails :bad_checksum
 }
 
 test "frames read back, however the stream is cut up" (payloads: List<List<u8>>, size: u8) {
@@ -38,7 +53,8 @@ test "a frame that's lost, repeated, early or from another stream is refused" {
 }
 
 test "a failure says what's wrong" {
-  expect read_all([[0xd7, 2, 0x2b, 1]]) fails :other_version(2)
+  expect read_all([[0xd7, 0, 0x2b, 1]]) fails :other_version(0)
+  expect read_all([[0xd7, 3, 0x2b, 1]]) fails :other_version(3)
   expect read_all([[0xd7, 1, 0xff, 0xff]]) fails :other_bucket_count(65_536)
   expect read_all([[0xd7, 1, 0x2b, 1], List.filled(10, u8(0xff))]) fails :malformed
   expect read_all([[0xd7, 1, 0x2b, 1]]) fails :truncated

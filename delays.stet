@@ -129,6 +129,7 @@ pub fn Decoder.new(
 pub fn Decoder.push(edit self, bytes: [u8]) {
   claim never panics
   claim terminates
+  claim @failure == old @failure
 
   if @failure is not none { return }
   if not bytes.is_empty() { @model.prefetch_to_get() }
@@ -168,6 +169,7 @@ pub fn Decoder.next(edit self) -> Histogram? fails BadStream {
 pub fn Decoder.finish(take self) fails BadStream {
   claim never panics
   claim terminates
+  claim if old @failure is some(earlier) { fails earlier }
 
   if @next() is not none { fail :more_histograms }
   if @frames.has_unread_bytes() { fail :truncated }

@@ -155,6 +155,7 @@ internal inline fn Histogram.of_entries(
 pub fn Histogram.add(edit self, bucket: Int, count: Int = 1) fails BadCount {
   claim never panics
   claim succeeds == (0 <= bucket < @bucket_count and 0 <= count <= Int.max_value() - old @total)
+  claim @bucket_count == old @bucket_count
   claim if succeeds { @total == old @total + count } else { self == old self }
   claim if succeeds { @count_in(bucket) == (old self).count_in(bucket) + count }
   claim every other: Int {

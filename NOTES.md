@@ -4,6 +4,10 @@
 - **How busy is a "typical" server?** SPEC.md wants a handful of bytes for a typical histogram. No lossless coder can go below the randomness in the counts, and that grows with the traffic. We take "typical" to be quiet play, at about a dozen requests a second, and keep busier servers close to the least that's possible.
 - **Are histograms sent each second, or kept in batches?** SPEC.md doesn't say, so the caller decides by when it flushes.
 - **May a frame be lost on the way?** We assume not, as with TCP or a file. Each histogram is coded against what the earlier ones taught, so a loss is reported, and the rest of that stream can't be read.
+- **Must a live stream report damage at once?** A frame's size is only checked when that many bytes have come. So if the size is damaged, `next` can go on asking for more, and the error waits for `finish`. Flushing quiet play each second, the wait is typically 9 minutes and sometimes over a day with a `max_frame_size` of 1,000,000, and under a minute with one of 1,000. We leave it to that limit. A check on the size would end the wait, and add bytes to frames.
+- **Should a stream have an end mark?** It has none, so that a live stream never has to be closed. But a file that has lost whole frames from its end reads as complete, and so does one whose encoder wasn't flushed.
+- **May a restarted server append to its old file?** We assume not. The decoder reads the first encoder's histograms, and fails where the second's begin.
+- **Are the senders trusted?** We assume so. A forger can mend the checksum, and `max_frame_size` limits bytes and not histograms: 115 KB can hold 50 million empty ones.
 
 ## What must always hold
 1. I get back exactly the histograms that I put in: every count, in its own bucket, in the same order.
@@ -20,4 +24,4 @@
 - A range with an odd number of buckets has the extra one in its upper half.
 - A flush with nothing to send returns no bytes, and no bytes are a valid, empty stream.
 - Once a decoder has failed, it gives the same failure from then on, and ignores any more bytes.
-- Any change to how totals, odds or shapes are forecast or learned makes saved streams unreadable, so it needs a new version in coding/frames.stet, and the same change in tests/plain.stet.
+- Any change to how totals, odds or shapes are forecast or learned makes saved streams unreadable, so it needs a new version in coding/frames.stet, and the same change in tests/plain.stet. The decoder reads versions 1 and 2 with one model, so it would also have to keep the old model, or refuse them.

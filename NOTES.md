@@ -4,7 +4,6 @@
 - **How busy is a "typical" server?** SPEC.md wants a handful of bytes for a typical histogram. No lossless coder can go below the randomness in the counts, and that grows with the traffic. We take "typical" to be quiet play, at about a dozen requests a second, and keep busier servers close to the least that's possible.
 - **Are histograms sent each second, or kept in batches?** SPEC.md doesn't say, so the caller decides by when it flushes.
 - **May a frame be lost on the way?** We assume not, as with TCP or a file. Each histogram is coded against what the earlier ones taught, so a loss is reported, and the rest of that stream can't be read.
-- **Must a live stream report damage at once?** A frame's size is only checked when that many bytes have come. So if the size is damaged, `next` can go on asking for more, and the error waits for `finish`. Flushing quiet play each second, the wait is typically 9 minutes and sometimes over a day with a `max_frame_size` of 1,000,000, and under a minute with one of 1,000. We leave it to that limit. A check on the size would end the wait, and add bytes to frames.
 - **Should a stream have an end mark?** It has none, so that a live stream never has to be closed. But a file that has lost whole frames from its end reads as complete, and so does one whose encoder wasn't flushed.
 - **May a restarted server append to its old file?** We assume not. The decoder reads the first encoder's histograms, and fails where the second's begin.
 - **Are the senders trusted?** We assume so. A forger can mend the checksum, and `max_frame_size` limits bytes and not histograms: 115 KB can hold 50 million empty ones.
@@ -17,11 +16,16 @@
 5. Any histogram can be coded, however unlike the earlier ones it is.
 6. A typical histogram takes a handful of bytes.
 7. Bytes that were damaged, lost or reordered give me an error, and never wrong counts or a crash. A stream has no end mark, so one that stops between frames is just shorter.
+8. When a live stream is damaged, I'm told within 160 bytes of that frame's start, or within the frame's own length if that's more, without calling `finish`. Streams of versions 1 and 2 may keep me waiting longer.
+9. I get every histogram before the damaged frame, exactly, and none from it or after it.
+10. An undamaged stream within my limit never gives an error, however its bytes are cut up.
 
 ## Other rules
 - A shape's estimated cost includes the bits that name it, and a tie goes to the shape that was used most lately.
 - An eighth condition replaces the shape that has gone unused for longest.
 - A range with an odd number of buckets has the extra one in its upper half.
 - A flush with nothing to send returns no bytes, and no bytes are a valid, empty stream.
+- A frame that's over `max_frame_size` is refused within its first 160 bytes. The size that's named is its payload's, which is the least limit that reads it. A size of 127 or less is refused before it's checked, so under a limit that low, damage may be reported as `frame_too_large`.
+- A flush that took 128 bytes or fewer in version 2 takes no more now, and a larger one takes at most 4 more.
 - Once a decoder has failed, it gives the same failure from then on, and ignores any more bytes.
-- Any change to how totals, odds or shapes are forecast or learned makes saved streams unreadable, so it needs a new version in coding/frames.stet, and the same change in tests/plain.stet. The decoder reads versions 1 and 2 with one model, so it would also have to keep the old model, or refuse them.
+- Any change to how totals, odds or shapes are forecast or learned makes saved streams unreadable, so it needs a new version in coding/frames.stet, and the same change in tests/plain.stet. The decoder reads versions 1 to 3 with one model, so it would also have to keep the old model, or refuse them.

@@ -3,6 +3,7 @@ import ./coding/frames { FrameWriter }
 
 const version_1: [u8] = embed "golden/version_1.bin"
 const version_2: [u8] = embed "golden/version_2.bin"
+const version_3: [u8] = embed "golden/version_3.bin"
 
 fn encode(bucket_count: BucketCount, histograms: [Histogram]) -> List<u8> {
   var encoder = Encoder.new(bucket_count)
@@ -201,9 +202,10 @@ fn varied_stream() -> List<Histogram> {
 test "a stream that was saved by each version reads back" {
   expect decode(300, version_1) == varied_stream()
   expect decode(300, version_2) == varied_stream()
+  expect decode(300, version_3) == varied_stream()
 }
 
-test "the encoder still writes that stream" { expect encode(300, varied_stream()) == version_2 }
+test "the encoder still writes that stream" { expect encode(300, varied_stream()) == version_3 }
 
 // Random bytes seldom get far, so this starts from a real payload and gives it a good checksum.
 test "a real payload that's been tampered with gives sound histograms or an error" (

@@ -2,29 +2,40 @@
 //
 // A stream begins with a header, which is sent with its first frame:
 //
-//   1 byte   0xd7
+//   1 byte   0xac
 //   1 byte   the format's version
-//   2 bytes  the number of buckets less one, low byte first
+//   2 bytes  the number of buckets less one, with its bits inverted, low byte first
 //
 // Each frame is:
 //
 //   LEB128   the payload's size
+//   4 bytes  the checksum so far, only if that size is over 127
 //            the payload
-//   4 bytes  the CRC-32 of the header and of every size and payload so far, low byte first
+//   4 bytes  the checksum so far
 //
-// A payload only makes sense after all of those before it. The checksum runs on from frame to frame
-// so that it also catches one that's lost, repeated or from another stream.
+// The checksum is the CRC-32 of the header and of every size and payload, low byte first. A payload
+// only makes sense after all of those before it, so the checksum runs on from frame to frame, and
+// also catches one that's lost, repeated or from another stream. It leaves out its own earlier
+// values, since a CRC of bytes that end in their own CRC is the same whatever they were.
 //
-// Version 1 is still read. It differs only in leaving the header out of the checksum.
+// A reader has to trust a size to find the checksum after the payload. A short one that's damaged
+// only keeps it waiting for 136 bytes, and a long one is checked before it's trusted.
+//
+// Versions 1 and 2 are still read. They begin with 0xd7, don't invert the number of buckets, and
+// have no checksum after a size. Version 1 also leaves the header out of the checksum. Their
+// headers differ from today's in every byte, so that damage to one is as unlikely to switch off the
+// check on sizes as it is to pass a checksum.
 
 import crc
 import leb128
 import ./histogram { BucketCount }
 
-const magic = 0xd7
-const version = 2
+const magic = 0xac
+const old_magic = 0xd7
+const version = 3
 const header_size = 4
 const checksum_size = 4
+const max_unchecked_size = 127
 
 pub type BadStream =
   | not_a_stream
@@ -57,16 +68,23 @@ pub fn FrameWriter.new(bucket_count: BucketCount) -> FrameWriter { FrameWriter {
 
 pub fn FrameWriter.wrap(edit self, payload: [u8]) -> List<u8> {
   var bytes = List<u8>()
-  bytes.reserve(header_size + leb128.max_size + payload.size + checksum_size)
+  bytes.reserve(header_size + leb128.max_size + payload.size + 2 * checksum_size)
   if not @has_begun {
     bytes.extend([magic, version])
-    bytes.put_le16(u16(@bucket_count - 1))
+    bytes.put_le16(~u16(@bucket_count - 1))
     @has_begun = true
   }
 
   leb128.put(edit bytes, u64(payload.size))
+  var checked_from = 0
+  if payload.size > max_unchecked_size {
+    @checksum = crc.crc32(@checksum, bytes)
+    bytes.put_le32(@checksum)
+    checked_from = bytes.size
+  }
+
   bytes.extend(payload)
-  @checksum = crc.crc32(@checksum, bytes)
+  @checksum = crc.crc32(@checksum, bytes[checked_from..])
   bytes.put_le32(@checksum)
   bytes
 }
@@ -74,7 +92,8 @@ pub fn FrameWriter.wrap(edit self, payload: [u8]) -> List<u8> {
 pub type FrameReader {
   bucket_count: BucketCount,
   max_frame_size: Size,
-  has_begun: Bool = false,
+  // The stream's version, once its first frame has been read.
+  version: u8? = none,
   checksum: u32 = 0,
   buffer: List<u8> = [],
   // How much of the buffer has been read.
@@ -86,7 +105,7 @@ pub spec fn FrameReader.held_size(self) -> Int { @buffer.size }
 
 // Whether what's unread is less than a header and the largest frame that's allowed.
 pub spec fn FrameReader.is_within_limit(self) -> Bool {
-  @buffer.size - @used < header_size + leb128.max_size + @max_frame_size + checksum_size
+  @buffer.size - @used < header_size + leb128.max_size + @max_frame_size + 2 * checksum_size
 }
 
 pub fn FrameReader.new(bucket_count: BucketCount, max_frame_size: Size) -> FrameReader {
@@ -105,28 +124,31 @@ pub fn FrameReader.next(edit self, spare: Size = 0) -> List<u8>? fails BadStream
   claim if succeeds and result is none { @is_within_limit() }
 
   input = @buffer[@used..]
-  var start = 0, checked_from = 0
-  if not @has_begun {
-    found_version = read_header(try input.slice(0, header_size), @bucket_count)
-    start = header_size
-    if found_version == 1 { checked_from = header_size }
-  }
-
+  found_version = @version else read_header(try input.slice(0, header_size), @bucket_count)
+  start = if @version is none { header_size } else { 0 }
   var at = start
   size = leb128.read(input, edit at) else {
     if input.size - start >= leb128.max_size { fail :malformed }
     return none
   }
 
+  var so_far = @checksum, checked_from = if found_version == 1 { start } else { 0 }
+  if size > max_unchecked_size and not is_old(found_version) {
+    so_far = try input.le32(at)
+    if crc.crc32(@checksum, input[..at]) != so_far { fail :bad_checksum }
+    at += checksum_size
+    checked_from = at
+  }
+
   if size > u64(@max_frame_size) { fail :frame_too_large(size) }
   end = at + Int(size)
   checksum = try input.le32(end)
-  if crc.crc32(@checksum, input[checked_from..end]) != checksum { fail :bad_checksum }
+  if crc.crc32(so_far, input[checked_from..end]) != checksum { fail :bad_checksum }
 
   var payload = List<u8>()
   payload.reserve_exact(end - at + spare)
   payload.extend(input[at..end])
-  @has_begun = true
+  @version = found_version
   @checksum = checksum
   @used += end + checksum_size
 
@@ -146,9 +168,13 @@ pub fn FrameReader.has_unread_bytes(self) -> Bool { @used < @buffer.size }
 fn read_header(header: [u8], bucket_count: BucketCount) -> u8 fails BadStream {
   require header.size == header_size
 
-  if header[0] != magic { fail :not_a_stream }
+  if header[0] != magic and header[0] != old_magic { fail :not_a_stream }
   if not (1 <= header[1] <= version) { fail :other_version(header[1]) }
-  found = Int(header.load_le16(2)) + 1
+  if is_old(header[1]) != (header[0] == old_magic) { fail :not_a_stream }
+  last_bucket = if is_old(header[1]) { header.load_le16(2) } else { ~header.load_le16(2) }
+  found = Int(last_bucket) + 1
   if found != bucket_count { fail :other_bucket_count(found) }
   header[1]
 }
+
+fn is_old(found_version: u8) -> Bool { found_version <= 2 }

@@ -97,7 +97,7 @@ type Widths = List<u8> where 1 <= it.size <= 3
 // A live stream, with one histogram in each flush.
 data Live { size: BucketCount, sent: List<Histogram>, flushes: List<List<u8>> }
 
-// Empty histograms follow those of `widths`, so that there's always more to come.
+// Empty histograms follow those of `widths`, enough to take the place of any frame that's lost.
 fn Live.new(size: BucketCount, widths: [u8]) -> Live {
   var encoder = Encoder.new(size), rng = random.new(1)
   var sent = widths.map(width => {
@@ -106,7 +106,7 @@ fn Live.new(size: BucketCount, widths: [u8]) -> Live {
     histogram
   })
 
-  sent += List.filled(40, Histogram.new(size))
+  sent += List.filled(120, Histogram.new(size))
   flushes = sent.map(histogram => {
     encoder.add(histogram)
     encoder.flush()

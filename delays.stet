@@ -150,6 +150,9 @@ pub fn Decoder.next(edit self) -> Histogram? fails BadStream {
   // It only waits for more while it has less than one frame of the size that's allowed.
   claim if succeeds and result is none { @payload is none and @frames.is_within_limit() }
 
+  // Whatever that limit is, a size that hasn't been checked can't keep it waiting for 160 bytes.
+  claim if succeeds and result is none { @frames.is_wait_justified() }
+
   if @failure is some(failure) { fail failure }
   @read() catch e {
     failure = match e {

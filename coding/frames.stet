@@ -37,6 +37,8 @@ const header_size = 4
 const checksum_size = 4
 const max_unchecked_size = 127
 
+type Version = u8 where 1 <= it <= version
+
 pub type BadStream =
   | not_a_stream
   | other_version(u8)
@@ -93,7 +95,7 @@ pub type FrameReader {
   bucket_count: BucketCount,
   max_frame_size: Size,
   // The stream's version, once its first frame has been read.
-  version: u8? = none,
+  version: Version? = none,
   checksum: u32 = 0,
   buffer: List<u8> = [],
   // How much of the buffer has been read.
@@ -106,6 +108,17 @@ pub spec fn FrameReader.held_size(self) -> Int { @buffer.size }
 // Whether what's unread is less than a header and the largest frame that's allowed.
 pub spec fn FrameReader.is_within_limit(self) -> Bool {
   @buffer.size - @used < header_size + leb128.max_size + @max_frame_size + 2 * checksum_size
+}
+
+// Whether what's unread is under 160 bytes, or else is less than a frame whose size has been
+// checked. Versions 1 and 2 are let off.
+pub spec fn FrameReader.is_wait_justified(self) -> Bool {
+  input = @buffer[@used..]
+  if input.size < 160 or (@version else input[1]) is 1 | 2 { return true }
+  start = if @version is none { header_size } else { 0 }
+  size_end = start + leb128.end(input[start..], 0)
+  input.le32(size_end) == crc.crc32(@checksum, input[..size_end])
+    and input.size < size_end + Int(leb128.first(input[start..])) + 2 * checksum_size
 }
 
 pub fn FrameReader.new(bucket_count: BucketCount, max_frame_size: Size) -> FrameReader {
@@ -122,6 +135,7 @@ pub fn FrameReader.push(edit self, bytes: [u8]) {
 // more bytes.
 pub fn FrameReader.next(edit self, spare: Size = 0) -> List<u8>? fails BadStream {
   claim if succeeds and result is none { @is_within_limit() }
+  claim if succeeds and result is none { @is_wait_justified() }
 
   input = @buffer[@used..]
   found_version = @version else read_header(try input.slice(0, header_size), @bucket_count)
@@ -165,7 +179,7 @@ pub inline fn FrameReader.drop_buffer(edit self) {
 pub fn FrameReader.has_unread_bytes(self) -> Bool { @used < @buffer.size }
 
 // Checks a header, and returns its version.
-fn read_header(header: [u8], bucket_count: BucketCount) -> u8 fails BadStream {
+fn read_header(header: [u8], bucket_count: BucketCount) -> Version fails BadStream {
   require header.size == header_size
 
   if header[0] != magic and header[0] != old_magic { fail :not_a_stream }
@@ -177,4 +191,4 @@ fn read_header(header: [u8], bucket_count: BucketCount) -> u8 fails BadStream {
   header[1]
 }
 
-fn is_old(found_version: u8) -> Bool { found_version <= 2 }
+fn is_old(found_version: Version) -> Bool { found_version <= 2 }

@@ -1,12 +1,7 @@
 # Notes
 
 ## Open questions
-- **How busy is a "typical" server?** SPEC.md wants a handful of bytes for a typical histogram. No lossless coder can go below the randomness in the counts, and that grows with the traffic. We take "typical" to be quiet play, at about a dozen requests a second, and keep busier servers close to the least that's possible.
-- **Are histograms sent each second, or kept in batches?** SPEC.md doesn't say, so the caller decides by when it flushes.
-- **May a frame be lost on the way?** We assume not, as with TCP or a file. Each histogram is coded against what the earlier ones taught, so a loss is reported, and the rest of that stream can't be read.
-- **Should a stream have an end mark?** It has none, so that a live stream never has to be closed. But a file that has lost whole frames from its end reads as complete, and so does one whose encoder wasn't flushed.
-- **May a restarted server append to its old file?** We assume not. The decoder reads the first encoder's histograms, and fails where the second's begin.
-- **Are the senders trusted?** We assume so. A forger can mend the checksum, and `max_frame_size` limits bytes and not histograms: 115 KB can hold 50 million empty ones.
+None.
 
 ## What must always hold
 1. I get back exactly the histograms that I put in: every count, in its own bucket, in the same order.
@@ -14,7 +9,7 @@
 3. An empty half is never explored, so I pay for the buckets that are occupied and not for the empty ones.
 4. Each histogram is coded with the stored shape whose estimated cost is lowest.
 5. Any histogram can be coded, however unlike the earlier ones it is.
-6. A typical histogram takes a handful of bytes.
+6. A typical histogram, which is quiet play at about a dozen requests a second, takes a handful of bytes.
 7. Bytes that were damaged, lost or reordered give me an error, and never wrong counts or a crash. A stream has no end mark, so one that stops between frames is just shorter.
 8. When a live stream is damaged, I'm told within 160 bytes of that frame's start, or within the frame's own length if that's more, without calling `finish`. Streams of versions 1 and 2 may keep me waiting longer.
 9. I get every histogram before the damaged frame, exactly, and none from it or after it.

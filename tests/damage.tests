@@ -98,11 +98,11 @@ type Widths = List<u8> where 1 <= it.size <= 3
 data Live { size: BucketCount, sent: List<Histogram>, flushes: List<List<u8>> }
 
 // Empty histograms follow those of `widths`, enough to take the place of any frame that's lost.
-fn Live.new(size: BucketCount, widths: [u8]) -> Live {
+fn Live.new(size: BucketCount, widths: [u8], max_count: Int = 10_000) -> Live {
   var encoder = Encoder.new(size), rng = random.new(1)
   var sent = widths.map(width => {
     var histogram = Histogram.new(size)
-    for bucket in 0..min(Int(width), size) { histogram.add(bucket, 1 + rng.below(10_000)) }
+    for bucket in 0..min(Int(width), size) { histogram.add(bucket, 1 + rng.below(max_count)) }
     histogram
   })
 
@@ -179,9 +179,11 @@ test "a live reader is told in time unless the whole header becomes an old one" 
   }
 }
 
-// With these numbers of buckets, what's left of a header can look like a version and a size.
+// With these numbers of buckets and a frame of a byte or two, what's left of a header can look like
+// a version and a size.
 test "a live reader is told in time of any bytes that are lost from the start" {
-  live = Live.new(each(1, 2, 3, 257, 258, 259, 513, 514, 515), [each(u8(0), 1, 2)])
+  live =
+    Live.new(each(1, 2, 3, 257, 258, 259, 513, 514, 515), [each(u8(0), 1, 2)], each(1, 2, 10_000))
   bytes = live.flushes.join([])
   for at in 0..6 {
     for length in 1..=24 { live.expect_told(Damage.lose(length).apply(bytes, at)) }

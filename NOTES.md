@@ -1,7 +1,9 @@
 # Notes
 
 ## Open questions
-None.
+1. Do the histograms that a timed reader leaves out count in "between two histograms, only the first break is reported"? They're taken not to. So however many breaks come before the first second that's wanted, only the first is reported, and any frames that are too large.
+2. Should a repeat of an encoder's first period be damage? It's reported as a restart, since its bytes are just what a new encoder would write. Telling them apart would take an id for each encoder.
+3. Does "a fifth of the time" hold for every period? It's taken to be for the default one. The period that has the first wanted second is decoded from its start, so with periods of several hours the saving is less.
 
 ## What must always hold
 1. I get back exactly the histograms that I put in: every count, in its own bucket, in the same order.
@@ -10,17 +12,28 @@ None.
 4. Each histogram is coded with the stored shape whose estimated cost is lowest.
 5. Any histogram can be coded, however unlike the earlier ones it is.
 6. A typical histogram, which is quiet play at about a dozen requests a second, takes a handful of bytes.
-7. Bytes that were damaged, lost or reordered give me an error, and never wrong counts or a crash. A stream has no end mark, so one that stops between frames is just shorter.
+7. Bytes that were damaged, lost or reordered give me an error, or a break in a timed stream, and never wrong counts or a crash. A stream has no end mark, so one that stops between frames is just shorter.
 8. When a live stream is damaged, I'm told within 160 bytes of that frame's start, or within the frame's own length if that's more, without calling `finish`. Streams of versions 1 and 2 may keep me waiting longer.
-9. I get every histogram before the damaged frame, exactly, and none from it or after it.
-10. An undamaged stream within my limit never gives an error, however its bytes are cut up.
+9. I get every histogram before the damaged frame, exactly, and none from it. In a plain stream, I get none after it.
+10. An undamaged stream within my limit never gives an error or a break, however its bytes are cut up.
+11. Every histogram that I get from a timed stream is exact, and has the second that it was added with, wherever I began and whatever was damaged.
+12. If two histograms of a timed stream reach me with no break between them, nothing was lost between them.
+13. Damage to a timed stream costs me only the rest of the periods that it touches.
 
 ## Other rules
 - A shape's estimated cost includes the bits that name it, and a tie goes to the shape that was used most lately.
 - An eighth condition replaces the shape that has gone unused for longest.
 - A range with an odd number of buckets has the extra one in its upper half.
 - A flush with nothing to send returns no bytes, and no bytes are a valid, empty stream.
-- A frame that's over `max_frame_size` is refused within its first 160 bytes. The size that's named is its payload's, which is the least limit that reads it. A size of 127 or less is refused before it's checked, so under a limit that low, damage may be reported as `frame_too_large`.
+- A frame that's over `max_frame_size` is refused within its first 160 bytes. The size that's named is its payload's, which is the least limit that reads it. A size of 127 or less is refused before it's checked in a plain stream, so under a limit that low, damage may be reported as `frame_too_large`.
 - A flush that took 128 bytes or fewer in version 2 takes no more now, and a larger one takes at most 4 more.
+- With the default period, quiet play takes at most 1.5 bytes a histogram more in a timed stream than in a plain one that's flushed alike.
+- Reaching the last minute of a day of quiet play takes at most a fifth of the time of reading the day. Searching for an entry point takes time in proportion to the bytes, and keeps none that it has passed.
+- After a break, a timed reader only looks at entry points. So a second frame that's too large in the same period is passed over, and gets no break of its own.
+- A new encoder's first frame that's torn or damaged is reported as damage, and not as a restart. One that's too large gives a restart, and then its own break.
+- An entry point for another number of buckets only fails the reader if its frame passes its checksum, or is over the limit and its size does. Otherwise it's damage.
+- To a timed reader, a plain stream is damage, and so is a timed one of another version.
+- A timed reader ignores bytes that are pushed after it's been told that no more will come.
+- The first second that's wanted still applies after a break, if the seconds go back.
 - Once a decoder has failed, it gives the same failure from then on, and ignores any more bytes.
-- Any change to how totals, odds or shapes are forecast or learned makes saved streams unreadable, so it needs a new version in coding/frames.stet, and the same change in tests/plain.stet. The decoder reads versions 1 to 3 with one model, so it would also have to keep the old model, or refuse them.
+- Any change to how totals, odds or shapes are forecast or learned makes saved streams unreadable, so it needs a new version in coding/frames.stet and coding/timed_frames.stet, and the same change in tests/plain.stet. The decoders read every version with one model, so they would also have to keep the old model, or refuse them.

@@ -21,6 +21,17 @@ pub fn Model.new(bucket_count: BucketCount) -> Model {
   Model { load: Load.new(), shapes: Shapes.new(bucket_count) }
 }
 
+// Forgets all that it has learned, so that it codes as a new Model would.
+pub fn Model.forget(edit self) {
+  claim never panics
+  claim terminates
+  claim @shapes.bucket_count == old @shapes.bucket_count
+  claim if (old self).can_put(@shapes.bucket_count) { @can_put(@shapes.bucket_count) }
+
+  @load = Load.new()
+  @shapes.forget()
+}
+
 pub simd fn Model.put(edit self, edit writer: Writer, histogram: Histogram) {
   proved require @can_put(histogram.bucket_count)
 

@@ -39,6 +39,14 @@ pub fn Shapes.new(bucket_count: BucketCount) -> Shapes {
   Shapes { bucket_count, rank_odds: Odds.new(), store: Store.new(bucket_count) }
 }
 
+pub fn Shapes.forget(edit self) {
+  claim @bucket_count == old @bucket_count
+  claim if (old self).is_tidy() { @is_tidy() }
+
+  @rank_odds = Odds.new()
+  @store.forget()
+}
+
 // Starts to load what `put` needs, or what `get` probably will.
 pub inline fn Shapes.prefetch_all(self) { @store.prefetch(max_learned) }
 pub inline fn Shapes.prefetch_first(self) { @store.prefetch(1) }

@@ -233,6 +233,23 @@ pub fn Store.promote(edit self, rank: Size) {
   }
 }
 
+// Makes every shape blank. A new Store would take time for every bucket, and this only takes it for
+// what the first shape has learned. The others are wiped as they're needed again.
+pub fn Store.forget(edit self) {
+  claim never panics
+  claim terminates
+  claim @node_count() == (old self).node_count()
+  claim if (old self).is_tidy() {
+    @is_tidy() and every rank in 0..=max_learned {
+      every node in 0..@slots.size { is_blank(@belief_of(rank, node)) }
+    }
+  }
+
+  if @learned_count == 0 { return }
+  @learned_count = 1
+  wipe(edit @shapes[0], @slots)
+}
+
 // Nothing is learned about a range before the range that it's in, so this stops at a blank belief.
 fn wipe(edit shape: [Belief], slots: [Slot]) {
   proved require every slot in slots { slot < shape.size }

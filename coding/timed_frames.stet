@@ -1,0 +1,259 @@
+// Wraps a timed stream's payloads in frames, so that reading can begin or resume at any period.
+//
+// A period's first frame is an entry point, and begins with a header:
+//
+//   1 byte   0xff, the marker
+//   1 byte   the timed format's version
+//   3 bytes  the number of buckets
+//   3 bytes  the period's length
+//   9 bytes  the period's first second
+//   5 bytes  the link: 0 in an encoder's first frame, or else the last frame's checksum plus one
+//
+// Each frame then has:
+//
+//   1 byte   the payload's size, or 128 if that's over 127
+//   8 bytes  the payload's size, only if it's over 127
+//   4 bytes  the checksum so far, only then too
+//            the payload
+//   4 bytes  the checksum so far
+//
+// All of that is written as escapes.stet says, so the marker is nowhere else. No histogram can pass
+// for an entry point, and a torn frame can't hide one, or have the same bytes searched twice. A
+// size counts the escapes, so that damage to those can't move a frame's end.
+//
+// The checksum runs on from frame to frame as in frames.stet, but starts again at each entry point.
+// The link is what shows that a period comes straight after the frame before it.
+
+import crc
+import ./escapes { checksum_bytes, marker, number_at, put_number }
+import ./frames { BadStream }
+import ./histogram { BucketCount }
+import ./range_coder { Invalid }
+
+const version = 1
+const header_size = 22
+const checksum_size = 4
+const max_unchecked_size = 127
+const long_size_follows = 128
+const long_size_width = 8
+
+pub type Second = Int where it >= 0
+pub type PeriodLength = Int where 1 <= it <= 86_400
+
+pub data Period { start: Second, length: PeriodLength }
+
+// Why a timed stream couldn't be read on.
+pub type Break = damage | restart | too_large(Size)
+
+pub Break is Shown {
+  fn text(self) -> Text {
+    match self {
+      :damage => "the stream is damaged, or was joined late"
+      :restart => "a new encoder has begun"
+      :too_large(size) => "a frame has {size} bytes, which is more than max_frame_size"
+    }
+  }
+}
+
+// `follows` is the checksum of the frame before, if the encoder wrote one.
+data Header { bucket_count: BucketCount, period: Period, follows: u32? }
+
+fn Header.put(self, edit bytes: List<u8>) {
+  bytes.extend([marker, version])
+  put_number(edit bytes, @bucket_count, 3)
+  put_number(edit bytes, @period.length, 3)
+  put_number(edit bytes, @period.start, 9)
+  put_number(edit bytes, if @follows is some(checksum) { Int(checksum) + 1 } else { 0 }, 5)
+}
+
+// Returns none if it hasn't all come.
+fn Header.read(input: [u8]) -> Header? fails Invalid {
+  link = try number_at(input, 17, 5)
+  if input[1] != version { fail Invalid {} }
+  bucket_count = BucketCount.of(try number_at(input, 2, 3)) else fail Invalid {}
+  length = PeriodLength.of(try number_at(input, 5, 3)) else fail Invalid {}
+  period = Period { start: try number_at(input, 8, 9), length }
+  if link == 0 { return Header { bucket_count, period, follows: none } }
+  Header { bucket_count, period, follows: u32.of(link - 1) else fail Invalid {} }
+}
+
+pub type TimedFrameWriter {
+  bucket_count: BucketCount,
+  checksum: u32? = none,
+  // The period that the next frame is the entry point of.
+  begun: Period? = none,
+}
+
+pub fn TimedFrameWriter.new(bucket_count: BucketCount) -> TimedFrameWriter {
+  TimedFrameWriter { bucket_count }
+}
+
+// Makes the next frame an entry point.
+pub fn TimedFrameWriter.begin(edit self, period: Period) { @begun = period }
+
+// Appends a frame to `bytes`.
+pub fn TimedFrameWriter.wrap(edit self, payload: [u8], edit bytes: List<u8>) {
+  size = escapes.escaped_size(payload)
+  bytes.reserve(header_size + 1 + long_size_width + size + 2 * checksum_size)
+  var checksum = @checksum else 0, checked_from = bytes.size
+  if @begun.take() is some(period) {
+    Header { bucket_count: @bucket_count, period, follows: @checksum }.put(edit bytes)
+    checksum = 0
+  }
+
+  if size <= max_unchecked_size {
+    bytes.push(u8(size))
+  } else {
+    bytes.push(long_size_follows)
+    put_number(edit bytes, size, long_size_width)
+    checksum = crc.crc32(checksum, bytes[checked_from..])
+    bytes.extend(checksum_bytes(checksum))
+    checked_from = bytes.size
+  }
+
+  escapes.put_payload(edit bytes, payload)
+  checksum = crc.crc32(checksum, bytes[checked_from..])
+  bytes.extend(checksum_bytes(checksum))
+  @checksum = checksum
+}
+
+// Where a reader is: before any bytes, after a frame with this checksum, or after a break.
+type Place = start | after(u32) | searching
+
+// A frame whose checksums are right. If it's over the limit, the last may not have been looked at.
+data Sound { header: Header?, payload_start: Size, payload_size: Size, checksum: u32 }
+
+// Checks the frame that `input` begins with. Returns none if more of it is needed.
+fn check(input: [u8], place: Place, max_frame_size: Size) -> Sound? fails Invalid {
+  var header: Header? = none, checksum: u32 = 0, at = 0
+  if input.first() == marker {
+    found = try Header.read(input)
+    if found.follows is some(link) and place != :searching and place != :after(link) {
+      fail Invalid {}
+    }
+
+    header = found
+    at = header_size
+  } else {
+    :after(so_far) = place else fail Invalid {}
+    checksum = so_far
+  }
+
+  var size = Int(try input.get(at)), checked_from = 0
+  at += 1
+  if size > max_unchecked_size {
+    if size != long_size_follows { fail Invalid {} }
+    size = try number_at(input, at, long_size_width)
+    checksum = try verify(input, 0, at + long_size_width, checksum)
+    at += long_size_width + checksum_size
+    checked_from = at
+  }
+
+  // A short frame is checked even if it's over the limit, so that damage isn't called too large.
+  if size <= max(max_frame_size, max_unchecked_size) {
+    checksum = try verify(input, checked_from, at + size, checksum)
+  }
+
+  Sound { header, payload_start: at, payload_size: size, checksum }
+}
+
+// Runs a checksum on over from..to, and compares it with the one there. Returns none if that hasn't
+// come.
+fn verify(input: [u8], from: Int, to: Int, so_far: u32) -> u32? fails Invalid {
+  require 0 <= from <= to
+
+  stored = try input.le32(to)
+  checksum = crc.crc32(so_far, input[from..to])
+  if checksum_bytes(checksum).load_le32(0) != stored { fail Invalid {} }
+  checksum
+}
+
+// A frame has its period if it's an entry point, and its payload.
+pub type Found = frame(Period?, List<u8>) | broken(Break)
+
+pub type TimedFrameReader {
+  bucket_count: BucketCount,
+  max_frame_size: Size,
+  place: Place = :start,
+  buffer: List<u8> = [],
+  // How much of the buffer has been read.
+  used: Size = 0,
+  // How far the buffer has been searched for the next marker after `used`.
+  searched: Size = 0,
+  has_ended: Bool = false,
+} where used <= searched <= buffer.size
+
+pub fn TimedFrameReader.new(bucket_count: BucketCount, max_frame_size: Size) -> TimedFrameReader {
+  TimedFrameReader { bucket_count, max_frame_size }
+}
+
+pub fn TimedFrameReader.push(edit self, bytes: [u8]) {
+  if @has_ended { return }
+
+  // Waiting until half has been read keeps the moves in proportion to the input.
+  if @used >= @buffer.size - @used { @drop_used() }
+  @buffer.extend(bytes)
+}
+
+pub fn TimedFrameReader.end_input(edit self) { @has_ended = true }
+
+// Returns the next frame or break, or none if more bytes are needed. One break may be followed by
+// any number of others, and then by an entry point. A payload has room for `spare` more bytes.
+pub fn TimedFrameReader.next(edit self, spare: Size = 0) -> Found? fails BadStream {
+  if @used == @buffer.size {
+    @drop_used()
+    return none
+  }
+
+  from = max(@searched, @used + 1)
+  @searched = from + @buffer[from..].find_or_end(marker)
+  found = @read(spare) catch Invalid(_) {
+    // An entry point whose link is wrong is tried again, as the place to resume.
+    if @place is :searching { @used = @searched }
+    @search()
+    return :broken(:damage)
+  }
+
+  if found is none { @drop_used() }
+  found
+}
+
+// Reads from the bytes before the next marker.
+fn TimedFrameReader.read(edit self, spare: Size) -> Found? {
+  input = @buffer[@used..@searched]
+  frame = check(input, @place, @max_frame_size) else {
+    if @searched < @buffer.size or @has_ended { fail Invalid {} }
+    return none
+  }
+
+  if frame.header is some(header) {
+    if header.bucket_count != @bucket_count {
+      fail BadStream.other_bucket_count(header.bucket_count)
+    }
+
+    if header.follows is none and @place is :after(_) {
+      @search()
+      return :broken(:restart)
+    }
+  }
+
+  if frame.payload_size > @max_frame_size {
+    @used = @searched
+    @search()
+    return :broken(:too_large(frame.payload_size))
+  }
+
+  end = frame.payload_start + frame.payload_size
+  payload = escapes.read_payload(input[frame.payload_start..end], spare)
+  @used += end + checksum_size
+  @place = :after(frame.checksum)
+  :frame(frame.header?.period, payload)
+}
+
+// Gives up on the rest of a period.
+pub fn TimedFrameReader.search(edit self) { @place = :searching }
+
+fn TimedFrameReader.drop_used(edit self) {
+  if @used == 0 { return }
+  (@buffer, @used, @searched) = (copy @buffer[@used..], 0, @searched - @used)
+}

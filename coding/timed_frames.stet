@@ -42,6 +42,13 @@ pub type PeriodLength = Int where 1 <= it <= 86_400
 
 pub data Period { start: Second, length: PeriodLength }
 
+// Returns the period that a second is in.
+pub fn Period.around(second: Second, length: PeriodLength) -> Period {
+  Period { start: second - second % length, length }
+}
+
+pub fn Period.has(self, second: Second) -> Bool { 0 <= second - @start < @length }
+
 // Why a timed stream couldn't be read on.
 pub type Break = damage | restart | too_large(Size)
 

@@ -1,0 +1,36 @@
+// Codes which of its period's seconds each histogram is for. That's nearly always the next one,
+// which costs almost nothing. Any other is written in full, as an offset from the period's start.
+
+import ./odds { Odds }
+import ./range_coder { BitCount, Invalid, Reader, Writer }
+import ./timed_frames { Period, Second }
+
+const is_next = 0
+const is_later = 1
+
+pub type Seconds {
+  pub readonly period: Period,
+  // The offset after the last one that was coded.
+  next: Size = 0,
+  odds: Odds<2>,
+}
+
+pub fn Seconds.new(period: Period) -> Seconds { Seconds { period, odds: Odds.new() } }
+
+pub fn Seconds.put(edit self, edit writer: Writer, second: Second) {
+  require @period.has(second)
+
+  offset = second - @period.start
+  @odds.put(edit writer, if offset == @next { is_next } else { is_later })
+  if offset != @next { writer.put_bits(offset, @offset_width()) }
+  @next = offset + 1
+}
+
+pub fn Seconds.get(edit self, edit reader: Reader) -> Second fails Invalid {
+  offset = if @odds.get(edit reader) == is_next { @next } else { reader.get_bits(@offset_width()) }
+  if not (@next <= offset < @period.length) { fail Invalid {} }
+  @next = offset + 1
+  @period.start.checked_add(offset) else fail Invalid {}
+}
+
+fn Seconds.offset_width(self) -> BitCount { u64(@period.length - 1).bit_width() }

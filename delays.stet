@@ -5,8 +5,13 @@
 //
 // Each flush makes a frame (coding/frames.stet). Its payload is range-coded, and has one or more
 // histograms (coding/model.stet), each followed by a flag that says whether it was the last.
+//
+// A TimedEncoder and a TimedDecoder (timed.stet) also carry each histogram's second, and their
+// stream can be joined late and read past damage.
 
 pub module
+
+part timed
 
 must only panic explicitly
 must terminate
@@ -17,6 +22,8 @@ import ./coding/histogram
 import ./coding/model { Model }
 import ./coding/odds { Odds }
 import ./coding/range_coder { Invalid, Reader, Writer }
+import ./coding/seconds { Seconds }
+import ./coding/timed_frames { Period, TimedFrameReader, TimedFrameWriter }
 
 pub type Histogram = histogram.Histogram
 pub type Entry = histogram.Entry
@@ -25,6 +32,9 @@ pub type BucketCount = histogram.BucketCount
 pub type Count = histogram.Count
 pub type BadCount = histogram.BadCount
 pub type BadStream = frames.BadStream
+pub type Second = timed_frames.Second
+pub type PeriodLength = timed_frames.PeriodLength
+pub type Break = timed_frames.Break
 
 // A histogram was given to an Encoder that's for another number of buckets.
 pub data WrongBucketCount { expected: BucketCount, found: BucketCount }

@@ -264,3 +264,5 @@ fn TimedFrameReader.drop_used(edit self) {
   if @used == 0 { return }
   (@buffer, @used, @searched) = (copy @buffer[@used..], 0, @searched - @used)
 }
+
+pub fn TimedFrameReader.drop_buffer(edit self) { (@buffer, @used, @searched) = ([], 0, 0) }

@@ -1,0 +1,102 @@
+// Follows an hour of one server's timed stream through late joins, losses and restarts.
+
+import ../delays { BadSecond, Histogram, Reading, TimedDecoder, TimedEncoder, WrongBucketCount }
+import ./timed_helpers { Timed, broken, feed, flushes_of, given, read_to_end }
+
+const bucket_count = 400
+
+// This second begins a period.
+const t = 1_800_000_000
+
+// The histograms for t + from up to t + to.
+fn usual(from: Size, to: Size) -> List<Timed> {
+  List.filled_by(to - from, at => {
+    var histogram = Histogram.new(bucket_count)
+    histogram.add(180, 1 + (from + at) % 7)
+    histogram.add(183 + (from + at) % 3, 5)
+    (t + from + at, histogram)
+  })
+}
+
+fn wide() -> Histogram {
+  Histogram.of_counts(List.filled_by(bucket_count, bucket => bucket + 1))
+}
+
+fn hour() -> List<List<u8>> { flushes_of(usual(0, 3600)) }
+
+fn read(bytes: [u8]) -> List<Reading> { read_to_end(TimedDecoder.new(bucket_count), bytes) }
+
+test "the hour reads back a byte at a time, whether it's flushed each second or once" {
+  var decoder = TimedDecoder.new(bucket_count)
+  bytes = flushes_of(usual(0, 3600), each(1, 3600)).join([])
+  expect feed(edit decoder, bytes, 1) == given(usual(0, 3600))
+  expect read_to_end(decoder, []) == []
+}
+
+test "one long flush without its first byte loses only its first period" {
+  expect read(flushes_of(usual(0, 3600), 3600)[0][1..]) == broken(:damage) + given(usual(60, 3600))
+}
+
+test "seconds may be skipped, but have to rise" {
+  var encoder = TimedEncoder.new(bucket_count)
+  sent = usual(0, 1) + [(t + 1, Histogram.new(bucket_count))] + usual(500, 501)
+  expect encoder.add(-1, wide()) fails BadSecond.negative(-1)
+  for (second, histogram) in sent { encoder.add(second, histogram) }
+  expect encoder.add(t + 500, wide()) fails BadSecond.not_after_last(t + 500)
+  expect encoder.add(t + 2, wide()) fails BadSecond.not_after_last(t + 500)
+  expect encoder.add(-1, wide()) fails BadSecond.negative(-1)
+  expect encoder.add(t + 600, Histogram.new(3)) fails WrongBucketCount { expected: 400, found: 3 }
+  encoder.add(Int.max_value(), wide())
+  expect read(encoder.flush()) == given(sent + [(Int.max_value(), wide())])
+  expect encoder.flush() == []
+}
+
+test "a late reader begins at the next entry point" {
+  flushes = hour()
+  expected = broken(:damage) + given(usual(120, 3600))
+  expect read(flushes[90..].join([])[1..]) == expected
+  expect read(flushes[120..].join([])) == expected
+}
+
+test "any flipped bit is reported within 160 bytes, and costs the rest of its period" {
+  flushes = hour()
+  var decoder = TimedDecoder.new(bucket_count), rest = flushes[70..].join([])
+  expect feed(edit decoder, flushes[..70].join([])) == given(usual(0, 70))
+  rest[each(0..flushes[70].size)] ^= u8(1) << each(0..8)
+  expect feed(edit decoder, rest[..160]) == broken(:damage)
+  expect read_to_end(decoder, rest[160..]) == given(usual(120, 3600))
+}
+
+test "a period's last flush that's lost is a break" {
+  flushes = hour()
+  expect read((flushes[..119] + flushes[120..]).join([]))
+    == given(usual(0, 119)) + broken(:damage) + given(usual(120, 3600))
+}
+
+test "a whole period that's lost or repeated is a break" {
+  flushes = hour()
+  expect read((flushes[..60] + flushes[120..]).join([]))
+    == given(usual(0, 60)) + broken(:damage) + given(usual(120, 3600))
+  expect read((flushes[..120] + flushes[60..]).join([]))
+    == given(usual(0, 120)) + broken(:damage) + given(usual(60, 3600))
+}
+
+test "a new encoder's output is a restart after a whole frame, and damage after a torn one" {
+  before = flushes_of(usual(0, 10) + [(t + 10, wide())])
+  after = flushes_of(usual(15, 21), 6)[0]
+  expect read(before[..10].join([]) + after)
+    == given(usual(0, 10)) + broken(:restart) + given(usual(15, 21))
+  expect read(concat([before[..10].join([]), before[10][..100], after]))
+    == given(usual(0, 10)) + broken(:damage) + given(usual(15, 21))
+}
+
+test "a frame that's too large is named by the least limit that reads it" {
+  var sent = usual(0, 3600)
+  sent[10].1 = wide()
+  bytes = flushes_of(sent).join([])
+  found = read_to_end(TimedDecoder.new(bucket_count, 100), bytes)
+  :broken(:too_large(size)) = found[10] else panic("not refused")
+  expect found == given(sent[..10]) + broken(:too_large(size)) + given(sent[60..])
+  expect read_to_end(TimedDecoder.new(bucket_count, size - 1), bytes) == found
+  expect read_to_end(TimedDecoder.new(bucket_count, size), bytes) == given(sent)
+}

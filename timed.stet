@@ -1,0 +1,216 @@
+// Timed streams, in which each histogram has its second, and reading can begin at any period.
+//
+// A frame (coding/timed_frames.stet) ends at each flush, and at the end of each period. Its payload
+// is a plain stream's, with a second (coding/seconds.stet) before each histogram. Both ends forget
+// all that they've learned at a period's first histogram.
+
+part of delays
+
+pub type BadSecond = negative(Int) | not_after_last(Second)
+
+pub BadSecond is Shown {
+  fn text(self) -> Text {
+    match self {
+      :negative(second) => "a second can't be negative, and this one is {second}"
+      :not_after_last(last) => "a second has to be later than the last one, which was {last}"
+    }
+  }
+}
+
+pub type TimedEncoder {
+  pub readonly bucket_count: BucketCount,
+  // In seconds.
+  pub readonly period: PeriodLength,
+  pub readonly last_second: Second? = none,
+  model: Model,
+  flags: Odds<2>,
+  seconds: Seconds,
+  frames: TimedFrameWriter,
+  // The payload of the frame that's been begun.
+  payload: Writer? = none,
+  // The frames that have ended since the last flush.
+  bytes: List<u8> = [],
+}
+  claim @model.can_put(@bucket_count)
+
+pub fn TimedEncoder.new(bucket_count: BucketCount, period: PeriodLength = 60) -> TimedEncoder {
+  claim never panics
+
+  TimedEncoder {
+    bucket_count,
+    period,
+    model: Model.new(bucket_count),
+    flags: Odds.new(),
+    seconds: Seconds.new(Period.around(0, period)),
+    frames: TimedFrameWriter.new(bucket_count),
+  }
+}
+
+// Adds a second's histogram to the stream. Its bytes come from the next `flush`. Seconds have to
+// rise, and may be skipped.
+pub fn TimedEncoder.add(edit self, second: Int, next: Histogram)
+    fails BadSecond | WrongBucketCount {
+  // Any histogram can be coded at any later second, whatever came before it.
+  claim succeeds == (next.bucket_count == @bucket_count and second > (old @last_second else -1))
+  claim never panics
+  claim terminates
+  claim @bucket_count == old @bucket_count and @period == old @period
+  claim if succeeds { @last_second == second } else { identical(self, old self) }
+  claim if succeeds { Model.put.calls.size == 1 } else { Model.put never called }
+  claim before Model.put(histogram: coded) { coded == next }
+
+  if second < 0 { fail BadSecond.negative(second) }
+  if @last_second is some(last) and second <= last { fail BadSecond.not_after_last(last) }
+  if next.bucket_count != @bucket_count {
+    fail WrongBucketCount { expected: @bucket_count, found: next.bucket_count }
+  }
+
+  if next.total > 0 { @model.prefetch_to_put() }
+  if @last_second is none or not @seconds.period.has(second) {
+    @end_frame()
+    @model.forget()
+    @flags = Odds.new()
+    @seconds = Seconds.new(Period.around(second, @period))
+    @frames.begin(@seconds.period)
+  }
+
+  if edit @payload is some(writer) { @flags.put(edit writer, more_follow) }
+  var writer = @payload.take() else Writer.new()
+  @seconds.put(edit writer, second)
+  @model.put(edit writer, next)
+  @payload = writer
+  @last_second = second
+}
+
+// Returns the bytes of the histograms that were added since the last flush, or no bytes if there
+// were none. A flush costs about six bytes.
+pub fn TimedEncoder.flush(edit self) -> List<u8> {
+  claim never panics
+  claim terminates
+
+  @end_frame()
+  replace(edit @bytes, [])
+}
+
+fn TimedEncoder.end_frame(edit self) {
+  var writer = @payload.take() else return
+  @flags.put(edit writer, frame_ends)
+  @frames.wrap(writer.finish(), edit @bytes)
+}
+
+// What a timed stream has next. Nothing was lost between two histograms that have no break between
+// them.
+pub type Reading = histogram(Second, Histogram) | broken(Break)
+
+pub type TimedDecoder {
+  model: Model,
+  flags: Odds<2>,
+  seconds: Seconds,
+  frames: TimedFrameReader,
+  // The payload of the frame that has histograms left to read.
+  payload: Reader? = none,
+  // Whether the last reading was a break.
+  is_broken: Bool = false,
+  failure: BadStream? = none,
+}
+
+// A frame is held in memory until all of it has come, so a server should give `max_frame_size`, in
+// bytes.
+pub fn TimedDecoder.new(
+  bucket_count: BucketCount,
+  max_frame_size: Size = system.default_decode_limit,
+) -> TimedDecoder {
+  claim never panics
+
+  TimedDecoder {
+    model: Model.new(bucket_count),
+    flags: Odds.new(),
+    // The first entry point replaces this.
+    seconds: Seconds.new(Period.around(0, 1)),
+    frames: TimedFrameReader.new(bucket_count, max_frame_size),
+  }
+}
+
+// Takes the stream's next bytes, which may begin and be cut anywhere. They're ignored after
+// `end_input`, and once `next` has failed.
+pub fn TimedDecoder.push(edit self, bytes: [u8]) {
+  claim never panics
+  claim terminates
+  claim @failure == old @failure
+
+  if @failure is not none { return }
+  if not bytes.is_empty() { @model.prefetch_to_get() }
+  @frames.push(bytes)
+}
+
+// Says that no more bytes will come, so that a frame that was cut short isn't waited for. Go on
+// calling `next` until it returns none.
+pub fn TimedDecoder.end_input(edit self) {
+  claim never panics
+  claim terminates
+  claim @failure == old @failure
+
+  @frames.end_input()
+}
+
+// Returns the next histogram or break, or none if more bytes are needed. It only fails with
+// `other_bucket_count`, and then always does.
+pub fn TimedDecoder.next(edit self) -> Reading? fails BadStream {
+  // Whatever bytes were pushed, this returns or fails.
+  claim never panics
+  claim terminates
+
+  // A failure is for good.
+  claim if old @failure is some(earlier) { fails earlier }
+  claim if fails problem { @failure == problem }
+
+  if @failure is some(failure) { fail failure }
+  loop {
+    found = @read() catch e {
+      @frames.drop_buffer()
+      @failure = e
+      fail e
+    }
+
+    reading = try found
+    if @is_broken and reading is :broken(:damage | :restart) { continue }
+    @is_broken = reading is :broken(_)
+    return reading
+  }
+}
+
+// Returns every histogram and break, including those that the caller isn't given.
+fn TimedDecoder.read(edit self) -> Reading? fails BadStream {
+  if @payload is none {
+    match take try @frames.next(spare: range_coder.padding) {
+      :broken(cause) => return :broken(cause)
+      :frame(begun, payload) => {
+        if begun is some(period) {
+          @model.forget()
+          @flags = Odds.new()
+          @seconds = Seconds.new(period)
+        }
+
+        @payload = Reader.new(payload)
+      }
+    }
+  }
+
+  @decode() catch _ {
+    @payload = none
+    @frames.search()
+    :broken(:damage)
+  }
+}
+
+fn TimedDecoder.decode(edit self) -> Reading? fails Invalid {
+  edit reader = try @payload
+  second = @seconds.get(edit reader)
+  found = @model.get(edit reader)
+  if @flags.get(edit reader) == frame_ends {
+    if not reader.is_at_end() { fail Invalid {} }
+    @payload = none
+  }
+
+  :histogram(second, found)
+}

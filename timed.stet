@@ -115,10 +115,11 @@ pub type TimedDecoder {
 }
 
 // A frame is held in memory until all of it has come, so a server should give `max_frame_size`, in
-// bytes.
+// bytes. Histograms before `first_second` are left out, and their periods aren't decoded.
 pub fn TimedDecoder.new(
   bucket_count: BucketCount,
   max_frame_size: Size = system.default_decode_limit,
+  first_second: Int = 0,
 ) -> TimedDecoder {
   claim never panics
 
@@ -127,7 +128,7 @@ pub fn TimedDecoder.new(
     flags: Odds.new(),
     // The first entry point replaces this.
     seconds: Seconds.new(Period.around(0, 1)),
-    frames: TimedFrameReader.new(bucket_count, max_frame_size),
+    frames: TimedFrameReader.new(bucket_count, max_frame_size, first_second),
   }
 }
 
@@ -173,17 +174,19 @@ pub fn TimedDecoder.next(edit self) -> Reading? fails BadStream {
     }
 
     reading = try found
+    if reading is :histogram(second, _) and second < @frames.first_second { continue }
     if @is_broken and reading is :broken(:damage | :restart) { continue }
     @is_broken = reading is :broken(_)
     return reading
   }
 }
 
-// Returns every histogram and break, including those that the caller isn't given.
+// Returns every break and every histogram that's decoded, including those that are left out.
 fn TimedDecoder.read(edit self) -> Reading? fails BadStream {
-  if @payload is none {
+  while @payload is none {
     match take try @frames.next(spare: range_coder.padding) {
       :broken(cause) => return :broken(cause)
+      :passed => {}
       :frame(begun, payload) => {
         if begun is some(period) {
           @model.forget()

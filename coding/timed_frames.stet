@@ -49,6 +49,8 @@ pub fn Period.around(second: Second, length: PeriodLength) -> Period {
 
 pub fn Period.has(self, second: Second) -> Bool { 0 <= second - @start < @length }
 
+fn Period.ends_before(self, second: Int) -> Bool { second > @start and not @has(second) }
+
 // Why a timed stream couldn't be read on.
 pub type Break = damage | restart | too_large(Size)
 
@@ -175,13 +177,17 @@ fn verify(input: [u8], from: Int, to: Int, so_far: u32) -> u32? fails Invalid {
   checksum
 }
 
-// A frame has its period if it's an entry point, and its payload.
-pub type Found = frame(Period?, List<u8>) | broken(Break)
+// A frame has its period if it's an entry point, and its payload. One whose whole period is before
+// the first second that's wanted is checked, and then passed over.
+pub type Found = frame(Period?, List<u8>) | passed | broken(Break)
 
 pub type TimedFrameReader {
   bucket_count: BucketCount,
   max_frame_size: Size,
+  pub readonly first_second: Int,
   place: Place = :start,
+  // Whether the last entry point's period is being passed over.
+  is_passing: Bool = false,
   buffer: List<u8> = [],
   // How much of the buffer has been read.
   used: Size = 0,
@@ -190,8 +196,12 @@ pub type TimedFrameReader {
   has_ended: Bool = false,
 } where used <= searched <= buffer.size
 
-pub fn TimedFrameReader.new(bucket_count: BucketCount, max_frame_size: Size) -> TimedFrameReader {
-  TimedFrameReader { bucket_count, max_frame_size }
+pub fn TimedFrameReader.new(
+  bucket_count: BucketCount,
+  max_frame_size: Size,
+  first_second: Int = 0,
+) -> TimedFrameReader {
+  TimedFrameReader { bucket_count, max_frame_size, first_second }
 }
 
 pub fn TimedFrameReader.push(edit self, bytes: [u8]) {
@@ -242,6 +252,8 @@ fn TimedFrameReader.read(edit self, spare: Size) -> Found? {
       @search()
       return :broken(:restart)
     }
+
+    @is_passing = header.period.ends_before(@first_second)
   }
 
   if frame.payload_size > @max_frame_size {
@@ -251,10 +263,15 @@ fn TimedFrameReader.read(edit self, spare: Size) -> Found? {
   }
 
   end = frame.payload_start + frame.payload_size
-  payload = escapes.read_payload(input[frame.payload_start..end], spare)
+  found: Found = if @is_passing {
+    :passed
+  } else {
+    :frame(frame.header?.period, escapes.read_payload(input[frame.payload_start..end], spare))
+  }
+
   @used += end + checksum_size
   @place = :after(frame.checksum)
-  :frame(frame.header?.period, payload)
+  found
 }
 
 // Gives up on the rest of a period.

@@ -100,3 +100,27 @@ test "a frame that's too large is named by the least limit that reads it" {
   expect read_to_end(TimedDecoder.new(bucket_count, size - 1), bytes) == found
   expect read_to_end(TimedDecoder.new(bucket_count, size), bytes) == given(sent)
 }
+
+test "a reader leaves out the seconds before the first that's wanted, and still reports breaks" {
+  var flushes = hour()
+  late = TimedDecoder.new(bucket_count, first_second: t + 3570)
+  expect read_to_end(late, flushes.join([])) == given(usual(3570, 3600))
+  flushes[70][each(0..flushes[70].size)] ^= u8(1) << each(0..8)
+  expect read_to_end(late, flushes.join([])) == broken(:damage) + given(usual(3570, 3600))
+}
+
+test "the first second that's wanted may be any at all" {
+  first_second =
+    each(Int.min_value(), -1, t, t + 59, t + 60, t + 61, t + 179, t + 180, Int.max_value())
+  sent = usual(0, 180) + [(Int.max_value(), wide())]
+  decoder = TimedDecoder.new(bucket_count, first_second: first_second)
+  expect read_to_end(decoder, flushes_of(sent, each(1, 50)).join([]))
+    == given(sent.filter(((second, _)) => second >= first_second))
+}
+
+test "histograms that are left out don't part one break from the next" {
+  runs = [usual(0, 5), usual(10, 70), usual(0, 5), usual(62, 67)]
+  decoder = TimedDecoder.new(bucket_count, first_second: t + 65)
+  expect read_to_end(decoder, runs.flat_map(run => flushes_of(run).join([])))
+    == broken(:restart) + given(usual(65, 70)) + broken(:restart) + given(usual(65, 67))
+}

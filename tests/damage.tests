@@ -5,11 +5,11 @@ import random
 import system
 import ../delays { BucketCount, Decoder, Encoder, Histogram }
 
-type Mask = u8 where it > 0
-type Length = Int where 1 <= it <= 24
-type Noise = List<u8> where 1 <= it.size <= 24
+pub type Mask = u8 where it > 0
+pub type Length = Int where 1 <= it <= 24
+pub type Noise = List<u8> where 1 <= it.size <= 24
 
-type Damage =
+pub type Damage =
   | flip(Mask)
   | overwrite(Noise)
   | add(Noise)
@@ -20,7 +20,7 @@ type Damage =
 // Each frame has one histogram, with a count in one bucket.
 type Frames = List<(u16, u8)> where 1 <= it.size <= 4
 
-fn Damage.apply(self, bytes: [u8], at: Size) -> List<u8> {
+pub fn Damage.apply(self, bytes: [u8], at: Size) -> List<u8> {
   (before, after) = (bytes[..at], bytes[at..])
   match self {
     :flip(mask) => concat([before, [after[0] ^ mask], after[1..]])
@@ -89,7 +89,7 @@ test "any damage gives the frames before it, and then an error" (
 }
 
 // A live reader is told of damage within this many bytes of a frame's start, or by its last byte.
-const longest_wait = 160
+pub const longest_wait = 160
 
 // How many buckets each histogram occupies. They take about two bytes each.
 type Widths = List<u8> where 1 <= it.size <= 3

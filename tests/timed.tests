@@ -1,6 +1,8 @@
 // Follows an hour of one server's timed stream through late joins, losses and restarts.
 
-import ../delays { BadSecond, Histogram, Reading, TimedDecoder, TimedEncoder, WrongBucketCount }
+import ../delays {
+  BadSecond, Decoder, Encoder, Histogram, Reading, TimedDecoder, TimedEncoder, WrongBucketCount,
+}
 import ./timed_helpers { Timed, broken, feed, flushes_of, given, read_to_end }
 
 const bucket_count = 400
@@ -124,3 +126,32 @@ test "histograms that are left out don't part one break from the next" {
   expect read_to_end(decoder, runs.flat_map(run => flushes_of(run).join([])))
     == broken(:restart) + given(usual(65, 70)) + broken(:restart) + given(usual(65, 67))
 }
+
+test "a plain decoder refuses a timed stream, and a plain stream is damage to a timed reader" {
+  var decoder = Decoder.new(bucket_count), encoder = Encoder.new(bucket_count)
+  decoder.push(flushes_of(usual(0, 1))[0])
+  expect decoder.next() fails :not_a_stream
+  encoder.add(wide())
+  expect read(encoder.flush()) == broken(:damage)
+}
+
+test "an entry point for another number of buckets is a failure for good" {
+  var decoder = TimedDecoder.new(bucket_count)
+  flushes = flushes_of(usual(0, 61))
+  expect feed(edit decoder, flushes[0]) == given(usual(0, 1))
+  decoder.push(flushes_of([(t, Histogram.new(3))])[0] + flushes[60])
+  expect decoder.next() fails :other_bucket_count(3)
+  decoder.push(flushes[0])
+  decoder.end_input()
+  expect decoder.next() fails :other_bucket_count(3)
+}
+
+test "a torn last frame is only damage once no more will come, and later bytes are ignored" {
+  var decoder = TimedDecoder.new(bucket_count)
+  flushes = flushes_of(usual(0, 2))
+  expect feed(edit decoder, flushes[0] + flushes[1][..3]) == given(usual(0, 1))
+  decoder.end_input()
+  expect feed(edit decoder, flushes[1][3..] + flushes[0]) == broken(:damage)
+}
+
+test "no bytes are an empty stream" { expect read([]) == [] }

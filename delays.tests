@@ -4,6 +4,7 @@ import ./coding/frames { FrameWriter }
 const version_1: [u8] = embed "golden/version_1.bin"
 const version_2: [u8] = embed "golden/version_2.bin"
 const version_3: [u8] = embed "golden/version_3.bin"
+const timed_version_1: [u8] = embed "golden/timed_version_1.bin"
 
 fn encode(bucket_count: BucketCount, histograms: [Histogram]) -> List<u8> {
   var encoder = Encoder.new(bucket_count)
@@ -206,6 +207,21 @@ test "a stream that was saved by each version reads back" {
 }
 
 test "the encoder still writes that stream" { expect encode(300, varied_stream()) == version_3 }
+
+// It skips some seconds, and has three periods, and frames both short and long.
+test "a timed stream that was saved reads back, and the encoder still writes it" {
+  var encoder = TimedEncoder.new(300), decoder = TimedDecoder.new(300), bytes = List<u8>()
+  decoder.push(timed_version_1)
+  for at, histogram in varied_stream() {
+    second = 1_800_000_030 + at + at / 5
+    encoder.add(second, histogram)
+    if at < 5 { bytes += encoder.flush() }
+    expect decoder.next() == :histogram(second, histogram)
+  }
+
+  expect decoder.next() is none
+  expect bytes + encoder.flush() == timed_version_1
+}
 
 // Random bytes seldom get far, so this starts from a real payload and gives it a good checksum.
 test "a real payload that's been tampered with gives sound histograms or an error" (

@@ -191,6 +191,9 @@ pub type Model {
   shapes: List<List<Belief>>,
   rank_weights: [Int; 8] = [32_768, 16_384, 8192, 4096, 2048, 1024, 512, 512],
   flag_weights: [Int; 2] = [32_768, 32_768],
+  // Only a timed stream uses these.
+  skip_weights: [Int; 2] = [32_768, 32_768],
+  last_offset: Int = -1,
 }
 
 pub fn Model.new(size: Size) -> Model {
@@ -201,6 +204,25 @@ pub fn Model.new(size: Size) -> Model {
 pub fn Model.write(edit self, histograms: [List<Int>]) -> List<u8> {
   var coder = Coder { is_reading: false }
   for at, counts in histograms {
+    _ = @code(edit coder, counts)
+    _ = coder.choice(Int(at == histograms.size - 1), edit @flag_weights)
+  }
+
+  coder.raise((1 << 56) - 1)
+  coder.shift()
+  coder.bytes
+}
+
+// The same for a timed stream, in which each period has a new Model.
+pub fn Model.write_timed(edit self, period: Int, histograms: [(Int, List<Int>)]) -> List<u8> {
+  var coder = Coder { is_reading: false }
+  for at, (second, counts) in histograms {
+    offset = second % period
+    if coder.choice(Int(offset != @last_offset + 1), edit @skip_weights) == 1 {
+      _ = coder.bits(offset, u64(period - 1).bit_width())
+    }
+
+    @last_offset = offset
     _ = @code(edit coder, counts)
     _ = coder.choice(Int(at == histograms.size - 1), edit @flag_weights)
   }

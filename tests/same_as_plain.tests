@@ -2,9 +2,11 @@
 
 import random
 import ../coding/frames { FrameWriter }
-import ../delays { BucketCount, Decoder, Encoder, Histogram }
+import ../coding/timed_frames { Period, TimedFrameWriter }
+import ../delays { BucketCount, Decoder, Encoder, Histogram, TimedDecoder }
 import ../demo/traffic { Condition }
 import ./plain
+import ./timed_helpers { feed, flushes_of, given }
 
 // Checks that both write the same frames, and that the package reads them back.
 fn expect_same_bytes(stream: [List<Int>], per_frame: Size) {
@@ -66,6 +68,36 @@ test "simulated traffic gives the same bytes" {
 test "generated streams give the same bytes" (seed: u32) {
   var rng = random.new(seed)
   expect_same_bytes(any_stream(edit rng), 1 + rng.below(8))
+}
+
+test "timed streams give the same bytes, and each flush is read at once" (seed: u32) {
+  var rng = random.new(seed), second = rng.below(1 << rng.below(63))
+  stream = any_stream(edit rng).map(counts => {
+    second += 1 + rng.below(1 << rng.below(5))
+    (second, counts)
+  })
+
+  size = stream[0].1.size
+  period = [1, 2, 7, 60, 86_400][rng.below(5)]
+  per_flush = 1 + rng.below(30)
+  sent = stream.map(((at, counts)) => (at, Histogram.of_counts(counts)))
+  var model = plain.Model.new(size), frames = TimedFrameWriter.new(size), start = -1
+  var decoder = TimedDecoder.new(size)
+  for at, flush in flushes_of(sent, per_flush, period) {
+    var bytes = List<u8>()
+    for frame in stream[at * per_flush..].first_items(per_flush).chunks_by(one => one.0 / period) {
+      if frame[0].0 / period * period != start {
+        start = frame[0].0 / period * period
+        frames.begin(Period { start, length: period })
+        model = plain.Model.new(size)
+      }
+
+      frames.wrap(model.write_timed(period, frame), edit bytes)
+    }
+
+    expect flush == bytes
+    expect feed(edit decoder, flush) == given(sent[at * per_flush..].first_items(per_flush))
+  }
 }
 
 test "counts on either side of each power of two give the same bytes" {

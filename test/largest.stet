@@ -1,7 +1,7 @@
 // Sends the largest histograms that there are through the package: every one of 65,536 buckets is
 // occupied, and the last total is the largest Int.
 
-import delays { Decoder, Encoder, Histogram }
+import delays { Decoder, Encoder, Histogram, TimedDecoder, TimedEncoder }
 import random
 
 const bucket_count = 65_536
@@ -22,4 +22,21 @@ fn main() {
   }
 
   decoder.finish()
+  send_timed(sent)
+}
+
+// They have the last seconds that there are, and a longest period ends among them.
+fn send_timed(sent: [Histogram]) {
+  var encoder = TimedEncoder.new(bucket_count, 86_400), decoder = TimedDecoder.new(bucket_count)
+  seconds = List.filled_by(sent.size, at => Int.max_value() - 10_000 * (sent.size - 1 - at))
+  for at, histogram in sent { encoder.add(seconds[at], histogram) }
+  for chunk in encoder.flush().chunks(1500) { decoder.push(chunk) }
+  decoder.end_input()
+  for at, histogram in sent {
+    if decoder.next() != :histogram(seconds[at], histogram) {
+      panic("a timed histogram didn't come back exactly")
+    }
+  }
+
+  if decoder.next() is not none { panic("the timed stream had something more") }
 }

@@ -32,6 +32,7 @@ pub type TimedEncoder {
   bytes: List<u8> = [],
 }
   claim @model.can_put(@bucket_count)
+  claim if @last_second is some(last) { @seconds.period == Period.around(last, @period) }
 
 pub fn TimedEncoder.new(bucket_count: BucketCount, period: PeriodLength = 60) -> TimedEncoder {
   claim never panics
@@ -58,6 +59,13 @@ pub fn TimedEncoder.add(edit self, second: Int, next: Histogram)
   claim if succeeds { @last_second == second } else { identical(self, old self) }
   claim if succeeds { Model.put.calls.size == 1 } else { Model.put never called }
   claim before Model.put(histogram: coded) { coded == next }
+  claim before Seconds.put(second: coded) { coded == second }
+
+  // Each period's first histogram is an entry point, and no other is.
+  claim if succeeds {
+    TimedFrameWriter.begin.calls.size
+      == Int(not (old @last_second is some(last) and last / @period == second / @period))
+  }
 
   if second < 0 { fail BadSecond.negative(second) }
   if @last_second is some(last) and second <= last { fail BadSecond.not_after_last(last) }
@@ -113,6 +121,13 @@ pub type TimedDecoder {
   is_broken: Bool = false,
   failure: BadStream? = none,
 }
+  // Once it has failed, it keeps none of the stream's bytes.
+  claim @failure is none or (@payload is none and @frames.held_size() == 0)
+
+// Each histogram or break makes this smaller.
+spec fn TimedDecoder.work_left(self) -> Int {
+  100_000 * @frames.work_left() + if @payload is none { 0 } else { 1 + @seconds.left() }
+}
 
 // A frame is held in memory until all of it has come, so a server should give `max_frame_size`, in
 // bytes. Histograms before `first_second` are left out, and their periods aren't decoded.
@@ -164,9 +179,28 @@ pub fn TimedDecoder.next(edit self) -> Reading? fails BadStream {
   // A failure is for good.
   claim if old @failure is some(earlier) { fails earlier }
   claim if fails problem { @failure == problem }
+  claim if old @failure is none and fails problem { problem is :other_bucket_count(_) }
+
+  // It only waits for more while it has less than one frame of the size that's allowed, and a size
+  // that hasn't been checked can't keep it waiting for 160 bytes.
+  claim if succeeds and result is none { @payload is none and @frames.is_within_limit() }
+  claim if succeeds and result is none { @frames.is_wait_justified() }
+
+  claim if succeeds and result is some(:histogram(second, _)) { second >= old @frames.first_second }
+
+  // Only a frame that's too large is reported straight after another break.
+  claim if succeeds {
+    @is_broken == if result is some(reading) { reading is :broken(_) } else { old @is_broken }
+  }
+
+  claim if succeeds and result is some(:broken(:damage | :restart)) { not old @is_broken }
 
   if @failure is some(failure) { fail failure }
   loop {
+    invariant @failure is none and @is_broken == old @is_broken
+    invariant @frames.first_second == old @frames.first_second
+    decreases @work_left()
+
     found = @read() catch e {
       @frames.drop_buffer()
       @failure = e
@@ -183,7 +217,22 @@ pub fn TimedDecoder.next(edit self) -> Reading? fails BadStream {
 
 // Returns every break and every histogram that's decoded, including those that are left out.
 fn TimedDecoder.read(edit self) -> Reading? fails BadStream {
+  proved require @failure is none
+
+  claim @failure is none and @is_broken == old @is_broken
+  claim @frames.first_second == old @frames.first_second
+  claim if fails problem { problem is :other_bucket_count(_) and @payload is none }
+  claim if succeeds and result is not none { @work_left() < (old self).work_left() }
+  claim if succeeds and result is none {
+    @payload is none and @frames.is_within_limit() and @frames.is_wait_justified()
+  }
+
   while @payload is none {
+    invariant @failure is none and @is_broken == old @is_broken
+    invariant @frames.first_second == old @frames.first_second
+    invariant @work_left() <= (old self).work_left()
+    decreases @frames.work_left()
+
     match take try @frames.next(spare: range_coder.padding) {
       :broken(cause) => return :broken(cause)
       :passed => {}

@@ -15,6 +15,9 @@ pub type Seconds {
   odds: Odds<2>,
 }
 
+// How many of the period's seconds are still to come.
+pub spec fn Seconds.left(self) -> Int { max(@period.length - @next, 0) }
+
 pub fn Seconds.new(period: Period) -> Seconds { Seconds { period, odds: Odds.new() } }
 
 pub fn Seconds.put(edit self, edit writer: Writer, second: Second) {
@@ -27,6 +30,9 @@ pub fn Seconds.put(edit self, edit writer: Writer, second: Second) {
 }
 
 pub fn Seconds.get(edit self, edit reader: Reader) -> Second fails Invalid {
+  claim @period == old @period
+  claim if succeeds { @period.has(result) and @left() < (old self).left() }
+
   offset = if @odds.get(edit reader) == is_next { @next } else { reader.get_bits(@offset_width()) }
   if not (@next <= offset < @period.length) { fail Invalid {} }
   @next = offset + 1

@@ -196,6 +196,34 @@ pub type TimedFrameReader {
   has_ended: Bool = false,
 } where used <= searched <= buffer.size
 
+pub spec fn TimedFrameReader.held_size(self) -> Int { @buffer.size }
+
+// Each frame or break makes this smaller.
+pub spec fn TimedFrameReader.work_left(self) -> Int {
+  2 * (@buffer.size - @used) + Int(@place is not :searching)
+}
+
+// Whether all that it holds is the start of one frame of a size that's allowed. In a search that
+// has to be an entry point, and once the input has ended there's none.
+pub spec fn TimedFrameReader.is_within_limit(self) -> Bool {
+  largest = max(@max_frame_size, max_unchecked_size)
+  @buffer.size < header_size + 1 + long_size_width + largest + 2 * checksum_size
+    and (@buffer.is_empty() or (not @has_ended and (@place is :after(_) or @buffer[0] == marker)))
+}
+
+// Whether what it holds is under 160 bytes, or else is less than a frame whose size has been
+// checked.
+pub spec fn TimedFrameReader.is_wait_justified(self) -> Bool {
+  if @buffer.size < 160 { return true }
+  is_entry = @buffer[0] == marker
+  so_far = if not is_entry and @place is :after(checksum) { checksum } else { 0 }
+  size_start = if is_entry { header_size + 1 } else { 1 }
+  size_end = size_start + long_size_width
+  @buffer.le32(size_end) == checksum_bytes(crc.crc32(so_far, @buffer[..size_end])).le32(0)
+    and number_at(@buffer, size_start, long_size_width) is some(size)
+    and @buffer.size < size_end + size + 2 * checksum_size
+}
+
 pub fn TimedFrameReader.new(
   bucket_count: BucketCount,
   max_frame_size: Size,
@@ -217,6 +245,12 @@ pub fn TimedFrameReader.end_input(edit self) { @has_ended = true }
 // Returns the next frame or break, or none if more bytes are needed. One break may be followed by
 // any number of others, and then by an entry point. A payload has room for `spare` more bytes.
 pub fn TimedFrameReader.next(edit self, spare: Size = 0) -> Found? fails BadStream {
+  claim @first_second == old @first_second
+  claim if fails problem { problem is :other_bucket_count(_) }
+  claim if succeeds and result is not none { @work_left() < (old self).work_left() }
+  claim if succeeds and result is none { @is_within_limit() }
+  claim if succeeds and result is none { @is_wait_justified() }
+
   if @used == @buffer.size {
     @drop_used()
     return none

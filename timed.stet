@@ -124,7 +124,7 @@ pub type TimedDecoder {
   // Once it has failed, it keeps none of the stream's bytes.
   claim @failure is none or (@payload is none and @frames.held_size() == 0)
 
-// Each histogram or break makes this smaller.
+// Each histogram or break makes this smaller, since no frame has 100,000 seconds in it.
 spec fn TimedDecoder.work_left(self) -> Int {
   100_000 * @frames.work_left() + if @payload is none { 0 } else { 1 + @seconds.left() }
 }
@@ -194,6 +194,11 @@ pub fn TimedDecoder.next(edit self) -> Reading? fails BadStream {
   }
 
   claim if succeeds and result is some(:broken(:damage | :restart)) { not old @is_broken }
+
+  // The first break after a histogram is never left out.
+  claim if succeeds and not @is_broken and not old @is_broken {
+    every TimedFrameReader.next(_, _) returned found { found is not some(:broken(_)) }
+  }
 
   if @failure is some(failure) { fail failure }
   loop {

@@ -9,10 +9,21 @@ pub const marker = 0xff
 // In a payload, this byte is written as itself and a 0, and the marker as it and a 1.
 const escape = 0xfe
 
+// Whether `bytes` is `before` and then more, none of which is the marker.
+pub spec fn adds_no_marker(bytes: [u8], before: [u8]) -> Bool {
+  bytes.size >= before.size and every at, byte in bytes {
+    if at < before.size { byte == before[at] } else { byte != marker }
+  }
+}
+
 pub fn escaped_size(payload: [u8]) -> Int { payload.size + payload.count(byte => byte >= escape) }
 
 pub fn put_payload(edit bytes: List<u8>, payload: [u8]) {
+  claim adds_no_marker(bytes, old bytes)
+
   for byte in payload {
+    invariant adds_no_marker(bytes, old bytes)
+
     bytes.push(min(byte, escape))
     if byte >= escape { bytes.push(byte - escape) }
   }
@@ -42,7 +53,13 @@ pub type Width = Int where 1 <= it <= 9
 
 // Writes a number's low bits, seven to a byte, the highest first.
 pub fn put_number(edit bytes: List<u8>, number: Int, width: Width) {
-  for place in reverse 0..width { bytes.push(u8((number >> (7 * place)) & 0x7f)) }
+  claim adds_no_marker(bytes, old bytes)
+
+  for place in reverse 0..width {
+    invariant adds_no_marker(bytes, old bytes)
+
+    bytes.push(u8((number >> (7 * place)) & 0x7f))
+  }
 }
 
 // Returns the number that's in `width` bytes from `at`, or none if they haven't all come.

@@ -25,7 +25,7 @@
 // The link is what shows that a period comes straight after the frame before it.
 
 import crc
-import ./escapes { checksum_bytes, marker, number_at, put_number }
+import ./escapes { adds_no_marker, checksum_bytes, marker, number_at, put_number }
 import ./frames { BadStream }
 import ./histogram { BucketCount }
 import ./range_coder { Invalid }
@@ -44,6 +44,9 @@ pub data Period { start: Second, length: PeriodLength }
 
 // Returns the period that a second is in.
 pub fn Period.around(second: Second, length: PeriodLength) -> Period {
+  claim result.length == length and result.start % length == 0
+  claim result.start <= second < result.start + length
+
   Period { start: second - second % length, length }
 }
 
@@ -102,6 +105,9 @@ pub fn TimedFrameWriter.begin(edit self, period: Period) { @begun = period }
 
 // Appends a frame to `bytes`.
 pub fn TimedFrameWriter.wrap(edit self, payload: [u8], edit bytes: List<u8>) {
+  // An entry point begins with the marker, and no other byte of any frame is one.
+  claim adds_no_marker(bytes, if old @begun is none { old bytes } else { old bytes + [marker] })
+
   size = escapes.escaped_size(payload)
   bytes.reserve(header_size + 1 + long_size_width + size + 2 * checksum_size)
   var checksum = @checksum else 0, checked_from = bytes.size

@@ -202,8 +202,6 @@ pub fn TimedDecoder.next(edit self) -> Reading? fails BadStream {
 
   if @failure is some(failure) { fail failure }
   loop {
-    invariant @failure is none and @is_broken == old @is_broken
-    invariant @frames.first_second == old @frames.first_second
     decreases @work_left()
 
     found = @read() catch e {
@@ -233,8 +231,6 @@ fn TimedDecoder.read(edit self) -> Reading? fails BadStream {
   }
 
   while @payload is none {
-    invariant @failure is none and @is_broken == old @is_broken
-    invariant @frames.first_second == old @frames.first_second
     invariant @work_left() <= (old self).work_left()
     decreases @frames.work_left()
 

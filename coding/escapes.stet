@@ -22,8 +22,6 @@ pub fn put_payload(edit bytes: List<u8>, payload: [u8]) {
   claim adds_no_marker(bytes, old bytes)
 
   for byte in payload {
-    invariant adds_no_marker(bytes, old bytes)
-
     bytes.push(min(byte, escape))
     if byte >= escape { bytes.push(byte - escape) }
   }
@@ -55,11 +53,7 @@ pub type Width = Int where 1 <= it <= 9
 pub fn put_number(edit bytes: List<u8>, number: Int, width: Width) {
   claim adds_no_marker(bytes, old bytes)
 
-  for place in reverse 0..width {
-    invariant adds_no_marker(bytes, old bytes)
-
-    bytes.push(u8((number >> (7 * place)) & 0x7f))
-  }
+  for place in reverse 0..width { bytes.push(u8((number >> (7 * place)) & 0x7f)) }
 }
 
 // Returns the number that's in `width` bytes from `at`, or none if they haven't all come.
@@ -68,11 +62,7 @@ pub fn number_at(bytes: [u8], at: Size, width: Width) -> Int? {
   claim if result is some(number) { 0 <= number < 1 << (7 * width) }
 
   var number = 0
-  for done, byte in try bytes.slice(at, at + width) {
-    invariant 0 <= number < 1 << (7 * done)
-
-    number = 128 * number + Int(byte & 0x7f)
-  }
+  for byte in try bytes.slice(at, at + width) { number = 128 * number + Int(byte & 0x7f) }
 
   number
 }

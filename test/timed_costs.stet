@@ -25,9 +25,9 @@ fn timed_flushes(
 }
 
 // Returns how many more bytes a histogram takes than in a plain stream.
-fn extra_size(histograms: [Histogram], per_flush: Size) -> F64 {
+fn extra_size(histograms: [Histogram], per_flush: Size, period: PeriodLength = 60) -> F64 {
   var encoder = Encoder.new(histograms[0].bucket_count)
-  var extra = timed_flushes(histograms, per_flush).sum(flush => flush.size)
+  var extra = timed_flushes(histograms, per_flush, period).sum(flush => flush.size)
   for batch in histograms.chunks(per_flush) {
     for histogram in batch { encoder.add(histogram) }
     extra -= encoder.flush().size
@@ -60,7 +60,7 @@ fn time_to_read(
   best.float_seconds()
 }
 
-fn report(title: Str, figure: F64, most: F64) {
+fn report(title: Str, figure: F64, most: F64 = F64.infinity()) {
   Console.print("{title.pad_end(64)}{figure.to_fixed(2).pad_start(8)}")
   if figure > most { panic("that costs too much") }
 }
@@ -68,6 +68,9 @@ fn report(title: Str, figure: F64, most: F64) {
 fn check_sizes(quiet: [Histogram]) {
   for per_flush in [1, 60, day] {
     report("extra bytes, with {per_flush} in a flush", extra_size(quiet, per_flush), 1.5)
+    for period in [1, 10, 600] {
+      report("  and with a period of {period}", extra_size(quiet, per_flush, period))
+    }
   }
 
   var worst = 0.0

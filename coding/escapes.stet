@@ -1,7 +1,6 @@
 // Keeps one byte, the marker, out of a timed stream's frames, so that it can say where reading may
 // begin. There's a way to do that for payloads, for numbers and for checksums.
 
-import arrays
 import ./range_coder { Invalid }
 
 pub const marker = 0xff
@@ -70,5 +69,7 @@ pub fn number_at(bytes: [u8], at: Size, width: Width) -> Int? {
 // A checksum has to keep to four bytes, so any of them that's the marker is written as one less.
 // That makes damage 3% likelier to pass.
 pub fn checksum_bytes(checksum: u32) -> [u8; 4] {
-  arrays.map(checksum.le_bytes(), byte => min(byte, marker - 1))
+  var bytes = checksum.le_bytes()
+  for edit byte in bytes { byte = min(byte, marker - 1) }
+  bytes
 }

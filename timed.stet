@@ -59,6 +59,7 @@ pub fn TimedEncoder.add(edit self, second: Int, next: Histogram)
   claim if succeeds { @last_second == second } else { identical(self, old self) }
   claim if succeeds { Model.put.calls.size == 1 } else { Model.put never called }
   claim before Model.put(histogram: coded) { coded == next }
+  claim if succeeds { Seconds.put.calls.size == 1 }
   claim before Seconds.put(second: coded) { coded == second }
 
   // Each period's first histogram is an entry point, and no other is.

@@ -1,9 +1,7 @@
 # Notes
 
 ## Open questions
-1. Do the histograms that a timed reader leaves out count in "between two histograms, only the first break is reported"? They're taken not to. So however many breaks come before the first second that's wanted, only the first is reported, and any frames that are too large.
-2. Should a repeat of an encoder's first period be damage? It's reported as a restart, since its bytes are just what a new encoder would write. Telling them apart would take an id for each encoder.
-3. Does "a fifth of the time" hold for every period? It's taken to be for the default one. The period that has the first wanted second is decoded from its start, so with periods of several hours the saving is less.
+1. What should an encoder do with a histogram that's over its frame limit all by itself? It's taken to code it, in a frame of its own, since any histogram can be coded and the format can't split one. A reader with the same limit refuses that frame, and the writer isn't told.
 
 ## What must always hold
 1. I get back exactly the histograms that I put in: every count, in its own bucket, in the same order.
@@ -19,6 +17,8 @@
 11. Every histogram that I get from a timed stream is exact, and has the second that it was added with, wherever I began and whatever was damaged.
 12. If two histograms of a timed stream reach me with no break between them, nothing was lost between them.
 13. Damage to a timed stream costs me only the rest of the periods that it touches.
+14. No histogram joins a frame that has no room for it.
+15. A frame ends only where I flush, where a period ends, or where it has no room for the next histogram.
 
 ## Other rules
 - A shape's estimated cost includes the bits that name it, and a tie goes to the shape that was used most lately.
@@ -26,9 +26,12 @@
 - A range with an odd number of buckets has the extra one in its upper half.
 - A flush with nothing to send returns no bytes, and no bytes are a valid, empty stream.
 - A frame that's over `max_frame_size` is refused within its first 160 bytes. The size that's named is its payload's, which is the least limit that reads it. A size of 127 or less is refused before it's checked in a plain stream, so under a limit that low, damage may be reported as `frame_too_large`.
+- A frame has room for a histogram if, ending just after it, it would be read under the encoder's limit. An encoder with a limit writes exactly the bytes that one with none would, if it were flushed just before each histogram that had no room.
+- With a frame limit of 1,000 or more, encoding a day of quiet play or of overload takes at most twice as long as with none.
 - A flush that took 128 bytes or fewer in version 2 takes no more now, and a larger one takes at most 4 more.
 - With the default period, quiet play takes at most 1.5 bytes a histogram more in a timed stream than in a plain one that's flushed alike.
-- Reaching the last minute of a day of quiet play takes at most a fifth of the time of reading the day. Searching for an entry point takes time in proportion to the bytes, and keeps none that it has passed.
+- With the default period, reaching the last minute of a day of quiet play takes at most a fifth of the time of reading the day. Searching for an entry point takes time in proportion to the bytes, and keeps none that it has passed.
+- Histograms that a timed reader leaves out don't separate breaks. However many come before the first second that's wanted, only the first is reported, and any frames that are too large.
 - After a break, a timed reader only looks at entry points. So a second frame that's too large in the same period is passed over, and gets no break of its own.
 - A new encoder's first frame that's torn or damaged is reported as damage, and not as a restart. One that's too large gives a restart, and then its own break.
 - An entry point for another number of buckets only fails the reader if its frame passes its checksum, or is over the limit and its size does. Otherwise it's damage.

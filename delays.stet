@@ -21,9 +21,10 @@ import ./coding/frames { FrameReader, FrameWriter }
 import ./coding/histogram
 import ./coding/model { Model }
 import ./coding/odds { Odds }
-import ./coding/range_coder { Invalid, Reader, Writer }
+import ./coding/range_coder { Invalid, Reader }
 import ./coding/seconds { Seconds }
 import ./coding/timed_frames { Period, TimedFrameReader, TimedFrameWriter }
+import ./coding/writer { Writer }
 
 pub type Histogram = histogram.Histogram
 pub type Entry = histogram.Entry
@@ -58,6 +59,7 @@ pub type Encoder {
   payload: Writer?,
 }
   claim @model.can_put(@bucket_count)
+  claim if @payload is some(writer) { not writer.is_draft }
 
 pub fn Encoder.new(bucket_count: BucketCount) -> Encoder {
   claim never panics

@@ -32,6 +32,7 @@ pub type TimedEncoder {
   bytes: List<u8> = [],
 }
   claim @model.can_put(@bucket_count)
+  claim if @payload is some(writer) { not writer.is_draft }
   claim if @last_second is some(last) { @seconds.period == Period.around(last, @period) }
 
 pub fn TimedEncoder.new(bucket_count: BucketCount, period: PeriodLength = 60) -> TimedEncoder {

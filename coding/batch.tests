@@ -1,4 +1,5 @@
-import ./range_coder { Reader, Writer, point_count }
+import ./range_coder { Reader, point_count }
+import ./writer { Writer }
 
 // That these are the same intervals isn't proved, and a decoder can only read the curve's.
 test "a batch's intervals are the curve's, at the ends of a belief's range" {

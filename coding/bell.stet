@@ -10,8 +10,9 @@
 part proofs/bell
 
 import ./histogram { Count }
-import ./range_coder { Edge, Interval, Invalid, Point, Reader, Window, Writer, is_symbol }
+import ./range_coder { Edge, Interval, Invalid, Point, Reader, is_symbol }
 import ./range_coder { point_count, rough_count }
+import ./writer { Writer, bits_of, symbol }
 
 // The slices share 2^21 points, so a surprise costs about 11 bits more than a flat code would.
 const slice_bits = 21
@@ -45,7 +46,7 @@ pub inline fn put(edit writer: Writer, forecast: Forecast, count: Count) {
   require count <= forecast.limit
 
   claim never panics
-  claim writer.window() == after((old writer).window(), forecast, count)
+  claim writer.symbols == (old writer).symbols + symbols_of(forecast, count)
 
   if forecast.limit >= small_limit { return put_large(edit writer, forecast, count) }
   curve = Curve.new(forecast)
@@ -53,17 +54,17 @@ pub inline fn put(edit writer: Writer, forecast: Forecast, count: Count) {
   writer.put(curve.edge(count), curve.edge(count + 1))
 }
 
-// The window after a count has been written.
-pub spec fn after(window: Window, forecast: Forecast, count: Count) -> Window {
-  if count > forecast.limit { return window }
-  if forecast.limit < small_limit { return Curve.new(forecast).after(window, count) }
+// What's written for a count.
+pub spec fn symbols_of(forecast: Forecast, count: Count) -> List<Interval> {
+  if count > forecast.limit { return [] }
+  if forecast.limit < small_limit { return Curve.new(forecast).symbols_of(count) }
   shift = excess_bits(forecast.limit)
-  Curve.new(forecast.coarser(shift)).after(window, count >> shift).after_bits(count, shift, 0)
+  Curve.new(forecast.coarser(shift)).symbols_of(count >> shift) + bits_of(count, shift, 0)
 }
 
-spec fn Curve.after(self, window: Window, count: Int) -> Window {
-  if not (0 <= count <= @limit) { return window }
-  window.narrowed(@edge(count), @edge(count + 1) - @edge(count))
+spec fn Curve.symbols_of(self, count: Int) -> List<Interval> {
+  if not (0 <= count <= @limit) { return [] }
+  [symbol(@edge(count), @edge(count + 1))]
 }
 
 pub fn get(edit reader: Reader, forecast: Forecast) -> Count fails Invalid {
@@ -168,7 +169,7 @@ fn put_large(edit writer: Writer, forecast: Forecast, count: Count) {
   proved require count <= forecast.limit and forecast.limit >= small_limit
 
   claim never panics
-  claim writer.window() == after((old writer).window(), forecast, count)
+  claim writer.symbols == (old writer).symbols + symbols_of(forecast, count)
 
   shift = excess_bits(forecast.limit)
   curve = Curve.new(forecast.coarser(shift))

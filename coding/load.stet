@@ -2,7 +2,8 @@
 
 import ./bell { Forecast }
 import ./histogram { Count }
-import ./range_coder { Invalid, Reader, Window, Writer }
+import ./range_coder { Interval, Invalid, Reader }
+import ./writer { Writer, bits_of }
 
 // A miss of more than five standard deviations is taken as a new condition, and not as noise.
 const jump: F32 = 25.0
@@ -16,17 +17,17 @@ pub type Load {
 
 pub fn Load.new() -> Load { Load {} }
 
-// The window after a total has been written.
-pub spec fn Load.coded(self, total: Count, window: Window) -> Window {
+// What's written for a total.
+pub spec fn Load.symbols_of(self, total: Count) -> List<Interval> {
   forecast = @forecast()
-  if total < forecast.limit { return bell.after(window, forecast, total) }
+  if total < forecast.limit { return bell.symbols_of(forecast, total) }
   width = u64(total).bit_width()
-  bell.after(window, forecast, forecast.limit).after_bits(width, 6, 0).after_bits(total, width, 0)
+  bell.symbols_of(forecast, forecast.limit) + bits_of(width, 6, 0) + bits_of(total, width, 0)
 }
 
 pub fn Load.put(edit self, edit writer: Writer, total: Count) {
   claim never panics
-  claim writer.window() == (old self).coded(total, (old writer).window())
+  claim writer.symbols == (old writer).symbols + (old self).symbols_of(total)
 
   forecast = @forecast()
   bell.put(edit writer, forecast, min(total, forecast.limit))

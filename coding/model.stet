@@ -5,9 +5,10 @@
 
 import ./histogram { BucketCount, Histogram }
 import ./load { Load }
-import ./range_coder { Invalid, Reader, Writer }
+import ./range_coder { Invalid, Reader }
 import ./shapes { Shapes, rank_count }
 import ./tree
+import ./writer { Writer }
 
 pub type Model { load: Load, shapes: Shapes }
 
@@ -35,18 +36,18 @@ pub fn Model.forget(edit self) {
 pub simd fn Model.put(edit self, edit writer: Writer, histogram: Histogram) {
   proved require @can_put(histogram.bucket_count)
 
-  spec after_total = (old @load).coded(histogram.total, (old writer).window())
+  spec after_total = (old writer).symbols + (old @load).symbols_of(histogram.total)
 
   claim never panics
   claim terminates
   claim @can_put(histogram.bucket_count)
 
   // What's written is the histogram's own total, and then its splits with the cheapest shape.
-  claim if histogram.total == 0 { writer.window() == after_total }
+  claim if histogram.total == 0 { writer.symbols == after_total }
   claim if histogram.total > 0 {
     any rank in 0..rank_count {
       (old @shapes).is_cheapest(rank, tree.splits_from(histogram, 1))
-        and writer.window() == (old @shapes).coded_with(rank, histogram, after_total)
+        and writer.symbols == after_total + (old @shapes).symbols_with(rank, histogram)
     }
   }
 

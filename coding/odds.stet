@@ -1,6 +1,7 @@
 // Codes one of a few choices, by how often each was made lately.
 
-import ./range_coder { Invalid, Reader, Writer, point_bits }
+import ./range_coder { Interval, Invalid, Reader, point_bits }
+import ./writer { Writer, symbol }
 
 const weight_bits = 16
 const total_weight = 1 << weight_bits
@@ -26,6 +27,12 @@ pub spec fn Odds.width_of(self, choice: Int) -> Int {
   @weights[choice] << (point_bits - weight_bits)
 }
 
+pub spec fn Odds.symbol_of(self, choice: Int) -> Interval {
+  require 0 <= choice < n
+
+  symbol(@start_of(choice), @start_of(choice) + @width_of(choice))
+}
+
 // Returns odds by which each choice is half as likely as the one before, and the last two are even.
 pub fn Odds.new() -> Odds<n> {
   var weights = [0; n]
@@ -36,11 +43,8 @@ pub fn Odds.new() -> Odds<n> {
 pub fn Odds.put(edit self, edit writer: Writer, choice: Size) {
   require choice < n
 
-  spec odds = old self
-
   claim never panics
-  claim writer.window()
-    == (old writer).window().narrowed(odds.start_of(choice), odds.width_of(choice))
+  claim writer.symbols == (old writer).symbols + [(old self).symbol_of(choice)]
 
   start = @weights[..choice].sum()
   writer.put(to_points(start), to_points(start + @weights[choice]))

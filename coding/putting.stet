@@ -12,15 +12,15 @@ spec fn beliefs_about(store: Store, rank: Int, splits: [Range]) -> List<Belief> 
   splits.map(split => store.belief_of(rank, split.node))
 }
 
-// The window after a rank is named, and each of a histogram's splits is coded with its shape.
-pub spec fn Shapes.coded_with(self, rank: Rank, histogram: Histogram, window: Window) -> Window {
+// The symbols that name a rank, and code each of a histogram's splits with its shape.
+pub spec fn Shapes.symbols_with(self, rank: Rank, histogram: Histogram) -> List<Interval> {
   splits = splits_from(histogram, 1)
   beliefs = beliefs_about(@store, rank, splits)
-  named = window.narrowed(@rank_odds.start_of(rank), @rank_odds.width_of(rank))
+  name = @rank_odds.symbol_of(rank)
   if histogram.total < bell.small_limit {
-    named.after(intervals_of(splits, beliefs))
+    [name] + intervals_of(splits, beliefs)
   } else {
-    after_singly(named, splits, beliefs)
+    [name] + single_symbols(splits, beliefs)
   }
 }
 
@@ -40,22 +40,18 @@ spec fn intervals_of(splits: [Range], beliefs: [Belief]) -> List<Interval> {
     + [beliefs[last].interval(F32(split.total), F32(split.lower))]
 }
 
-spec fn after_singly(window: Window, splits: [Range], beliefs: [Belief]) -> Window {
+spec fn single_symbols(splits: [Range], beliefs: [Belief]) -> List<Interval> {
   require beliefs.size >= splits.size
 
-  split = splits.last() else return window
-  before = after_singly(window, splits[..splits.size - 1], beliefs)
+  split = splits.last() else return []
+  before = single_symbols(splits[..splits.size - 1], beliefs)
   belief = beliefs[splits.size - 1]
   if split.total != 1 {
-    return bell.after(before, belief.forecast(split.total), split.lower)
+    return before + bell.symbols_of(belief.forecast(split.total), split.lower)
   }
 
   edge = belief.lone_edge()
-  if split.lower == 0 {
-    before.narrowed(0, edge)
-  } else {
-    before.narrowed(edge, point_count - edge)
-  }
+  before + [if split.lower == 0 { symbol(0, edge) } else { symbol(edge, point_count) }]
 }
 
 // Returns a histogram's splits from the last to the first, with the first shape's beliefs. A range
@@ -172,16 +168,16 @@ inline fn put_splits(
   claim never panics
   claim terminates
   claim store.is_tidy() and store.node_count() == (old store).node_count()
-  claim writer.window()
+  claim writer.symbols
     == if histogram.total < bell.small_limit {
-      (old writer).window().after(intervals_of(splits, beliefs))
+      (old writer).symbols + intervals_of(splits, beliefs)
     } else {
-      after_singly((old writer).window(), splits, beliefs)
+      (old writer).symbols + single_symbols(splits, beliefs)
     }
 
   is_small = histogram.total < bell.small_limit
   if not is_small { put_singly(store, edit writer, histogram) }
-  spec first = writer.window()
+  spec first = writer.symbols
   spec symbols = intervals_of(splits, beliefs)
   spec nodes = nodes_of(splits)
   proof tree.splits_are_sound(histogram, 1)
@@ -189,7 +185,7 @@ inline fn put_splits(
     spec done = max(splits.size - lane_count * at, 0)
 
     invariant store.has_learned_about(old store, nodes[..done])
-    invariant writer.window() == if is_small { first.after(symbols[..done]) } else { first }
+    invariant writer.symbols == if is_small { first + symbols[..done] } else { first }
 
     spec to = splits.size - lane_count * at
     spec from = to - batch.size
@@ -201,7 +197,6 @@ inline fn put_splits(
     proof learning_more(old store, before, store, batch.slots[..batch.size], nodes, from, to)
     if is_small {
       proof a_batch_has_its_symbols(batch, at, splits, old store)
-      proof range_coder.one_after_another(first, symbols[..from], symbols[from..to])
       prove symbols[..from] + symbols[from..to] == symbols[..to]
       put_batch(edit writer, intervals, batch.size, proof_only(symbols[from..to]))
     }
@@ -224,7 +219,7 @@ inline fn put_batch(
   }
 
   claim never panics
-  claim writer.window() == (old writer).window().after(symbols)
+  claim writer.symbols == (old writer).symbols + symbols
 
   writer.put_each(size, at => intervals.get(size - 1 - at), symbols)
 }
@@ -238,11 +233,11 @@ fn put_singly(store: Store, edit writer: Writer, histogram: Histogram) {
 
   claim never panics
   claim terminates
-  claim writer.window() == after_singly((old writer).window(), splits, beliefs)
+  claim writer.symbols == (old writer).symbols + single_symbols(splits, beliefs)
 
   proof tree.splits_are_sound(histogram, 1)
   for at, split in tree.splits_of(histogram) {
-    invariant writer.window() == after_singly((old writer).window(), splits[..at], beliefs)
+    invariant writer.symbols == (old writer).symbols + single_symbols(splits[..at], beliefs)
 
     belief = store.belief_about(split.node)
     if split.total == 1 {

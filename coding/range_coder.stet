@@ -15,7 +15,7 @@ pub type Point = Int where 0 <= it < point_count
 pub type Edge = Int where 0 <= it <= point_count
 pub type BitCount = Int where 0 <= it <= 63
 
-// The bytes aren't something that a Writer wrote.
+// The bytes aren't something that a RangeWriter wrote.
 pub data Invalid {}
 
 // Between symbols the range is at least 2^56, so even a single point has 2^24 values to itself.
@@ -25,7 +25,7 @@ const top_byte_shift = 56
 // Those bits of the range are zeros, so `<<%` loses nothing, and it's quicker than `<<`.
 inline fn settled_bits(range: u64) -> Int { range.leading_zeros() & 56 }
 
-// A symbol settles at most four bytes, and a Writer stores eight at once.
+// A symbol settles at most four bytes, and a RangeWriter stores eight at once.
 const max_settled = 4
 
 // A symbol's first point, and how many points it owns.
@@ -81,7 +81,7 @@ spec fn Window.settled(self) -> Window {
 }
 
 // Whether the window has this output in it. A Reader supplies zeros after the last byte.
-spec fn Window.has(self, padded: [u8]) -> Bool {
+pub spec fn Window.has(self, padded: [u8]) -> Bool {
   1 <= @size <= padded.size - padding and @low <= big_endian(padded[..@size + 7]) < @low + @range
 }
 
@@ -96,7 +96,7 @@ spec fn window_of(bytes: [u8], size: Int, low: u64, range: u64) -> Window {
   Window { low: (big_endian(bytes[..size]) << 64) + low, range, size }
 }
 
-pub type Writer {
+pub type RangeWriter {
   // The output is bytes[1..size]. The first byte is there to take a carry of 0, and those after the
   // output are room to write in.
   bytes: List<u8>,
@@ -106,16 +106,16 @@ pub type Writer {
 }
   claim @size <= @bytes.size and window_of(@bytes, @size, @low, @range).is_sound()
 
-pub spec fn Writer.window(self) -> Window { window_of(@bytes, @size, @low, @range) }
+pub spec fn RangeWriter.window(self) -> Window { window_of(@bytes, @size, @low, @range) }
 
-pub fn Writer.new() -> Writer {
+pub fn RangeWriter.new() -> RangeWriter {
   claim result.window() == whole_window()
 
-  Writer { bytes: List.filled(128, u8(0)) }
+  RangeWriter { bytes: List.filled(128, u8(0)) }
 }
 
 // Writes the symbol that owns the points start..end.
-pub inline fn Writer.put(edit self, start: Edge, end: Edge) {
+pub inline fn RangeWriter.put(edit self, start: Edge, end: Edge) {
   require start < end
 
   claim never panics
@@ -126,7 +126,7 @@ pub inline fn Writer.put(edit self, start: Edge, end: Edge) {
 }
 
 // Writes `count` symbols, whose intervals come from `interval`. `symbols` lists those for proofs.
-pub inline fn Writer.put_each(
+pub inline fn RangeWriter.put_each(
   edit self,
   count: Size,
   interval: fn(Size) -> Interval,
@@ -152,7 +152,7 @@ pub inline fn Writer.put_each(
   (@size, @low, @range) = (size, low, range)
 }
 
-// Takes a Writer's fields, and returns its new `size`, `low` and `range`.
+// Takes a RangeWriter's fields, and returns its new `size`, `low` and `range`.
 inline fn put_one(
   edit bytes: [u8],
   size: Size,
@@ -184,21 +184,8 @@ inline fn put_one(
   (size + shift / 8, sum <<% shift, narrower <<% shift)
 }
 
-// Writes the low `count` bits of a value, each at a cost of one bit.
-pub fn Writer.put_bits(edit self, value: Int, count: BitCount) {
-  claim never panics
-  claim @window() == (old self).window().after_bits(value, count, 0)
-
-  for bit in reverse 0..count {
-    invariant @window() == (old self).window().after_bits(value, count, bit)
-
-    start = ((value >> bit) & 1) * (point_count / 2)
-    @put(start, start + point_count / 2)
-  }
-}
-
 // Returns all that was written, which is at least one byte.
-pub fn Writer.finish(take self) -> List<u8> {
+pub fn RangeWriter.finish(take self) -> List<u8> {
   claim never panics
   claim result.size == (old self).window().size
   claim (old self).window().has(result + repeated_byte(0, padding))
@@ -253,7 +240,7 @@ pub const padding = 15
 pub type Reader {
   bytes: List<u8>,
   next: Size,
-  // How far the input is above the Writer's `low`.
+  // How far the input is above the RangeWriter's `low`.
   offset: u64,
   range: u64,
 }

@@ -8,7 +8,7 @@ fn would_consume(take reader: Reader, start: Point, end: Edge) -> Bool {
 
 // Writes each interval, checks that they all read back, and returns the bytes.
 fn round_trip(intervals: [(Edge, Edge)]) -> List<u8> {
-  var writer = Writer.new()
+  var writer = RangeWriter.new()
   for (start, end) in intervals { writer.put(start, end) }
   bytes = writer.finish()
 
@@ -55,13 +55,6 @@ test "a carry passes through a long run of 0xff bytes" {
   expect round_trip(intervals + [(0, 1)])[..30] == [u8(0x7f)] + List.filled(29, u8(0xff))
   top = (point_count - 1, point_count)
   expect round_trip(intervals + [top])[..30] == [u8(0x80)] + List.filled(29, u8(0))
-}
-
-test "plain bits read back" (value: Int, count: BitCount) {
-  var writer = Writer.new()
-  writer.put_bits(value, count)
-  var reader = Reader.new(writer.finish())
-  expect reader.get_bits(count) == value & (Int.max_value() >> (63 - count))
 }
 
 test "reading past the end fails" {

@@ -2,8 +2,9 @@
 // which costs almost nothing. Any other is written in full, as an offset from the period's start.
 
 import ./odds { Odds }
-import ./range_coder { BitCount, Invalid, Reader, Writer }
+import ./range_coder { BitCount, Invalid, Reader }
 import ./timed_frames { Period, Second }
+import ./writer { Writer }
 
 const is_next = 0
 const is_later = 1

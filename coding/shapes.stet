@@ -12,13 +12,14 @@ import ./bell { Intervals, Placement }
 import ./belief { Belief, rough_log2 }
 import ./histogram { BucketCount, Count, Histogram }
 import ./odds { Odds }
-import ./range_coder { Invalid, Interval, Reader, Window, Writer, is_symbol, point_count }
+import ./range_coder { Invalid, Interval, Reader, is_symbol, point_count }
 import ./store { Slot, Store, max_learned }
 import ./store { learning_from_the_top_is_tidy, learning_more, nothing_is_learned_at_first }
 import ./sums {
   add_by_lanes, add_in_order, are_costs, are_lane_sums, in_order, is_row, is_sum_from,
 }
 import ./tree { Range, Span, nodes_of, splits_from }
+import ./writer { Writer, symbol }
 
 pub const rank_count = max_learned + 1
 
@@ -61,7 +62,7 @@ pub inline fn Shapes.put(edit self, edit writer: Writer, histogram: Histogram) -
   claim terminates
   claim @bucket_count == old @bucket_count and @is_tidy()
   claim (old self).is_cheapest(result, splits)
-  claim writer.window() == (old self).coded_with(result, histogram, (old writer).window())
+  claim writer.symbols == (old writer).symbols + (old self).symbols_with(result, histogram)
 
   var batches = @batches_of(histogram)
   rank = @choose(batches, proof_only(splits))

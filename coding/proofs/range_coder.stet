@@ -10,7 +10,7 @@ pub fn reads_what_was_written(symbols: [(Edge, Edge)]) -> Bool fails Invalid {
 
   claim succeeds and result
 
-  var writer = Writer.new()
+  var writer = RangeWriter.new()
   for at, (start, end) in symbols {
     invariant writer.window() == window_after(symbols[..at])
 

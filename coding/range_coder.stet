@@ -26,7 +26,7 @@ const top_byte_shift = 56
 inline fn settled_bits(range: u64) -> Int { range.leading_zeros() & 56 }
 
 // A symbol settles at most four bytes, and a RangeWriter stores eight at once.
-const max_settled = 4
+pub const max_settled = 4
 
 // A symbol's first point, and how many points it owns.
 pub type Interval = (u64, u64)
@@ -85,8 +85,20 @@ pub spec fn Window.has(self, padded: [u8]) -> Bool {
   1 <= @size <= padded.size - padding and @low <= big_endian(padded[..@size + 7]) < @low + @range
 }
 
+// The output that a RangeWriter picks from the window, as one number of `size` bytes.
+pub spec fn Window.output(self) -> Int { (@low + (1 << 56) - 1) >> 56 }
+
+// The same outputs, with some bytes in front of each.
+pub spec fn Window.behind(self, front: [u8]) -> Window {
+  Window {
+    low: ((big_endian(front) * pow256(@size - 1)) << 64) + @low,
+    range: @range,
+    size: front.size + @size,
+  }
+}
+
 // Whether the window is inside 0..1, and wide enough for any symbol.
-spec fn Window.is_sound(self) -> Bool {
+pub spec fn Window.is_sound(self) -> Bool {
   @size >= 1 and 1 << 56 <= @range < 1 << 64 and 0 <= @low <= (pow256(@size - 1) << 64) - @range
 }
 
@@ -100,7 +112,7 @@ pub type RangeWriter {
   // The output is bytes[1..size]. The first byte is there to take a carry of 0, and those after the
   // output are room to write in.
   bytes: List<u8>,
-  size: Int where 1 <= it <= 1 << 56 = 1,
+  pub readonly size: Int where 1 <= it <= 1 << 56 = 1,
   low: u64 = 0,
   range: u64 = u64.max_value(),
 }
@@ -184,10 +196,23 @@ inline fn put_one(
   (size + shift / 8, sum <<% shift, narrower <<% shift)
 }
 
+// Removes and returns the first bytes of the output, as far as no later symbol can change them. At
+// most one more carry can come, and it stops at the last byte that isn't 0xff.
+pub fn RangeWriter.take_final(edit self) -> List<u8> {
+  claim never panics
+  claim @window().behind(result) == (old self).window()
+
+  end = 1 + (@bytes[1..@size].find_last_where(byte => byte != 0xff) else return [])
+  final = copy @bytes[1..end]
+  (@bytes, @size) = (concat([[0], @bytes[end..@size]]), 1 + @size - end)
+  final
+}
+
 // Returns all that was written, which is at least one byte.
 pub fn RangeWriter.finish(take self) -> List<u8> {
   claim never panics
   claim result.size == (old self).window().size
+  claim big_endian(result) == (old self).window().output()
   claim (old self).window().has(result + repeated_byte(0, padding))
 
   // The range holds a multiple of 2^56, and a Reader supplies the zeros that follow its top byte.

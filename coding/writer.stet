@@ -1,12 +1,14 @@
 // Writes the symbols of one frame's payload, or only lists them in a draft.
 //
 // A model learns as it writes, so it can only write a histogram once. If that goes in a draft, the
-// encoder can still choose which frame it's for.
+// encoder can still choose which frame it's for, by asking how large the draft would make a
+// payload.
 
 part proofs/writer
 
+import ./escapes
 import ./range_coder { BitCount, Edge, Interval, RangeWriter, Window }
-import ./range_coder { is_symbol, padding, point_count, whole_window }
+import ./range_coder { is_symbol, max_settled, padding, point_count, whole_window }
 
 pub type Writer {
   // All that it's been given.
@@ -15,10 +17,36 @@ pub type Writer {
   // A draft puts its symbols in the list, and any other Writer gives them to the coder.
   listed: List<Interval> = [],
   coder: RangeWriter,
+  // The payload's first bytes, once they've been taken from the coder, and their size with escapes.
+  front: List<u8> = [],
+  escaped_front_size: Int = 0,
 }
   claim every (start, width) in @symbols { is_symbol(start, width) }
   claim if @is_draft { @listed == @symbols }
-  claim if not @is_draft { @coder.window() == whole_window().after(@symbols) }
+  claim if not @is_draft {
+    @coder.window().behind(@front) == whole_window().after(@symbols)
+  }
+  claim @escaped_front_size == size_of(@front, true)
+
+// The payload that has just these symbols.
+pub spec fn payload_of(symbols: [Interval]) -> List<u8> {
+  opaque
+
+  window = whole_window().after(symbols)
+  bytes_of(window.output(), window.size)
+}
+
+spec fn bytes_of(number: Int, size: Int) -> List<u8> {
+  decreases size
+
+  if size <= 0 { return [] }
+  bytes_of(number / 256, size - 1) + [u8.wrap(number)]
+}
+
+// The bytes that a reader's limit counts. A timed stream takes two for each 0xfe and 0xff.
+pub spec fn size_of(payload: [u8], is_escaped: Bool) -> Int {
+  payload.size + if is_escaped { payload.count(byte => byte >= 0xfe) } else { 0 }
+}
 
 pub fn Writer.new() -> Writer {
   claim result.symbols == [] and not result.is_draft
@@ -100,12 +128,48 @@ pub fn Writer.put_draft(edit self, draft: Writer) {
   @put_each(draft.listed.size, at => draft.listed[at], draft.symbols)
 }
 
+// Returns a size that the payload couldn't pass with a draft and `extra` more symbols. It's much
+// quicker than `size_with`.
+pub fn Writer.most_size_with(self, draft: Writer, extra: u8, is_escaped: Bool) -> Int {
+  proved require not @is_draft and draft.is_draft
+
+  claim never panics
+
+  rest = @coder.size + max_settled * (draft.listed.size + extra)
+  if is_escaped { @escaped_front_size + 2 * rest } else { @front.size + rest }
+}
+
+// Returns the size that the payload would have if it ended with a draft. The coder is copied to try
+// that, so it first gives up the bytes that are final, and each of those is only counted once.
+pub fn Writer.size_with(edit self, draft: Writer, is_escaped: Bool) -> Int {
+  proved require not @is_draft and draft.is_draft
+
+  claim never panics
+  claim @symbols == old @symbols
+  claim result == size_of(payload_of(@symbols + draft.symbols), is_escaped)
+
+  final = @coder.take_final()
+  @escaped_front_size += escapes.escaped_size(final)
+  @front += final
+
+  var trial = copy @coder
+  trial.put_each(draft.listed.size, at => draft.listed[at], draft.symbols)
+  rest = trial.finish()
+  if is_escaped {
+    @escaped_front_size + escapes.escaped_size(rest)
+  } else {
+    @front.size + rest.size
+  }
+}
+
 // Returns the payload, which is at least one byte.
 pub fn Writer.finish(take self) -> List<u8> {
   proved require not @is_draft
 
   claim never panics
   claim whole_window().after(old @symbols).has(result + repeated_byte(0, padding))
+  claim result == payload_of(old @symbols)
 
-  @coder.finish()
+  rest = @coder.finish()
+  if @front.is_empty() { rest } else { @front + rest }
 }

@@ -4,7 +4,8 @@
 // save. A Decoder that's given those bytes in order returns the same histograms.
 //
 // Each flush makes a frame (coding/frames.stet). Its payload is range-coded, and has one or more
-// histograms (coding/model.stet), each followed by a flag that says whether it was the last.
+// histograms (coding/model.stet), each followed by a flag that says whether it was the last. An
+// encoder with a frame limit also ends a frame that has no room for the next histogram.
 //
 // A TimedEncoder and a TimedDecoder (timed.stet) also carry each histogram's second, and their
 // stream can be joined late and read past damage.
@@ -37,6 +38,9 @@ pub type Second = timed_frames.Second
 pub type PeriodLength = timed_frames.PeriodLength
 pub type Break = timed_frames.Break
 
+// The most bytes that an encoder's frame should have, counted as a decoder's `max_frame_size` is.
+pub type FrameLimit = Size where it >= 1
+
 // A histogram was given to an Encoder that's for another number of buckets.
 pub data WrongBucketCount { expected: BucketCount, found: BucketCount }
 
@@ -50,22 +54,58 @@ pub WrongBucketCount is Shown {
 const more_follow = 0
 const frame_ends = 1
 
+// Adds a drafted histogram to a frame's payload, or begins one with it.
+fn put_draft(edit payload: Writer?, edit flags: Odds<2>, draft: Writer) {
+  proved require draft.is_draft
+
+  if edit payload is some(writer) { flags.put(edit writer, more_follow) }
+  var writer = payload.take() else Writer.new()
+  writer.put_draft(draft)
+  payload = writer
+}
+
+// Returns whether a frame would be within a limit if it ended with a drafted histogram. One that
+// hasn't been begun always has room, since no histogram can be split.
+fn has_room(
+  edit payload: Writer?,
+  take flags: Odds<2>,
+  draft: Writer,
+  limit: FrameLimit,
+  is_escaped: Bool,
+) -> Bool {
+  proved require draft.is_draft and payload?.is_draft != true
+
+  edit writer = payload else return true
+  if writer.most_size_with(draft, extra: 2, is_escaped) <= limit { return true }
+  var ending = Writer.draft()
+  flags.put(edit ending, more_follow)
+  ending.put_draft(draft)
+  flags.put(edit ending, frame_ends)
+  writer.size_with(ending, is_escaped) <= limit
+}
+
 pub type Encoder {
   pub readonly bucket_count: BucketCount,
+  pub readonly max_frame_size: FrameLimit?,
   model: Model,
   flags: Odds<2>,
   frames: FrameWriter,
   // The payload of the frame that's been begun.
   payload: Writer?,
+  // The frames that have ended since the last flush.
+  bytes: List<u8> = [],
 }
   claim @model.can_put(@bucket_count)
   claim if @payload is some(writer) { not writer.is_draft }
 
-pub fn Encoder.new(bucket_count: BucketCount) -> Encoder {
+// A histogram that would take its frame over `max_frame_size` begins a new one. If it's over that
+// all by itself, it's still coded, and its frame is too large for a decoder with the same limit.
+pub fn Encoder.new(bucket_count: BucketCount, max_frame_size: FrameLimit? = none) -> Encoder {
   claim never panics
 
   Encoder {
     bucket_count,
+    max_frame_size,
     model: Model.new(bucket_count),
     flags: Odds.new(),
     frames: FrameWriter.new(bucket_count),
@@ -88,7 +128,12 @@ pub fn Encoder.add(edit self, next: Histogram) fails WrongBucketCount {
   }
 
   if next.total > 0 { @model.prefetch_to_put() }
-  if edit @payload is some(writer) {
+  if @max_frame_size is some(limit) {
+    var draft = Writer.draft()
+    @model.put(edit draft, next)
+    if not has_room(edit @payload, @flags, draft, limit, is_escaped: false) { @end_frame() }
+    put_draft(edit @payload, edit @flags, draft)
+  } else if edit @payload is some(writer) {
     @flags.put(edit writer, more_follow)
     @model.put(edit writer, next)
   } else {
@@ -104,9 +149,15 @@ pub fn Encoder.flush(edit self) -> List<u8> {
   claim never panics
   claim terminates
 
-  var writer = @payload.take() else return []
+  @end_frame()
+  replace(edit @bytes, [])
+}
+
+fn Encoder.end_frame(edit self) {
+  var writer = @payload.take() else return
   @flags.put(edit writer, frame_ends)
-  @frames.wrap(writer.finish())
+  frame = @frames.wrap(writer.finish())
+  if @bytes.is_empty() { @bytes = frame } else { @bytes += frame }
 }
 
 pub type Decoder {

@@ -1,8 +1,8 @@
 // Timed streams, in which each histogram has its second, and reading can begin at any period.
 //
-// A frame (coding/timed_frames.stet) ends at each flush, and at the end of each period. Its payload
-// is a plain stream's, with a second (coding/seconds.stet) before each histogram. Both ends forget
-// all that they've learned at a period's first histogram.
+// A frame (coding/timed_frames.stet) ends where a plain stream's would, and at the end of each
+// period. Its payload is a plain stream's, with a second (coding/seconds.stet) before each
+// histogram. Both ends forget all that they've learned at a period's first histogram.
 
 part of delays
 
@@ -21,6 +21,7 @@ pub type TimedEncoder {
   pub readonly bucket_count: BucketCount,
   // In seconds.
   pub readonly period: PeriodLength,
+  pub readonly max_frame_size: FrameLimit?,
   pub readonly last_second: Second? = none,
   model: Model,
   flags: Odds<2>,
@@ -35,12 +36,19 @@ pub type TimedEncoder {
   claim if @payload is some(writer) { not writer.is_draft }
   claim if @last_second is some(last) { @seconds.period == Period.around(last, @period) }
 
-pub fn TimedEncoder.new(bucket_count: BucketCount, period: PeriodLength = 60) -> TimedEncoder {
+// `max_frame_size` is as for an Encoder. A frame that's begun for lack of room isn't an entry
+// point.
+pub fn TimedEncoder.new(
+  bucket_count: BucketCount,
+  period: PeriodLength = 60,
+  max_frame_size: FrameLimit? = none,
+) -> TimedEncoder {
   claim never panics
 
   TimedEncoder {
     bucket_count,
     period,
+    max_frame_size,
     model: Model.new(bucket_count),
     flags: Odds.new(),
     seconds: Seconds.new(Period.around(0, period)),
@@ -84,11 +92,20 @@ pub fn TimedEncoder.add(edit self, second: Int, next: Histogram)
     @frames.begin(@seconds.period)
   }
 
-  if edit @payload is some(writer) { @flags.put(edit writer, more_follow) }
-  var writer = @payload.take() else Writer.new()
-  @seconds.put(edit writer, second)
-  @model.put(edit writer, next)
-  @payload = writer
+  if @max_frame_size is some(limit) {
+    var draft = Writer.draft()
+    @seconds.put(edit draft, second)
+    @model.put(edit draft, next)
+    if not has_room(edit @payload, @flags, draft, limit, is_escaped: true) { @end_frame() }
+    put_draft(edit @payload, edit @flags, draft)
+  } else {
+    if edit @payload is some(writer) { @flags.put(edit writer, more_follow) }
+    var writer = @payload.take() else Writer.new()
+    @seconds.put(edit writer, second)
+    @model.put(edit writer, next)
+    @payload = writer
+  }
+
   @last_second = second
 }
 

@@ -1,9 +1,15 @@
 // Follows one server's histograms through encoders that have a frame limit.
 
 import ../coding/frames { FrameReader }
-import ../delays { Decoder, Encoder, FrameLimit, Histogram, WrongBucketCount }
+import ../delays {
+  BadSecond, Decoder, Encoder, FrameLimit, Histogram, TimedDecoder, TimedEncoder, WrongBucketCount,
+}
+import ./timed_helpers { Timed, broken, feed, given, read_to_end }
 
 const bucket_count = 400
+
+// This second begins a period.
+const t = 1_800_000_000
 
 fn sample(count: Size = 600) -> List<Histogram> {
   List.filled_by(count, at => {
@@ -98,4 +104,61 @@ test "a histogram that's refused doesn't end a frame" {
   }
 
   expect encoder.flush() == encode(sample(), 100)
+}
+
+fn three_minutes() -> List<Timed> {
+  histograms = sample(180)
+  List.filled_by(180, at => (t + at, histograms[at]))
+}
+
+fn encode_timed(sent: [Timed], limit: FrameLimit) -> List<u8> {
+  timed_helpers.flushes_of(sent, sent.size, limit: limit)[0]
+}
+
+// Returns the first second of each frame, less t, and where the frame's bytes end.
+fn timed_frames_in(bytes: [u8]) -> List<(Int, Int)> {
+  var decoder = TimedDecoder.new(bucket_count), found = List<(Int, Int)>()
+  for at, byte in bytes {
+    if feed(edit decoder, [byte]).first() is some(:histogram(second, _)) {
+      found.push((second - t, at + 1))
+    }
+  }
+
+  found
+}
+
+test "a timed frame ends at its limit or its period's end, and no entry point is added" {
+  bytes = encode_timed(three_minutes(), 30)
+  expect timed_frames_in(bytes).map(frame => frame.0)
+    == [0, 9, 24, 40, 57, 60, 69, 84, 100, 117, 120, 129, 144, 160, 177]
+  expect read_to_end(TimedDecoder.new(bucket_count, 30), bytes) == given(three_minutes())
+  expect bytes.count(byte => byte == 0xff) == 3
+}
+
+test "damage to a frame that a limit began costs the rest of its period" {
+  sent = three_minutes()
+  var bytes = encode_timed(sent, 30)
+  found = timed_frames_in(bytes)
+  expect found[7].0 == 84
+  bytes[each(found[6].1..found[7].1)] ^= u8(1) << each(0..8)
+  expect read_to_end(TimedDecoder.new(bucket_count, 30), bytes)
+    == given(sent[..84]) + broken(:damage) + given(sent[120..])
+}
+
+test "a second or a histogram that's refused doesn't end a timed frame" {
+  var encoder = TimedEncoder.new(bucket_count, period: 60, max_frame_size: 30)
+  for (second, histogram) in three_minutes() {
+    encoder.add(second, histogram)
+    expect encoder.add(second, histogram) fails BadSecond.not_after_last(second)
+    expect encoder.add(second + 1, Histogram.new(401)) fails WrongBucketCount {
+      expected: 400,
+      found: 401,
+    }
+  }
+
+  expect encoder.flush() == encode_timed(three_minutes(), 30)
+}
+
+test "under the least limit, each timed histogram has a frame of its own" {
+  expect encode_timed(three_minutes(), 1) == timed_helpers.flushes_of(three_minutes()).join([])
 }

@@ -1,11 +1,16 @@
-import ../delays { Break, Histogram, PeriodLength, Reading, TimedDecoder, TimedEncoder }
+import ../delays { Break, FrameLimit, Histogram, PeriodLength, Reading, TimedDecoder, TimedEncoder }
 
 // A second, and its histogram.
 pub type Timed = (Int, Histogram)
 
 // Returns the flushes of a new encoder, with `per_flush` histograms in each.
-pub fn flushes_of(sent: [Timed], per_flush: Size = 1, period: PeriodLength = 60) -> List<List<u8>> {
-  var encoder = TimedEncoder.new(sent[0].1.bucket_count, period)
+pub fn flushes_of(
+  sent: [Timed],
+  per_flush: Size = 1,
+  period: PeriodLength = 60,
+  limit: FrameLimit? = none,
+) -> List<List<u8>> {
+  var encoder = TimedEncoder.new(sent[0].1.bucket_count, period, limit)
   sent.chunks(per_flush).map(batch => {
     for (second, histogram) in batch { encoder.add(second, histogram) }
     encoder.flush()

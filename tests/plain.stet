@@ -232,6 +232,32 @@ pub fn Model.write_timed(edit self, period: Int, histograms: [(Int, List<Int>)])
   coder.bytes
 }
 
+// Returns how many histograms the next frame has under a limit, by writing it again with each.
+pub fn Model.frame_length(self, histograms: [List<Int>], limit: Int) -> Size {
+  for length in 1..histograms.size {
+    var trial = copy self
+    if trial.write(histograms[..length + 1]).size > limit { return length }
+  }
+
+  histograms.size
+}
+
+// The same for some of a period's histograms. In a timed frame, 0xfe and 0xff take two bytes each.
+pub fn Model.timed_frame_length(
+  self,
+  period: Int,
+  histograms: [(Int, List<Int>)],
+  limit: Int,
+) -> Size {
+  for length in 1..histograms.size {
+    var trial = copy self
+    payload = trial.write_timed(period, histograms[..length + 1])
+    if payload.sum(byte => if byte is 0xfe | 0xff { 2 } else { 1 }) > limit { return length }
+  }
+
+  histograms.size
+}
+
 // Adds a payload's histograms to `found`, but stops if that has `limit` of them.
 pub fn Model.read(edit self, payload: [u8], limit: Size, edit found: List<List<Int>>) {
   var coder = Coder { is_reading: true, bytes: payload }

@@ -100,6 +100,71 @@ test "timed streams give the same bytes, and each flush is read at once" (seed: 
   }
 }
 
+// Small histograms and small limits, so that many a frame is just within its limit or just over.
+fn crowded_stream(edit rng: random.Rng) -> (List<List<Int>>, Int) {
+  size = 1 + rng.below(6)
+  bits = rng.below(1 << rng.below(6))
+  stream = List.filled_by(40, _ => {
+    most = 1 << rng.below(bits + 1)
+    List.filled_by(size, _ => rng.below(most))
+  })
+
+  (stream, 1 + rng.below(8 << rng.below(6)))
+}
+
+test "a limit ends the same frames" (seed: u32) {
+  var rng = random.new(seed)
+  (stream, limit) = crowded_stream(edit rng)
+  size = stream[0].size
+  var encoder = Encoder.new(size, limit), model = plain.Model.new(size)
+  var frames = FrameWriter.new(size)
+  for batch in stream.chunks(1 + rng.below(40)) {
+    for counts in batch { encoder.add(Histogram.of_counts(counts)) }
+    var bytes = List<u8>(), left = batch
+    while not left.is_empty() {
+      length = model.frame_length(left, limit)
+      bytes += frames.wrap(model.write(left[..length]))
+      left = left[length..]
+    }
+
+    expect encoder.flush() == bytes
+  }
+}
+
+test "a limit ends the same timed frames" (seed: u32) {
+  var rng = random.new(seed), second = 0
+  (untimed, limit) = crowded_stream(edit rng)
+  stream = untimed.map(counts => {
+    second += 1 + rng.below(1 << rng.below(3))
+    (second, counts)
+  })
+
+  size = stream[0].1.size
+  period = [1, 7, 60, 86_400][rng.below(4)]
+  per_flush = 1 + rng.below(40)
+  sent = stream.map(((at, counts)) => (at, Histogram.of_counts(counts)))
+  var model = plain.Model.new(size), frames = TimedFrameWriter.new(size), start = -1
+  for at, flush in flushes_of(sent, per_flush, period, limit) {
+    var bytes = List<u8>()
+    for run in stream[at * per_flush..].first_items(per_flush).chunks_by(one => one.0 / period) {
+      if run[0].0 / period * period != start {
+        start = run[0].0 / period * period
+        frames.begin(Period { start, length: period })
+        model = plain.Model.new(size)
+      }
+
+      var left = run
+      while not left.is_empty() {
+        length = model.timed_frame_length(period, left, limit)
+        frames.wrap(model.write_timed(period, left[..length]), edit bytes)
+        left = left[length..]
+      }
+    }
+
+    expect flush == bytes
+  }
+}
+
 test "counts on either side of each power of two give the same bytes" {
   stream = List.filled_by(4 * 62, at => [(1 << (at / 4)) + at % 4 - 1, at % 2, 0].list())
   expect_same_bytes(stream + stream.reversed().map(counts => counts.reversed()), 100)

@@ -68,7 +68,7 @@ fn put_draft(edit payload: Writer?, edit flags: Odds<2>, draft: Writer) {
 // hasn't been begun always has room, since no histogram can be split.
 fn has_room(
   edit payload: Writer?,
-  take flags: Odds<2>,
+  flags: Odds<2>,
   draft: Writer,
   limit: FrameLimit,
   is_escaped: Bool,
@@ -77,10 +77,10 @@ fn has_room(
 
   edit writer = payload else return true
   if writer.most_size_with(draft, extra: 2, is_escaped) <= limit { return true }
-  var ending = Writer.draft()
-  flags.put(edit ending, more_follow)
+  var ending = Writer.draft(), odds = flags
+  odds.put(edit ending, more_follow)
   ending.put_draft(draft)
-  flags.put(edit ending, frame_ends)
+  odds.put(edit ending, frame_ends)
   writer.size_with(ending, is_escaped) <= limit
 }
 

@@ -28,6 +28,11 @@ inline fn settled_bits(range: u64) -> Int { range.leading_zeros() & 56 }
 // A symbol settles at most four bytes, and a RangeWriter stores eight at once.
 pub const max_settled = 4
 
+// A symbol that has at least a 256th of the points settles at most one.
+pub fn most_settled(width: u64) -> Int {
+  if width >= point_count / 256 { 1 } else { max_settled }
+}
+
 // A symbol's first point, and how many points it owns.
 pub type Interval = (u64, u64)
 

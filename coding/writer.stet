@@ -8,7 +8,7 @@ part proofs/writer
 
 import ./escapes
 import ./range_coder { BitCount, Edge, Interval, RangeWriter, Window }
-import ./range_coder { is_symbol, max_settled, padding, point_count, whole_window }
+import ./range_coder { is_symbol, max_settled, most_settled, padding, point_count, whole_window }
 
 pub type Writer {
   // All that it's been given.
@@ -135,7 +135,7 @@ pub fn Writer.most_size_with(self, draft: Writer, extra: u8, is_escaped: Bool) -
 
   claim never panics
 
-  rest = @coder.size + max_settled * (draft.listed.size + extra)
+  rest = @coder.size + draft.listed.sum(((_, width)) => most_settled(width)) + max_settled * extra
   if is_escaped { @escaped_front_size + 2 * rest } else { @front.size + rest }
 }
 

@@ -1,7 +1,7 @@
 // Sends the largest histograms that there are through the package: every one of 65,536 buckets is
 // occupied, and the last total is the largest Int.
 
-import delays { Decoder, Encoder, Histogram, TimedDecoder, TimedEncoder }
+import delays { Decoder, Encoder, FrameLimit, Histogram, TimedDecoder, TimedEncoder }
 import random
 
 const bucket_count = 65_536
@@ -14,7 +14,15 @@ fn main() {
 
   sent[9].add(0, Int.max_value() - sent[9].total)
 
-  var encoder = Encoder.new(bucket_count), decoder = Decoder.new(bucket_count)
+  // A limit of 250,000 has room for the first few together, and the last few are over it.
+  for limit in [none, FrameLimit.of(250_000), FrameLimit.of(1), FrameLimit.of(1 << 56)] {
+    send_plain(sent, limit)
+    send_timed(sent, limit)
+  }
+}
+
+fn send_plain(sent: [Histogram], limit: FrameLimit?) {
+  var encoder = Encoder.new(bucket_count, limit), decoder = Decoder.new(bucket_count)
   for histogram in sent { encoder.add(histogram) }
   for chunk in encoder.flush().chunks(1500) { decoder.push(chunk) }
   for histogram in sent {
@@ -22,12 +30,12 @@ fn main() {
   }
 
   decoder.finish()
-  send_timed(sent)
 }
 
 // They have the last seconds that there are, and a longest period ends among them.
-fn send_timed(sent: [Histogram]) {
-  var encoder = TimedEncoder.new(bucket_count, 86_400), decoder = TimedDecoder.new(bucket_count)
+fn send_timed(sent: [Histogram], limit: FrameLimit?) {
+  var encoder = TimedEncoder.new(bucket_count, 86_400, limit)
+  var decoder = TimedDecoder.new(bucket_count)
   seconds = List.filled_by(sent.size, at => Int.max_value() - 10_000 * (sent.size - 1 - at))
   for at, histogram in sent { encoder.add(seconds[at], histogram) }
   for chunk in encoder.flush().chunks(1500) { decoder.push(chunk) }

@@ -1,0 +1,93 @@
+// Measures what a frame limit costs, prints that, and panics if it's more than README.md promises,
+// or if a decoder with the same limit doesn't give the whole day back.
+
+import delays { Decoder, Encoder, FrameLimit, Histogram, PeriodLength, TimedDecoder, TimedEncoder }
+import ../demo/traffic { Condition, bucket_count }
+
+const day = 86_400
+
+// A stream with no period is plain.
+data Stream { period: PeriodLength?, per_flush: Size }
+
+fn Stream.title(self) -> Text {
+  kind = if @period is some(length) { "period of {length}" } else { "plain" }
+  "{kind}, {@per_flush} in a flush"
+}
+
+fn Stream.encode(self, histograms: [Histogram], limit: FrameLimit?) -> List<List<u8>> {
+  if @period is some(period) {
+    var encoder = TimedEncoder.new(bucket_count, period, limit), second = 0
+    return histograms.chunks(@per_flush).map(batch => {
+      for histogram in batch {
+        encoder.add(second, histogram)
+        second += 1
+      }
+
+      encoder.flush()
+    })
+  }
+
+  var encoder = Encoder.new(bucket_count, limit)
+  histograms.chunks(@per_flush).map(batch => {
+    for histogram in batch { encoder.add(histogram) }
+    encoder.flush()
+  })
+}
+
+fn Stream.reads_back(self, bytes: [u8], histograms: [Histogram], limit: FrameLimit) -> Bool {
+  if @period is none {
+    var decoder = Decoder.new(bucket_count, limit)
+    decoder.push(bytes)
+    return histograms.all(histogram => decoder.next() == histogram)
+  }
+
+  var decoder = TimedDecoder.new(bucket_count, limit)
+  decoder.push(bytes)
+  for second, histogram in histograms {
+    if decoder.next() != :histogram(second, histogram) { return false }
+  }
+
+  true
+}
+
+fn Stream.time_to_encode(self, histograms: [Histogram], limit: FrameLimit?) -> F64 {
+  start = Clock.monotonic()
+  flushes = @encode(histograms, limit)
+  elapsed = Clock.monotonic() - start
+  if flushes.is_empty() { panic("a day has a flush") }
+  elapsed.float_seconds()
+}
+
+// Returns the time with a limit over the time with none. A shared machine's speed changes from
+// moment to moment, so this is the median of five pairs of runs.
+fn Stream.slowdown(self, histograms: [Histogram], limit: FrameLimit) -> F64 {
+  ratios = List.filled_by(5, _ => {
+    @time_to_encode(histograms, limit) / @time_to_encode(histograms, none)
+  })
+
+  ratios.sorted_by(ratio => ratio)[2]
+}
+
+fn check(stream: Stream, histograms: [Histogram], limit: FrameLimit) {
+  bytes = stream.encode(histograms, limit).join([])
+  if not stream.reads_back(bytes, histograms, limit) { panic("the day didn't come back exactly") }
+  growth = F64(bytes.size) / F64(stream.encode(histograms, none).sum(flush => flush.size)) - 1.0
+  slowdown = stream.slowdown(histograms, limit)
+  print_row(stream.title(), ["{limit}", (100.0 * growth).to_fixed(2), slowdown.to_fixed(2)])
+  if slowdown > 2.0 { panic("that costs too much") }
+}
+
+fn print_row(title: Str, cells: [Text]) {
+  Console.print(title.pad_end(36) + cells.map(cell => cell.pad_start(14)).join(""))
+}
+
+fn main() {
+  for condition in [Condition.quiet, Condition.overload] {
+    histograms = traffic.sample(day, _ => condition).histograms
+    print_row(condition.title, ["limit", "% more bytes", "time"])
+    for period in [none, PeriodLength.of(60), PeriodLength.of(day)] {
+      check(Stream { period, per_flush: 1 }, histograms, 1000)
+      for limit in [1000, 1_000_000] { check(Stream { period, per_flush: day }, histograms, limit) }
+    }
+  }
+}

@@ -12,7 +12,7 @@
 
 pub module
 
-part timed
+part limits, timed
 
 must only panic explicitly
 must terminate
@@ -22,10 +22,10 @@ import ./coding/frames { FrameReader, FrameWriter }
 import ./coding/histogram
 import ./coding/model { Model }
 import ./coding/odds { Odds }
-import ./coding/range_coder { Invalid, Reader }
+import ./coding/range_coder { Interval, Invalid, Reader }
 import ./coding/seconds { Seconds }
 import ./coding/timed_frames { Period, TimedFrameReader, TimedFrameWriter }
-import ./coding/writer { Writer }
+import ./coding/writer { Writer, payload_of, size_of }
 
 pub type Histogram = histogram.Histogram
 pub type Entry = histogram.Entry
@@ -53,36 +53,6 @@ pub WrongBucketCount is Shown {
 // The flag that follows each histogram.
 const more_follow = 0
 const frame_ends = 1
-
-// Adds a drafted histogram to a frame's payload, or begins one with it.
-fn put_draft(edit payload: Writer?, edit flags: Odds<2>, draft: Writer) {
-  proved require draft.is_draft
-
-  if edit payload is some(writer) { flags.put(edit writer, more_follow) }
-  var writer = payload.take() else Writer.new()
-  writer.put_draft(draft)
-  payload = writer
-}
-
-// Returns whether a frame would be within a limit if it ended with a drafted histogram. One that
-// hasn't been begun always has room, since no histogram can be split.
-fn has_room(
-  edit payload: Writer?,
-  flags: Odds<2>,
-  draft: Writer,
-  limit: FrameLimit,
-  is_escaped: Bool,
-) -> Bool {
-  proved require draft.is_draft and payload?.is_draft != true
-
-  edit writer = payload else return true
-  if writer.most_size_with(draft, extra: 2, is_escaped) <= limit { return true }
-  var ending = Writer.draft(), odds = flags
-  odds.put(edit ending, more_follow)
-  ending.put_draft(draft)
-  odds.put(edit ending, frame_ends)
-  writer.size_with(ending, is_escaped) <= limit
-}
 
 pub type Encoder {
   pub readonly bucket_count: BucketCount,
@@ -115,13 +85,33 @@ pub fn Encoder.new(bucket_count: BucketCount, max_frame_size: FrameLimit? = none
 
 // Adds a histogram to the stream. Its bytes come from the next `flush`.
 pub fn Encoder.add(edit self, next: Histogram) fails WrongBucketCount {
+  spec symbols = (old @model).symbols_of(next)
+  spec was_full = is_full(old @payload, old @flags, symbols, old @max_frame_size, false)
+
   // Any histogram can be coded, whatever came before it.
   claim succeeds == (next.bucket_count == @bucket_count)
   claim never panics
   claim terminates
-  claim @bucket_count == old @bucket_count
+  claim @bucket_count == old @bucket_count and @max_frame_size == old @max_frame_size
+  claim if fails { identical(self, old self) }
   claim if succeeds { Model.put.calls.size == 1 } else { Model.put never called }
   claim before Model.put(histogram: coded) { coded == next }
+
+  // The frame ends just if it has no room, and is then what a flush would have made of it.
+  claim FrameWriter.wrap.calls.size == Int(succeeds and was_full)
+  claim before FrameWriter.wrap(payload: bytes) {
+    old @payload is some(writer) and bytes == ended(writer.symbols, old @flags)
+  }
+
+  // The histogram is written in full, whichever frame it's in.
+  claim if succeeds {
+    @payload?.symbols == if was_full { symbols } else { joined(old @payload, old @flags, symbols) }
+  }
+
+  // A frame that's over the limit has only one histogram.
+  claim if succeeds and @max_frame_size is some(limit) and @payload is some(writer) {
+    writer.symbols == symbols or size_of(ended(writer.symbols, @flags), false) <= limit
+  }
 
   if next.bucket_count != @bucket_count {
     fail WrongBucketCount { expected: @bucket_count, found: next.bucket_count }
@@ -148,6 +138,10 @@ pub fn Encoder.add(edit self, next: Histogram) fails WrongBucketCount {
 pub fn Encoder.flush(edit self) -> List<u8> {
   claim never panics
   claim terminates
+  claim @payload is none and FrameWriter.wrap.calls.size == Int(old @payload is not none)
+  claim before FrameWriter.wrap(payload: bytes) {
+    old @payload is some(writer) and bytes == ended(writer.symbols, old @flags)
+  }
 
   @end_frame()
   replace(edit @bytes, [])

@@ -65,6 +65,7 @@ pub fn TimedEncoder.add(edit self, second: Int, next: Histogram)
   claim never panics
   claim terminates
   claim @bucket_count == old @bucket_count and @period == old @period
+  claim @max_frame_size == old @max_frame_size
   claim if succeeds { @last_second == second } else { identical(self, old self) }
   claim if succeeds { Model.put.calls.size == 1 } else { Model.put never called }
   claim before Model.put(histogram: coded) { coded == next }
@@ -75,6 +76,20 @@ pub fn TimedEncoder.add(edit self, second: Int, next: Histogram)
   claim if succeeds {
     TimedFrameWriter.begin.calls.size
       == Int(not (old @last_second is some(last) and last / @period == second / @period))
+  }
+
+  // Inside a period, it's only for lack of room that a frame ends.
+  claim if succeeds { TimedEncoder.put.calls.size == 1 }
+  claim if succeeds and old @last_second is some(last) and last / @period == second / @period {
+    TimedFrameWriter.wrap.calls.size == Int(
+      is_full(
+        old @payload,
+        old @flags,
+        (old @seconds).symbols_of(second) + (old @model).symbols_of(next),
+        @max_frame_size,
+        true,
+      )
+    )
   }
 
   if second < 0 { fail BadSecond.negative(second) }
@@ -92,6 +107,32 @@ pub fn TimedEncoder.add(edit self, second: Int, next: Histogram)
     @frames.begin(@seconds.period)
   }
 
+  @last_second = second
+  @put(second, next)
+}
+
+// Writes a histogram that's in the period which has been begun.
+fn TimedEncoder.put(edit self, second: Second, next: Histogram) {
+  proved require @seconds.period.has(second) and next.bucket_count == @bucket_count
+
+  spec symbols = (old @seconds).symbols_of(second) + (old @model).symbols_of(next)
+  spec was_full = is_full(old @payload, old @flags, symbols, old @max_frame_size, true)
+
+  // The frame ends just if it has no room, and is then what a flush would have made of it.
+  claim TimedFrameWriter.wrap.calls.size == Int(was_full)
+  claim before TimedFrameWriter.wrap(payload: bytes) {
+    old @payload is some(writer) and bytes == ended(writer.symbols, old @flags)
+  }
+
+  // The second and the histogram are written in full, whichever frame they're in.
+  claim @payload?.symbols
+    == if was_full { symbols } else { joined(old @payload, old @flags, symbols) }
+
+  // A frame that's over the limit has only one histogram.
+  claim if @max_frame_size is some(limit) and @payload is some(writer) {
+    writer.symbols == symbols or size_of(ended(writer.symbols, @flags), true) <= limit
+  }
+
   if @max_frame_size is some(limit) {
     var draft = Writer.draft()
     @seconds.put(edit draft, second)
@@ -105,8 +146,6 @@ pub fn TimedEncoder.add(edit self, second: Int, next: Histogram)
     @model.put(edit writer, next)
     @payload = writer
   }
-
-  @last_second = second
 }
 
 // Returns the bytes of the histograms that were added since the last flush, or no bytes if there
@@ -114,6 +153,10 @@ pub fn TimedEncoder.add(edit self, second: Int, next: Histogram)
 pub fn TimedEncoder.flush(edit self) -> List<u8> {
   claim never panics
   claim terminates
+  claim @payload is none and TimedFrameWriter.wrap.calls.size == Int(old @payload is not none)
+  claim before TimedFrameWriter.wrap(payload: bytes) {
+    old @payload is some(writer) and bytes == ended(writer.symbols, old @flags)
+  }
 
   @end_frame()
   replace(edit @bytes, [])

@@ -29,6 +29,18 @@ pub spec fn Shapes.is_cheapest(self, rank: Rank, splits: [Range]) -> Bool {
     and every earlier in 0..rank { @estimate(rank, splits) < @estimate(earlier, splits) }
 }
 
+pub spec fn Shapes.cheapest_rank(self, splits: [Range]) -> Rank {
+  opaque
+
+  claim every rank in 0..rank_count { not @is_cheapest(rank, splits) or rank == result }
+
+  for rank in 0..rank_count {
+    if @is_cheapest(rank, splits) { return rank }
+  }
+
+  0
+}
+
 // Returns the rank whose shape is cheapest for the splits that some batches have.
 inline fn Shapes.choose(self, batches: [Batch], splits: ProofOnly<List<Range>>) -> Rank {
   proved require @is_tidy() and are_batches(batches, splits, @store)

@@ -5,7 +5,7 @@
 
 import ./histogram { BucketCount, Histogram }
 import ./load { Load }
-import ./range_coder { Invalid, Reader }
+import ./range_coder { Interval, Invalid, Reader }
 import ./shapes { Shapes, rank_count }
 import ./tree
 import ./writer { Writer }
@@ -14,6 +14,15 @@ pub type Model { load: Load, shapes: Shapes }
 
 pub spec fn Model.can_put(self, bucket_count: Int) -> Bool {
   @shapes.bucket_count == bucket_count and @shapes.is_tidy()
+}
+
+// What `put` writes for a histogram.
+pub spec fn Model.symbols_of(self, histogram: Histogram) -> List<Interval> {
+  opaque
+
+  total = @load.symbols_of(histogram.total)
+  if histogram.total == 0 { return total }
+  total + @shapes.symbols_with(@shapes.cheapest_rank(tree.splits_from(histogram, 1)), histogram)
 }
 
 pub fn Model.new(bucket_count: BucketCount) -> Model {
@@ -50,6 +59,9 @@ pub simd fn Model.put(edit self, edit writer: Writer, histogram: Histogram) {
         and writer.symbols == after_total + (old @shapes).symbols_with(rank, histogram)
     }
   }
+
+  // So it's the same in any frame, or in a draft.
+  claim writer.symbols == (old writer).symbols + (old self).symbols_of(histogram)
 
   @load.put(edit writer, histogram.total)
   if histogram.total == 0 { return }

@@ -33,6 +33,15 @@ pub spec fn Odds.symbol_of(self, choice: Int) -> Interval {
   symbol(@start_of(choice), @start_of(choice) + @width_of(choice))
 }
 
+// The odds once a choice has been coded.
+pub spec fn Odds.after(self, choice: Size) -> Odds<n> {
+  require choice < n
+
+  var odds = self
+  odds.learn(choice)
+  odds
+}
+
 // Returns odds by which each choice is half as likely as the one before, and the last two are even.
 pub fn Odds.new() -> Odds<n> {
   var weights = [0; n]
@@ -45,6 +54,7 @@ pub fn Odds.put(edit self, edit writer: Writer, choice: Size) {
 
   claim never panics
   claim writer.symbols == (old writer).symbols + [(old self).symbol_of(choice)]
+  claim self == (old self).after(choice)
 
   start = @weights[..choice].sum()
   writer.put(to_points(start), to_points(start + @weights[choice]))

@@ -95,6 +95,11 @@ pub spec fn Window.output(self) -> Int { (@low + (1 << 56) - 1) >> 56 }
 
 // The same outputs, with some bytes in front of each.
 pub spec fn Window.behind(self, front: [u8]) -> Window {
+  opaque
+
+  claim result.size == front.size + @size and result.range == @range
+  claim if front.is_empty() { result == self }
+
   Window {
     low: ((big_endian(front) * pow256(@size - 1)) << 64) + @low,
     range: @range,
@@ -209,6 +214,7 @@ pub fn RangeWriter.take_final(edit self) -> List<u8> {
 
   end = 1 + (@bytes[1..@size].find_last_where(byte => byte != 0xff) else return [])
   final = copy @bytes[1..end]
+  proof splitting_keeps_the_window(@bytes, @size, @low, @range, end)
   (@bytes, @size) = (concat([[0], @bytes[end..@size]]), 1 + @size - end)
   final
 }

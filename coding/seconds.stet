@@ -2,9 +2,9 @@
 // which costs almost nothing. Any other is written in full, as an offset from the period's start.
 
 import ./odds { Odds }
-import ./range_coder { BitCount, Invalid, Reader }
+import ./range_coder { BitCount, Interval, Invalid, Reader }
 import ./timed_frames { Period, Second }
-import ./writer { Writer }
+import ./writer { Writer, bits_of }
 
 const is_next = 0
 const is_later = 1
@@ -19,10 +19,19 @@ pub type Seconds {
 // How many of the period's seconds are still to come.
 pub spec fn Seconds.left(self) -> Int { max(@period.length - @next, 0) }
 
+// What `put` writes for a second.
+pub spec fn Seconds.symbols_of(self, second: Second) -> List<Interval> {
+  offset = second - @period.start
+  if offset == @next { return [@odds.symbol_of(is_next)] }
+  [@odds.symbol_of(is_later)] + bits_of(offset, @offset_width(), 0)
+}
+
 pub fn Seconds.new(period: Period) -> Seconds { Seconds { period, odds: Odds.new() } }
 
 pub fn Seconds.put(edit self, edit writer: Writer, second: Second) {
   require @period.has(second)
+
+  claim writer.symbols == (old writer).symbols + (old self).symbols_of(second)
 
   offset = second - @period.start
   @odds.put(edit writer, if offset == @next { is_next } else { is_later })

@@ -99,7 +99,7 @@ pub inline fn Writer.put_each(
   if @is_draft {
     for at in 0..count { @listed.push(interval(at)) }
   } else {
-    proof range_coder.one_after_another(whole_window(), @symbols, symbols)
+    proof adding_symbols(@symbols, @coder.window(), @front, symbols)
     @coder.put_each(count, interval, symbols)
   }
 
@@ -128,14 +128,23 @@ pub fn Writer.put_draft(edit self, draft: Writer) {
   @put_each(draft.listed.size, at => draft.listed[at], draft.symbols)
 }
 
-// Returns a size that the payload couldn't pass with a draft and `extra` more symbols. It's much
-// quicker than `size_with`.
-pub fn Writer.most_size_with(self, draft: Writer, extra: u8, is_escaped: Bool) -> Int {
+// Returns a size that the payload couldn't pass with a draft and a symbol on each side of it. It's
+// much quicker than `size_with`.
+pub fn Writer.most_size_with(self, draft: Writer, is_escaped: Bool) -> Int {
   proved require not @is_draft and draft.is_draft
 
   claim never panics
+  claim every first: Interval {
+    every last: Interval {
+      if is_symbol(first.0, first.1) and is_symbol(last.0, last.1) {
+        size_of(payload_of(@symbols + ([first] + draft.symbols + [last])), is_escaped) <= result
+      }
+    }
+  } by {
+    size_is_bounded(@symbols, @coder.window(), @front, first, draft.symbols, last)
+  }
 
-  rest = @coder.size + draft.listed.sum(((_, width)) => most_settled(width)) + max_settled * extra
+  rest = @coder.size + draft.listed.sum(((_, width)) => most_settled(width)) + 2 * max_settled
   if is_escaped { @escaped_front_size + 2 * rest } else { @front.size + rest }
 }
 
@@ -149,12 +158,16 @@ pub fn Writer.size_with(edit self, draft: Writer, is_escaped: Bool) -> Int {
   claim result == size_of(payload_of(@symbols + draft.symbols), is_escaped)
 
   final = @coder.take_final()
+  proof range_coder.joining_fronts(@coder.window(), @front, final)
   @escaped_front_size += escapes.escaped_size(final)
   @front += final
 
   var trial = copy @coder
   trial.put_each(draft.listed.size, at => draft.listed[at], draft.symbols)
+  spec window = trial.window()
   rest = trial.finish()
+  proof adding_symbols(@symbols, @coder.window(), @front, draft.symbols)
+  proof front_and_rest(@symbols + draft.symbols, window, @front, rest)
   if is_escaped {
     @escaped_front_size + escapes.escaped_size(rest)
   } else {
@@ -170,6 +183,8 @@ pub fn Writer.finish(take self) -> List<u8> {
   claim whole_window().after(old @symbols).has(result + repeated_byte(0, padding))
   claim result == payload_of(old @symbols)
 
+  spec window = @coder.window()
   rest = @coder.finish()
+  proof front_and_rest(old @symbols, window, old @front, rest)
   if @front.is_empty() { rest } else { @front + rest }
 }

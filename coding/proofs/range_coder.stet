@@ -190,3 +190,117 @@ proof fn one_more_bit(window: Window, value: Int, bit: Int, count: Int, from: In
     prove (2 * value + bit) >> (from + 1) == value >> from
   }
 }
+
+// The bytes before one that isn't 0xff can be left out, and no carry will need them.
+proof fn splitting_keeps_the_window(bytes: [u8], size: Int, low: u64, range: u64, end: Int) {
+  require 1 <= end < size <= bytes.size, bytes[end] != 0xff
+  require window_of(bytes, size, low, range).is_sound()
+
+  spec rest = [0] + bytes[end..size]
+
+  claim window_of(rest, rest.size, low, range).is_sound()
+  claim window_of(rest, rest.size, low, range).behind(bytes[1..end])
+    == window_of(bytes, size, low, range)
+
+  prove bytes[..size] == bytes[..1] + bytes[1..size]
+  big_endian_join(bytes[..1], bytes[1..size])
+  prove big_endian(bytes[..size]) == big_endian(bytes[1..size])
+  prove bytes[1..size] == bytes[1..end] + bytes[end..size]
+  big_endian_join(bytes[1..end], bytes[end..size])
+  big_endian_join([0], bytes[end..size])
+  prove bytes[end..size] == [bytes[end]] + bytes[end + 1..size]
+  big_endian_join([bytes[end]], bytes[end + 1..size])
+  prove big_endian(bytes[end..size]) + 2 <= pow256(size - end)
+  prove rest[..rest.size] == rest
+  unfold window_of(rest, rest.size, low, range).behind(bytes[1..end])
+}
+
+// A symbol narrows a window in the same way, whatever is in front of it.
+proof fn narrowing_keeps_the_front(window: Window, front: [u8], start: Int, width: Int) {
+  require window.size >= 1
+
+  claim window.narrowed(start, width).size >= 1
+  claim window.behind(front).narrowed(start, width) == window.narrowed(start, width).behind(front)
+
+  unfold window.behind(front)
+  unfold window.narrowed(start, width).behind(front)
+  unfold window.narrowed(start, width)
+  unfold window.behind(front).narrowed(start, width)
+  prove pow256(window.size) == 256 * pow256(window.size - 1)
+  prove pow256(window.size + 1) == 256 * pow256(window.size)
+  prove pow256(window.size + 2) == 256 * pow256(window.size + 1)
+  prove pow256(window.size + 3) == 256 * pow256(window.size + 2)
+}
+
+pub proof fn symbols_keep_the_front(window: Window, front: [u8], symbols: [Interval]) {
+  require window.size >= 1
+  decreases symbols.size
+
+  claim window.after(symbols).size >= 1
+  claim window.behind(front).after(symbols) == window.after(symbols).behind(front)
+
+  if symbols.last() is some((start, width)) {
+    symbols_keep_the_front(window, front, symbols[..symbols.size - 1])
+    narrowing_keeps_the_front(window.after(symbols[..symbols.size - 1]), front, start, width)
+  }
+}
+
+pub proof fn joining_fronts(window: Window, first: [u8], second: [u8]) {
+  require window.size >= 1
+
+  claim window.behind(second).behind(first) == window.behind(first + second)
+
+  unfold window.behind(second)
+  unfold window.behind(second).behind(first)
+  unfold window.behind(first + second)
+  big_endian_join(first, second)
+  powers_multiply(second.size, window.size - 1)
+}
+
+proof fn powers_multiply(a: Int, b: Int) {
+  require a >= 0, b >= 0
+  decreases a
+
+  claim pow256(a + b) == pow256(a) * pow256(b)
+
+  if a > 0 { powers_multiply(a - 1, b) }
+}
+
+pub proof fn output_keeps_the_front(window: Window, front: [u8], rest: [u8]) {
+  require rest.size == window.size >= 1, big_endian(rest) == window.output()
+
+  claim big_endian(front + rest) == window.behind(front).output()
+
+  unfold window.behind(front)
+  big_endian_join(front, rest)
+  prove pow256(window.size) == 256 * pow256(window.size - 1)
+}
+
+// The bytes that have a window's output are in that window.
+pub proof fn output_is_in_the_window(window: Window, bytes: [u8]) {
+  require window.range >= 1 << 56, bytes.size == window.size >= 1
+  require big_endian(bytes) == window.output()
+
+  claim window.has(bytes + repeated_byte(0, padding))
+
+  prove (bytes + repeated_byte(0, padding))[..bytes.size + 7] == bytes + repeated_byte(0, 7)
+
+  big_endian_join(bytes, repeated_byte(0, 7))
+  prove big_endian(repeated_byte(0, 7)) == 0
+}
+
+pub proof fn symbols_settle_no_more(window: Window, symbols: [Interval]) {
+  require window.is_sound(), every (start, width) in symbols { is_symbol(start, width) }
+  decreases symbols.size
+
+  claim window.after(symbols).is_sound()
+  claim window.after(symbols).size <= window.size + symbols.sum(((_, width)) => most_settled(width))
+
+  if symbols.last() is some((start, width)) {
+    symbols_settle_no_more(window, symbols[..symbols.size - 1])
+    spec before = window.after(symbols[..symbols.size - 1])
+    narrowing_is_sound(before, start, width)
+    unfold before.narrowed(start, width)
+    prove before.narrowed(start, width).size <= before.size + most_settled(width)
+  }
+}

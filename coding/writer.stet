@@ -112,8 +112,6 @@ pub fn Writer.put_bits(edit self, value: Int, count: BitCount) {
   claim @symbols == old @symbols + bits_of(value, count, 0)
 
   for bit in reverse 0..count {
-    invariant @symbols == old @symbols + bits_of(value, count, bit)
-
     start = ((value >> bit) & 1) * (point_count / 2)
     @put(start, start + point_count / 2)
   }

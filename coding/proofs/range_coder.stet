@@ -202,17 +202,10 @@ proof fn splitting_keeps_the_window(bytes: [u8], size: Int, low: u64, range: u64
   claim window_of(rest, rest.size, low, range).behind(bytes[1..end])
     == window_of(bytes, size, low, range)
 
-  prove bytes[..size] == bytes[..1] + bytes[1..size]
   big_endian_join(bytes[..1], bytes[1..size])
-  prove big_endian(bytes[..size]) == big_endian(bytes[1..size])
-  prove bytes[1..size] == bytes[1..end] + bytes[end..size]
   big_endian_join(bytes[1..end], bytes[end..size])
-  big_endian_join([0], bytes[end..size])
-  prove bytes[end..size] == [bytes[end]] + bytes[end + 1..size]
   big_endian_join([bytes[end]], bytes[end + 1..size])
   prove big_endian(bytes[end..size]) + 2 <= pow256(size - end)
-  prove rest[..rest.size] == rest
-  unfold window_of(rest, rest.size, low, range).behind(bytes[1..end])
 }
 
 // A symbol narrows a window in the same way, whatever is in front of it.
@@ -222,14 +215,9 @@ proof fn narrowing_keeps_the_front(window: Window, front: [u8], start: Int, widt
   claim window.narrowed(start, width).size >= 1
   claim window.behind(front).narrowed(start, width) == window.narrowed(start, width).behind(front)
 
-  unfold window.behind(front)
-  unfold window.narrowed(start, width).behind(front)
-  unfold window.narrowed(start, width)
-  unfold window.behind(front).narrowed(start, width)
   prove pow256(window.size) == 256 * pow256(window.size - 1)
   prove pow256(window.size + 1) == 256 * pow256(window.size)
   prove pow256(window.size + 2) == 256 * pow256(window.size + 1)
-  prove pow256(window.size + 3) == 256 * pow256(window.size + 2)
 }
 
 pub proof fn symbols_keep_the_front(window: Window, front: [u8], symbols: [Interval]) {
@@ -250,9 +238,6 @@ pub proof fn joining_fronts(window: Window, first: [u8], second: [u8]) {
 
   claim window.behind(second).behind(first) == window.behind(first + second)
 
-  unfold window.behind(second)
-  unfold window.behind(second).behind(first)
-  unfold window.behind(first + second)
   big_endian_join(first, second)
   powers_multiply(second.size, window.size - 1)
 }
@@ -271,9 +256,7 @@ pub proof fn output_keeps_the_front(window: Window, front: [u8], rest: [u8]) {
 
   claim big_endian(front + rest) == window.behind(front).output()
 
-  unfold window.behind(front)
   big_endian_join(front, rest)
-  prove pow256(window.size) == 256 * pow256(window.size - 1)
 }
 
 // The bytes that have a window's output are in that window.
@@ -283,9 +266,6 @@ pub proof fn output_is_in_the_window(window: Window, bytes: [u8]) {
 
   claim window.has(bytes + repeated_byte(0, padding))
 
-  prove (bytes + repeated_byte(0, padding))[..bytes.size + 7] == bytes + repeated_byte(0, 7)
-
-  big_endian_join(bytes, repeated_byte(0, 7))
   prove big_endian(repeated_byte(0, 7)) == 0
 }
 
@@ -300,7 +280,5 @@ pub proof fn symbols_settle_no_more(window: Window, symbols: [Interval]) {
     symbols_settle_no_more(window, symbols[..symbols.size - 1])
     spec before = window.after(symbols[..symbols.size - 1])
     narrowing_is_sound(before, start, width)
-    unfold before.narrowed(start, width)
-    prove before.narrowed(start, width).size <= before.size + most_settled(width)
   }
 }

@@ -65,8 +65,6 @@ proof fn size_is_bounded(
   spec ended = window.after(more)
   adding_symbols(symbols, window, front, more)
   range_coder.symbols_settle_no_more(window, more)
-  prove ended.size <= most
-  prove pow256(ended.size) == 256 * pow256(ended.size - 1)
   number_of_its_bytes(ended.output(), ended.size)
   front_and_rest(symbols + more, ended, front, bytes_of(ended.output(), ended.size))
 }

@@ -72,6 +72,7 @@ pub type Encoder {
 // all by itself, it's still coded, and its frame is too large for a decoder with the same limit.
 pub fn Encoder.new(bucket_count: BucketCount, max_frame_size: FrameLimit? = none) -> Encoder {
   claim never panics
+  claim result.max_frame_size == max_frame_size and result.payload is none
 
   Encoder {
     bucket_count,

@@ -44,6 +44,7 @@ pub fn TimedEncoder.new(
   max_frame_size: FrameLimit? = none,
 ) -> TimedEncoder {
   claim never panics
+  claim result.max_frame_size == max_frame_size and result.payload is none
 
   TimedEncoder {
     bucket_count,

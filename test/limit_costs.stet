@@ -1,5 +1,8 @@
 // Measures what a frame limit costs, prints that, and panics if it's more than README.md promises,
-// or if a decoder with the same limit doesn't give the whole day back.
+// or if a decoder with the same limit doesn't give every histogram back.
+//
+// The argument is how many seconds of traffic to code. It's two hours by default, since `stet test`
+// builds a script with little optimization, and a day then takes minutes.
 
 import delays { Decoder, Encoder, FrameLimit, Histogram, PeriodLength, TimedDecoder, TimedEncoder }
 import ../demo/traffic { Condition, bucket_count }
@@ -54,23 +57,26 @@ fn Stream.time_to_encode(self, histograms: [Histogram], limit: FrameLimit?) -> F
   start = Clock.monotonic()
   flushes = @encode(histograms, limit)
   elapsed = Clock.monotonic() - start
-  if flushes.is_empty() { panic("a day has a flush") }
+  if flushes.is_empty() { panic("there's always a flush") }
   elapsed.float_seconds()
 }
 
 // Returns the time with a limit over the time with none. A shared machine's speed changes from
-// moment to moment, so this is the median of five pairs of runs.
+// moment to moment, so this is the median of seven pairs of runs.
 fn Stream.slowdown(self, histograms: [Histogram], limit: FrameLimit) -> F64 {
-  ratios = List.filled_by(5, _ => {
+  ratios = List.filled_by(7, _ => {
     @time_to_encode(histograms, limit) / @time_to_encode(histograms, none)
   })
 
-  ratios.sorted_by(ratio => ratio)[2]
+  ratios.sorted_by(ratio => ratio)[3]
 }
 
 fn check(stream: Stream, histograms: [Histogram], limit: FrameLimit) {
   bytes = stream.encode(histograms, limit).join([])
-  if not stream.reads_back(bytes, histograms, limit) { panic("the day didn't come back exactly") }
+  if not stream.reads_back(bytes, histograms, limit) {
+    panic("a histogram didn't come back exactly")
+  }
+
   growth = F64(bytes.size) / F64(stream.encode(histograms, none).sum(flush => flush.size)) - 1.0
   slowdown = stream.slowdown(histograms, limit)
   print_row(stream.title(), ["{limit}", (100.0 * growth).to_fixed(2), slowdown.to_fixed(2)])
@@ -82,12 +88,15 @@ fn print_row(title: Str, cells: [Text]) {
 }
 
 fn main() {
+  seconds = Env.args().first()?.to_int() else 7200
   for condition in [Condition.quiet, Condition.overload] {
-    histograms = traffic.sample(day, _ => condition).histograms
+    histograms = traffic.sample(seconds, _ => condition).histograms
     print_row(condition.title, ["limit", "% more bytes", "time"])
     for period in [none, PeriodLength.of(60), PeriodLength.of(day)] {
       check(Stream { period, per_flush: 1 }, histograms, 1000)
-      for limit in [1000, 1_000_000] { check(Stream { period, per_flush: day }, histograms, limit) }
+      for limit in [1000, 100_000, 1_000_000] {
+        check(Stream { period, per_flush: day }, histograms, limit)
+      }
     }
   }
 }

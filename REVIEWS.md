@@ -1,5 +1,25 @@
 # Reviews
 
+## 2027-01-09, at bdba5c6
+**One bug was found, in memory use.** No histogram came back wrong. This review looked where the one below didn't, and that one's five gaps still stand.
+
+### The bug
+**A plain decoder keeps the memory of bytes that it has read, for as long as its pushes end inside a frame.**
+- **Input:** With 400 buckets, let histogram i have 1 + (i mod 7) requests in bucket 180, and 5 in bucket 183 + (i mod 3). Flush 86,400 of them one by one, which makes 604,823 bytes. Give those and the first byte of the next flush, in one push, to `Decoder.new(400, max_frame_size: 1000)`. Call `next` until it returns none, and keep the decoder. Do that for 1,000 decoders. A collector would meet this as it catches up on its servers' files, if they're torn or still being written.
+- **The right answer:** About 36 MB at most. README.md says that a decoder holds "about 36 KB at most, plus the bytes that haven't been flushed or read yet", and each has one byte unread.
+- **What it did:** The program peaked at 597 MB, which is the whole day for each decoder. It was the same with 3,600 more pushes that each ended one byte into a frame, and were read at once. Without the extra byte it peaks at 4 MB, and so it does with timed decoders and the extra byte. The memory comes back once a push ends at the end of a frame, and is read.
+
+### What was tried
+- **Other builds:** 3,000 streams with 8 million histograms, each plain and timed, half of them with a limit. They had long runs of identical, lone, empty and huge counts, to push what's learned to its ends. Builds for AVX-512, AVX2, `--min` and Wasm wrote the same bytes and read them back, and so did JavaScript for 200 of them. An ARM build compiles, but couldn't be run here.
+- **Old encoders:** Those of version 1 before it was tuned (ad1a4ac), version 2 (b50aaa9) and version 3 before limits (c735b8c) each wrote 2,000 such streams. Today's decoder read them all exactly.
+- **Three servers in one file:** 100,000 files of each kind, whose frames were interleaved, spliced and torn, and whose servers often began with the same histograms. No two servers were mixed and no second was skipped without a break or an error. A timed reader that lagged behind its pushes, or was copied, gave the same readings as one that had the whole file.
+- **Other traffic:** Quiet play with narrow, wide and three-peaked delays, and in 900 buckets, stayed within 2% of the ideal size. Timed, it took at most 1.44 bytes more (1.5 allowed). After a day of health checks, heavy load or other delays, quiet play was back near the ideal within an hour.
+- **Limits with other periods,** from 1 to 86,400, with and without AVX-512. A day took at most 1.44 times as long as with none (2 allowed).
+- `stet release` of the package, which passes.
+
+### A gap for the owner to decide
+**A frame limit over 2^56 is a panic.** `Encoder.new(400, max_frame_size: n)` stops the program if n is 2^63 - 1, as a setting that means "no limit" might be. 2^56 works. The parameter's type says so, but README.md only says "1 byte or more".
+
 ## 2027-01-09, at ac5cd83
 **No bug was found.**
 

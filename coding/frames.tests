@@ -114,3 +114,16 @@ test "the buffer doesn't grow with the stream" {
     expect reader.next() == [1, 2, 3] and reader.buffer.size <= 12
   }
 }
+
+test "a reader that's waiting one byte into a frame holds just that byte" {
+  frames = frames_of(List.filled(101, long))
+  var reader = FrameReader.new(300, 1000)
+  for chunk in (frames[..100].join([]) + frames[100][..1]).chunks(each(100, 4096, 65_536)) {
+    reader.push(chunk)
+    while reader.next() is some(payload) { expect payload == long }
+  }
+
+  expect reader.buffer == frames[100][..1]
+  reader.push(frames[100][1..])
+  expect reader.next() == long
+}

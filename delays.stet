@@ -211,6 +211,9 @@ pub fn Decoder.next(edit self) -> Histogram? fails BadStream {
   // Whatever that limit is, a size that hasn't been checked can't keep it waiting for 160 bytes.
   claim if succeeds and result is none { @frames.is_wait_justified() }
 
+  // While it waits, it holds none of the bytes that it has read.
+  claim if succeeds and result is none { @frames.held_size() == @frames.unread_size() }
+
   if @failure is some(failure) { fail failure }
   @read() catch e {
     failure = match e {

@@ -249,6 +249,9 @@ pub fn TimedDecoder.next(edit self) -> Reading? fails BadStream {
   claim if succeeds and result is none { @payload is none and @frames.is_within_limit() }
   claim if succeeds and result is none { @frames.is_wait_justified() }
 
+  // While it waits, it holds none of the bytes that it has read.
+  claim if succeeds and result is none { @frames.held_size() == @frames.unread_size() }
+
   claim if succeeds and result is some(:histogram(second, _)) { second >= old @frames.first_second }
 
   // Only a frame that's too large is reported straight after another break.
@@ -292,6 +295,8 @@ fn TimedDecoder.read(edit self) -> Reading? fails BadStream {
   claim if succeeds and result is none {
     @payload is none and @frames.is_within_limit() and @frames.is_wait_justified()
   }
+
+  claim if succeeds and result is none { @frames.held_size() == @frames.unread_size() }
 
   while @payload is none {
     invariant @work_left() <= (old self).work_left()

@@ -105,6 +105,8 @@ pub type FrameReader {
 // How many bytes it holds, including those that have been read.
 pub spec fn FrameReader.held_size(self) -> Int { @buffer.size }
 
+pub spec fn FrameReader.unread_size(self) -> Int { @buffer.size - @used }
+
 // Whether what's unread is less than a header and the largest frame that's allowed.
 pub spec fn FrameReader.is_within_limit(self) -> Bool {
   @buffer.size - @used < header_size + leb128.max_size + @max_frame_size + 2 * checksum_size
@@ -136,6 +138,7 @@ pub fn FrameReader.push(edit self, bytes: [u8]) {
 pub fn FrameReader.next(edit self, spare: Size = 0) -> List<u8>? fails BadStream {
   claim if succeeds and result is none { @is_within_limit() }
   claim if succeeds and result is none { @is_wait_justified() }
+  claim if succeeds and result is none { @held_size() == (old self).unread_size() }
 
   input = @buffer[@used..]
   found_version = @version else read_header(try input.slice(0, header_size), @bucket_count)

@@ -203,6 +203,7 @@ pub type TimedFrameReader {
 } where used <= searched <= buffer.size
 
 pub spec fn TimedFrameReader.held_size(self) -> Int { @buffer.size }
+pub spec fn TimedFrameReader.unread_size(self) -> Int { @buffer.size - @used }
 
 // Each frame or break makes this smaller.
 pub spec fn TimedFrameReader.work_left(self) -> Int {
@@ -256,6 +257,7 @@ pub fn TimedFrameReader.next(edit self, spare: Size = 0) -> Found? fails BadStre
   claim if succeeds and result is not none { @work_left() < (old self).work_left() }
   claim if succeeds and result is none { @is_within_limit() }
   claim if succeeds and result is none { @is_wait_justified() }
+  claim if succeeds and result is none { @held_size() == @unread_size() }
 
   if @used == @buffer.size {
     @drop_used()

@@ -19,6 +19,7 @@
 13. Damage to a timed stream costs me only the rest of the periods that it touches.
 14. No histogram joins a frame that has no room for it.
 15. A frame ends only where I flush, where a period ends, or where it has no room for the next histogram.
+16. A reader that's waiting for bytes holds no memory for those that it has read.
 
 ## Other rules
 - A shape's estimated cost includes the bits that name it, and a tie goes to the shape that was used most lately.

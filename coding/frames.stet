@@ -129,7 +129,7 @@ pub fn FrameReader.new(bucket_count: BucketCount, max_frame_size: Size) -> Frame
 
 pub fn FrameReader.push(edit self, bytes: [u8]) {
   // Waiting until half has been read keeps the moves in proportion to the input.
-  if @used >= @buffer.size - @used { @buffer.remove_range(0, replace(edit @used, 0)) }
+  if @used >= @buffer.size - @used { @drop_used() }
   @buffer.extend(bytes)
 }
 
@@ -140,6 +140,14 @@ pub fn FrameReader.next(edit self, spare: Size = 0) -> List<u8>? fails BadStream
   claim if succeeds and result is none { @is_wait_justified() }
   claim if succeeds and result is none { @held_size() == (old self).unread_size() }
 
+  payload = @read(spare)
+
+  // Between frames there's no buffer to keep, or to fetch back into the cache.
+  if payload is none or @used == @buffer.size { @drop_used() }
+  payload
+}
+
+fn FrameReader.read(edit self, spare: Size) -> List<u8>? fails BadStream {
   input = @buffer[@used..]
   found_version = @version else read_header(try input.slice(0, header_size), @bucket_count)
   start = if @version is none { header_size } else { 0 }
@@ -168,10 +176,19 @@ pub fn FrameReader.next(edit self, spare: Size = 0) -> List<u8>? fails BadStream
   @version = found_version
   @checksum = checksum
   @used += end + checksum_size
-
-  // Between frames there's no buffer to keep, or to fetch back into the cache.
-  if @used == @buffer.size { @drop_buffer() }
   payload
+}
+
+// Room for the rest of a small frame saves the next push from growing the buffer.
+const min_room = 64
+
+// What's unread goes in a new list, since the old one would keep its room.
+fn FrameReader.drop_used(edit self) {
+  if @used == 0 { return }
+  var unread = List<u8>()
+  if @has_unread_bytes() { unread.reserve(min_room) }
+  unread.extend(@buffer[@used..])
+  (@buffer, @used) = (unread, 0)
 }
 
 pub inline fn FrameReader.drop_buffer(edit self) {

@@ -55,7 +55,7 @@ pub fn Period.has(self, second: Second) -> Bool { 0 <= second - @start < @length
 fn Period.ends_before(self, second: Int) -> Bool { second > @start and not @has(second) }
 
 // Why a timed stream couldn't be read on.
-pub type Break = damage | restart | too_large(Size)
+pub type Break = damage | restart | too_large(Size) | other_bucket_count(BucketCount)
 
 pub Break is Shown {
   fn text(self) -> Text {
@@ -63,6 +63,8 @@ pub Break is Shown {
       :damage => "the stream is damaged, or was joined late"
       :restart => "a new encoder has begun"
       :too_large(size) => "a frame has {size} bytes, which is more than max_frame_size"
+      :other_bucket_count(found) =>
+        "a part of the stream is for {found} buckets, and the decoder isn't"
     }
   }
 }

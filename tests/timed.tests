@@ -1,7 +1,8 @@
 // Follows an hour of one server's timed stream through late joins, losses and restarts.
 
 import ../delays {
-  BadSecond, Decoder, Encoder, Histogram, Reading, TimedDecoder, TimedEncoder, WrongBucketCount,
+  BadSecond, BucketCount, Decoder, Encoder, Histogram, Reading, TimedDecoder, TimedEncoder,
+  WrongBucketCount,
 }
 import ./timed_helpers { Timed, broken, feed, flushes_of, given, read_to_end }
 
@@ -11,9 +12,9 @@ const bucket_count = 400
 const t = 1_800_000_000
 
 // The histograms for t + from up to t + to.
-fn usual(from: Size, to: Size) -> List<Timed> {
+fn usual(from: Size, to: Size, size: BucketCount = bucket_count) -> List<Timed> {
   List.filled_by(to - from, at => {
-    var histogram = Histogram.new(bucket_count)
+    var histogram = Histogram.new(size)
     histogram.add(180, 1 + (from + at) % 7)
     histogram.add(183 + (from + at) % 3, 5)
     (t + from + at, histogram)
@@ -144,6 +145,30 @@ test "an entry point for another number of buckets is a failure for good" {
   decoder.push(flushes[0])
   decoder.end_input()
   expect decoder.next() fails :other_bucket_count(3)
+}
+
+// A server restarted with 500 buckets, and then went back to 400.
+fn changed_file() -> List<u8> {
+  [usual(0, 120), usual(120, 180, 500), usual(180, 240)].flat_map(run => flushes_of(run).join([]))
+}
+
+fn part_for(size: BucketCount) -> List<Reading> { broken(:other_bucket_count(size)) }
+
+test "each reader gets its own parts of a file whose number of buckets changes" {
+  (bytes, chunk_size) = (changed_file(), each(1, 1 << 30))
+  expect read_to_end(TimedDecoder.new(400), bytes, chunk_size)
+    == given(usual(0, 120)) + part_for(500) + given(usual(180, 240))
+  expect read_to_end(TimedDecoder.new(500), bytes, chunk_size)
+    == part_for(400) + given(usual(120, 180, 500)) + part_for(400)
+  expect read_to_end(TimedDecoder.new(401), bytes, chunk_size) == part_for(400)
+}
+
+test "another number of buckets is named before the first second that's wanted, and after damage" {
+  bytes = changed_file()
+  expect read_to_end(TimedDecoder.new(400, first_second: t + 200), bytes)
+    == part_for(500) + given(usual(200, 240))
+  expect read_to_end(TimedDecoder.new(500), bytes[1..])
+    == broken(:damage) + part_for(400) + given(usual(120, 180, 500)) + part_for(400)
 }
 
 test "a torn last frame is only damage once no more will come, and later bytes are ignored" {

@@ -235,7 +235,8 @@ pub fn TimedDecoder.end_input(edit self) {
 // Returns the next histogram or break, or none if more bytes are needed. It only fails with
 // `other_bucket_count`, and then always does.
 pub fn TimedDecoder.next(edit self) -> Reading? fails BadStream {
-  // Whatever bytes were pushed, this returns or fails.
+  // Whatever bytes were pushed, this returns.
+  claim succeeds
   claim never panics
   claim terminates
 

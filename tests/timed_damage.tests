@@ -3,7 +3,7 @@
 
 import random
 import ../coding/timed_frames { Period, TimedFrameWriter }
-import ../delays { Histogram, Reading, TimedDecoder, TimedEncoder }
+import ../delays { BucketCount, Histogram, Reading, TimedDecoder, TimedEncoder }
 import ./damage { Damage, longest_wait }
 import ./timed_helpers { Timed, broken, feed, flushes_of, given, read_to_end }
 
@@ -15,25 +15,31 @@ const limit = 60
 
 data Frame { bytes: List<u8>, sent: List<Timed>, is_entry: Bool, is_first: Bool, is_wide: Bool }
 
-fn histogram_of(width: Size, edit rng: random.Rng) -> Histogram {
-  var histogram = Histogram.new(bucket_count)
+fn histogram_of(width: Size, edit rng: random.Rng, size: BucketCount = bucket_count) -> Histogram {
+  var histogram = Histogram.new(size)
   for bucket in 0..width { histogram.add(bucket, 1 + rng.below(10_000)) }
   histogram
 }
 
 // Returns one encoder's frames, each of which is a flush. Its first histogram has a total of its
 // own, so that no two encoders write the same bytes.
-fn run(id: Size, frame_count: Size, edit rng: random.Rng) -> List<Frame> {
-  var encoder = TimedEncoder.new(bucket_count, period), second = rng.below(20)
+fn run(
+  id: Size,
+  frame_count: Size,
+  edit rng: random.Rng,
+  size: BucketCount = bucket_count,
+) -> List<Frame> {
+  var encoder = TimedEncoder.new(size, period), second = rng.below(20)
   List.filled_by(frame_count, at => {
     is_entry = encoder.last_second.map(last => last / period) != second / period
     is_wide = rng.below(5) == 0
-    var histogram = histogram_of(if is_wide { 50 + rng.below(50) } else { rng.below(3) }, edit rng)
+    width = if is_wide { 50 + rng.below(50) } else { rng.below(3) }
+    var histogram = histogram_of(width, edit rng, size)
     if at == 0 { histogram.add(99, id << 20) }
     var sent: List<Timed> = [(second, histogram)]
     if second % period < period - 1 and rng.below(3) == 0 {
       second += 1
-      sent.push((second, histogram_of(1, edit rng)))
+      sent.push((second, histogram_of(1, edit rng, size)))
     }
 
     for (added, one) in sent { encoder.add(added, one) }
@@ -56,6 +62,13 @@ fn expected(frames: [Frame], bytes: [u8], is_limited: Bool, first_second: Int) -
 
     frame = frames[index]
     if not frame.is_first and not follows { all += broken(:damage) }
+    size = frame.sent[0].1.bucket_count
+    if size != bucket_count {
+      all += broken(:other_bucket_count(size))
+      (at, last) = (at + frame.bytes.size, none)
+      continue
+    }
+
     if frame.is_first and at > 0 { all += broken(:restart) }
     is_refused = is_limited and frame.is_wide
     all += if is_refused { broken(:too_large(0)) } else { given(frame.sent) }
@@ -67,6 +80,11 @@ fn expected(frames: [Frame], bytes: [u8], is_limited: Bool, first_second: Int) -
     is_left_out = match reading {
       :histogram(second, _) => second < first_second
       :broken(:too_large(_)) => false
+      :broken(:other_bucket_count(_)) => {
+        reported.last_where(
+          earlier => earlier is :histogram(_, _) | :broken(:other_bucket_count(_))
+        ) is some(:broken(_))
+      }
       :broken(_) => reported.last() is some(:broken(_))
     }
 
@@ -76,9 +94,7 @@ fn expected(frames: [Frame], bytes: [u8], is_limited: Bool, first_second: Int) -
   reported
 }
 
-test "any damage costs only the rest of its period, and is one break" (seed: u32, damage: Damage) {
-  var rng = random.new(seed)
-  frames = run(1, 4, edit rng) + run(2, 2, edit rng)
+fn expect_damage_is_read_past(frames: [Frame], damage: Damage, edit rng: random.Rng) {
   bytes = frames.flat_map(frame => frame.bytes)
   for _ in 0..20 {
     damaged = damage.apply(bytes, rng.below(bytes.size))
@@ -89,16 +105,22 @@ test "any damage costs only the rest of its period, and is one break" (seed: u32
   }
 }
 
-test "frames that are lost, repeated, moved or too large give the right breaks" (
-  seed: u32,
-  is_limited: Bool,
-) {
-  var rng = random.new(seed), bytes = List<u8>()
-  frames = run(1, 10, edit rng) + run(2, 10, edit rng)
+test "any damage costs only the rest of its period, and is one break" (seed: u32, damage: Damage) {
+  var rng = random.new(seed)
+  expect_damage_is_read_past(run(1, 4, edit rng) + run(2, 2, edit rng), damage, edit rng)
+}
+
+// Returns some stretches of 20 frames, in any order.
+fn any_stretches(frames: [Frame], edit rng: random.Rng) -> List<u8> {
+  var bytes = List<u8>()
   for _ in 0..1 + rng.below(5) {
     for frame in frames[rng.below(20)..].first_items(rng.below(12)) { bytes += frame.bytes }
   }
 
+  bytes
+}
+
+fn expect_same_readings(frames: [Frame], bytes: [u8], is_limited: Bool, edit rng: random.Rng) {
   first_second = each(0, rng.below(40))
   decoder = TimedDecoder.new(bucket_count, if is_limited { limit } else { 1 << 40 }, first_second)
   found = read_to_end(decoder, bytes, 1 + rng.below(200)).map(reading => {
@@ -106,6 +128,56 @@ test "frames that are lost, repeated, moved or too large give the right breaks" 
   })
 
   expect found == expected(frames, bytes, is_limited, first_second)
+}
+
+test "frames that are lost, repeated, moved or too large give the right breaks" (
+  seed: u32,
+  is_limited: Bool,
+) {
+  var rng = random.new(seed)
+  frames = run(1, 10, edit rng) + run(2, 10, edit rng)
+  expect_same_readings(frames, any_stretches(frames, edit rng), is_limited, edit rng)
+}
+
+// Returns five encoders' frames. About half are for the reader's number of buckets.
+fn mixed_runs(frame_count: Size, edit rng: random.Rng) -> List<Frame> {
+  List
+    .filled_by(5, at => {
+      run(1 + at, frame_count, edit rng, bucket_count + [0, 0, 1, 2][rng.below(4)])
+    })
+    .join([])
+}
+
+test "parts for other numbers of buckets cost no histogram, and are never passed in silence" (
+  seed: u32,
+) {
+  var rng = random.new(seed), decoder = TimedDecoder.new(bucket_count), is_named = false
+  for frame in mixed_runs(4, edit rng) {
+    found = feed(edit decoder, frame.bytes, 1 + rng.below(200))
+    if frame.sent[0].1.bucket_count == bucket_count {
+      expect found.filter(reading => reading != :broken(:restart)) == given(frame.sent)
+      is_named = false
+    } else {
+      is_named = is_named or found.any(reading => reading is :broken(:other_bucket_count(_)))
+      expect is_named and found.all(reading => reading is :broken(_))
+    }
+  }
+}
+
+test "other numbers of buckets give the right breaks among those of every other kind" (
+  seed: u32,
+  is_limited: Bool,
+) {
+  var rng = random.new(seed)
+  frames = mixed_runs(4, edit rng)
+  for bytes in [frames.flat_map(frame => frame.bytes), any_stretches(frames, edit rng)] {
+    expect_same_readings(frames, bytes, is_limited, edit rng)
+  }
+}
+
+test "a damaged entry point never names a number of buckets" (seed: u32, damage: Damage) {
+  var rng = random.new(seed)
+  expect_damage_is_read_past(mixed_runs(1, edit rng), damage, edit rng)
 }
 
 // Checks that a live reader gets the frames before the first damaged one, and then a break in time.

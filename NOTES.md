@@ -2,6 +2,7 @@
 
 ## Open questions
 1. What should an encoder do with a histogram that's over its frame limit all by itself? It's taken to code it, in a frame of its own, since any histogram can be coded and the format can't split one. A reader with the same limit refuses that frame, and the writer isn't told.
+2. What if two encoders append to one file at once, so that frames for another number of buckets land inside a period of mine? The reader is taken to resume at my next entry point, as the ticket says, so the rest of that period is lost, with a break. Rule 17 is read as being about parts that come between my periods, or between my encoders.
 
 ## What must always hold
 1. I get back exactly the histograms that I put in: every count, in its own bucket, in the same order.
@@ -20,6 +21,7 @@
 14. No histogram joins a frame that has no room for it.
 15. A frame ends only where I flush, where a period ends, or where it has no room for the next histogram.
 16. A reader that's waiting for bytes holds no memory for those that it has read.
+17. Parts of a timed file that are for another number of buckets cost me none of the histograms for mine, and are never passed without a break.
 
 ## Other rules
 - A shape's estimated cost includes the bits that name it, and a tie goes to the shape that was used most lately.
@@ -32,12 +34,12 @@
 - A flush that took 128 bytes or fewer in version 2 takes no more now, and a larger one takes at most 4 more.
 - With the default period, quiet play takes at most 1.5 bytes a histogram more in a timed stream than in a plain one that's flushed alike.
 - With the default period, reaching the last minute of a day of quiet play takes at most a fifth of the time of reading the day. Searching for an entry point takes time in proportion to the bytes, and keeps none that it has passed.
-- Histograms that a timed reader leaves out don't separate breaks. However many come before the first second that's wanted, only the first is reported, and any frames that are too large.
+- Histograms that a timed reader leaves out don't separate breaks. However many come before the first second that's wanted, only the first is reported, the first that names another number of buckets, and any frames that are too large.
 - After a break, a timed reader only looks at entry points. So a second frame that's too large in the same period is passed over, and gets no break of its own.
 - A new encoder's first frame that's torn or damaged is reported as damage, and not as a restart. One that's too large gives a restart, and then its own break.
-- An entry point for another number of buckets only fails the reader if its frame passes its checksum, or is over the limit and its size does. Otherwise it's damage.
+- An entry point for another number of buckets only gives a break that names that number if its frame passes its checksum, or is over the limit and its size does. Otherwise it's damage.
 - To a timed reader, a plain stream is damage, and so is a timed one of another version.
 - A timed reader ignores bytes that are pushed after it's been told that no more will come.
 - The first second that's wanted still applies after a break, if the seconds go back.
-- Once a decoder has failed, it gives the same failure from then on, and ignores any more bytes.
+- Once a plain decoder has failed, it gives the same failure from then on, and ignores any more bytes.
 - Any change to how totals, odds or shapes are forecast or learned makes saved streams unreadable, so it needs a new version in coding/frames.stet and coding/timed_frames.stet, and the same change in tests/plain.stet. The decoders read every version with one model, so they would also have to keep the old model, or refuse them.

@@ -182,10 +182,10 @@ pub type TimedDecoder {
   payload: Reader? = none,
   // Whether the last reading was a break.
   is_broken: Bool = false,
-  failure: BadStream? = none,
+  // Whether a break has named another number of buckets since the last histogram that was given.
+  has_named_other: Bool = false,
 }
-  // Once it has failed, it keeps none of the stream's bytes.
-  claim @failure is none or (@payload is none and @frames.held_size() == 0)
+  claim if @has_named_other { @is_broken }
 
 // Each histogram or break makes this smaller, since no frame has 100,000 seconds in it.
 spec fn TimedDecoder.work_left(self) -> Int {
@@ -211,13 +211,11 @@ pub fn TimedDecoder.new(
 }
 
 // Takes the stream's next bytes, which may begin and be cut anywhere. They're ignored after
-// `end_input`, and once `next` has failed.
+// `end_input`.
 pub fn TimedDecoder.push(edit self, bytes: [u8]) {
   claim never panics
   claim terminates
-  claim @failure == old @failure
 
-  if @failure is not none { return }
   if not bytes.is_empty() { @model.prefetch_to_get() }
   @frames.push(bytes)
 }
@@ -227,77 +225,80 @@ pub fn TimedDecoder.push(edit self, bytes: [u8]) {
 pub fn TimedDecoder.end_input(edit self) {
   claim never panics
   claim terminates
-  claim @failure == old @failure
 
   @frames.end_input()
 }
 
-// Returns the next histogram or break, or none if more bytes are needed. It only fails with
-// `other_bucket_count`, and then always does.
-pub fn TimedDecoder.next(edit self) -> Reading? fails BadStream {
+// Returns the next histogram or break, or none if more bytes are needed.
+pub fn TimedDecoder.next(edit self) -> Reading? {
   // Whatever bytes were pushed, this returns.
   claim succeeds
   claim never panics
   claim terminates
 
-  // A failure is for good.
-  claim if old @failure is some(earlier) { fails earlier }
-  claim if fails problem { @failure == problem }
-  claim if old @failure is none and fails problem { problem is :other_bucket_count(_) }
-
   // It only waits for more while it has less than one frame of the size that's allowed, and a size
   // that hasn't been checked can't keep it waiting for 160 bytes.
-  claim if succeeds and result is none { @payload is none and @frames.is_within_limit() }
-  claim if succeeds and result is none { @frames.is_wait_justified() }
+  claim if result is none { @payload is none and @frames.is_within_limit() }
+  claim if result is none { @frames.is_wait_justified() }
 
   // While it waits, it holds none of the bytes that it has read.
-  claim if succeeds and result is none { @frames.held_size() == @frames.unread_size() }
+  claim if result is none { @frames.held_size() == @frames.unread_size() }
 
-  claim if succeeds and result is some(:histogram(second, _)) { second >= old @frames.first_second }
+  claim if result is some(:histogram(second, _)) { second >= old @frames.first_second }
 
-  // Only a frame that's too large is reported straight after another break.
-  claim if succeeds {
-    @is_broken == if result is some(reading) { reading is :broken(_) } else { old @is_broken }
-  }
-
-  claim if succeeds and result is some(:broken(:damage | :restart)) { not old @is_broken }
+  // Damage and restarts aren't reported straight after another break.
+  claim @is_broken == if result is some(reading) { reading is :broken(_) } else { old @is_broken }
+  claim if result is some(:broken(:damage | :restart)) { not old @is_broken }
 
   // The first break after a histogram is never left out.
-  claim if succeeds and not @is_broken and not old @is_broken {
+  claim if not @is_broken and not old @is_broken {
     every TimedFrameReader.next(_, _) returned found { found is not some(:broken(_)) }
   }
 
-  if @failure is some(failure) { fail failure }
+  // Nor is the first that names another number of buckets, and no second one is given.
+  spec names_other = result is some(:broken(:other_bucket_count(_)))
+
+  claim @has_named_other
+    == (names_other or (old @has_named_other and result is not some(:histogram(_, _))))
+  claim if names_other { not old @has_named_other }
+  claim if not names_other and not old @has_named_other {
+    every TimedFrameReader.next(_, _) returned found {
+      found is not some(:broken(:other_bucket_count(_)))
+    }
+  }
+
   loop {
     decreases @work_left()
 
-    found = @read() catch e {
-      @frames.drop_buffer()
-      @failure = e
-      fail e
+    reading = try @read()
+    match reading {
+      :histogram(second, _) => {
+        if second < @frames.first_second { continue }
+        @has_named_other = false
+      }
+      :broken(:other_bucket_count(_)) => {
+        if @has_named_other { continue }
+        @has_named_other = true
+      }
+      :broken(:damage | :restart) => if @is_broken { continue }
+      :broken(:too_large(_)) => {}
     }
 
-    reading = try found
-    if reading is :histogram(second, _) and second < @frames.first_second { continue }
-    if @is_broken and reading is :broken(:damage | :restart) { continue }
     @is_broken = reading is :broken(_)
     return reading
   }
 }
 
 // Returns every break and every histogram that's decoded, including those that are left out.
-fn TimedDecoder.read(edit self) -> Reading? fails BadStream {
-  proved require @failure is none
-
-  claim @failure is none and @is_broken == old @is_broken
+fn TimedDecoder.read(edit self) -> Reading? {
+  claim @is_broken == old @is_broken and @has_named_other == old @has_named_other
   claim @frames.first_second == old @frames.first_second
-  claim if fails problem { problem is :other_bucket_count(_) and @payload is none }
-  claim if succeeds and result is not none { @work_left() < (old self).work_left() }
-  claim if succeeds and result is none {
+  claim if result is not none { @work_left() < (old self).work_left() }
+  claim if result is none {
     @payload is none and @frames.is_within_limit() and @frames.is_wait_justified()
   }
 
-  claim if succeeds and result is none { @frames.held_size() == @frames.unread_size() }
+  claim if result is none { @frames.held_size() == @frames.unread_size() }
 
   while @payload is none {
     invariant @work_left() <= (old self).work_left()

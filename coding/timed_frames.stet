@@ -26,7 +26,6 @@
 
 import crc
 import ./escapes { adds_no_marker, checksum_bytes, marker, number_at, put_number }
-import ./frames { BadStream }
 import ./histogram { BucketCount }
 import ./range_coder { Invalid }
 
@@ -253,13 +252,12 @@ pub fn TimedFrameReader.end_input(edit self) { @has_ended = true }
 
 // Returns the next frame or break, or none if more bytes are needed. One break may be followed by
 // any number of others, and then by an entry point. A payload has room for `spare` more bytes.
-pub fn TimedFrameReader.next(edit self, spare: Size = 0) -> Found? fails BadStream {
+pub fn TimedFrameReader.next(edit self, spare: Size = 0) -> Found? {
   claim @first_second == old @first_second
-  claim if fails problem { problem is :other_bucket_count(_) }
-  claim if succeeds and result is not none { @work_left() < (old self).work_left() }
-  claim if succeeds and result is none { @is_within_limit() }
-  claim if succeeds and result is none { @is_wait_justified() }
-  claim if succeeds and result is none { @held_size() == @unread_size() }
+  claim if result is not none { @work_left() < (old self).work_left() }
+  claim if result is none { @is_within_limit() }
+  claim if result is none { @is_wait_justified() }
+  claim if result is none { @held_size() == @unread_size() }
 
   if @used == @buffer.size {
     @drop_used()
@@ -289,7 +287,7 @@ fn TimedFrameReader.read(edit self, spare: Size) -> Found? {
 
   if frame.header is some(header) {
     if header.bucket_count != @bucket_count {
-      fail BadStream.other_bucket_count(header.bucket_count)
+      return @refuse(:other_bucket_count(header.bucket_count))
     }
 
     if header.follows is none and @place is :after(_) {
@@ -300,12 +298,7 @@ fn TimedFrameReader.read(edit self, spare: Size) -> Found? {
     @is_passing = header.period.ends_before(@first_second)
   }
 
-  if frame.payload_size > @max_frame_size {
-    @used = @searched
-    @search()
-    return :broken(:too_large(frame.payload_size))
-  }
-
+  if frame.payload_size > @max_frame_size { return @refuse(:too_large(frame.payload_size)) }
   end = frame.payload_start + frame.payload_size
   found: Found = if @is_passing {
     :passed
@@ -318,6 +311,13 @@ fn TimedFrameReader.read(edit self, spare: Size) -> Found? {
   found
 }
 
+// Passes over a sound frame and the rest of its period.
+fn TimedFrameReader.refuse(edit self, cause: Break) -> Found {
+  @used = @searched
+  @search()
+  :broken(cause)
+}
+
 // Gives up on the rest of a period.
 pub fn TimedFrameReader.search(edit self) { @place = :searching }
 
@@ -325,5 +325,3 @@ fn TimedFrameReader.drop_used(edit self) {
   if @used == 0 { return }
   (@buffer, @used, @searched) = (copy @buffer[@used..], 0, @searched - @used)
 }
-
-pub fn TimedFrameReader.drop_buffer(edit self) { (@buffer, @used, @searched) = ([], 0, 0) }

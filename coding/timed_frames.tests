@@ -76,9 +76,9 @@ test "a short frame is only too large if it's sound" {
   expect read_all([frame, long], 3) == [:broken(:damage)]
 }
 
-test "only a sound entry point for another number of buckets is a failure" {
+test "only a sound entry point for another number of buckets names that number" {
   frame = frames_of([(first, each(long, [1]))], 299)[0]
-  expect read_all([frame], each(0, 1000)) fails :other_bucket_count(299)
+  expect read_all([frame], each(0, 1000)) == [:broken(:other_bucket_count(299))]
   expect read_all([copy frame[..frame.size - 1]]) == [:broken(:damage)]
 }
 

@@ -136,15 +136,12 @@ test "a plain decoder refuses a timed stream, and a plain stream is damage to a 
   expect read(encoder.flush()) == broken(:damage)
 }
 
-test "an entry point for another number of buckets is a failure for good" {
+test "an entry point for another number of buckets costs the rest of a period that it's inside" {
   var decoder = TimedDecoder.new(bucket_count)
   flushes = flushes_of(usual(0, 61))
   expect feed(edit decoder, flushes[0]) == given(usual(0, 1))
-  decoder.push(flushes_of([(t, Histogram.new(3))])[0] + flushes[60])
-  expect decoder.next() fails :other_bucket_count(3)
-  decoder.push(flushes[0])
-  decoder.end_input()
-  expect decoder.next() fails :other_bucket_count(3)
+  expect feed(edit decoder, flushes_of([(t, Histogram.new(3))])[0]) == part_for(3)
+  expect read_to_end(decoder, flushes[1..].join([])) == given(usual(60, 61))
 }
 
 // A server restarted with 500 buckets, and then went back to 400.

@@ -57,6 +57,9 @@ const frame_ends = 1
 pub type Encoder {
   pub readonly bucket_count: BucketCount,
   pub readonly max_frame_size: FrameLimit?,
+  // If the last histogram's frame would be over that limit when it ended there, this is the least
+  // limit that reads it.
+  pub readonly frame_too_large: Size? = none,
   model: Model,
   flags: Odds<2>,
   frames: FrameWriter,

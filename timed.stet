@@ -22,6 +22,8 @@ pub type TimedEncoder {
   // In seconds.
   pub readonly period: PeriodLength,
   pub readonly max_frame_size: FrameLimit?,
+  // As for an Encoder.
+  pub readonly frame_too_large: Size? = none,
   pub readonly last_second: Second? = none,
   model: Model,
   flags: Odds<2>,

@@ -106,10 +106,12 @@ test "a histogram that's refused doesn't end a frame" {
   expect encoder.flush() == encode(sample(), 100)
 }
 
-fn three_minutes() -> List<Timed> {
-  histograms = sample(180)
-  List.filled_by(180, at => (t + at, histograms[at]))
+// Gives the histograms the seconds from t on.
+fn timed(histograms: [Histogram]) -> List<Timed> {
+  List.filled_by(histograms.size, at => (t + at, histograms[at]))
 }
+
+fn three_minutes() -> List<Timed> { timed(sample(180)) }
 
 fn encode_timed(sent: [Timed], limit: FrameLimit) -> List<u8> {
   timed_helpers.flushes_of(sent, sent.size, limit: limit)[0]
@@ -161,4 +163,88 @@ test "a second or a histogram that's refused doesn't end a timed frame" {
 
 test "under the least limit, each timed histogram has a frame of its own" {
   expect encode_timed(three_minutes(), 1) == timed_helpers.flushes_of(three_minutes()).join([])
+}
+
+fn large() -> Histogram {
+  Histogram.of_counts(List.filled_by(bucket_count, bucket => (bucket * 7919 % 1009 + 1) * 1024))
+}
+
+fn with_large() -> List<Histogram> { sample()[..10] + [large()] + sample()[10..] }
+
+// Returns the bytes, and the place and size of each histogram whose frame is reported.
+fn reports_of(
+  sent: [Histogram],
+  limit: FrameLimit?,
+  per_flush: Size = 1000,
+) -> (List<u8>, List<(Int, Int)>) {
+  var encoder = Encoder.new(bucket_count, limit), bytes = List<u8>(), reports = List<(Int, Int)>()
+  for at, histogram in sent {
+    encoder.add(histogram)
+    if encoder.frame_too_large is some(size) { reports.push((at, size)) }
+    if (at + 1) % per_flush == 0 { bytes += encoder.flush() }
+  }
+
+  (bytes + encoder.flush(), reports)
+}
+
+fn timed_reports_of(sent: [Timed], limit: FrameLimit?) -> (List<u8>, List<(Int, Int)>) {
+  var encoder = TimedEncoder.new(bucket_count, max_frame_size: limit), reports = List<(Int, Int)>()
+  for (second, histogram) in sent {
+    encoder.add(second, histogram)
+    if encoder.frame_too_large is some(size) { reports.push((second, size)) }
+  }
+
+  (encoder.flush(), reports)
+}
+
+fn expect_all_read(bytes: [u8], limit: Size, sent: [Histogram]) {
+  var decoder = Decoder.new(bucket_count, limit)
+  decoder.push(bytes)
+  for histogram in sent { expect decoder.next() == histogram }
+  decoder.finish()
+}
+
+test "only the add whose frame is over the limit reports one" {
+  expect reports_of(with_large(), each(FrameLimit(1000), 1053), each(1, 1000)).1 == [(10, 1054)]
+  expect frames_in(reports_of(with_large(), 1000).0) == [(10, 30), (1, 1054), (590, 969)]
+}
+
+test "no frame is reported with no limit, or with the limit that was named" {
+  expect reports_of(with_large(), none).1 == []
+  expect timed_reports_of(timed(with_large()), none).1 == []
+
+  (bytes, reports) = reports_of(with_large(), 1054)
+  expect reports == []
+  expect_all_read(bytes, 1054, with_large())
+
+  (timed_bytes, timed_reports) = timed_reports_of(timed(with_large()), 1062)
+  expect timed_reports == []
+  expect read_to_end(TimedDecoder.new(bucket_count, 1062), timed_bytes)
+    == given(timed(with_large()))
+}
+
+test "a timed encoder reports the size that its reader refuses" {
+  sent = timed(with_large())
+  (bytes, reports) = timed_reports_of(sent, 1000)
+  expect reports == [(t + 10, 1062)]
+  expect read_to_end(TimedDecoder.new(bucket_count, 1000), bytes)
+    == given(sent[..10]) + broken(:too_large(1062)) + given(sent[60..])
+}
+
+test "a histogram that begins a period is reported too" {
+  var sent = three_minutes()
+  sent[60].1 = large()
+  expect timed_reports_of(sent, 1000).1 == [(t + 60, 1059)]
+}
+
+test "a report lasts until the next add that succeeds" {
+  var plain = Encoder.new(bucket_count, 100), encoder = TimedEncoder.new(bucket_count, 60, 100)
+  plain.add(large())
+  encoder.add(t, large())
+  reports = [plain.frame_too_large, encoder.frame_too_large]
+  expect reports.all(report => report is not none)
+  _ = plain.flush() + encoder.flush()
+  expect plain.add(Histogram.new(401)) fails _
+  expect encoder.add(t, large()) fails _
+  expect [plain.frame_too_large, encoder.frame_too_large] == reports
 }

@@ -70,6 +70,7 @@ pub type Encoder {
 }
   claim @model.can_put(@bucket_count)
   claim if @payload is some(writer) { not writer.is_draft }
+  claim is_right_report(@frame_too_large, @payload, @flags, @max_frame_size, false)
 
 // A histogram that would take its frame over `max_frame_size` begins a new one. If it's over that
 // all by itself, it's still coded, and its frame is too large for a decoder with the same limit.
@@ -117,6 +118,11 @@ pub fn Encoder.add(edit self, next: Histogram) fails WrongBucketCount {
     writer.symbols == symbols or size_of(ended(writer.symbols, @flags), false) <= limit
   }
 
+  // No frame is over the limit unless the add of its last histogram said so.
+  claim before FrameWriter.wrap(payload: bytes) {
+    is_within_or_reported(bytes, old @frame_too_large, old @max_frame_size, false)
+  }
+
   if next.bucket_count != @bucket_count {
     fail WrongBucketCount { expected: @bucket_count, found: next.bucket_count }
   }
@@ -145,6 +151,11 @@ pub fn Encoder.flush(edit self) -> List<u8> {
   claim @payload is none and FrameWriter.wrap.calls.size == Int(old @payload is not none)
   claim before FrameWriter.wrap(payload: bytes) {
     old @payload is some(writer) and bytes == ended(writer.symbols, old @flags)
+  }
+
+  claim @frame_too_large == old @frame_too_large
+  claim before FrameWriter.wrap(payload: bytes) {
+    is_within_or_reported(bytes, old @frame_too_large, old @max_frame_size, false)
   }
 
   @end_frame()

@@ -30,6 +30,32 @@ spec fn is_full(
     and size_of(ended(joined(payload, flags, coded), flags.after(more_follow)), is_escaped) > most
 }
 
+// Whether a report gives the size that the open frame has if it ends now, and is made just if
+// that's over the limit.
+spec fn is_right_report(
+  report: Size?,
+  payload: Writer?,
+  flags: Odds<2>,
+  limit: FrameLimit?,
+  is_escaped: Bool,
+) -> Bool {
+  most = limit else return report is none
+  writer = payload else return true
+  size = size_of(ended(writer.symbols, flags), is_escaped)
+  if report is some(reported) { reported == size and size > most } else { size <= most }
+}
+
+// Whether a frame's payload is within any limit, or else has been reported.
+spec fn is_within_or_reported(
+  bytes: [u8],
+  report: Size?,
+  limit: FrameLimit?,
+  is_escaped: Bool,
+) -> Bool {
+  most = limit else return true
+  size_of(bytes, is_escaped) <= (report else most)
+}
+
 // Returns whether a frame would be within a limit if it ended with a drafted histogram. One that
 // hasn't been begun always has room, since no histogram can be split.
 fn has_room(

@@ -36,6 +36,7 @@ pub type TimedEncoder {
 }
   claim @model.can_put(@bucket_count)
   claim if @payload is some(writer) { not writer.is_draft }
+  claim is_right_report(@frame_too_large, @payload, @flags, @max_frame_size, true)
   claim if @last_second is some(last) { @seconds.period == Period.around(last, @period) }
 
 // `max_frame_size` is as for an Encoder. A frame that's begun for lack of room isn't an entry
@@ -93,6 +94,11 @@ pub fn TimedEncoder.add(edit self, second: Int, next: Histogram)
         true,
       )
     )
+  }
+
+  // No frame is over the limit unless the add of its last histogram said so.
+  claim before TimedFrameWriter.wrap(payload: bytes) {
+    is_within_or_reported(bytes, old @frame_too_large, old @max_frame_size, true)
   }
 
   if second < 0 { fail BadSecond.negative(second) }
@@ -159,6 +165,11 @@ pub fn TimedEncoder.flush(edit self) -> List<u8> {
   claim @payload is none and TimedFrameWriter.wrap.calls.size == Int(old @payload is not none)
   claim before TimedFrameWriter.wrap(payload: bytes) {
     old @payload is some(writer) and bytes == ended(writer.symbols, old @flags)
+  }
+
+  claim @frame_too_large == old @frame_too_large
+  claim before TimedFrameWriter.wrap(payload: bytes) {
+    is_within_or_reported(bytes, old @frame_too_large, old @max_frame_size, true)
   }
 
   @end_frame()

@@ -232,17 +232,28 @@ pub fn Model.write_timed(edit self, period: Int, histograms: [(Int, List<Int>)])
   coder.bytes
 }
 
+// Returns what a reader's limit would count, if the next frame had these histograms.
+pub fn Model.frame_size(self, histograms: [List<Int>]) -> Int {
+  var trial = copy self
+  trial.write(histograms).size
+}
+
+// In a timed frame, 0xfe and 0xff take two bytes each.
+pub fn Model.timed_frame_size(self, period: Int, histograms: [(Int, List<Int>)]) -> Int {
+  var trial = copy self
+  trial.write_timed(period, histograms).sum(byte => if byte is 0xfe | 0xff { 2 } else { 1 })
+}
+
 // Returns how many histograms the next frame has under a limit, by writing it again with each.
 pub fn Model.frame_length(self, histograms: [List<Int>], limit: Int) -> Size {
   for length in 1..histograms.size {
-    var trial = copy self
-    if trial.write(histograms[..length + 1]).size > limit { return length }
+    if @frame_size(histograms[..length + 1]) > limit { return length }
   }
 
   histograms.size
 }
 
-// The same for some of a period's histograms. In a timed frame, 0xfe and 0xff take two bytes each.
+// The same for some of a period's histograms.
 pub fn Model.timed_frame_length(
   self,
   period: Int,
@@ -250,9 +261,7 @@ pub fn Model.timed_frame_length(
   limit: Int,
 ) -> Size {
   for length in 1..histograms.size {
-    var trial = copy self
-    payload = trial.write_timed(period, histograms[..length + 1])
-    if payload.sum(byte => if byte is 0xfe | 0xff { 2 } else { 1 }) > limit { return length }
+    if @timed_frame_size(period, histograms[..length + 1]) > limit { return length }
   }
 
   histograms.size

@@ -3,10 +3,10 @@
 import random
 import ../coding/frames { FrameWriter }
 import ../coding/timed_frames { Period, TimedFrameWriter }
-import ../delays { BucketCount, Decoder, Encoder, Histogram, TimedDecoder }
+import ../delays { BucketCount, Decoder, Encoder, Histogram, TimedDecoder, TimedEncoder }
 import ../demo/traffic { Condition }
 import ./plain
-import ./timed_helpers { feed, flushes_of, given }
+import ./timed_helpers { feed, flushes_of, given, read_to_end }
 
 // Checks that both write the same frames, and that the package reads them back.
 fn expect_same_bytes(stream: [List<Int>], per_frame: Size) {
@@ -112,17 +112,25 @@ fn crowded_stream(edit rng: random.Rng) -> (List<List<Int>>, Int) {
   (stream, 1 + rng.below(8 << rng.below(6)))
 }
 
-test "a limit ends the same frames" (seed: u32) {
+fn over(size: Int, limit: Int) -> Size? {
+  if size > limit { Size.of(size) } else { none }
+}
+
+test "a limit ends the same frames, and reports those that are over it" (seed: u32) {
   var rng = random.new(seed)
   (stream, limit) = crowded_stream(edit rng)
   size = stream[0].size
   var encoder = Encoder.new(size, limit), model = plain.Model.new(size)
   var frames = FrameWriter.new(size)
   for batch in stream.chunks(1 + rng.below(40)) {
-    for counts in batch { encoder.add(Histogram.of_counts(counts)) }
     var bytes = List<u8>(), left = batch
     while not left.is_empty() {
       length = model.frame_length(left, limit)
+      for at in 0..length {
+        encoder.add(Histogram.of_counts(left[at]))
+        expect encoder.frame_too_large == over(model.frame_size(left[..at + 1]), limit)
+      }
+
       bytes += frames.wrap(model.write(left[..length]))
       left = left[length..]
     }
@@ -131,7 +139,7 @@ test "a limit ends the same frames" (seed: u32) {
   }
 }
 
-test "a limit ends the same timed frames" (seed: u32) {
+test "a limit ends the same timed frames, and reports those that are over it" (seed: u32) {
   var rng = random.new(seed), second = 0
   (untimed, limit) = crowded_stream(edit rng)
   stream = untimed.map(counts => {
@@ -141,12 +149,11 @@ test "a limit ends the same timed frames" (seed: u32) {
 
   size = stream[0].1.size
   period = [1, 7, 60, 86_400][rng.below(4)]
-  per_flush = 1 + rng.below(40)
-  sent = stream.map(((at, counts)) => (at, Histogram.of_counts(counts)))
+  var encoder = TimedEncoder.new(size, period, limit)
   var model = plain.Model.new(size), frames = TimedFrameWriter.new(size), start = -1
-  for at, flush in flushes_of(sent, per_flush, period, limit) {
+  for batch in stream.chunks(1 + rng.below(40)) {
     var bytes = List<u8>()
-    for run in stream[at * per_flush..].first_items(per_flush).chunks_by(one => one.0 / period) {
+    for run in batch.chunks_by(one => one.0 / period) {
       if run[0].0 / period * period != start {
         start = run[0].0 / period * period
         frames.begin(Period { start, length: period })
@@ -156,13 +163,46 @@ test "a limit ends the same timed frames" (seed: u32) {
       var left = run
       while not left.is_empty() {
         length = model.timed_frame_length(period, left, limit)
+        for at in 0..length {
+          encoder.add(left[at].0, Histogram.of_counts(left[at].1))
+          frame_size = model.timed_frame_size(period, left[..at + 1])
+          expect encoder.frame_too_large == over(frame_size, limit)
+        }
+
         frames.wrap(model.write_timed(period, left[..length]), edit bytes)
         left = left[length..]
       }
     }
 
-    expect flush == bytes
+    expect encoder.flush() == bytes
   }
+}
+
+test "the encoder's limit reads every frame, or else the largest size that it reported does" (
+  seed: u32,
+) {
+  var rng = random.new(seed)
+  (stream, limit) = crowded_stream(edit rng)
+  size = stream[0].size
+  sent = List.filled_by(stream.size, at => (at, Histogram.of_counts(stream[at])))
+  var encoder = Encoder.new(size, limit), bytes = List<u8>(), needed = limit
+  var timed = TimedEncoder.new(size, 7, limit), timed_bytes = List<u8>(), timed_needed = limit
+  for (second, histogram) in sent {
+    encoder.add(histogram)
+    timed.add(second, histogram)
+    needed = max(needed, encoder.frame_too_large else limit)
+    timed_needed = max(timed_needed, timed.frame_too_large else limit)
+    if rng.below(10) == 0 {
+      bytes += encoder.flush()
+      timed_bytes += timed.flush()
+    }
+  }
+
+  var decoder = Decoder.new(size, needed)
+  decoder.push(bytes + encoder.flush())
+  for (_, histogram) in sent { expect decoder.next() == histogram }
+  expect read_to_end(TimedDecoder.new(size, timed_needed), timed_bytes + timed.flush())
+    == given(sent)
 }
 
 test "counts on either side of each power of two give the same bytes" {

@@ -1,8 +1,7 @@
 # Notes
 
 ## Open questions
-1. What should an encoder do with a histogram that's over its frame limit all by itself? It's taken to code it, in a frame of its own, since any histogram can be coded and the format can't split one. A reader with the same limit refuses that frame, and the writer isn't told.
-2. What if two encoders append to one file at once, so that frames for another number of buckets land inside a period of mine? The reader is taken to resume at my next entry point, as the ticket says, so the rest of that period is lost, with a break. Rule 17 is read as being about parts that come between my periods, or between my encoders.
+1. What if two encoders append to one file at once, so that frames for another number of buckets land inside a period of mine? The reader is taken to resume at my next entry point, as the ticket says, so the rest of that period is lost, with a break. Rule 17 is read as being about parts that come between my periods, or between my encoders.
 
 ## What must always hold
 1. I get back exactly the histograms that I put in: every count, in its own bucket, in the same order.
@@ -22,6 +21,7 @@
 15. A frame ends only where I flush, where a period ends, or where it has no room for the next histogram.
 16. A reader that's waiting for bytes holds no memory for those that it has read.
 17. Parts of a timed file that are for another number of buckets cost me none of the histograms for mine, and are never passed without a break.
+18. If no add reported a frame over the limit, a reader with the same limit refuses none of that encoder's frames.
 
 ## Other rules
 - A shape's estimated cost includes the bits that name it, and a tie goes to the shape that was used most lately.

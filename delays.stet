@@ -57,8 +57,8 @@ const frame_ends = 1
 pub type Encoder {
   pub readonly bucket_count: BucketCount,
   pub readonly max_frame_size: FrameLimit?,
-  // If the last histogram's frame would be over that limit when it ended there, this is the least
-  // limit that reads it.
+  // If the last histogram's frame would be over that limit if it ended there, this is the least
+  // limit that reads it. Each `add` that succeeds sets it.
   pub readonly frame_too_large: Size? = none,
   model: Model,
   flags: Odds<2>,
@@ -73,7 +73,8 @@ pub type Encoder {
   claim is_right_report(@frame_too_large, @payload, @flags, @max_frame_size, false)
 
 // A histogram that would take its frame over `max_frame_size` begins a new one. If it's over that
-// all by itself, it's still coded, and its frame is too large for a decoder with the same limit.
+// all by itself, it's still coded, and `frame_too_large` says that a decoder with the same limit
+// would refuse its frame.
 pub fn Encoder.new(bucket_count: BucketCount, max_frame_size: FrameLimit? = none) -> Encoder {
   claim never panics
   claim result.max_frame_size == max_frame_size and result.payload is none
@@ -133,6 +134,7 @@ pub fn Encoder.add(edit self, next: Histogram) fails WrongBucketCount {
     @model.put(edit draft, next)
     if not has_room(edit @payload, @flags, draft, limit, is_escaped: false) { @end_frame() }
     put_draft(edit @payload, edit @flags, draft)
+    @frame_too_large = size_if_over(edit @payload, @flags, limit, is_escaped: false)
   } else if edit @payload is some(writer) {
     @flags.put(edit writer, more_follow)
     @model.put(edit writer, next)

@@ -1,5 +1,6 @@
 // How both encoders keep a frame within a limit. They write each histogram in a draft, end the
-// frame if it has no room for that, and then put the draft in whichever frame is next.
+// frame if it has no room for that, and then put the draft in whichever frame is next. If that
+// frame is over the limit even so, they report it.
 
 part of delays
 
@@ -94,4 +95,25 @@ fn put_draft(edit payload: Writer?, edit flags: Odds<2>, draft: Writer) {
   var writer = payload.take() else Writer.new()
   writer.put_draft(draft)
   payload = writer
+}
+
+// Returns the size that a frame would have if it ended now, if that's over a limit.
+fn size_if_over(
+  edit payload: Writer?,
+  flags: Odds<2>,
+  limit: FrameLimit,
+  is_escaped: Bool,
+) -> Size? {
+  proved require payload?.is_draft != true
+
+  claim never panics
+  claim is_right_report(result, payload, flags, limit, is_escaped)
+  claim payload?.symbols == (old payload)?.symbols and payload?.is_draft != true
+
+  edit writer = try payload
+  if writer.most_size(is_escaped) <= limit { return none }
+  var ending = Writer.draft(), odds = flags
+  odds.put(edit ending, frame_ends)
+  size = writer.size_with(ending, is_escaped)
+  if size > limit { size } else { none }
 }

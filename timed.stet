@@ -148,6 +148,7 @@ fn TimedEncoder.put(edit self, second: Second, next: Histogram) {
     @model.put(edit draft, next)
     if not has_room(edit @payload, @flags, draft, limit, is_escaped: true) { @end_frame() }
     put_draft(edit @payload, edit @flags, draft)
+    @frame_too_large = size_if_over(edit @payload, @flags, limit, is_escaped: true)
   } else {
     if edit @payload is some(writer) { @flags.put(edit writer, more_follow) }
     var writer = @payload.take() else Writer.new()

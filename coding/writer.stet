@@ -126,6 +126,21 @@ pub fn Writer.put_draft(edit self, draft: Writer) {
   @put_each(draft.listed.size, at => draft.listed[at], draft.symbols)
 }
 
+// Returns a size that the payload couldn't pass with one more symbol.
+pub fn Writer.most_size(self, is_escaped: Bool) -> Int {
+  proved require not @is_draft
+
+  claim never panics
+  claim every last: Interval {
+    if is_symbol(last.0, last.1) { size_of(payload_of(@symbols + [last]), is_escaped) <= result }
+  } by {
+    size_is_bounded(@symbols, @coder.window(), @front, [last])
+  }
+
+  rest = @coder.size + max_settled
+  if is_escaped { @escaped_front_size + 2 * rest } else { @front.size + rest }
+}
+
 // Returns a size that the payload couldn't pass with a draft and a symbol on each side of it. It's
 // much quicker than `size_with`.
 pub fn Writer.most_size_with(self, draft: Writer, is_escaped: Bool) -> Int {
@@ -139,7 +154,7 @@ pub fn Writer.most_size_with(self, draft: Writer, is_escaped: Bool) -> Int {
       }
     }
   } by {
-    size_is_bounded(@symbols, @coder.window(), @front, first, draft.symbols, last)
+    size_is_bounded(@symbols, @coder.window(), @front, [first] + draft.symbols + [last])
   }
 
   rest = @coder.size + draft.listed.sum(((_, width)) => most_settled(width)) + 2 * max_settled

@@ -32,6 +32,7 @@ fn measure_and_put(pairs: [(Point, Point)]) -> List<u8> {
     put_all(edit direct, [pair])
     payload = (copy direct).finish()
     for (is_escaped, size) in [(false, payload.size), (true, escapes.escaped_size(payload))] {
+      expect measured.most_size(is_escaped) >= size
       expect measured.most_size_with(draft, is_escaped) >= size
       expect measured.size_with(draft, is_escaped) == size
     }

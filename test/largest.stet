@@ -1,8 +1,10 @@
 // Sends the largest histograms that there are through the package: every one of 65,536 buckets is
-// occupied, and the last total is the largest Int.
+// occupied, and the last total is the largest Int. Each decoder has the encoder's limit, or the
+// largest size that the encoder reported.
 
 import delays { Decoder, Encoder, FrameLimit, Histogram, TimedDecoder, TimedEncoder }
 import random
+import system
 
 const bucket_count = 65_536
 
@@ -22,8 +24,13 @@ fn main() {
 }
 
 fn send_plain(sent: [Histogram], limit: FrameLimit?) {
-  var encoder = Encoder.new(bucket_count, limit), decoder = Decoder.new(bucket_count)
-  for histogram in sent { encoder.add(histogram) }
+  var encoder = Encoder.new(bucket_count, limit), needed: Size = limit else system.no_limit
+  for histogram in sent {
+    encoder.add(histogram)
+    if encoder.frame_too_large is some(size) { needed = max(needed, size) }
+  }
+
+  var decoder = Decoder.new(bucket_count, needed)
   for chunk in encoder.flush().chunks(1500) { decoder.push(chunk) }
   for histogram in sent {
     if decoder.next() != histogram { panic("a histogram didn't come back exactly") }
@@ -35,9 +42,14 @@ fn send_plain(sent: [Histogram], limit: FrameLimit?) {
 // They have the last seconds that there are, and a longest period ends among them.
 fn send_timed(sent: [Histogram], limit: FrameLimit?) {
   var encoder = TimedEncoder.new(bucket_count, 86_400, limit)
-  var decoder = TimedDecoder.new(bucket_count)
+  var needed: Size = limit else system.no_limit
   seconds = List.filled_by(sent.size, at => Int.max_value() - 10_000 * (sent.size - 1 - at))
-  for at, histogram in sent { encoder.add(seconds[at], histogram) }
+  for at, histogram in sent {
+    encoder.add(seconds[at], histogram)
+    if encoder.frame_too_large is some(size) { needed = max(needed, size) }
+  }
+
+  var decoder = TimedDecoder.new(bucket_count, needed)
   for chunk in encoder.flush().chunks(1500) { decoder.push(chunk) }
   decoder.end_input()
   for at, histogram in sent {

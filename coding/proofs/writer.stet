@@ -44,20 +44,11 @@ proof fn adding_symbols(symbols: [Interval], window: Window, front: [u8], more: 
   range_coder.symbols_keep_the_front(window, front, more)
 }
 
-proof fn size_is_bounded(
-  symbols: [Interval],
-  window: Window,
-  front: [u8],
-  first: Interval,
-  middle: [Interval],
-  last: Interval,
-) {
-  spec more = [first] + middle + [last]
-
+proof fn size_is_bounded(symbols: [Interval], window: Window, front: [u8], more: [Interval]) {
   require window.is_sound(), window.behind(front) == whole_window().after(symbols)
   require every (start, width) in more { is_symbol(start, width) }
 
-  spec most = window.size + middle.sum(((_, width)) => most_settled(width)) + 2 * max_settled
+  spec most = window.size + more.sum(((_, width)) => most_settled(width))
 
   claim size_of(payload_of(symbols + more), false) <= front.size + most
   claim size_of(payload_of(symbols + more), true) <= size_of(front, true) + 2 * most

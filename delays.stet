@@ -39,6 +39,7 @@ pub type PeriodLength = timed_frames.PeriodLength
 pub type Break = timed_frames.Break
 
 // The most bytes that an encoder's frame should have, counted as a decoder's `max_frame_size` is.
+// Like any Size, it's at most 2^56.
 pub type FrameLimit = Size where it >= 1
 
 // A histogram was given to an Encoder that's for another number of buckets.

@@ -248,3 +248,25 @@ test "a report lasts until the next add that succeeds" {
   expect encoder.add(t, large()) fails _
   expect [plain.frame_too_large, encoder.frame_too_large] == reports
 }
+
+test "the largest limit reads everything, and no frame is reported" {
+  limit: FrameLimit = 1 << 56
+  (bytes, reports) = reports_of(sample(), limit)
+  expect reports == []
+  expect_all_read(bytes, limit, sample())
+
+  (timed_bytes, timed_reports) = timed_reports_of(timed(sample()), limit)
+  expect timed_reports == []
+  expect read_to_end(TimedDecoder.new(bucket_count, limit), timed_bytes) == given(timed(sample()))
+}
+
+test "the ranges of limits are those that README.md gives" {
+  ends = [-1, 0, 1, 1 << 56, (1 << 56) + 1, Int.max_value()]
+  expect ends.filter(limit => FrameLimit.of(limit) is not none) == [1, 1 << 56]
+
+  var decoder = Decoder.new(bucket_count, 0)
+  decoder.push(encode(sample()))
+  expect decoder.next() fails :frame_too_large(991)
+  expect read_to_end(TimedDecoder.new(bucket_count, 0), encode_timed(timed(sample(1)), 1))
+    is [:broken(:too_large(_))]
+}

@@ -1,4 +1,4 @@
-// Measures what timed streams cost, prints that, and panics if it's more than README.md promises.
+// Measures what timed streams cost, prints that, and panics if it's more than NOTES.md allows.
 
 import delays { BucketCount, Encoder, Histogram, PeriodLength, TimedDecoder, TimedEncoder }
 import ../demo/traffic

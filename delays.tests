@@ -1,37 +1,13 @@
 import random
 import ./coding/frames { FrameWriter }
+import ./tests/helpers/reading { decode, drain }
+import ./tests/helpers/samples { around }
+import ./tests/helpers/sending { encode }
 
 const version_1: [u8] = embed "golden/version_1.bin"
 const version_2: [u8] = embed "golden/version_2.bin"
 const version_3: [u8] = embed "golden/version_3.bin"
 const timed_version_1: [u8] = embed "golden/timed_version_1.bin"
-
-fn encode(bucket_count: BucketCount, histograms: [Histogram]) -> List<u8> {
-  var encoder = Encoder.new(bucket_count)
-  for each_one in histograms { encoder.add(each_one) }
-  encoder.flush()
-}
-
-fn drain(edit decoder: Decoder, edit found: List<Histogram>) {
-  while decoder.next() is some(next) { found.push(next) }
-}
-
-fn decode(bucket_count: BucketCount, bytes: [u8]) -> List<Histogram> {
-  var decoder = Decoder.new(bucket_count), found = List<Histogram>()
-  decoder.push(bytes)
-  drain(edit decoder, edit found)
-  decoder.finish()
-  found
-}
-
-// Each has `requests` requests, spread around one bucket of 300.
-fn around(center: Int, requests: Int, count: Size, edit rng: random.Rng) -> List<Histogram> {
-  List.filled_by(count, _ => {
-    var made = Histogram.new(300)
-    for _ in 0..requests { made.add(center + rng.below(6) - rng.below(6)) }
-    made
-  })
-}
 
 type Step = count(u16, u32) | send | send_again | flush | deliver(u8)
 
@@ -85,9 +61,9 @@ test "a wholly unexpected histogram is coded, and its shape doesn't spoil the us
   }))
 
   stream = usual[..200] + [strange] + usual[200..]
-  bytes = encode(300, stream)
+  bytes = encode(stream)
   expect decode(300, bytes) == stream
-  expect bytes.size <= encode(300, usual).size + encode(300, [strange]).size + 20
+  expect bytes.size <= encode(usual).size + encode([strange]).size + 20
 }
 
 test "the fewest and the most buckets" {
@@ -96,21 +72,24 @@ test "the fewest and the most buckets" {
   ends.add(0, 3)
   ends.add(bucket_count - 1, 4)
   stream = [ends, Histogram.new(bucket_count), ends]
-  expect decode(bucket_count, encode(bucket_count, stream)) == stream
+  expect decode(bucket_count, encode(stream)) == stream
 }
 
-test "no histograms take no bytes" { expect encode(300, []) == [] and decode(300, []) == [] }
+test "no histograms take no bytes" {
+  var encoder = Encoder.new(300)
+  expect encoder.flush() == [] and decode(300, []) == []
+}
 
 test "another number of buckets is refused at both ends" {
   var encoder = Encoder.new(3)
   expect encoder.add(Histogram.new(4)) fails WrongBucketCount { expected: 3, found: 4 }
   expect encoder.flush() == []
-  expect decode(4, encode(3, [Histogram.new(3)])) fails :other_bucket_count(3)
+  expect decode(4, encode([Histogram.new(3)])) fails :other_bucket_count(3)
 }
 
 test "every cut and every flipped bit is an error, and gives no histogram" {
   var rng = random.new(1)
-  bytes = encode(300, around(40, 12, 5, edit rng))
+  bytes = encode(around(40, 12, 5, edit rng))
   for size in 1..bytes.size { expect decode(300, bytes[..size]) fails :truncated }
   for bit in 0..8 * bytes.size {
     var damaged = copy bytes, decoder = Decoder.new(300), found = List<Histogram>()
@@ -123,7 +102,7 @@ test "every cut and every flipped bit is an error, and gives no histogram" {
 }
 
 test "a damaged header is an error for a decoder of the size that it names, too" {
-  var bytes = encode(4, [Histogram.of_counts([0, 9, 0, 0])])
+  var bytes = encode([Histogram.of_counts([0, 9, 0, 0])])
   bytes[2] ^= 1
   expect decode(4, bytes) fails :other_bucket_count(3)
   expect decode(3, bytes) fails :bad_checksum
@@ -157,14 +136,14 @@ test "a forged payload gives sound histograms or an error" (size: u8, payload: L
 }
 
 test "a payload with bytes to spare is refused" {
-  bytes = encode(3, [Histogram.of_counts([1, 2, 3])])
+  bytes = encode([Histogram.of_counts([1, 2, 3])])
   var frames = FrameWriter.new(3)
   expect decode(3, frames.wrap(bytes[5..bytes.size - 4] + [0])) fails :malformed
 }
 
 test "a frame over the decoder's limit is refused" {
   var rng = random.new(1), decoder = Decoder.new(300, max_frame_size: 10)
-  decoder.push(encode(300, around(40, 12, 20, edit rng)))
+  decoder.push(encode(around(40, 12, 20, edit rng)))
   expect decoder.next() fails :frame_too_large(_)
 }
 
@@ -179,7 +158,7 @@ test "a frame over the decoder's limit isn't kept as the rest of it arrives" {
 
 test "finishing before the last histogram is an error" {
   var decoder = Decoder.new(3)
-  decoder.push(encode(3, [Histogram.new(3), Histogram.new(3)]))
+  decoder.push(encode([Histogram.new(3), Histogram.new(3)]))
   expect decoder.next() == Histogram.new(3)
   expect decoder.finish() fails :more_histograms
 }
@@ -206,7 +185,7 @@ test "a stream that was saved by each version reads back" {
   expect decode(300, version_3) == varied_stream()
 }
 
-test "the encoder still writes that stream" { expect encode(300, varied_stream()) == version_3 }
+test "the encoder still writes that stream" { expect encode(varied_stream()) == version_3 }
 
 // It skips some seconds, and has three periods, and frames both short and long.
 test "a timed stream that was saved reads back, and the encoder still writes it" {

@@ -1,10 +1,6 @@
-import delays { Encoder }
+import ../tests/helpers/sending { encode }
 
-fn coded_size(histograms: [Histogram]) -> F64 {
-  var encoder = Encoder.new(bucket_count)
-  for histogram in histograms { encoder.add(histogram) }
-  F64(encoder.flush().size)
-}
+fn coded_size(histograms: [Histogram]) -> F64 { F64(encode(histograms).size) }
 
 test "quiet play takes a handful of bytes" {
   expect coded_size(sample(600, _ => :quiet).histograms) / 600.0 < 4.0

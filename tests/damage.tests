@@ -4,36 +4,11 @@
 import random
 import system
 import ../delays { BucketCount, Decoder, Encoder, Histogram }
-
-pub type Mask = u8 where it > 0
-pub type Length = Int where 1 <= it <= 24
-pub type Noise = List<u8> where 1 <= it.size <= 24
-
-pub type Damage =
-  | flip(Mask)
-  | overwrite(Noise)
-  | add(Noise)
-  | lose(Length)
-  | repeat(Length)
-  | move_back(Length)
+import ./helpers/damage { Damage, longest_wait }
+import ./helpers/sending { plain_flushes }
 
 // Each frame has one histogram, with a count in one bucket.
 type Frames = List<(u16, u8)> where 1 <= it.size <= 4
-
-pub fn Damage.apply(self, bytes: [u8], at: Size) -> List<u8> {
-  (before, after) = (bytes[..at], bytes[at..])
-  match self {
-    :flip(mask) => concat([before, [after[0] ^ mask], after[1..]])
-    :overwrite(noise) => concat([before, noise, after[min(noise.size, after.size)..]])
-    :add(noise) => concat([before, noise, after])
-    :lose(length) => concat([before, after[min(length, after.size)..]])
-    :repeat(length) => concat([before, after.first_items(length), after])
-    :move_back(length) => {
-      moved = after.first_items(length)
-      concat([before, after[moved.size..], moved])
-    }
-  }
-}
 
 // The number of buckets that a reader would be told these bytes are for, if it isn't its own.
 fn size_named_by(bytes: [u8], own: BucketCount) -> BucketCount {
@@ -88,9 +63,6 @@ test "any damage gives the frames before it, and then an error" (
   }
 }
 
-// A live reader is told of damage within this many bytes of a frame's start, or by its last byte.
-pub const longest_wait = 160
-
 // How many buckets each histogram occupies. They take about two bytes each.
 type Widths = List<u8> where 1 <= it.size <= 3
 
@@ -99,7 +71,7 @@ data Live { size: BucketCount, sent: List<Histogram>, flushes: List<List<u8>> }
 
 // Empty histograms follow those of `widths`, enough to take the place of any frame that's lost.
 fn Live.new(size: BucketCount, widths: [u8], max_count: Int = 10_000) -> Live {
-  var encoder = Encoder.new(size), rng = random.new(1)
+  var rng = random.new(1)
   var sent = widths.map(width => {
     var histogram = Histogram.new(size)
     for bucket in 0..min(Int(width), size) { histogram.add(bucket, 1 + rng.below(max_count)) }
@@ -107,11 +79,7 @@ fn Live.new(size: BucketCount, widths: [u8], max_count: Int = 10_000) -> Live {
   })
 
   sent += List.filled(120, Histogram.new(size))
-  flushes = sent.map(histogram => {
-    encoder.add(histogram)
-    encoder.flush()
-  })
-
+  flushes = plain_flushes(sent)
   Live { size, sent, flushes }
 }
 

@@ -4,38 +4,11 @@ import ../coding/frames { FrameReader }
 import ../delays {
   BadSecond, Decoder, Encoder, FrameLimit, Histogram, TimedDecoder, TimedEncoder, WrongBucketCount,
 }
-import ./timed_helpers { Timed, broken, feed, given, read_to_end }
+import ./helpers/reading { broken, feed, given, read_to_end }
+import ./helpers/samples { Timed, bucket_count, large, t, timed, timed_usual, usual, wide }
+import ./helpers/sending { encode, encode_timed, flush_batches, plain_flushes, timed_flushes }
 
-const bucket_count = 400
-
-// This second begins a period.
-const t = 1_800_000_000
-
-fn sample(count: Size = 600) -> List<Histogram> {
-  List.filled_by(count, at => {
-    var histogram = Histogram.new(bucket_count)
-    histogram.add(180, 1 + at % 7)
-    histogram.add(183 + at % 3, 5)
-    histogram
-  })
-}
-
-fn wide() -> Histogram {
-  Histogram.of_counts(List.filled_by(bucket_count, bucket => bucket + 1))
-}
-
-// Returns the flushes of a new encoder, with one for each batch.
-fn flushes_of(batches: [[Histogram]], limit: FrameLimit? = none) -> List<List<u8>> {
-  var encoder = Encoder.new(bucket_count, max_frame_size: limit)
-  batches.map(batch => {
-    for histogram in batch { encoder.add(histogram) }
-    encoder.flush()
-  })
-}
-
-fn encode(histograms: [Histogram], limit: FrameLimit? = none) -> List<u8> {
-  flushes_of([histograms], limit)[0]
-}
+fn sample() -> List<Histogram> { usual(0, 600) }
 
 // Returns how many histograms each frame has, and its size.
 fn frames_in(bytes: [u8]) -> List<(Int, Int)> {
@@ -69,13 +42,13 @@ test "a decoder's limit counts the same bytes" {
   for histogram in sample() { expect same.next() == histogram }
   same.finish()
   lower.push(bytes)
-  for histogram in sample(231) { expect lower.next() == histogram }
+  for histogram in usual(0, 231) { expect lower.next() == histogram }
   expect lower.next() fails :frame_too_large(200)
 }
 
 test "a flush gives all the frames since the last one" {
   sent = sample()
-  flushes = flushes_of([sent[..300], sent[300..], sent[..0]], 100)
+  flushes = flush_batches([sent[..300], sent[300..], sent[..0]], 100)
   first = [49, 60, 60, 61, 61, 9].list()
   expect frames_in(flushes[0]).map(frame => frame.0) == first
   expect frames_in(flushes.join([])).map(frame => frame.0) == first + [61, 61, 61, 61, 56]
@@ -84,16 +57,15 @@ test "a flush gives all the frames since the last one" {
 
 test "a limit that no frame reaches changes nothing" {
   sent = sample()
-  batches = sent.chunks(1).list()
-  expect flushes_of(batches, 100) == flushes_of(batches)
+  expect plain_flushes(sent, limit: 100) == plain_flushes(sent)
   expect encode(sent, 1 << 56) == encode(sent)
 }
 
 test "a histogram that's over the limit by itself has a frame of its own" {
-  sent = sample(10) + [wide()] + sample(10)
-  expect encode(sent, 100) == flushes_of([sent[..10], sent[10..11], sent[11..]]).join([])
-  expect encode(sent[10..], 100) == flushes_of([sent[10..11], sent[11..]]).join([])
-  expect encode(sent, 1) == flushes_of(sent.chunks(1).list()).join([])
+  sent = usual(0, 10) + [wide()] + usual(0, 10)
+  expect encode(sent, 100) == flush_batches([sent[..10], sent[10..11], sent[11..]]).join([])
+  expect encode(sent[10..], 100) == flush_batches([sent[10..11], sent[11..]]).join([])
+  expect encode(sent, 1) == plain_flushes(sent).join([])
 }
 
 test "a histogram that's refused doesn't end a frame" {
@@ -106,16 +78,7 @@ test "a histogram that's refused doesn't end a frame" {
   expect encoder.flush() == encode(sample(), 100)
 }
 
-// Gives the histograms the seconds from t on.
-fn timed(histograms: [Histogram]) -> List<Timed> {
-  List.filled_by(histograms.size, at => (t + at, histograms[at]))
-}
-
-fn three_minutes() -> List<Timed> { timed(sample(180)) }
-
-fn encode_timed(sent: [Timed], limit: FrameLimit) -> List<u8> {
-  timed_helpers.flushes_of(sent, sent.size, limit: limit)[0]
-}
+fn three_minutes() -> List<Timed> { timed_usual(0, 180) }
 
 // Returns the first second of each frame, less t, and where the frame's bytes end.
 fn timed_frames_in(bytes: [u8]) -> List<(Int, Int)> {
@@ -162,11 +125,7 @@ test "a second or a histogram that's refused doesn't end a timed frame" {
 }
 
 test "under the least limit, each timed histogram has a frame of its own" {
-  expect encode_timed(three_minutes(), 1) == timed_helpers.flushes_of(three_minutes()).join([])
-}
-
-fn large() -> Histogram {
-  Histogram.of_counts(List.filled_by(bucket_count, bucket => (bucket * 7919 % 1009 + 1) * 1024))
+  expect encode_timed(three_minutes(), 1) == timed_flushes(three_minutes()).join([])
 }
 
 fn with_large() -> List<Histogram> { sample()[..10] + [large()] + sample()[10..] }
@@ -267,6 +226,6 @@ test "the ranges of limits are those that README.md gives" {
   var decoder = Decoder.new(bucket_count, 0)
   decoder.push(encode(sample()))
   expect decoder.next() fails :frame_too_large(991)
-  expect read_to_end(TimedDecoder.new(bucket_count, 0), encode_timed(timed(sample(1)), 1))
+  expect read_to_end(TimedDecoder.new(bucket_count, 0), encode_timed(timed_usual(0, 1), 1))
     is [:broken(:too_large(_))]
 }

@@ -1,8 +1,9 @@
 // Follows one server's live stream, with a reader that never calls `finish` to learn of damage.
 
-import ../delays { BadStream, Decoder, Encoder, Histogram }
-
-const bucket_count = 400
+import ../delays { Decoder, Histogram }
+import ./helpers/reading { trickle }
+import ./helpers/samples { bucket_count, wide }
+import ./helpers/sending { plain_flushes }
 
 fn steady(count: Size) -> List<Histogram> {
   var histogram = Histogram.new(bucket_count)
@@ -11,35 +12,9 @@ fn steady(count: Size) -> List<Histogram> {
   List.filled(count, histogram)
 }
 
-fn wide() -> Histogram {
-  Histogram.of_counts(List.filled_by(bucket_count, bucket => bucket + 1))
-}
-
-fn flush_each(histograms: [Histogram]) -> List<List<u8>> {
-  var encoder = Encoder.new(bucket_count)
-  histograms.map(histogram => {
-    encoder.add(histogram)
-    encoder.flush()
-  })
-}
-
-// Pushes a byte at a time. Returns the histograms that are read, and any failure after them.
-fn trickle(edit decoder: Decoder, bytes: [u8]) -> (List<Histogram>, BadStream?) {
-  var found = List<Histogram>()
-  for byte in bytes {
-    decoder.push([byte])
-    loop {
-      next = decoder.next() catch e { return (found, e) }
-      found.push(next else break)
-    }
-  }
-
-  (found, none)
-}
-
 // Damages what follows the steady stream's tenth flush, and sends only 160 bytes of that.
 fn expect_prompt_failure(take decoder: Decoder, damage: fn([u8]) -> List<u8>) {
-  flushes = flush_each(steady(100))
+  flushes = plain_flushes(steady(100))
   expect trickle(edit decoder, flushes[..10].join([])) == (steady(10), none)
   (found, failure) = trickle(edit decoder, damage(flushes[10..].join([]))[..160])
   expect found.is_empty() and failure is not none
@@ -64,7 +39,7 @@ test "added bytes are reported within 160 bytes" {
 
 test "a long frame that arrives slowly reads back, and takes at most 473 bytes" {
   sent = steady(10) + [wide()] + steady(100)
-  flushes = flush_each(sent)
+  flushes = plain_flushes(sent)
   expect flushes[10].size <= 473
 
   var decoder = Decoder.new(bucket_count)
@@ -73,7 +48,7 @@ test "a long frame that arrives slowly reads back, and takes at most 473 bytes" 
 }
 
 test "any flipped bit of a long frame is reported by its last byte" {
-  flushes = flush_each(steady(10) + [wide()])
+  flushes = plain_flushes(steady(10) + [wide()])
   var before = Decoder.new(bucket_count)
   expect trickle(edit before, flushes[..10].join([])) == (steady(10), none)
   for bit in 0..8 * flushes[10].size {
@@ -85,7 +60,7 @@ test "any flipped bit of a long frame is reported by its last byte" {
 }
 
 test "a frame that's too large is refused within 160 bytes, with the least limit that reads it" {
-  flush = flush_each([wide()])[0]
+  flush = plain_flushes([wide()])[0]
   var strict = Decoder.new(bucket_count, max_frame_size: 100)
   (_, some(:frame_too_large(size))) = trickle(edit strict, flush[..160]) else panic("not refused")
 
@@ -96,5 +71,5 @@ test "a frame that's too large is refused within 160 bytes, with the least limit
 }
 
 test "an hour of the steady stream takes at most 21,614 bytes" {
-  expect flush_each(steady(3600)).sum(flush => flush.size) <= 21_614
+  expect plain_flushes(steady(3600)).sum(flush => flush.size) <= 21_614
 }

@@ -5,8 +5,9 @@ import ../coding/frames { FrameWriter }
 import ../coding/timed_frames { Period, TimedFrameWriter }
 import ../delays { BucketCount, Decoder, Encoder, Histogram, TimedDecoder, TimedEncoder }
 import ../demo/traffic { Condition }
+import ./helpers/reading { feed, given, read_to_end }
+import ./helpers/sending { timed_flushes }
 import ./plain
-import ./timed_helpers { feed, flushes_of, given, read_to_end }
 
 // Checks that both write the same frames, and that the package reads them back.
 fn expect_same_bytes(stream: [List<Int>], per_frame: Size) {
@@ -83,7 +84,7 @@ test "timed streams give the same bytes, and each flush is read at once" (seed: 
   sent = stream.map(((at, counts)) => (at, Histogram.of_counts(counts)))
   var model = plain.Model.new(size), frames = TimedFrameWriter.new(size), start = -1
   var decoder = TimedDecoder.new(size)
-  for at, flush in flushes_of(sent, per_flush, period) {
+  for at, flush in timed_flushes(sent, per_flush, period) {
     var bytes = List<u8>()
     for frame in stream[at * per_flush..].first_items(per_flush).chunks_by(one => one.0 / period) {
       if frame[0].0 / period * period != start {

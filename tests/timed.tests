@@ -4,45 +4,29 @@ import ../delays {
   BadSecond, BucketCount, Decoder, Encoder, Histogram, Reading, TimedDecoder, TimedEncoder,
   WrongBucketCount,
 }
-import ./timed_helpers { Timed, broken, feed, flushes_of, given, read_to_end }
+import ./helpers/reading { broken, feed, given, read_to_end }
+import ./helpers/samples { bucket_count, t, timed_usual, wide }
+import ./helpers/sending { timed_flushes }
 
-const bucket_count = 400
-
-// This second begins a period.
-const t = 1_800_000_000
-
-// The histograms for t + from up to t + to.
-fn usual(from: Size, to: Size, size: BucketCount = bucket_count) -> List<Timed> {
-  List.filled_by(to - from, at => {
-    var histogram = Histogram.new(size)
-    histogram.add(180, 1 + (from + at) % 7)
-    histogram.add(183 + (from + at) % 3, 5)
-    (t + from + at, histogram)
-  })
-}
-
-fn wide() -> Histogram {
-  Histogram.of_counts(List.filled_by(bucket_count, bucket => bucket + 1))
-}
-
-fn hour() -> List<List<u8>> { flushes_of(usual(0, 3600)) }
+fn hour() -> List<List<u8>> { timed_flushes(timed_usual(0, 3600)) }
 
 fn read(bytes: [u8]) -> List<Reading> { read_to_end(TimedDecoder.new(bucket_count), bytes) }
 
 test "the hour reads back a byte at a time, whether it's flushed each second or once" {
   var decoder = TimedDecoder.new(bucket_count)
-  bytes = flushes_of(usual(0, 3600), each(1, 3600)).join([])
-  expect feed(edit decoder, bytes, 1) == given(usual(0, 3600))
+  bytes = timed_flushes(timed_usual(0, 3600), each(1, 3600)).join([])
+  expect feed(edit decoder, bytes, 1) == given(timed_usual(0, 3600))
   expect read_to_end(decoder, []) == []
 }
 
 test "one long flush without its first byte loses only its first period" {
-  expect read(flushes_of(usual(0, 3600), 3600)[0][1..]) == broken(:damage) + given(usual(60, 3600))
+  expect read(timed_flushes(timed_usual(0, 3600), 3600)[0][1..])
+    == broken(:damage) + given(timed_usual(60, 3600))
 }
 
 test "seconds may be skipped, but have to rise" {
   var encoder = TimedEncoder.new(bucket_count)
-  sent = usual(0, 1) + [(t + 1, Histogram.new(bucket_count))] + usual(500, 501)
+  sent = timed_usual(0, 1) + [(t + 1, Histogram.new(bucket_count))] + timed_usual(500, 501)
   expect encoder.add(-1, wide()) fails BadSecond.negative(-1)
   for (second, histogram) in sent { encoder.add(second, histogram) }
   expect encoder.add(t + 500, wide()) fails BadSecond.not_after_last(t + 500)
@@ -56,7 +40,7 @@ test "seconds may be skipped, but have to rise" {
 
 test "a late reader begins at the next entry point" {
   flushes = hour()
-  expected = broken(:damage) + given(usual(120, 3600))
+  expected = broken(:damage) + given(timed_usual(120, 3600))
   expect read(flushes[90..].join([])[1..]) == expected
   expect read(flushes[120..].join([])) == expected
 }
@@ -64,39 +48,39 @@ test "a late reader begins at the next entry point" {
 test "any flipped bit is reported within 160 bytes, and costs the rest of its period" {
   flushes = hour()
   var decoder = TimedDecoder.new(bucket_count), rest = flushes[70..].join([])
-  expect feed(edit decoder, flushes[..70].join([])) == given(usual(0, 70))
+  expect feed(edit decoder, flushes[..70].join([])) == given(timed_usual(0, 70))
   rest[each(0..flushes[70].size)] ^= u8(1) << each(0..8)
   expect feed(edit decoder, rest[..160]) == broken(:damage)
-  expect read_to_end(decoder, rest[160..]) == given(usual(120, 3600))
+  expect read_to_end(decoder, rest[160..]) == given(timed_usual(120, 3600))
 }
 
 test "a period's last flush that's lost is a break" {
   flushes = hour()
   expect read((flushes[..119] + flushes[120..]).join([]))
-    == given(usual(0, 119)) + broken(:damage) + given(usual(120, 3600))
+    == given(timed_usual(0, 119)) + broken(:damage) + given(timed_usual(120, 3600))
 }
 
 test "a whole period that's lost or repeated is a break" {
   flushes = hour()
   expect read((flushes[..60] + flushes[120..]).join([]))
-    == given(usual(0, 60)) + broken(:damage) + given(usual(120, 3600))
+    == given(timed_usual(0, 60)) + broken(:damage) + given(timed_usual(120, 3600))
   expect read((flushes[..120] + flushes[60..]).join([]))
-    == given(usual(0, 120)) + broken(:damage) + given(usual(60, 3600))
+    == given(timed_usual(0, 120)) + broken(:damage) + given(timed_usual(60, 3600))
 }
 
 test "a new encoder's output is a restart after a whole frame, and damage after a torn one" {
-  before = flushes_of(usual(0, 10) + [(t + 10, wide())])
-  after = flushes_of(usual(15, 21), 6)[0]
+  before = timed_flushes(timed_usual(0, 10) + [(t + 10, wide())])
+  after = timed_flushes(timed_usual(15, 21), 6)[0]
   expect read(before[..10].join([]) + after)
-    == given(usual(0, 10)) + broken(:restart) + given(usual(15, 21))
+    == given(timed_usual(0, 10)) + broken(:restart) + given(timed_usual(15, 21))
   expect read(concat([before[..10].join([]), before[10][..100], after]))
-    == given(usual(0, 10)) + broken(:damage) + given(usual(15, 21))
+    == given(timed_usual(0, 10)) + broken(:damage) + given(timed_usual(15, 21))
 }
 
 test "a frame that's too large is named by the least limit that reads it" {
-  var sent = usual(0, 3600)
+  var sent = timed_usual(0, 3600)
   sent[10].1 = wide()
-  bytes = flushes_of(sent).join([])
+  bytes = timed_flushes(sent).join([])
   found = read_to_end(TimedDecoder.new(bucket_count, 100), bytes)
   :broken(:too_large(size)) = found[10] else panic("not refused")
   expect found == given(sent[..10]) + broken(:too_large(size)) + given(sent[60..])
@@ -107,30 +91,30 @@ test "a frame that's too large is named by the least limit that reads it" {
 test "a reader leaves out the seconds before the first that's wanted, and still reports breaks" {
   var flushes = hour()
   late = TimedDecoder.new(bucket_count, first_second: t + 3570)
-  expect read_to_end(late, flushes.join([])) == given(usual(3570, 3600))
+  expect read_to_end(late, flushes.join([])) == given(timed_usual(3570, 3600))
   flushes[70][each(0..flushes[70].size)] ^= u8(1) << each(0..8)
-  expect read_to_end(late, flushes.join([])) == broken(:damage) + given(usual(3570, 3600))
+  expect read_to_end(late, flushes.join([])) == broken(:damage) + given(timed_usual(3570, 3600))
 }
 
 test "the first second that's wanted may be any at all" {
   first_second =
     each(Int.min_value(), -1, t, t + 59, t + 60, t + 61, t + 179, t + 180, Int.max_value())
-  sent = usual(0, 180) + [(Int.max_value(), wide())]
+  sent = timed_usual(0, 180) + [(Int.max_value(), wide())]
   decoder = TimedDecoder.new(bucket_count, first_second: first_second)
-  expect read_to_end(decoder, flushes_of(sent, each(1, 50)).join([]))
+  expect read_to_end(decoder, timed_flushes(sent, each(1, 50)).join([]))
     == given(sent.filter(((second, _)) => second >= first_second))
 }
 
 test "histograms that are left out don't part one break from the next" {
-  runs = [usual(0, 5), usual(10, 70), usual(0, 5), usual(62, 67)]
+  runs = [timed_usual(0, 5), timed_usual(10, 70), timed_usual(0, 5), timed_usual(62, 67)]
   decoder = TimedDecoder.new(bucket_count, first_second: t + 65)
-  expect read_to_end(decoder, runs.flat_map(run => flushes_of(run).join([])))
-    == broken(:restart) + given(usual(65, 70)) + broken(:restart) + given(usual(65, 67))
+  expect read_to_end(decoder, runs.flat_map(run => timed_flushes(run).join([])))
+    == broken(:restart) + given(timed_usual(65, 70)) + broken(:restart) + given(timed_usual(65, 67))
 }
 
 test "a plain decoder refuses a timed stream, and a plain stream is damage to a timed reader" {
   var decoder = Decoder.new(bucket_count), encoder = Encoder.new(bucket_count)
-  decoder.push(flushes_of(usual(0, 1))[0])
+  decoder.push(timed_flushes(timed_usual(0, 1))[0])
   expect decoder.next() fails :not_a_stream
   encoder.add(wide())
   expect read(encoder.flush()) == broken(:damage)
@@ -138,15 +122,17 @@ test "a plain decoder refuses a timed stream, and a plain stream is damage to a 
 
 test "an entry point for another number of buckets costs the rest of a period that it's inside" {
   var decoder = TimedDecoder.new(bucket_count)
-  flushes = flushes_of(usual(0, 61))
-  expect feed(edit decoder, flushes[0]) == given(usual(0, 1))
-  expect feed(edit decoder, flushes_of([(t, Histogram.new(3))])[0]) == part_for(3)
-  expect read_to_end(decoder, flushes[1..].join([])) == given(usual(60, 61))
+  flushes = timed_flushes(timed_usual(0, 61))
+  expect feed(edit decoder, flushes[0]) == given(timed_usual(0, 1))
+  expect feed(edit decoder, timed_flushes([(t, Histogram.new(3))])[0]) == part_for(3)
+  expect read_to_end(decoder, flushes[1..].join([])) == given(timed_usual(60, 61))
 }
 
 // A server restarted with 500 buckets, and then went back to 400.
 fn changed_file() -> List<u8> {
-  [usual(0, 120), usual(120, 180, 500), usual(180, 240)].flat_map(run => flushes_of(run).join([]))
+  [timed_usual(0, 120), timed_usual(120, 180, 500), timed_usual(180, 240)].flat_map(
+    run => timed_flushes(run).join([])
+  )
 }
 
 fn part_for(size: BucketCount) -> List<Reading> { broken(:other_bucket_count(size)) }
@@ -154,24 +140,24 @@ fn part_for(size: BucketCount) -> List<Reading> { broken(:other_bucket_count(siz
 test "each reader gets its own parts of a file whose number of buckets changes" {
   (bytes, chunk_size) = (changed_file(), each(1, 1 << 30))
   expect read_to_end(TimedDecoder.new(400), bytes, chunk_size)
-    == given(usual(0, 120)) + part_for(500) + given(usual(180, 240))
+    == given(timed_usual(0, 120)) + part_for(500) + given(timed_usual(180, 240))
   expect read_to_end(TimedDecoder.new(500), bytes, chunk_size)
-    == part_for(400) + given(usual(120, 180, 500)) + part_for(400)
+    == part_for(400) + given(timed_usual(120, 180, 500)) + part_for(400)
   expect read_to_end(TimedDecoder.new(401), bytes, chunk_size) == part_for(400)
 }
 
 test "another number of buckets is named before the first second that's wanted, and after damage" {
   bytes = changed_file()
   expect read_to_end(TimedDecoder.new(400, first_second: t + 200), bytes)
-    == part_for(500) + given(usual(200, 240))
+    == part_for(500) + given(timed_usual(200, 240))
   expect read_to_end(TimedDecoder.new(500), bytes[1..])
-    == broken(:damage) + part_for(400) + given(usual(120, 180, 500)) + part_for(400)
+    == broken(:damage) + part_for(400) + given(timed_usual(120, 180, 500)) + part_for(400)
 }
 
 test "a torn last frame is only damage once no more will come, and later bytes are ignored" {
   var decoder = TimedDecoder.new(bucket_count)
-  flushes = flushes_of(usual(0, 2))
-  expect feed(edit decoder, flushes[0] + flushes[1][..3]) == given(usual(0, 1))
+  flushes = timed_flushes(timed_usual(0, 2))
+  expect feed(edit decoder, flushes[0] + flushes[1][..3]) == given(timed_usual(0, 1))
   decoder.end_input()
   expect feed(edit decoder, flushes[1][3..] + flushes[0]) == broken(:damage)
 }

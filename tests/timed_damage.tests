@@ -4,8 +4,10 @@
 import random
 import ../coding/timed_frames { Period, TimedFrameWriter }
 import ../delays { BucketCount, Histogram, Reading, TimedDecoder, TimedEncoder }
-import ./damage { Damage, longest_wait }
-import ./timed_helpers { Timed, broken, feed, flushes_of, given, read_to_end }
+import ./helpers/damage { Damage, longest_wait }
+import ./helpers/reading { broken, feed, given, read_to_end }
+import ./helpers/samples { Timed }
+import ./helpers/sending { timed_flushes }
 
 const bucket_count = 100
 const period = 4
@@ -222,7 +224,7 @@ test "a forged payload gives sound histograms in its own period, and spoils no o
   writer.begin(Period { start: 120, length: 60 })
   writer.wrap(payload, edit bytes)
   sent: List<Timed> = [(7, histogram_of(30, edit rng))]
-  found = read_to_end(TimedDecoder.new(bucket_count), bytes + flushes_of(sent)[0])
+  found = read_to_end(TimedDecoder.new(bucket_count), bytes + timed_flushes(sent)[0])
   expect found[found.size - 2] is :broken(_) and found.last_items(1) == given(sent)
   for reading in found[..found.size - 2] {
     :histogram(second, histogram) = reading else panic("a second break")

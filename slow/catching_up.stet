@@ -1,30 +1,23 @@
 // Catches up on 1,000 servers' files, each a day long and ending one byte into a frame, and keeps
 // the decoders. It panics if they take more memory than README.md promises.
 
-import delays { Decoder, Encoder, Histogram }
+import delays { Decoder, Encoder }
 import unix { Process }
+import ../tests/helpers/samples { bucket_count, usual_at }
 
-const bucket_count = 400
 const server_count = 1000
 const day = 86_400
 const max_peak = 40_000_000
-
-fn usual(at: Size) -> Histogram {
-  var histogram = Histogram.new(bucket_count)
-  histogram.add(180, 1 + at % 7)
-  histogram.add(183 + at % 3, 5)
-  histogram
-}
 
 // Returns a day's bytes, and those of the flush after it.
 fn flush_day(per_flush: Size) -> (List<u8>, List<u8>) {
   var encoder = Encoder.new(bucket_count), bytes = List<u8>()
   for at in 0..day {
-    encoder.add(usual(at))
+    encoder.add(usual_at(at))
     if (at + 1) % per_flush == 0 { bytes += encoder.flush() }
   }
 
-  encoder.add(usual(day))
+  encoder.add(usual_at(day))
   (bytes, encoder.flush())
 }
 
@@ -46,7 +39,7 @@ fn main() {
     var decoders = List.filled_by(server_count, _ => catch_up(file, push_size))
     for edit decoder in decoders {
       decoder.push(following[1..])
-      if decoder.next() != usual(day) { panic("the torn frame didn't come back exactly") }
+      if decoder.next() != usual_at(day) { panic("the torn frame didn't come back exactly") }
     }
 
     :ok(_, _, peak) = Process.resource_usage() else panic("a process can see its own usage")

@@ -1,38 +1,16 @@
 // Measures what timed streams cost, prints that, and panics if it's more than NOTES.md allows.
 
-import delays { BucketCount, Encoder, Histogram, PeriodLength, TimedDecoder, TimedEncoder }
+import delays { BucketCount, Histogram, PeriodLength, TimedDecoder }
 import ../demo/traffic
+import ../tests/helpers/samples { t, timed }
+import ../tests/helpers/sending { plain_flushes, timed_flushes }
 
 const day = 86_400
 
-// This second begins a period.
-const t = 1_800_000_000
-
-fn timed_flushes(
-  histograms: [Histogram],
-  per_flush: Size,
-  period: PeriodLength = 60,
-) -> List<List<u8>> {
-  var encoder = TimedEncoder.new(histograms[0].bucket_count, period), second = t
-  histograms.chunks(per_flush).map(batch => {
-    for histogram in batch {
-      encoder.add(second, histogram)
-      second += 1
-    }
-
-    encoder.flush()
-  })
-}
-
 // Returns how many more bytes a histogram takes than in a plain stream.
 fn extra_size(histograms: [Histogram], per_flush: Size, period: PeriodLength = 60) -> F64 {
-  var encoder = Encoder.new(histograms[0].bucket_count)
-  var extra = timed_flushes(histograms, per_flush, period).sum(flush => flush.size)
-  for batch in histograms.chunks(per_flush) {
-    for histogram in batch { encoder.add(histogram) }
-    extra -= encoder.flush().size
-  }
-
+  extra = timed_flushes(timed(histograms), per_flush, period).sum(flush => flush.size)
+    - plain_flushes(histograms, per_flush).sum(flush => flush.size)
   F64(extra) / F64(histograms.size)
 }
 
@@ -80,7 +58,7 @@ fn check_sizes(quiet: [Histogram]) {
 
 fn check_seeking(quiet: [Histogram]) {
   for per_flush in [1, day] {
-    flushes = timed_flushes(quiet, per_flush)
+    flushes = timed_flushes(timed(quiet), per_flush)
     for chunks in [flushes, flushes.join([]).chunks(4096).map(chunk => copy chunk)] {
       share = time_to_read(chunks, 60, t + day - 60) / time_to_read(chunks, day)
       title = "time for the last minute, with {per_flush} in a flush and {chunks.size} pushes"
@@ -92,7 +70,7 @@ fn check_seeking(quiet: [Histogram]) {
 // A reader that looked at all that each torn frame claims would take thousands of times longer.
 fn check_searching() {
   wide = Histogram.of_counts(List.filled_by(65_536, bucket => bucket + 1))
-  frame = timed_flushes([wide], 1)[0]
+  frame = timed_flushes([(t, wide)])[0]
   kinds = [
     ("zeros", List.filled(1, u8(0))),
     ("markers", copy frame[..1]),
@@ -116,8 +94,8 @@ fn check_empty_buckets(quiet: [Histogram]) {
     widened
   })
 
-  wide_time = time_to_read(timed_flushes(wide, 1, 1), wide.size, bucket_count: 65_536)
-  narrow_time = time_to_read(timed_flushes(quiet, 1, 1), quiet.size)
+  wide_time = time_to_read(timed_flushes(timed(wide), 1, 1), wide.size, bucket_count: 65_536)
+  narrow_time = time_to_read(timed_flushes(timed(quiet), 1, 1), quiet.size)
   report("time for 65,536 buckets over 400, with a period of 1", wide_time / narrow_time, 3.0)
 }
 

@@ -1,11 +1,12 @@
-// Follows one server's histograms through encoders that have a frame limit.
+// Frame limits, in the encoders and the decoders of both kinds of stream.
 
+import random
 import ../coding/frames { FrameReader }
 import ../delays {
   BadSecond, Decoder, Encoder, FrameLimit, Histogram, TimedDecoder, TimedEncoder, WrongBucketCount,
 }
-import ./helpers/reading { broken, feed, given, read_to_end }
-import ./helpers/samples { Timed, bucket_count, large, t, timed, timed_usual, usual, wide }
+import ./helpers/reading { broken, feed, given, read_to_end, trickle }
+import ./helpers/samples { Timed, around, bucket_count, large, t, timed, timed_usual, usual, wide }
 import ./helpers/sending { encode, encode_timed, flush_batches, plain_flushes, timed_flushes }
 
 fn sample() -> List<Histogram> { usual(0, 600) }
@@ -44,6 +45,23 @@ test "a decoder's limit counts the same bytes" {
   lower.push(bytes)
   for histogram in usual(0, 231) { expect lower.next() == histogram }
   expect lower.next() fails :frame_too_large(200)
+}
+
+test "a frame over the decoder's limit is refused" {
+  var rng = random.new(1), decoder = Decoder.new(300, max_frame_size: 10)
+  decoder.push(encode(around(40, 12, 20, edit rng)))
+  expect decoder.next() fails :frame_too_large(_)
+}
+
+test "a frame that's too large is refused within 160 bytes, with the least limit that reads it" {
+  flush = plain_flushes([wide()])[0]
+  var strict = Decoder.new(bucket_count, max_frame_size: 100)
+  (_, some(:frame_too_large(size))) = trickle(edit strict, flush[..160]) else panic("not refused")
+
+  var enough = Decoder.new(bucket_count, max_frame_size: Int(size))
+  var too_low = Decoder.new(bucket_count, max_frame_size: Int(size) - 1)
+  expect trickle(edit enough, flush) == ([wide()], none)
+  expect trickle(edit too_low, flush[..160]) == ([], :frame_too_large(size))
 }
 
 test "a flush gives all the frames since the last one" {

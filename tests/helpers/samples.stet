@@ -33,6 +33,14 @@ pub fn timed_usual(from: Size, to: Size, size: BucketCount = bucket_count) -> Li
   timed(usual(from, to, size), t + from)
 }
 
+// The same small histogram, again and again.
+pub fn steady(count: Size) -> List<Histogram> {
+  var histogram = Histogram.new(bucket_count)
+  histogram.add(180)
+  histogram.add(183, 5)
+  List.filled(count, histogram)
+}
+
 // This takes a few hundred bytes.
 pub fn wide() -> Histogram {
   Histogram.of_counts(List.filled_by(bucket_count, bucket => bucket + 1))

@@ -1,11 +1,42 @@
-// Damages a stream at every place in turn, and checks just what can still be read, and how soon the
-// reader is told.
+// Damages a plain stream, and checks just what can still be read, and how soon the reader is told.
 
 import random
 import system
+import ../coding/frames { FrameWriter }
 import ../delays { BucketCount, Decoder, Encoder, Histogram }
 import ./helpers/damage { Damage, longest_wait }
-import ./helpers/sending { plain_flushes }
+import ./helpers/reading { decode, drain, trickle }
+import ./helpers/samples { around, bucket_count, steady, wide }
+import ./helpers/sending { encode, plain_flushes }
+
+test "every cut and every flipped bit is an error, and gives no histogram" {
+  var rng = random.new(1)
+  bytes = encode(around(40, 12, 5, edit rng))
+  for size in 1..bytes.size { expect decode(300, bytes[..size]) fails :truncated }
+  for bit in 0..8 * bytes.size {
+    var damaged = copy bytes, decoder = Decoder.new(300), found = List<Histogram>()
+    damaged[bit / 8] ^= u8(1) << (bit % 8)
+    decoder.push(damaged)
+    drain(edit decoder, edit found) catch _ {}
+    expect found.is_empty()
+    expect decoder.finish() fails _
+  }
+}
+
+test "a damaged header is an error for a decoder of the size that it names, too" {
+  var bytes = encode([Histogram.of_counts([0, 9, 0, 0])])
+  bytes[2] ^= 1
+  expect decode(4, bytes) fails :other_bucket_count(3)
+  expect decode(3, bytes) fails :bad_checksum
+}
+
+test "after a failure, even a good frame is refused" {
+  var frames = FrameWriter.new(3), decoder = Decoder.new(3)
+  decoder.push(frames.wrap(List.filled(8, u8(0xff))))
+  expect decoder.next() fails :malformed
+  decoder.push(frames.wrap([0]))
+  expect decoder.next() fails :malformed
+}
 
 // Each frame has one histogram, with a count in one bucket.
 type Frames = List<(u16, u8)> where 1 <= it.size <= 4
@@ -60,6 +91,43 @@ test "any damage gives the frames before it, and then an error" (
     for reader_size in [size, size_named_by(damaged, size)] {
       expect read(damaged, reader_size) == (copy sent[..whole], not is_shorter)
     }
+  }
+}
+
+// Damages what follows the steady stream's tenth flush, and sends only 160 bytes of that.
+fn expect_prompt_failure(take decoder: Decoder, damage: fn([u8]) -> List<u8>) {
+  flushes = plain_flushes(steady(100))
+  expect trickle(edit decoder, flushes[..10].join([])) == (steady(10), none)
+  (found, failure) = trickle(edit decoder, damage(flushes[10..].join([]))[..160])
+  expect found.is_empty() and failure is not none
+}
+
+test "a flipped bit in a frame's size is reported within 160 bytes" {
+  decoder = Decoder.new(bucket_count, max_frame_size: 1_000_000)
+  expect_prompt_failure(decoder, rest => concat([[rest[0] ^ 0x80], rest[1..]]))
+}
+
+test "a size of nearly a million is reported within 160 bytes, with no limit given" {
+  expect_prompt_failure(Decoder.new(bucket_count), rest => concat([[0xff, 0xff, 0x3c], rest[3..]]))
+}
+
+test "a lost byte is reported within 160 bytes" {
+  expect_prompt_failure(Decoder.new(bucket_count), rest => copy rest[1..])
+}
+
+test "added bytes are reported within 160 bytes" {
+  expect_prompt_failure(Decoder.new(bucket_count), rest => List.filled(200, u8(0xff)) + rest)
+}
+
+test "any flipped bit of a long frame is reported by its last byte" {
+  flushes = plain_flushes(steady(10) + [wide()])
+  var before = Decoder.new(bucket_count)
+  expect trickle(edit before, flushes[..10].join([])) == (steady(10), none)
+  for bit in 0..8 * flushes[10].size {
+    var damaged = copy flushes[10], decoder = copy before
+    damaged[bit / 8] ^= u8(1) << (bit % 8)
+    decoder.push(damaged)
+    expect decoder.next() fails _
   }
 }
 
@@ -156,4 +224,41 @@ test "a live reader is told in time of any bytes that are lost from the start" {
   for at in 0..6 {
     for length in 1..=24 { live.expect_told(Damage.lose(length).apply(bytes, at)) }
   }
+}
+
+// Only a checksum that's right lets bad bytes reach the range decoder.
+fn expect_sound_or_malformed(size: BucketCount, payload: [u8]) {
+  var frames = FrameWriter.new(size), decoder = Decoder.new(size)
+  decoder.push(frames.wrap(payload))
+  for _ in 0..100 {
+    next = decoder.next() catch e {
+      expect e == :malformed
+      return
+    }
+
+    found = next else return
+    expect found == Histogram.of_counts(found.counts())
+  }
+}
+
+test "a forged payload gives sound histograms or an error" (size: u8, payload: List<u8>) {
+  expect_sound_or_malformed(1 + Int(size), payload)
+}
+
+test "a payload with bytes to spare is refused" {
+  bytes = encode([Histogram.of_counts([1, 2, 3])])
+  var frames = FrameWriter.new(3)
+  expect decode(3, frames.wrap(bytes[5..bytes.size - 4] + [0])) fails :malformed
+}
+
+const version_1: [u8] = embed "../golden/version_1.bin"
+
+// Random bytes seldom get far, so this starts from a real payload and gives it a good checksum.
+test "a real payload that's been tampered with gives sound histograms or an error" (
+  place: u16,
+  replacement: List<u8>,
+) {
+  var payload = copy version_1[6..version_1.size - 4]
+  for at, byte in replacement { payload[(Int(place) + at) % payload.size] = byte }
+  expect_sound_or_malformed(300, payload)
 }

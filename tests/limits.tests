@@ -118,6 +118,17 @@ test "a timed frame ends at its limit or its period's end, and no entry point is
   expect bytes.count(byte => byte == 0xff) == 3
 }
 
+test "a frame that's too large is named by the least limit that reads it" {
+  var sent = timed_usual(0, 3600)
+  sent[10].1 = wide()
+  bytes = timed_flushes(sent).join([])
+  found = read_to_end(TimedDecoder.new(bucket_count, 100), bytes)
+  :broken(:too_large(size)) = found[10] else panic("not refused")
+  expect found == given(sent[..10]) + broken(:too_large(size)) + given(sent[60..])
+  expect read_to_end(TimedDecoder.new(bucket_count, size - 1), bytes) == found
+  expect read_to_end(TimedDecoder.new(bucket_count, size), bytes) == given(sent)
+}
+
 test "damage to a frame that a limit began costs the rest of its period" {
   sent = three_minutes()
   var bytes = encode_timed(sent, 30)

@@ -1,27 +1,18 @@
-// Follows an hour of one server's timed stream through late joins, losses and restarts.
+// Sends timed streams: their seconds, where a reader begins, restarts and changes of buckets.
 
 import ../delays {
   BadSecond, BucketCount, Decoder, Encoder, Histogram, Reading, TimedDecoder, TimedEncoder,
   WrongBucketCount,
 }
-import ./helpers/reading { broken, feed, given, read_to_end }
+import ./helpers/reading { broken, feed, given, read_timed, read_to_end }
 import ./helpers/samples { bucket_count, t, timed_usual, wide }
 import ./helpers/sending { timed_flushes }
-
-fn hour() -> List<List<u8>> { timed_flushes(timed_usual(0, 3600)) }
-
-fn read(bytes: [u8]) -> List<Reading> { read_to_end(TimedDecoder.new(bucket_count), bytes) }
 
 test "the hour reads back a byte at a time, whether it's flushed each second or once" {
   var decoder = TimedDecoder.new(bucket_count)
   bytes = timed_flushes(timed_usual(0, 3600), each(1, 3600)).join([])
   expect feed(edit decoder, bytes, 1) == given(timed_usual(0, 3600))
   expect read_to_end(decoder, []) == []
-}
-
-test "one long flush without its first byte loses only its first period" {
-  expect read(timed_flushes(timed_usual(0, 3600), 3600)[0][1..])
-    == broken(:damage) + given(timed_usual(60, 3600))
 }
 
 test "seconds may be skipped, but have to rise" {
@@ -34,62 +25,21 @@ test "seconds may be skipped, but have to rise" {
   expect encoder.add(-1, wide()) fails BadSecond.negative(-1)
   expect encoder.add(t + 600, Histogram.new(3)) fails WrongBucketCount { expected: 400, found: 3 }
   encoder.add(Int.max_value(), wide())
-  expect read(encoder.flush()) == given(sent + [(Int.max_value(), wide())])
+  expect read_timed(encoder.flush()) == given(sent + [(Int.max_value(), wide())])
   expect encoder.flush() == []
-}
-
-test "a late reader begins at the next entry point" {
-  flushes = hour()
-  expected = broken(:damage) + given(timed_usual(120, 3600))
-  expect read(flushes[90..].join([])[1..]) == expected
-  expect read(flushes[120..].join([])) == expected
-}
-
-test "any flipped bit is reported within 160 bytes, and costs the rest of its period" {
-  flushes = hour()
-  var decoder = TimedDecoder.new(bucket_count), rest = flushes[70..].join([])
-  expect feed(edit decoder, flushes[..70].join([])) == given(timed_usual(0, 70))
-  rest[each(0..flushes[70].size)] ^= u8(1) << each(0..8)
-  expect feed(edit decoder, rest[..160]) == broken(:damage)
-  expect read_to_end(decoder, rest[160..]) == given(timed_usual(120, 3600))
-}
-
-test "a period's last flush that's lost is a break" {
-  flushes = hour()
-  expect read((flushes[..119] + flushes[120..]).join([]))
-    == given(timed_usual(0, 119)) + broken(:damage) + given(timed_usual(120, 3600))
-}
-
-test "a whole period that's lost or repeated is a break" {
-  flushes = hour()
-  expect read((flushes[..60] + flushes[120..]).join([]))
-    == given(timed_usual(0, 60)) + broken(:damage) + given(timed_usual(120, 3600))
-  expect read((flushes[..120] + flushes[60..]).join([]))
-    == given(timed_usual(0, 120)) + broken(:damage) + given(timed_usual(60, 3600))
 }
 
 test "a new encoder's output is a restart after a whole frame, and damage after a torn one" {
   before = timed_flushes(timed_usual(0, 10) + [(t + 10, wide())])
   after = timed_flushes(timed_usual(15, 21), 6)[0]
-  expect read(before[..10].join([]) + after)
+  expect read_timed(before[..10].join([]) + after)
     == given(timed_usual(0, 10)) + broken(:restart) + given(timed_usual(15, 21))
-  expect read(concat([before[..10].join([]), before[10][..100], after]))
+  expect read_timed(concat([before[..10].join([]), before[10][..100], after]))
     == given(timed_usual(0, 10)) + broken(:damage) + given(timed_usual(15, 21))
 }
 
-test "a frame that's too large is named by the least limit that reads it" {
-  var sent = timed_usual(0, 3600)
-  sent[10].1 = wide()
-  bytes = timed_flushes(sent).join([])
-  found = read_to_end(TimedDecoder.new(bucket_count, 100), bytes)
-  :broken(:too_large(size)) = found[10] else panic("not refused")
-  expect found == given(sent[..10]) + broken(:too_large(size)) + given(sent[60..])
-  expect read_to_end(TimedDecoder.new(bucket_count, size - 1), bytes) == found
-  expect read_to_end(TimedDecoder.new(bucket_count, size), bytes) == given(sent)
-}
-
 test "a reader leaves out the seconds before the first that's wanted, and still reports breaks" {
-  var flushes = hour()
+  var flushes = timed_flushes(timed_usual(0, 3600))
   late = TimedDecoder.new(bucket_count, first_second: t + 3570)
   expect read_to_end(late, flushes.join([])) == given(timed_usual(3570, 3600))
   flushes[70][each(0..flushes[70].size)] ^= u8(1) << each(0..8)
@@ -117,7 +67,7 @@ test "a plain decoder refuses a timed stream, and a plain stream is damage to a 
   decoder.push(timed_flushes(timed_usual(0, 1))[0])
   expect decoder.next() fails :not_a_stream
   encoder.add(wide())
-  expect read(encoder.flush()) == broken(:damage)
+  expect read_timed(encoder.flush()) == broken(:damage)
 }
 
 test "an entry point for another number of buckets costs the rest of a period that it's inside" {
@@ -162,4 +112,4 @@ test "a torn last frame is only damage once no more will come, and later bytes a
   expect feed(edit decoder, flushes[1][3..] + flushes[0]) == broken(:damage)
 }
 
-test "no bytes are an empty stream" { expect read([]) == [] }
+test "no bytes are an empty stream" { expect read_timed([]) == [] }

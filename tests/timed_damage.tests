@@ -1,15 +1,56 @@
-// Compares a timed reader with a slow one that knows every frame that was sent, and just looks for
-// each of those in the bytes that arrive.
+// Damages a timed stream, and checks just what can still be read, and which breaks are given.
 
 import random
 import ../coding/timed_frames { Period, TimedFrameWriter }
 import ../delays { BucketCount, Histogram, Reading, TimedDecoder, TimedEncoder }
 import ./helpers/damage { Damage, longest_wait }
-import ./helpers/reading { broken, feed, given, read_to_end }
-import ./helpers/samples { Timed }
+import ./helpers/reading { broken, feed, given, read_timed, read_to_end }
+import ./helpers/samples { Timed, bucket_count, timed_usual }
 import ./helpers/sending { timed_flushes }
 
-const bucket_count = 100
+fn hour() -> List<List<u8>> { timed_flushes(timed_usual(0, 3600)) }
+
+test "one long flush without its first byte loses only its first period" {
+  expect read_timed(timed_flushes(timed_usual(0, 3600), 3600)[0][1..])
+    == broken(:damage) + given(timed_usual(60, 3600))
+}
+
+test "a late reader begins at the next entry point" {
+  flushes = hour()
+  expected = broken(:damage) + given(timed_usual(120, 3600))
+  expect read_timed(flushes[90..].join([])[1..]) == expected
+  expect read_timed(flushes[120..].join([])) == expected
+}
+
+test "any flipped bit is reported within 160 bytes, and costs the rest of its period" {
+  flushes = hour()
+  var decoder = TimedDecoder.new(bucket_count), rest = flushes[70..].join([])
+  expect feed(edit decoder, flushes[..70].join([])) == given(timed_usual(0, 70))
+  rest[each(0..flushes[70].size)] ^= u8(1) << each(0..8)
+  expect feed(edit decoder, rest[..160]) == broken(:damage)
+  expect read_to_end(decoder, rest[160..]) == given(timed_usual(120, 3600))
+}
+
+test "a period's last flush that's lost is a break" {
+  flushes = hour()
+  expect read_timed((flushes[..119] + flushes[120..]).join([]))
+    == given(timed_usual(0, 119)) + broken(:damage) + given(timed_usual(120, 3600))
+}
+
+test "a whole period that's lost or repeated is a break" {
+  flushes = hour()
+  expect read_timed((flushes[..60] + flushes[120..]).join([]))
+    == given(timed_usual(0, 60)) + broken(:damage) + given(timed_usual(120, 3600))
+  expect read_timed((flushes[..120] + flushes[60..]).join([]))
+    == given(timed_usual(0, 120)) + broken(:damage) + given(timed_usual(60, 3600))
+}
+
+// The other tests compare the reader with a slow one, `expected`, which knows every frame that was
+// sent and just looks for each of those in the bytes that arrive. It shares no code with the
+// reader, since one slip would then change both.
+
+// The reader's number of buckets.
+const own_size = 100
 const period = 4
 
 // Only a wide histogram's frame is over this.
@@ -17,7 +58,7 @@ const limit = 60
 
 data Frame { bytes: List<u8>, sent: List<Timed>, is_entry: Bool, is_first: Bool, is_wide: Bool }
 
-fn histogram_of(width: Size, edit rng: random.Rng, size: BucketCount = bucket_count) -> Histogram {
+fn histogram_of(width: Size, edit rng: random.Rng, size: BucketCount = own_size) -> Histogram {
   var histogram = Histogram.new(size)
   for bucket in 0..width { histogram.add(bucket, 1 + rng.below(10_000)) }
   histogram
@@ -29,7 +70,7 @@ fn run(
   id: Size,
   frame_count: Size,
   edit rng: random.Rng,
-  size: BucketCount = bucket_count,
+  size: BucketCount = own_size,
 ) -> List<Frame> {
   var encoder = TimedEncoder.new(size, period), second = rng.below(20)
   List.filled_by(frame_count, at => {
@@ -65,7 +106,7 @@ fn expected(frames: [Frame], bytes: [u8], is_limited: Bool, first_second: Int) -
     frame = frames[index]
     if not frame.is_first and not follows { all += broken(:damage) }
     size = frame.sent[0].1.bucket_count
-    if size != bucket_count {
+    if size != own_size {
       all += broken(:other_bucket_count(size))
       (at, last) = (at + frame.bytes.size, none)
       continue
@@ -101,7 +142,7 @@ fn expect_damage_is_read_past(frames: [Frame], damage: Damage, edit rng: random.
   for _ in 0..20 {
     damaged = damage.apply(bytes, rng.below(bytes.size))
     for size in [damaged.size, rng.below(damaged.size)] {
-      expect read_to_end(TimedDecoder.new(bucket_count), damaged[..size], 1 + rng.below(200))
+      expect read_to_end(TimedDecoder.new(own_size), damaged[..size], 1 + rng.below(200))
         == expected(frames, damaged[..size], false, 0)
     }
   }
@@ -124,7 +165,7 @@ fn any_stretches(frames: [Frame], edit rng: random.Rng) -> List<u8> {
 
 fn expect_same_readings(frames: [Frame], bytes: [u8], is_limited: Bool, edit rng: random.Rng) {
   first_second = each(0, rng.below(40))
-  decoder = TimedDecoder.new(bucket_count, if is_limited { limit } else { 1 << 40 }, first_second)
+  decoder = TimedDecoder.new(own_size, if is_limited { limit } else { 1 << 40 }, first_second)
   found = read_to_end(decoder, bytes, 1 + rng.below(200)).map(reading => {
     if reading is :broken(:too_large(_)) { Reading.broken(:too_large(0)) } else { reading }
   })
@@ -145,7 +186,7 @@ test "frames that are lost, repeated, moved or too large give the right breaks" 
 fn mixed_runs(frame_count: Size, edit rng: random.Rng) -> List<Frame> {
   List
     .filled_by(5, at => {
-      run(1 + at, frame_count, edit rng, bucket_count + [0, 0, 1, 2][rng.below(4)])
+      run(1 + at, frame_count, edit rng, own_size + [0, 0, 1, 2][rng.below(4)])
     })
     .join([])
 }
@@ -153,10 +194,10 @@ fn mixed_runs(frame_count: Size, edit rng: random.Rng) -> List<Frame> {
 test "parts for other numbers of buckets cost no histogram, and are never passed in silence" (
   seed: u32,
 ) {
-  var rng = random.new(seed), decoder = TimedDecoder.new(bucket_count), is_named = false
+  var rng = random.new(seed), decoder = TimedDecoder.new(own_size), is_named = false
   for frame in mixed_runs(4, edit rng) {
     found = feed(edit decoder, frame.bytes, 1 + rng.below(200))
-    if frame.sent[0].1.bucket_count == bucket_count {
+    if frame.sent[0].1.bucket_count == own_size {
       expect found.filter(reading => reading != :broken(:restart)) == given(frame.sent)
       is_named = false
     } else {
@@ -187,7 +228,7 @@ fn expect_told(frames: [Frame], arrived: [u8]) {
   var start = 0, before = List<Reading>()
   for frame in frames {
     if not arrived[start..].starts_with(frame.bytes) {
-      var decoder = TimedDecoder.new(bucket_count)
+      var decoder = TimedDecoder.new(own_size)
       found = feed(edit decoder, arrived[..start + max(frame.bytes.size, longest_wait)])
       expect found.first_items(before.size + 1) == before + broken(:damage)
       return
@@ -220,11 +261,11 @@ test "a live reader is told in time of a lost frame, however long the next one i
 test "a forged payload gives sound histograms in its own period, and spoils no other" (
   payload: List<u8>,
 ) {
-  var rng = random.new(1), writer = TimedFrameWriter.new(bucket_count), bytes = List<u8>()
+  var rng = random.new(1), writer = TimedFrameWriter.new(own_size), bytes = List<u8>()
   writer.begin(Period { start: 120, length: 60 })
   writer.wrap(payload, edit bytes)
   sent: List<Timed> = [(7, histogram_of(30, edit rng))]
-  found = read_to_end(TimedDecoder.new(bucket_count), bytes + timed_flushes(sent)[0])
+  found = read_to_end(TimedDecoder.new(own_size), bytes + timed_flushes(sent)[0])
   expect found[found.size - 2] is :broken(_) and found.last_items(1) == given(sent)
   for reading in found[..found.size - 2] {
     :histogram(second, histogram) = reading else panic("a second break")

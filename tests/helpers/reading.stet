@@ -57,3 +57,8 @@ pub fn read_to_end(
   while decoder.next() is some(reading) { found.push(reading) }
   found
 }
+
+// Reads a whole timed stream that has the samples' number of buckets.
+pub fn read_timed(bytes: [u8]) -> List<Reading> {
+  read_to_end(TimedDecoder.new(samples.bucket_count), bytes)
+}

@@ -1,12 +1,15 @@
 // Frame limits, in the encoders and the decoders of both kinds of stream.
 
+import crc
 import random
 import ../coding/frames { FrameReader }
 import ../delays {
   BadSecond, Decoder, Encoder, FrameLimit, Histogram, TimedDecoder, TimedEncoder, WrongBucketCount,
 }
-import ./helpers/reading { broken, feed, given, read_to_end, trickle }
-import ./helpers/samples { Timed, around, bucket_count, large, t, timed, timed_usual, usual, wide }
+import ./helpers/reading { broken, decode, feed, given, read_to_end, trickle }
+import ./helpers/samples {
+  Timed, around, bucket_count, large, t, timed, timed_usual, usual, usual_at, wide,
+}
 import ./helpers/sending { encode, encode_timed, flush_batches, plain_flushes, timed_flushes }
 
 fn sample() -> List<Histogram> { usual(0, 600) }
@@ -139,6 +142,19 @@ test "damage to a frame that a limit began costs the rest of its period" {
     == given(sent[..84]) + broken(:damage) + given(sent[120..])
 }
 
+test "the bytes that each kind of encoder writes under a limit" {
+  plain = encode(sample(), 200)
+  expect plain.size == 1052 and crc.crc32(0, plain) == 0xfdda_1639
+  expect decode(bucket_count, plain) == sample()
+  var decoder = Decoder.new(bucket_count, 200)
+  expect trickle(edit decoder, plain) == (sample(), none)
+
+  bytes = timed_flushes(three_minutes(), 180, period: 7, limit: 12)[0]
+  expect bytes.size == 1621 and crc.crc32(0, bytes) == 0x72af_a9f6
+  expect read_to_end(TimedDecoder.new(bucket_count, 12), bytes, each(1, bytes.size))
+    == given(three_minutes())
+}
+
 test "a second or a histogram that's refused doesn't end a timed frame" {
   var encoder = TimedEncoder.new(bucket_count, period: 60, max_frame_size: 30)
   for (second, histogram) in three_minutes() {
@@ -195,6 +211,14 @@ fn expect_all_read(bytes: [u8], limit: Size, sent: [Histogram]) {
 test "only the add whose frame is over the limit reports one" {
   expect reports_of(with_large(), each(FrameLimit(1000), 1053), each(1, 1000)).1 == [(10, 1054)]
   expect frames_in(reports_of(with_large(), 1000).0) == [(10, 30), (1, 1054), (590, 969)]
+}
+
+test "histograms that are over the limit one after another are each reported" {
+  sent = [large(), large(), usual_at(0)]
+  (bytes, reports) = reports_of(sent, 500)
+  expect reports == [(0, 1054), (1, 830)]
+  expect frames_in(bytes) == [(1, 1054), (1, 830), (1, 10)]
+  expect reports_of(sent, 1000).1 == [(0, 1054)]
 }
 
 test "no frame is reported with no limit, or with the limit that was named" {

@@ -5,8 +5,8 @@ import ../delays {
   WrongBucketCount,
 }
 import ./helpers/reading { broken, feed, given, read_timed, read_to_end }
-import ./helpers/samples { bucket_count, t, timed_usual, wide }
-import ./helpers/sending { timed_flushes }
+import ./helpers/samples { bucket_count, large, t, timed_usual, usual, usual_at, wide }
+import ./helpers/sending { encode, encode_timed, timed_flushes }
 
 test "the hour reads back a byte at a time, whether it's flushed each second or once" {
   var decoder = TimedDecoder.new(bucket_count)
@@ -27,6 +27,21 @@ test "seconds may be skipped, but have to rise" {
   encoder.add(Int.max_value(), wide())
   expect read_timed(encoder.flush()) == given(sent + [(Int.max_value(), wide())])
   expect encoder.flush() == []
+}
+
+test "after a second that's too far ahead, only a new encoder takes the right ones" {
+  var encoder = TimedEncoder.new(bucket_count)
+  sent = timed_usual(0, 1) + [(t * 1000, usual_at(1))]
+  for (second, histogram) in sent { encoder.add(second, histogram) }
+  expect encoder.add(t + 2, usual_at(2)) fails BadSecond.not_after_last(t * 1000)
+  expect read_timed(encoder.flush() + encode_timed(timed_usual(2, 3)), each(1, 1 << 30))
+    == given(sent) + broken(:restart) + given(timed_usual(2, 3))
+}
+
+test "whole frames that are lost just before a restart give no break of their own" {
+  flushes = timed_flushes(timed_usual(0, 120))[..90] + timed_flushes(timed_usual(120, 150), 1, 7)
+  expect read_timed(flushes.join([]), each(1, 1 << 30))
+    == given(timed_usual(0, 90)) + broken(:restart) + given(timed_usual(120, 150))
 }
 
 test "a new encoder's output is a restart after a whole frame, and damage after a torn one" {
@@ -70,6 +85,11 @@ test "a plain decoder refuses a timed stream, and a plain stream is damage to a 
   expect read_timed(encoder.flush()) == broken(:damage)
 }
 
+test "a timed reader reads on after a plain stream" {
+  bytes = encode(usual(0, 60)) + timed_flushes(timed_usual(60, 120)).join([])
+  expect read_timed(bytes, each(1, 1 << 30)) == broken(:damage) + given(timed_usual(60, 120))
+}
+
 test "an entry point for another number of buckets costs the rest of a period that it's inside" {
   var decoder = TimedDecoder.new(bucket_count)
   flushes = timed_flushes(timed_usual(0, 61))
@@ -102,6 +122,22 @@ test "another number of buckets is named before the first second that's wanted, 
     == part_for(500) + given(timed_usual(200, 240))
   expect read_to_end(TimedDecoder.new(500), bytes[1..])
     == broken(:damage) + part_for(400) + given(timed_usual(120, 180, 500)) + part_for(400)
+}
+
+test "of two other numbers of buckets between histograms, only the first is named" {
+  runs = [timed_usual(0, 60), timed_usual(60, 120, 500), timed_usual(120, 180, 401)]
+  flushes = runs.flat_map(run => timed_flushes(run)) + timed_flushes(timed_usual(180, 240), 1, 7)
+  expect read_timed(flushes.join([]), each(1, 1 << 30))
+    == given(timed_usual(0, 60)) + part_for(500) + given(timed_usual(180, 240))
+}
+
+test "a frame that's too large is named after another number of buckets, from any first second" {
+  var later = timed_usual(60, 180)
+  later[0].1 = large()
+  bytes = (timed_flushes(timed_usual(0, 60, 500)) + timed_flushes(later)).join([])
+  (first_second, from) = each((0, 120), (t + 150, 150))
+  expect read_to_end(TimedDecoder.new(400, 1000, first_second), bytes, each(1, 1 << 30))
+    == part_for(500) + broken(:too_large(1059)) + given(timed_usual(from, 180))
 }
 
 test "a torn last frame is only damage once no more will come, and later bytes are ignored" {

@@ -59,6 +59,6 @@ pub fn read_to_end(
 }
 
 // Reads a whole timed stream that has the samples' number of buckets.
-pub fn read_timed(bytes: [u8]) -> List<Reading> {
-  read_to_end(TimedDecoder.new(samples.bucket_count), bytes)
+pub fn read_timed(bytes: [u8], chunk_size: Size = 1 << 30) -> List<Reading> {
+  read_to_end(TimedDecoder.new(samples.bucket_count), bytes, chunk_size)
 }

@@ -31,4 +31,4 @@ None.
 - An entry point for another number of buckets only gives a break that names that number if its frame passes its checksum, or is over the limit and its size does. Otherwise it's damage.
 - To a timed reader, a timed stream of another version is damage.
 - A timed reader ignores bytes that are pushed after `end_input`.
-- Any change to how totals, odds or shapes are forecast or learned makes saved streams unreadable, so it needs a new version in coding/frames.stet and coding/timed_frames.stet, and the same change in tests/plain.stet. The decoders read every version with one model, so they would also have to keep the old model, or refuse them.
+- Any change to how totals, odds or shapes are forecast or learned makes saved streams unreadable, so it needs a new version in coding/frames.stet and coding/timed_frames.stet, and the same change in tests/reference.stet. The decoders read every version with one model, so they would also have to keep the old model, or refuse them.

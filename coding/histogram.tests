@@ -1,6 +1,6 @@
 type SmallBucket = Int where 0 <= it < 8
 
-test "adding in any order agrees with a plain list of counts" (additions: [(SmallBucket, u8)]) {
+test "adding in any order agrees with a simple list of counts" (additions: [(SmallBucket, u8)]) {
   var histogram = Histogram.new(8), counts = List.filled(8, 0)
   for (bucket, count) in additions {
     histogram.add(bucket, count)

@@ -1,4 +1,4 @@
-// Has the first shape learn one split, and does the same to a plain list of beliefs by node.
+// Has the first shape learn one split, and does the same to a simple list of beliefs by node.
 fn learn_one(edit store: Store, node: Size, lower: Size, edit expected: [Belief]) {
   var batch = Batch { size: 1 }
   slot = store.slot_of(node)
@@ -7,7 +7,7 @@ fn learn_one(edit store: Store, node: Size, lower: Size, edit expected: [Belief]
   expected[node] = expected[node].after(9.0, F32(lower))
 }
 
-test "the shapes agree with eight plain lists, whose last is blank" (steps: [(u8, u8)]) {
+test "the shapes agree with eight simple lists, whose last is blank" (steps: [(u8, u8)]) {
   var store = Store.new(32), expected = List.filled(max_learned + 1, List.filled(32, blank))
   for (choice, leaf) in steps {
     rank = Int(choice) % 8

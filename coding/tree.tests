@@ -1,16 +1,16 @@
 // The splits as SPEC.md words them, by recursion over every count.
-fn plain_splits(counts: [Int], node: Int) -> List<Range> {
+fn slow_splits(counts: [Int], node: Int) -> List<Range> {
   if counts.size == 1 or counts.sum() == 0 { return [] }
   half = counts.size / 2
   [Range { node, total: counts.sum(), lower: counts[..half].sum() }]
-    + plain_splits(counts[..half], 2 * node)
-    + plain_splits(counts[half..], 2 * node + 1)
+    + slow_splits(counts[..half], 2 * node)
+    + slow_splits(counts[half..], 2 * node + 1)
 }
 
 fn check(counts: [Int]) {
   histogram = Histogram.of_counts(counts)
   splits = splits_of(histogram)
-  expect splits == plain_splits(counts, 1).sorted_by(one => one.node)
+  expect splits == slow_splits(counts, 1).sorted_by(one => one.node)
   expect splits.all(one => one.node < node_count(counts.size))
   if histogram.total == 0 { return }
 
@@ -39,7 +39,7 @@ test "the splits, worked by hand" {
   ]
 }
 
-test "every way to occupy up to 9 buckets matches the plain version" {
+test "every way to occupy up to 9 buckets matches the slow version" {
   for size in 1..=9 {
     for occupied in 0..1 << size {
       check(List.filled_by(size, bucket => ((occupied >> bucket) & 1) * (bucket + 1)))
@@ -47,7 +47,7 @@ test "every way to occupy up to 9 buckets matches the plain version" {
   }
 }
 
-test "hundreds of buckets match the plain version" (extra: u8, additions: [(u16, u32)]) {
+test "hundreds of buckets match the slow version" (extra: u8, additions: [(u16, u32)]) {
   var counts = List.filled(300 + Int(extra), 0)
   for (place, count) in additions { counts[Int(place) % counts.size] += count }
   check(counts)

@@ -1,6 +1,6 @@
 import ./range_coder { Point, Reader }
 
-test "plain bits read back" (value: Int, count: BitCount) {
+test "raw bits read back" (value: Int, count: BitCount) {
   var writer = Writer.new()
   writer.put_bits(value, count)
   var reader = Reader.new(writer.finish())

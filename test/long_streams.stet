@@ -1,20 +1,20 @@
-// Compares the package with the plain version of its format, on streams that are too wide or too
-// long for a test that isn't optimized.
+// Compares the package with the reference version of its format, on streams that are too wide or
+// too long for a test that isn't optimized.
 
 import delays { BucketCount, Decoder, Encoder, Histogram }
 import random
 import ../coding/frames { FrameWriter }
 import ../demo/traffic
-import ../tests/plain
+import ../tests/reference
 
 // One stream, which goes through both versions a frame at a time.
-type Comparison { encoder: Encoder, decoder: Decoder, model: plain.Model, frames: FrameWriter }
+type Comparison { encoder: Encoder, decoder: Decoder, model: reference.Model, frames: FrameWriter }
 
 fn Comparison.new(size: BucketCount) -> Comparison {
   Comparison {
     encoder: Encoder.new(size),
     decoder: Decoder.new(size),
-    model: plain.Model.new(size),
+    model: reference.Model.new(size),
     frames: FrameWriter.new(size),
   }
 }

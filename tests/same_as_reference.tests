@@ -1,4 +1,4 @@
-// Compares the package with the plain version of its format.
+// Compares the package with the reference version of its format.
 
 import random
 import ../coding/frames { FrameWriter }
@@ -7,13 +7,13 @@ import ../delays { BucketCount, Decoder, Encoder, Histogram, TimedDecoder, Timed
 import ../demo/traffic { Condition }
 import ./helpers/reading { feed, given, read_to_end }
 import ./helpers/sending { timed_flushes }
-import ./plain
+import ./reference
 
 // Checks that both write the same frames, and that the package reads them back.
 fn expect_same_bytes(stream: [List<Int>], per_frame: Size) {
   size = stream[0].size
   var encoder = Encoder.new(size), decoder = Decoder.new(size)
-  var model = plain.Model.new(size), frames = FrameWriter.new(size)
+  var model = reference.Model.new(size), frames = FrameWriter.new(size)
   for batch in stream.chunks(per_frame) {
     for counts in batch { encoder.add(Histogram.of_counts(counts)) }
     bytes = encoder.flush()
@@ -27,7 +27,7 @@ fn expect_same_bytes(stream: [List<Int>], per_frame: Size) {
 
 // Checks that both find the same histograms in a payload, and that both or neither refuse it.
 fn expect_same_reading(size: BucketCount, payload: [u8]) {
-  var model = plain.Model.new(size), expected = List<List<Int>>(), is_malformed = false
+  var model = reference.Model.new(size), expected = List<List<Int>>(), is_malformed = false
   model.read(payload, 30, edit expected) catch _ { is_malformed = true }
 
   var frames = FrameWriter.new(size), decoder = Decoder.new(size)
@@ -82,7 +82,7 @@ test "timed streams give the same bytes, and each flush is read at once" (seed: 
   period = [1, 2, 7, 60, 86_400][rng.below(5)]
   per_flush = 1 + rng.below(30)
   sent = stream.map(((at, counts)) => (at, Histogram.of_counts(counts)))
-  var model = plain.Model.new(size), frames = TimedFrameWriter.new(size), start = -1
+  var model = reference.Model.new(size), frames = TimedFrameWriter.new(size), start = -1
   var decoder = TimedDecoder.new(size)
   for at, flush in timed_flushes(sent, per_flush, period) {
     var bytes = List<u8>()
@@ -90,7 +90,7 @@ test "timed streams give the same bytes, and each flush is read at once" (seed: 
       if frame[0].0 / period * period != start {
         start = frame[0].0 / period * period
         frames.begin(Period { start, length: period })
-        model = plain.Model.new(size)
+        model = reference.Model.new(size)
       }
 
       frames.wrap(model.write_timed(period, frame), edit bytes)
@@ -121,7 +121,7 @@ test "a limit ends the same frames, and reports those that are over it" (seed: u
   var rng = random.new(seed)
   (stream, limit) = crowded_stream(edit rng)
   size = stream[0].size
-  var encoder = Encoder.new(size, limit), model = plain.Model.new(size)
+  var encoder = Encoder.new(size, limit), model = reference.Model.new(size)
   var frames = FrameWriter.new(size)
   for batch in stream.chunks(1 + rng.below(40)) {
     var bytes = List<u8>(), left = batch
@@ -151,14 +151,14 @@ test "a limit ends the same timed frames, and reports those that are over it" (s
   size = stream[0].1.size
   period = [1, 7, 60, 86_400][rng.below(4)]
   var encoder = TimedEncoder.new(size, period, limit)
-  var model = plain.Model.new(size), frames = TimedFrameWriter.new(size), start = -1
+  var model = reference.Model.new(size), frames = TimedFrameWriter.new(size), start = -1
   for batch in stream.chunks(1 + rng.below(40)) {
     var bytes = List<u8>()
     for run in batch.chunks_by(one => one.0 / period) {
       if run[0].0 / period * period != start {
         start = run[0].0 / period * period
         frames.begin(Period { start, length: period })
-        model = plain.Model.new(size)
+        model = reference.Model.new(size)
       }
 
       var left = run
@@ -218,7 +218,7 @@ test "any payload reads the same" (size: u8, payload: List<u8>) {
 test "a real payload that's been cut or tampered with reads the same" (seed: u32) {
   var rng = random.new(seed)
   stream = any_stream(edit rng)
-  var model = plain.Model.new(stream[0].size)
+  var model = reference.Model.new(stream[0].size)
   var payload = model.write(stream)
   place = rng.below(payload.size)
   if rng.below(2) == 0 { payload.truncate(place) } else { payload[place] = u8(rng.below(256)) }

@@ -1,6 +1,6 @@
-// The format of a frame's payload, written plainly: one count at a time, with every bucket and
-// every belief stored. It shares no code with the package, which has to agree with it byte for
-// byte.
+// The reference version of a frame's payload, which is slow and written to be read: one count at a
+// time, with every bucket and every belief stored. The package has to agree with it byte for byte.
+// They share no code, since one slip would then change both.
 //
 // One function, `Model.code`, serves both ends. It's given the values when it writes, and ignores
 // them when it reads.

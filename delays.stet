@@ -25,7 +25,7 @@ import ./coding/odds { Odds }
 import ./coding/range_coder { Interval, Invalid, Reader }
 import ./coding/seconds { Seconds }
 import ./coding/timed_frames { Period, TimedFrameReader, TimedFrameWriter }
-import ./coding/writer { Writer, payload_of, size_of }
+import ./coding/writer { Writer, payload_of, counted_size }
 
 pub type Histogram = histogram.Histogram
 pub type Entry = histogram.Entry
@@ -117,7 +117,7 @@ pub fn Encoder.add(edit self, next: Histogram) fails WrongBucketCount {
 
   // A frame that's over the limit has only one histogram.
   claim if succeeds and @max_frame_size is some(limit) and @payload is some(writer) {
-    writer.symbols == symbols or size_of(ended(writer.symbols, @flags), false) <= limit
+    writer.symbols == symbols or counted_size(ended(writer.symbols, @flags), false) <= limit
   }
 
   // No frame is over the limit unless the add of its last histogram said so.

@@ -28,7 +28,8 @@ spec fn is_full(
 ) -> Bool {
   payload is not none
     and limit is some(most)
-    and size_of(ended(joined(payload, flags, coded), flags.after(more_follow)), is_escaped) > most
+    and counted_size(ended(joined(payload, flags, coded), flags.after(more_follow)), is_escaped)
+      > most
 }
 
 // Whether a report gives the size that the open frame has if it ends now, and is made just if
@@ -42,7 +43,7 @@ spec fn is_right_report(
 ) -> Bool {
   most = limit else return report is none
   writer = payload else return true
-  size = size_of(ended(writer.symbols, flags), is_escaped)
+  size = counted_size(ended(writer.symbols, flags), is_escaped)
   if report is some(reported) { reported == size and size > most } else { size <= most }
 }
 
@@ -54,7 +55,7 @@ spec fn is_within_or_reported(
   is_escaped: Bool,
 ) -> Bool {
   most = limit else return true
-  size_of(bytes, is_escaped) <= (report else most)
+  counted_size(bytes, is_escaped) <= (report else most)
 }
 
 // Returns whether a frame would be within a limit if it ended with a drafted histogram. One that

@@ -139,7 +139,7 @@ fn TimedEncoder.put(edit self, second: Second, next: Histogram) {
 
   // A frame that's over the limit has only one histogram.
   claim if @max_frame_size is some(limit) and @payload is some(writer) {
-    writer.symbols == symbols or size_of(ended(writer.symbols, @flags), true) <= limit
+    writer.symbols == symbols or counted_size(ended(writer.symbols, @flags), true) <= limit
   }
 
   if @max_frame_size is some(limit) {

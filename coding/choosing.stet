@@ -78,8 +78,8 @@ inline fn Shapes.is_first_clearly_cheapest(
   proof costs_are_in_range(@store, 0, splits)
   proof costs_are_in_range(@store, max_learned, splits)
   proof blank_ranks_cost_the_same(@store, splits)
-  blank_bounds = sums.bounds_of(blanks, proof_only(blank_costs), batches.size)
-  var leasts = [blank_bounds.least; rank_count]
+  blank_range = sums.range_of_sum(blanks, proof_only(blank_costs), batches.size)
+  var leasts = [blank_range.least; rank_count]
   for rank in 1..@store.learned_count {
     invariant every other in 1..rank_count {
       rank <= other < @store.learned_count
@@ -89,13 +89,13 @@ inline fn Shapes.is_first_clearly_cheapest(
     leasts[rank] = @rough_bits(rank, batches, splits).least
   }
 
-  first_bounds = sums.bounds_of(first, proof_only(first_costs), batches.size)
-  most = first_bounds.most - @name_discount(0)
+  first_range = sums.range_of_sum(first, proof_only(first_costs), batches.size)
+  most = first_range.most - @name_discount(0)
   var is_close = [false; rank_count]
   for rank in 0..rank_count {
     proof if rank > 0 {
       clear_gap_is_kept(
-        first_bounds,
+        first_range,
         in_order(first_costs),
         @name_discount(0),
         leasts[rank],
@@ -118,7 +118,7 @@ inline fn Shapes.rough_bits(
   rank: Rank,
   batches: [Batch],
   splits: ProofOnly<List<Range>>,
-) -> sums.Bounds {
+) -> sums.SumRange {
   proved require @is_tidy() and are_batches(batches, splits, @store) and rank < @store.learned_count
 
   spec costs = costs_with(@store, rank, splits)
@@ -132,7 +132,7 @@ inline fn Shapes.rough_bits(
     bits = add_by_lanes(bits, batch.costs(beliefs), proof_only(costs), at)
   }
 
-  sums.bounds_of(bits, proof_only(costs), batches.size)
+  sums.range_of_sum(bits, proof_only(costs), batches.size)
 }
 
 inline fn Shapes.name_discount(self, rank: Rank) -> F32 {

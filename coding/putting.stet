@@ -90,7 +90,7 @@ inline fn Shapes.batches_of(edit self, histogram: Histogram) -> List<Batch> {
       identical(
         batches[other],
         if other < at {
-          Batch { ..filled[other], size: size_of(other, size) }
+          Batch { ..filled[other], size: lanes_in_use(other, size) }
         } else {
           filled[other]
         },

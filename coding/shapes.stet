@@ -14,7 +14,7 @@ import ./histogram { BucketCount, Count, Histogram }
 import ./odds { Odds }
 import ./range_coder { Invalid, Interval, Reader, is_symbol, point_count }
 import ./store { Slot, Store, max_learned }
-import ./store { learning_from_the_top_is_tidy, learning_more, nothing_is_learned_at_first }
+import ./store { learning_from_the_top_is_tidy, learning_more }
 import ./sums {
   add_by_lanes, add_in_order, are_costs, are_lane_sums, in_order, is_row, is_sum_from,
 }

@@ -72,12 +72,12 @@ pub inline fn add_by_lanes(
 }
 
 // The least and the most that a sum in order could be.
-pub data Bounds { least: F32, most: F32 }
+pub data SumRange { least: F32, most: F32 }
 
-pub spec fn Bounds.has(self, bits: F32) -> Bool { -1e10 <= @least <= bits <= @most <= 1e10 }
+pub spec fn SumRange.has(self, bits: F32) -> Bool { -1e10 <= @least <= bits <= @most <= 1e10 }
 
 // Returns where the sum in order is, given the lanes' sums over all `count` batches.
-pub inline fn bounds_of(sums: Lanes, costs: ProofOnly<List<F32>>, count: Size) -> Bounds {
+pub inline fn range_of_sum(sums: Lanes, costs: ProofOnly<List<F32>>, count: Size) -> SumRange {
   proved require are_costs(costs) and count == (costs.size + lane_count - 1) / lane_count
   proved require are_lane_sums(sums, costs, count)
 
@@ -90,7 +90,7 @@ pub inline fn bounds_of(sums: Lanes, costs: ProofOnly<List<F32>>, count: Size) -
   terms = F32((count + 1) * lane_count)
   margin = terms / F32(1 << 22) * (bits + 4.0 * terms)
   proof the_margin_is_enough(costs, bits, count)
-  Bounds { least: bits - margin, most: bits + margin }
+  SumRange { least: bits - margin, most: bits + margin }
 }
 
 pub spec fn are_costs(costs: [F32]) -> Bool {

@@ -26,7 +26,7 @@ pub type Writer {
   claim if not @is_draft {
     @coder.window().behind(@front) == whole_window().after(@symbols)
   }
-  claim @escaped_front_size == size_of(@front, true)
+  claim @escaped_front_size == counted_size(@front, true)
 
 // The payload that has just these symbols.
 pub spec fn payload_of(symbols: [Interval]) -> List<u8> {
@@ -44,7 +44,7 @@ spec fn bytes_of(number: Int, size: Int) -> List<u8> {
 }
 
 // The bytes that a reader's limit counts. A timed stream takes two for each 0xfe and 0xff.
-pub spec fn size_of(payload: [u8], is_escaped: Bool) -> Int {
+pub spec fn counted_size(payload: [u8], is_escaped: Bool) -> Int {
   payload.size + if is_escaped { payload.count(byte => byte >= 0xfe) } else { 0 }
 }
 
@@ -132,7 +132,9 @@ pub fn Writer.most_size(self, is_escaped: Bool) -> Int {
 
   claim never panics
   claim every last: Interval {
-    if is_symbol(last.0, last.1) { size_of(payload_of(@symbols + [last]), is_escaped) <= result }
+    if is_symbol(last.0, last.1) {
+      counted_size(payload_of(@symbols + [last]), is_escaped) <= result
+    }
   } by {
     size_is_bounded(@symbols, @coder.window(), @front, [last])
   }
@@ -150,7 +152,8 @@ pub fn Writer.most_size_with(self, draft: Writer, is_escaped: Bool) -> Int {
   claim every first: Interval {
     every last: Interval {
       if is_symbol(first.0, first.1) and is_symbol(last.0, last.1) {
-        size_of(payload_of(@symbols + ([first] + draft.symbols + [last])), is_escaped) <= result
+        counted_size(payload_of(@symbols + ([first] + draft.symbols + [last])), is_escaped)
+          <= result
       }
     }
   } by {
@@ -168,7 +171,7 @@ pub fn Writer.size_with(edit self, draft: Writer, is_escaped: Bool) -> Int {
 
   claim never panics
   claim @symbols == old @symbols
-  claim result == size_of(payload_of(@symbols + draft.symbols), is_escaped)
+  claim result == counted_size(payload_of(@symbols + draft.symbols), is_escaped)
 
   final = @coder.take_final()
   proof range_coder.joining_fronts(@coder.window(), @front, final)

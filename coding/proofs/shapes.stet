@@ -3,7 +3,9 @@
 part of shapes
 
 // How many lanes of the batch at a position are in use, when there are `count` splits.
-spec fn size_of(at: Int, count: Int) -> LaneCount { (count - lane_count * at).clamp(0, lane_count) }
+spec fn lanes_in_use(at: Int, count: Int) -> LaneCount {
+  (count - lane_count * at).clamp(0, lane_count)
+}
 
 spec fn has_split(batch: Batch, lane: Lane, split: Range, store: Store) -> Bool {
   identical(batch.totals[lane], F32(split.total))
@@ -16,7 +18,7 @@ spec fn has_split(batch: Batch, lane: Lane, split: Range, store: Store) -> Bool 
 // Whether the batches begin with the last `count` splits, and the first shape's beliefs about them.
 spec fn have_last(batches: [Batch], count: Int, splits: [Range], store: Store) -> Bool {
   0 <= count <= min(splits.size, lane_count * batches.size) and every at, batch in batches {
-    every lane in 0..size_of(at, count) {
+    every lane in 0..lanes_in_use(at, count) {
       split = splits[splits.size - 1 - lane_count * at - lane]
       has_split(batch, lane, split, store)
         and identical(batch.beliefs.get(lane), store.belief_of(0, split.node))
@@ -25,14 +27,14 @@ spec fn have_last(batches: [Batch], count: Int, splits: [Range], store: Store) -
 }
 
 spec fn has_splits(batch: Batch, at: Int, splits: [Range], store: Store) -> Bool {
-  at >= 0 and batch.size == size_of(at, splits.size) and every lane in 0..batch.size {
+  at >= 0 and batch.size == lanes_in_use(at, splits.size) and every lane in 0..batch.size {
     has_split(batch, lane, splits[splits.size - 1 - lane_count * at - lane], store)
   }
 }
 
 // Whether these are a rank's beliefs about the splits of the batch at a position.
 spec fn has_beliefs(beliefs: Beliefs, at: Int, splits: [Range], store: Store, rank: Int) -> Bool {
-  at >= 0 and every lane in 0..size_of(at, splits.size) {
+  at >= 0 and every lane in 0..lanes_in_use(at, splits.size) {
     identical(
       beliefs.get(lane),
       store.belief_of(rank, splits[splits.size - 1 - lane_count * at - lane].node),
@@ -123,7 +125,7 @@ proof fn a_batch_has_its_costs(
 
 // Rounding never puts two numbers the wrong way up, so a gap between their bounds decides it.
 proof fn clear_gap_is_kept(
-  first: sums.Bounds,
+  first: sums.SumRange,
   first_bits: F32,
   first_discount: F32,
   other_least: F32,

@@ -75,8 +75,6 @@ pub spec fn Store.has_learned_about(self, before: Store, nodes: [Int]) -> Bool {
     }
 }
 
-pub proof fn nothing_is_learned_at_first(store: Store) { claim store.has_learned_about(store, []) }
-
 // The slots are those of the nodes from..to, from the last to the first.
 pub proof fn learning_more(
   first: Store,

@@ -2,7 +2,9 @@
 
 part of writer
 
-// The bits that a Writer puts are those that a Reader gets.
+// The bits that a Writer puts are those that a Reader gets. No proof calls this, since it's a
+// result in itself: `Writer.put_bits` makes its claim in terms of `bits_of`, `Reader.get_bits` in
+// terms of `after_bits`, and only this says that the two agree.
 pub proof fn bits_are_the_readers(window: Window, value: Int, count: Int, from: Int) {
   require from >= 0
   decreases count - from
@@ -50,8 +52,8 @@ proof fn size_is_bounded(symbols: [Interval], window: Window, front: [u8], more:
 
   spec most = window.size + more.sum(((_, width)) => most_settled(width))
 
-  claim size_of(payload_of(symbols + more), false) <= front.size + most
-  claim size_of(payload_of(symbols + more), true) <= size_of(front, true) + 2 * most
+  claim counted_size(payload_of(symbols + more), false) <= front.size + most
+  claim counted_size(payload_of(symbols + more), true) <= counted_size(front, true) + 2 * most
 
   spec ended = window.after(more)
   adding_symbols(symbols, window, front, more)

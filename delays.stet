@@ -25,7 +25,7 @@ import ./coding/odds { Odds }
 import ./coding/range_coder { Interval, Invalid, Reader }
 import ./coding/seconds { Seconds }
 import ./coding/timed_frames { Period, TimedFrameReader, TimedFrameWriter }
-import ./coding/writer { Writer, payload_of, counted_size }
+import ./coding/writer { Escaping, Writer, payload_of, counted_size }
 
 pub type Histogram = histogram.Histogram
 pub type Entry = histogram.Entry
@@ -71,7 +71,7 @@ pub type Encoder {
 }
   claim @model.can_put(@bucket_count)
   claim if @payload is some(writer) { not writer.is_draft }
-  claim is_right_report(@frame_too_large, @payload, @flags, @max_frame_size, false)
+  claim is_right_report(@frame_too_large, @payload, @flags, @max_frame_size, :unescaped)
 
 // A histogram that would take its frame over `max_frame_size` begins a new one. If it's over that
 // all by itself, it's still coded, and `frame_too_large` says that a decoder with the same limit
@@ -93,7 +93,7 @@ pub fn Encoder.new(bucket_count: BucketCount, max_frame_size: FrameLimit? = none
 // Adds a histogram to the stream. Its bytes come from the next `flush`.
 pub fn Encoder.add(edit self, next: Histogram) fails WrongBucketCount {
   spec symbols = (old @model).symbols_of(next)
-  spec was_full = is_full(old @payload, old @flags, symbols, old @max_frame_size, false)
+  spec was_full = is_full(old @payload, old @flags, symbols, old @max_frame_size, :unescaped)
 
   // Any histogram can be coded, whatever came before it.
   claim succeeds == (next.bucket_count == @bucket_count)
@@ -117,12 +117,12 @@ pub fn Encoder.add(edit self, next: Histogram) fails WrongBucketCount {
 
   // A frame that's over the limit has only one histogram.
   claim if succeeds and @max_frame_size is some(limit) and @payload is some(writer) {
-    writer.symbols == symbols or counted_size(ended(writer.symbols, @flags), false) <= limit
+    writer.symbols == symbols or counted_size(ended(writer.symbols, @flags), :unescaped) <= limit
   }
 
   // No frame is over the limit unless the add of its last histogram said so.
   claim before FrameWriter.wrap(payload: bytes) {
-    is_within_or_reported(bytes, old @frame_too_large, old @max_frame_size, false)
+    is_within_or_reported(bytes, old @frame_too_large, old @max_frame_size, :unescaped)
   }
 
   if next.bucket_count != @bucket_count {
@@ -133,9 +133,9 @@ pub fn Encoder.add(edit self, next: Histogram) fails WrongBucketCount {
   if @max_frame_size is some(limit) {
     var draft = Writer.draft()
     @model.put(edit draft, next)
-    if not has_room(edit @payload, @flags, draft, limit, is_escaped: false) { @end_frame() }
+    if not has_room(edit @payload, @flags, draft, limit, :unescaped) { @end_frame() }
     put_draft(edit @payload, edit @flags, draft)
-    @frame_too_large = size_if_over(edit @payload, @flags, limit, is_escaped: false)
+    @frame_too_large = size_if_over(edit @payload, @flags, limit, :unescaped)
   } else if edit @payload is some(writer) {
     @flags.put(edit writer, more_follow)
     @model.put(edit writer, next)
@@ -158,7 +158,7 @@ pub fn Encoder.flush(edit self) -> List<u8> {
 
   claim @frame_too_large == old @frame_too_large
   claim before FrameWriter.wrap(payload: bytes) {
-    is_within_or_reported(bytes, old @frame_too_large, old @max_frame_size, false)
+    is_within_or_reported(bytes, old @frame_too_large, old @max_frame_size, :unescaped)
   }
 
   @end_frame()

@@ -24,11 +24,11 @@ spec fn is_full(
   flags: Odds<2>,
   coded: [Interval],
   limit: FrameLimit?,
-  is_escaped: Bool,
+  escaping: Escaping,
 ) -> Bool {
   payload is not none
     and limit is some(most)
-    and counted_size(ended(joined(payload, flags, coded), flags.after(more_follow)), is_escaped)
+    and counted_size(ended(joined(payload, flags, coded), flags.after(more_follow)), escaping)
       > most
 }
 
@@ -39,11 +39,11 @@ spec fn is_right_report(
   payload: Writer?,
   flags: Odds<2>,
   limit: FrameLimit?,
-  is_escaped: Bool,
+  escaping: Escaping,
 ) -> Bool {
   most = limit else return report is none
   writer = payload else return true
-  size = counted_size(ended(writer.symbols, flags), is_escaped)
+  size = counted_size(ended(writer.symbols, flags), escaping)
   if report is some(reported) { reported == size and size > most } else { size <= most }
 }
 
@@ -52,10 +52,10 @@ spec fn is_within_or_reported(
   bytes: [u8],
   report: Size?,
   limit: FrameLimit?,
-  is_escaped: Bool,
+  escaping: Escaping,
 ) -> Bool {
   most = limit else return true
-  counted_size(bytes, is_escaped) <= (report else most)
+  counted_size(bytes, escaping) <= (report else most)
 }
 
 // Returns whether a frame would be within a limit if it ended with a drafted histogram. One that
@@ -65,21 +65,21 @@ fn has_room(
   flags: Odds<2>,
   draft: Writer,
   limit: FrameLimit,
-  is_escaped: Bool,
+  escaping: Escaping,
 ) -> Bool {
   proved require draft.is_draft and payload?.is_draft != true
 
   claim never panics
-  claim result == not is_full(old payload, flags, draft.symbols, limit, is_escaped)
+  claim result == not is_full(old payload, flags, draft.symbols, limit, escaping)
   claim payload?.symbols == (old payload)?.symbols and payload?.is_draft != true
 
   edit writer = payload else return true
-  if writer.most_size_with(draft, is_escaped) <= limit { return true }
+  if writer.most_size_with(draft, escaping) <= limit { return true }
   var ending = Writer.draft(), odds = flags
   odds.put(edit ending, more_follow)
   ending.put_draft(draft)
   odds.put(edit ending, frame_ends)
-  writer.size_with(ending, is_escaped) <= limit
+  writer.size_with(ending, escaping) <= limit
 }
 
 // Adds a drafted histogram to a frame's payload, or begins one with it.
@@ -103,18 +103,18 @@ fn size_if_over(
   edit payload: Writer?,
   flags: Odds<2>,
   limit: FrameLimit,
-  is_escaped: Bool,
+  escaping: Escaping,
 ) -> Size? {
   proved require payload?.is_draft != true
 
   claim never panics
-  claim is_right_report(result, payload, flags, limit, is_escaped)
+  claim is_right_report(result, payload, flags, limit, escaping)
   claim payload?.symbols == (old payload)?.symbols and payload?.is_draft != true
 
   edit writer = try payload
-  if writer.most_size(is_escaped) <= limit { return none }
+  if writer.most_size(escaping) <= limit { return none }
   var ending = Writer.draft(), odds = flags
   odds.put(edit ending, frame_ends)
-  size = writer.size_with(ending, is_escaped)
+  size = writer.size_with(ending, escaping)
   if size > limit { size } else { none }
 }

@@ -36,7 +36,7 @@ pub type TimedEncoder {
 }
   claim @model.can_put(@bucket_count)
   claim if @payload is some(writer) { not writer.is_draft }
-  claim is_right_report(@frame_too_large, @payload, @flags, @max_frame_size, true)
+  claim is_right_report(@frame_too_large, @payload, @flags, @max_frame_size, :escaped)
   claim if @last_second is some(last) { @seconds.period == Period.around(last, @period) }
 
 // `max_frame_size` is as for an Encoder. A frame that's begun for lack of room isn't an entry
@@ -91,14 +91,14 @@ pub fn TimedEncoder.add(edit self, second: Int, next: Histogram)
         old @flags,
         (old @seconds).symbols_of(second) + (old @model).symbols_of(next),
         @max_frame_size,
-        true,
+        :escaped,
       )
     )
   }
 
   // No frame is over the limit unless the add of its last histogram said so.
   claim before TimedFrameWriter.wrap(payload: bytes) {
-    is_within_or_reported(bytes, old @frame_too_large, old @max_frame_size, true)
+    is_within_or_reported(bytes, old @frame_too_large, old @max_frame_size, :escaped)
   }
 
   if second < 0 { fail BadSecond.negative(second) }
@@ -125,7 +125,7 @@ fn TimedEncoder.put(edit self, second: Second, next: Histogram) {
   proved require @seconds.period.has(second) and next.bucket_count == @bucket_count
 
   spec symbols = (old @seconds).symbols_of(second) + (old @model).symbols_of(next)
-  spec was_full = is_full(old @payload, old @flags, symbols, old @max_frame_size, true)
+  spec was_full = is_full(old @payload, old @flags, symbols, old @max_frame_size, :escaped)
 
   // The frame ends just if it has no room, and is then what a flush would have made of it.
   claim TimedFrameWriter.wrap.calls.size == Int(was_full)
@@ -139,16 +139,16 @@ fn TimedEncoder.put(edit self, second: Second, next: Histogram) {
 
   // A frame that's over the limit has only one histogram.
   claim if @max_frame_size is some(limit) and @payload is some(writer) {
-    writer.symbols == symbols or counted_size(ended(writer.symbols, @flags), true) <= limit
+    writer.symbols == symbols or counted_size(ended(writer.symbols, @flags), :escaped) <= limit
   }
 
   if @max_frame_size is some(limit) {
     var draft = Writer.draft()
     @seconds.put(edit draft, second)
     @model.put(edit draft, next)
-    if not has_room(edit @payload, @flags, draft, limit, is_escaped: true) { @end_frame() }
+    if not has_room(edit @payload, @flags, draft, limit, :escaped) { @end_frame() }
     put_draft(edit @payload, edit @flags, draft)
-    @frame_too_large = size_if_over(edit @payload, @flags, limit, is_escaped: true)
+    @frame_too_large = size_if_over(edit @payload, @flags, limit, :escaped)
   } else {
     if edit @payload is some(writer) { @flags.put(edit writer, more_follow) }
     var writer = @payload.take() else Writer.new()
@@ -170,7 +170,7 @@ pub fn TimedEncoder.flush(edit self) -> List<u8> {
 
   claim @frame_too_large == old @frame_too_large
   claim before TimedFrameWriter.wrap(payload: bytes) {
-    is_within_or_reported(bytes, old @frame_too_large, old @max_frame_size, true)
+    is_within_or_reported(bytes, old @frame_too_large, old @max_frame_size, :escaped)
   }
 
   @end_frame()

@@ -26,7 +26,7 @@ pub type Writer {
   claim if not @is_draft {
     @coder.window().behind(@front) == whole_window().after(@symbols)
   }
-  claim @escaped_front_size == counted_size(@front, true)
+  claim @escaped_front_size == counted_size(@front, :escaped)
 
 // The payload that has just these symbols.
 pub spec fn payload_of(symbols: [Interval]) -> List<u8> {
@@ -43,9 +43,12 @@ spec fn bytes_of(number: Int, size: Int) -> List<u8> {
   bytes_of(number / 256, size - 1) + [u8.wrap(number)]
 }
 
-// The bytes that a reader's limit counts. A timed stream takes two for each 0xfe and 0xff.
-pub spec fn counted_size(payload: [u8], is_escaped: Bool) -> Int {
-  payload.size + if is_escaped { payload.count(byte => byte >= 0xfe) } else { 0 }
+// Whether a payload is sent with escapes (escapes.stet), as it is in a timed stream.
+pub type Escaping = unescaped | escaped
+
+// The bytes that a reader's limit counts. With escapes, each 0xfe and 0xff takes two.
+pub spec fn counted_size(payload: [u8], escaping: Escaping) -> Int {
+  payload.size + if escaping is :escaped { payload.count(byte => byte >= 0xfe) } else { 0 }
 }
 
 pub fn Writer.new() -> Writer {
@@ -127,33 +130,32 @@ pub fn Writer.put_draft(edit self, draft: Writer) {
 }
 
 // Returns a size that the payload couldn't pass with one more symbol.
-pub fn Writer.most_size(self, is_escaped: Bool) -> Int {
+pub fn Writer.most_size(self, escaping: Escaping) -> Int {
   proved require not @is_draft
 
   claim never panics
   claim every last: Interval {
     if is_symbol(last.0, last.1) {
-      counted_size(payload_of(@symbols + [last]), is_escaped) <= result
+      counted_size(payload_of(@symbols + [last]), escaping) <= result
     }
   } by {
     size_is_bounded(@symbols, @coder.window(), @front, [last])
   }
 
   rest = @coder.size + max_settled
-  if is_escaped { @escaped_front_size + 2 * rest } else { @front.size + rest }
+  if escaping is :escaped { @escaped_front_size + 2 * rest } else { @front.size + rest }
 }
 
 // Returns a size that the payload couldn't pass with a draft and a symbol on each side of it. It's
 // much quicker than `size_with`.
-pub fn Writer.most_size_with(self, draft: Writer, is_escaped: Bool) -> Int {
+pub fn Writer.most_size_with(self, draft: Writer, escaping: Escaping) -> Int {
   proved require not @is_draft and draft.is_draft
 
   claim never panics
   claim every first: Interval {
     every last: Interval {
       if is_symbol(first.0, first.1) and is_symbol(last.0, last.1) {
-        counted_size(payload_of(@symbols + ([first] + draft.symbols + [last])), is_escaped)
-          <= result
+        counted_size(payload_of(@symbols + ([first] + draft.symbols + [last])), escaping) <= result
       }
     }
   } by {
@@ -161,17 +163,17 @@ pub fn Writer.most_size_with(self, draft: Writer, is_escaped: Bool) -> Int {
   }
 
   rest = @coder.size + draft.listed.sum(((_, width)) => most_settled(width)) + 2 * max_settled
-  if is_escaped { @escaped_front_size + 2 * rest } else { @front.size + rest }
+  if escaping is :escaped { @escaped_front_size + 2 * rest } else { @front.size + rest }
 }
 
 // Returns the size that the payload would have if it ended with a draft. The coder is copied to try
 // that, so it first gives up the bytes that are final, and each of those is only counted once.
-pub fn Writer.size_with(edit self, draft: Writer, is_escaped: Bool) -> Int {
+pub fn Writer.size_with(edit self, draft: Writer, escaping: Escaping) -> Int {
   proved require not @is_draft and draft.is_draft
 
   claim never panics
   claim @symbols == old @symbols
-  claim result == counted_size(payload_of(@symbols + draft.symbols), is_escaped)
+  claim result == counted_size(payload_of(@symbols + draft.symbols), escaping)
 
   final = @coder.take_final()
   proof range_coder.joining_fronts(@coder.window(), @front, final)
@@ -184,7 +186,7 @@ pub fn Writer.size_with(edit self, draft: Writer, is_escaped: Bool) -> Int {
   rest = trial.finish()
   proof adding_symbols(@symbols, @coder.window(), @front, draft.symbols)
   proof front_and_rest(@symbols + draft.symbols, window, @front, rest)
-  if is_escaped {
+  if escaping is :escaped {
     @escaped_front_size + escapes.escaped_size(rest)
   } else {
     @front.size + rest.size

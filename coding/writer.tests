@@ -31,10 +31,13 @@ fn measure_and_put(pairs: [(Point, Point)]) -> List<u8> {
     put_all(edit draft, [pair])
     put_all(edit direct, [pair])
     payload = (copy direct).finish()
-    for (is_escaped, size) in [(false, payload.size), (true, escapes.escaped_size(payload))] {
-      expect measured.most_size(is_escaped) >= size
-      expect measured.most_size_with(draft, is_escaped) >= size
-      expect measured.size_with(draft, is_escaped) == size
+    for (escaping, size) in [
+      (Escaping.unescaped, payload.size),
+      (Escaping.escaped, escapes.escaped_size(payload)),
+    ] {
+      expect measured.most_size(escaping) >= size
+      expect measured.most_size_with(draft, escaping) >= size
+      expect measured.size_with(draft, escaping) == size
     }
 
     measured.put_draft(draft)

@@ -52,8 +52,9 @@ proof fn size_is_bounded(symbols: [Interval], window: Window, front: [u8], more:
 
   spec most = window.size + more.sum(((_, width)) => most_settled(width))
 
-  claim counted_size(payload_of(symbols + more), false) <= front.size + most
-  claim counted_size(payload_of(symbols + more), true) <= counted_size(front, true) + 2 * most
+  claim counted_size(payload_of(symbols + more), :unescaped) <= front.size + most
+  claim counted_size(payload_of(symbols + more), :escaped)
+    <= counted_size(front, :escaped) + 2 * most
 
   spec ended = window.after(more)
   adding_symbols(symbols, window, front, more)

@@ -12,7 +12,7 @@
 
 pub module
 
-part limits, timed
+part payload_writer, timed
 
 must only panic explicitly
 must terminate
@@ -25,7 +25,7 @@ import ./coding/odds { Odds }
 import ./coding/range_coder { Interval, Invalid, Reader }
 import ./coding/seconds { Seconds }
 import ./coding/timed_frames { Period, TimedFrameReader, TimedFrameWriter }
-import ./coding/writer { Escaping, Writer, payload_of, counted_size }
+import ./coding/writer { Escaping, Writer, counted_size, payload_of }
 
 pub type Histogram = histogram.Histogram
 pub type Entry = histogram.Entry
@@ -62,38 +62,35 @@ pub type Encoder {
   // limit that reads it. Each `add` that succeeds sets it.
   pub readonly frame_too_large: Size? = none,
   model: Model,
-  flags: Odds<2>,
   frames: FrameWriter,
-  // The payload of the frame that's been begun.
-  payload: Writer?,
+  payload: PayloadWriter,
   // The frames that have ended since the last flush.
   bytes: List<u8> = [],
 }
   claim @model.can_put(@bucket_count)
-  claim if @payload is some(writer) { not writer.is_draft }
-  claim is_right_report(@frame_too_large, @payload, @flags, @max_frame_size, :unescaped)
+  claim @payload.limit == @max_frame_size and @payload.escaping is :unescaped
+  claim @payload.is_right_report(@frame_too_large)
 
 // A histogram that would take its frame over `max_frame_size` begins a new one. If it's over that
 // all by itself, it's still coded, and `frame_too_large` says that a decoder with the same limit
 // would refuse its frame.
 pub fn Encoder.new(bucket_count: BucketCount, max_frame_size: FrameLimit? = none) -> Encoder {
   claim never panics
-  claim result.max_frame_size == max_frame_size and result.payload is none
+  claim result.max_frame_size == max_frame_size and result.payload.open is none
 
   Encoder {
     bucket_count,
     max_frame_size,
     model: Model.new(bucket_count),
-    flags: Odds.new(),
+    payload: PayloadWriter.new(max_frame_size, :unescaped),
     frames: FrameWriter.new(bucket_count),
-    payload: none,
   }
 }
 
 // Adds a histogram to the stream. Its bytes come from the next `flush`.
 pub fn Encoder.add(edit self, next: Histogram) fails WrongBucketCount {
   spec symbols = (old @model).symbols_of(next)
-  spec was_full = is_full(old @payload, old @flags, symbols, old @max_frame_size, :unescaped)
+  spec was_full = (old @payload).is_full(symbols)
 
   // Any histogram can be coded, whatever came before it.
   claim succeeds == (next.bucket_count == @bucket_count)
@@ -106,23 +103,21 @@ pub fn Encoder.add(edit self, next: Histogram) fails WrongBucketCount {
 
   // The frame ends just if it has no room, and is then what a flush would have made of it.
   claim FrameWriter.wrap.calls.size == Int(succeeds and was_full)
-  claim before FrameWriter.wrap(payload: bytes) {
-    old @payload is some(writer) and bytes == ended(writer.symbols, old @flags)
-  }
+  claim before FrameWriter.wrap(payload: bytes) { (old @payload).would_end_as(bytes) }
 
   // The histogram is written in full, whichever frame it's in.
   claim if succeeds {
-    @payload?.symbols == if was_full { symbols } else { joined(old @payload, old @flags, symbols) }
+    @payload.open?.symbols == if was_full { symbols } else { (old @payload).joined(symbols) }
   }
 
   // A frame that's over the limit has only one histogram.
-  claim if succeeds and @max_frame_size is some(limit) and @payload is some(writer) {
-    writer.symbols == symbols or counted_size(ended(writer.symbols, @flags), :unescaped) <= limit
+  claim if succeeds {
+    @payload.open?.symbols == symbols or not @payload.is_over_limit()
   }
 
   // No frame is over the limit unless the add of its last histogram said so.
   claim before FrameWriter.wrap(payload: bytes) {
-    is_within_or_reported(bytes, old @frame_too_large, old @max_frame_size, :unescaped)
+    (old @payload).is_within_or_reported(bytes, old @frame_too_large)
   }
 
   if next.bucket_count != @bucket_count {
@@ -130,19 +125,14 @@ pub fn Encoder.add(edit self, next: Histogram) fails WrongBucketCount {
   }
 
   if next.total > 0 { @model.prefetch_to_put() }
-  if @max_frame_size is some(limit) {
+  if @max_frame_size is not none {
     var draft = Writer.draft()
     @model.put(edit draft, next)
-    if not has_room(edit @payload, @flags, draft, limit, :unescaped) { @end_frame() }
-    put_draft(edit @payload, edit @flags, draft)
-    @frame_too_large = size_if_over(edit @payload, @flags, limit, :unescaped)
-  } else if edit @payload is some(writer) {
-    @flags.put(edit writer, more_follow)
-    @model.put(edit writer, next)
+    if not @payload.has_room(draft) { @end_frame() }
+    @payload.put_draft(draft)
+    @frame_too_large = @payload.size_if_over()
   } else {
-    var writer = Writer.new()
-    @model.put(edit writer, next)
-    @payload = writer
+    @model.put(edit @payload.next_writer(), next)
   }
 }
 
@@ -151,14 +141,12 @@ pub fn Encoder.add(edit self, next: Histogram) fails WrongBucketCount {
 pub fn Encoder.flush(edit self) -> List<u8> {
   claim never panics
   claim terminates
-  claim @payload is none and FrameWriter.wrap.calls.size == Int(old @payload is not none)
-  claim before FrameWriter.wrap(payload: bytes) {
-    old @payload is some(writer) and bytes == ended(writer.symbols, old @flags)
-  }
+  claim @payload.open is none and FrameWriter.wrap.calls.size == Int(old @payload.open is not none)
+  claim before FrameWriter.wrap(payload: bytes) { (old @payload).would_end_as(bytes) }
 
   claim @frame_too_large == old @frame_too_large
   claim before FrameWriter.wrap(payload: bytes) {
-    is_within_or_reported(bytes, old @frame_too_large, old @max_frame_size, :unescaped)
+    (old @payload).is_within_or_reported(bytes, old @frame_too_large)
   }
 
   @end_frame()
@@ -166,9 +154,8 @@ pub fn Encoder.flush(edit self) -> List<u8> {
 }
 
 fn Encoder.end_frame(edit self) {
-  var writer = @payload.take() else return
-  @flags.put(edit writer, frame_ends)
-  frame = @frames.wrap(writer.finish())
+  payload = @payload.end() else return
+  frame = @frames.wrap(payload)
   if @bytes.is_empty() { @bytes = frame } else { @bytes += frame }
 }
 

@@ -26,17 +26,15 @@ pub type TimedEncoder {
   pub readonly frame_too_large: Size? = none,
   pub readonly last_second: Second? = none,
   model: Model,
-  flags: Odds<2>,
   seconds: Seconds,
   frames: TimedFrameWriter,
-  // The payload of the frame that's been begun.
-  payload: Writer? = none,
+  payload: PayloadWriter,
   // The frames that have ended since the last flush.
   bytes: List<u8> = [],
 }
   claim @model.can_put(@bucket_count)
-  claim if @payload is some(writer) { not writer.is_draft }
-  claim is_right_report(@frame_too_large, @payload, @flags, @max_frame_size, :escaped)
+  claim @payload.limit == @max_frame_size and @payload.escaping is :escaped
+  claim @payload.is_right_report(@frame_too_large)
   claim if @last_second is some(last) { @seconds.period == Period.around(last, @period) }
 
 // `max_frame_size` is as for an Encoder. A frame that's begun for lack of room isn't an entry
@@ -47,14 +45,14 @@ pub fn TimedEncoder.new(
   max_frame_size: FrameLimit? = none,
 ) -> TimedEncoder {
   claim never panics
-  claim result.max_frame_size == max_frame_size and result.payload is none
+  claim result.max_frame_size == max_frame_size and result.payload.open is none
 
   TimedEncoder {
     bucket_count,
     period,
     max_frame_size,
     model: Model.new(bucket_count),
-    flags: Odds.new(),
+    payload: PayloadWriter.new(max_frame_size, :escaped),
     seconds: Seconds.new(Period.around(0, period)),
     frames: TimedFrameWriter.new(bucket_count),
   }
@@ -86,19 +84,13 @@ pub fn TimedEncoder.add(edit self, second: Int, next: Histogram)
   claim if succeeds { TimedEncoder.put.calls.size == 1 }
   claim if succeeds and old @last_second is some(last) and last / @period == second / @period {
     TimedFrameWriter.wrap.calls.size == Int(
-      is_full(
-        old @payload,
-        old @flags,
-        (old @seconds).symbols_of(second) + (old @model).symbols_of(next),
-        @max_frame_size,
-        :escaped,
-      )
+      (old @payload).is_full((old @seconds).symbols_of(second) + (old @model).symbols_of(next))
     )
   }
 
   // No frame is over the limit unless the add of its last histogram said so.
   claim before TimedFrameWriter.wrap(payload: bytes) {
-    is_within_or_reported(bytes, old @frame_too_large, old @max_frame_size, :escaped)
+    (old @payload).is_within_or_reported(bytes, old @frame_too_large)
   }
 
   if second < 0 { fail BadSecond.negative(second) }
@@ -111,7 +103,7 @@ pub fn TimedEncoder.add(edit self, second: Int, next: Histogram)
   if @last_second is none or not @seconds.period.has(second) {
     @end_frame()
     @model.forget()
-    @flags = Odds.new()
+    @payload.forget()
     @seconds = Seconds.new(Period.around(second, @period))
     @frames.begin(@seconds.period)
   }
@@ -125,36 +117,29 @@ fn TimedEncoder.put(edit self, second: Second, next: Histogram) {
   proved require @seconds.period.has(second) and next.bucket_count == @bucket_count
 
   spec symbols = (old @seconds).symbols_of(second) + (old @model).symbols_of(next)
-  spec was_full = is_full(old @payload, old @flags, symbols, old @max_frame_size, :escaped)
+  spec was_full = (old @payload).is_full(symbols)
 
   // The frame ends just if it has no room, and is then what a flush would have made of it.
   claim TimedFrameWriter.wrap.calls.size == Int(was_full)
-  claim before TimedFrameWriter.wrap(payload: bytes) {
-    old @payload is some(writer) and bytes == ended(writer.symbols, old @flags)
-  }
+  claim before TimedFrameWriter.wrap(payload: bytes) { (old @payload).would_end_as(bytes) }
 
   // The second and the histogram are written in full, whichever frame they're in.
-  claim @payload?.symbols
-    == if was_full { symbols } else { joined(old @payload, old @flags, symbols) }
+  claim @payload.open?.symbols == if was_full { symbols } else { (old @payload).joined(symbols) }
 
   // A frame that's over the limit has only one histogram.
-  claim if @max_frame_size is some(limit) and @payload is some(writer) {
-    writer.symbols == symbols or counted_size(ended(writer.symbols, @flags), :escaped) <= limit
-  }
+  claim @payload.open?.symbols == symbols or not @payload.is_over_limit()
 
-  if @max_frame_size is some(limit) {
+  if @max_frame_size is not none {
     var draft = Writer.draft()
     @seconds.put(edit draft, second)
     @model.put(edit draft, next)
-    if not has_room(edit @payload, @flags, draft, limit, :escaped) { @end_frame() }
-    put_draft(edit @payload, edit @flags, draft)
-    @frame_too_large = size_if_over(edit @payload, @flags, limit, :escaped)
+    if not @payload.has_room(draft) { @end_frame() }
+    @payload.put_draft(draft)
+    @frame_too_large = @payload.size_if_over()
   } else {
-    if edit @payload is some(writer) { @flags.put(edit writer, more_follow) }
-    var writer = @payload.take() else Writer.new()
+    edit writer = @payload.next_writer()
     @seconds.put(edit writer, second)
     @model.put(edit writer, next)
-    @payload = writer
   }
 }
 
@@ -163,14 +148,13 @@ fn TimedEncoder.put(edit self, second: Second, next: Histogram) {
 pub fn TimedEncoder.flush(edit self) -> List<u8> {
   claim never panics
   claim terminates
-  claim @payload is none and TimedFrameWriter.wrap.calls.size == Int(old @payload is not none)
-  claim before TimedFrameWriter.wrap(payload: bytes) {
-    old @payload is some(writer) and bytes == ended(writer.symbols, old @flags)
-  }
+  claim @payload.open is none
+    and TimedFrameWriter.wrap.calls.size == Int(old @payload.open is not none)
+  claim before TimedFrameWriter.wrap(payload: bytes) { (old @payload).would_end_as(bytes) }
 
   claim @frame_too_large == old @frame_too_large
   claim before TimedFrameWriter.wrap(payload: bytes) {
-    is_within_or_reported(bytes, old @frame_too_large, old @max_frame_size, :escaped)
+    (old @payload).is_within_or_reported(bytes, old @frame_too_large)
   }
 
   @end_frame()
@@ -178,9 +162,8 @@ pub fn TimedEncoder.flush(edit self) -> List<u8> {
 }
 
 fn TimedEncoder.end_frame(edit self) {
-  var writer = @payload.take() else return
-  @flags.put(edit writer, frame_ends)
-  @frames.wrap(writer.finish(), edit @bytes)
+  payload = @payload.end() else return
+  @frames.wrap(payload, edit @bytes)
 }
 
 // What a timed stream has next. Nothing was lost between two histograms that have no break between

@@ -1,8 +1,7 @@
 // Timed streams, in which each histogram has its second, and reading can begin at any period.
 //
 // A frame (coding/timed_frames.stet) ends where a plain stream's would, and at the end of each
-// period. Its payload is a plain stream's, with a second (coding/seconds.stet) before each
-// histogram. Both ends forget all that they've learned at a period's first histogram.
+// period. Both ends forget all that they've learned at a period's first histogram.
 
 part of delays
 
@@ -25,17 +24,11 @@ pub type TimedEncoder {
   // As for an Encoder.
   pub readonly frame_too_large: Size? = none,
   pub readonly last_second: Second? = none,
-  model: Model,
-  seconds: Seconds,
-  frames: TimedFrameWriter,
-  payload: PayloadWriter,
-  // The frames that have ended since the last flush.
-  bytes: List<u8> = [],
+  stream: StreamWriter,
 }
-  claim @model.can_put(@bucket_count)
-  claim @payload.limit == @max_frame_size and @payload.escaping is :escaped
-  claim @payload.is_right_report(@frame_too_large)
-  claim if @last_second is some(last) { @seconds.period == Period.around(last, @period) }
+  claim @stream.is_for(@bucket_count, @max_frame_size) and @stream.period() is not none
+  claim @frame_too_large == @stream.frame_too_large
+  claim if @last_second is some(last) { @stream.period() == Period.around(last, @period) }
 
 // `max_frame_size` is as for an Encoder. A frame that's begun for lack of room isn't an entry
 // point.
@@ -45,17 +38,10 @@ pub fn TimedEncoder.new(
   max_frame_size: FrameLimit? = none,
 ) -> TimedEncoder {
   claim never panics
-  claim result.max_frame_size == max_frame_size and result.payload.open is none
+  claim result.max_frame_size == max_frame_size and not result.stream.has_open_frame()
 
-  TimedEncoder {
-    bucket_count,
-    period,
-    max_frame_size,
-    model: Model.new(bucket_count),
-    payload: PayloadWriter.new(max_frame_size, :escaped),
-    seconds: Seconds.new(Period.around(0, period)),
-    frames: TimedFrameWriter.new(bucket_count),
-  }
+  stream = StreamWriter.timed(bucket_count, max_frame_size)
+  TimedEncoder { bucket_count, period, max_frame_size, stream }
 }
 
 // Adds a second's histogram to the stream. Its bytes come from the next `flush`. Seconds have to
@@ -73,25 +59,18 @@ pub fn TimedEncoder.add(edit self, second: Int, next: Histogram)
   claim before Model.put(histogram: coded) { coded == next }
   claim if succeeds { Seconds.put.calls.size == 1 }
   claim before Seconds.put(second: coded) { coded == second }
+  claim if succeeds { StreamWriter.add.calls.size == 1 }
+  claim if fails { @stream.frame_ended_if(false) }
 
   // Each period's first histogram is an entry point, and no other is.
-  claim if succeeds {
-    TimedFrameWriter.begin.calls.size
-      == Int(not (old @last_second is some(last) and last / @period == second / @period))
-  }
+  spec is_first =
+    not (old @last_second is some(last) and last / (old @period) == second / (old @period))
+
+  claim if succeeds { TimedFrameWriter.begin.calls.size == Int(is_first) }
+  claim if succeeds and is_first { (old @stream).frame_ended_if((old @stream).has_open_frame()) }
 
   // Inside a period, it's only for lack of room that a frame ends.
-  claim if succeeds { TimedEncoder.put.calls.size == 1 }
-  claim if succeeds and old @last_second is some(last) and last / @period == second / @period {
-    TimedFrameWriter.wrap.calls.size == Int(
-      (old @payload).is_full((old @seconds).symbols_of(second) + (old @model).symbols_of(next))
-    )
-  }
-
-  // No frame is over the limit unless the add of its last histogram said so.
-  claim before TimedFrameWriter.wrap(payload: bytes) {
-    (old @payload).is_within_or_reported(bytes, old @frame_too_large)
-  }
+  claim if succeeds and not is_first { @stream.has_added(old @stream, second, next) }
 
   if second < 0 { fail BadSecond.negative(second) }
   if @last_second is some(last) and second <= last { fail BadSecond.not_after_last(last) }
@@ -99,48 +78,13 @@ pub fn TimedEncoder.add(edit self, second: Int, next: Histogram)
     fail WrongBucketCount { expected: @bucket_count, found: next.bucket_count }
   }
 
-  if next.total > 0 { @model.prefetch_to_put() }
-  if @last_second is none or not @seconds.period.has(second) {
-    @end_frame()
-    @model.forget()
-    @payload.forget()
-    @seconds = Seconds.new(Period.around(second, @period))
-    @frames.begin(@seconds.period)
+  if @last_second is none or not @stream.is_in_period(second) {
+    @stream.begin_period(Period.around(second, @period))
   }
 
+  @stream.add(second, next)
   @last_second = second
-  @put(second, next)
-}
-
-// Writes a histogram that's in the period which has been begun.
-fn TimedEncoder.put(edit self, second: Second, next: Histogram) {
-  proved require @seconds.period.has(second) and next.bucket_count == @bucket_count
-
-  spec symbols = (old @seconds).symbols_of(second) + (old @model).symbols_of(next)
-  spec was_full = (old @payload).is_full(symbols)
-
-  // The frame ends just if it has no room, and is then what a flush would have made of it.
-  claim TimedFrameWriter.wrap.calls.size == Int(was_full)
-  claim before TimedFrameWriter.wrap(payload: bytes) { (old @payload).would_end_as(bytes) }
-
-  // The second and the histogram are written in full, whichever frame they're in.
-  claim @payload.open?.symbols == if was_full { symbols } else { (old @payload).joined(symbols) }
-
-  // A frame that's over the limit has only one histogram.
-  claim @payload.open?.symbols == symbols or not @payload.is_over_limit()
-
-  if @max_frame_size is not none {
-    var draft = Writer.draft()
-    @seconds.put(edit draft, second)
-    @model.put(edit draft, next)
-    if not @payload.has_room(draft) { @end_frame() }
-    @payload.put_draft(draft)
-    @frame_too_large = @payload.size_if_over()
-  } else {
-    edit writer = @payload.next_writer()
-    @seconds.put(edit writer, second)
-    @model.put(edit writer, next)
-  }
+  @frame_too_large = @stream.frame_too_large
 }
 
 // Returns the bytes of the histograms that were added since the last flush, or no bytes if there
@@ -148,22 +92,9 @@ fn TimedEncoder.put(edit self, second: Second, next: Histogram) {
 pub fn TimedEncoder.flush(edit self) -> List<u8> {
   claim never panics
   claim terminates
-  claim @payload.open is none
-    and TimedFrameWriter.wrap.calls.size == Int(old @payload.open is not none)
-  claim before TimedFrameWriter.wrap(payload: bytes) { (old @payload).would_end_as(bytes) }
+  claim @stream.has_flushed(old @stream)
 
-  claim @frame_too_large == old @frame_too_large
-  claim before TimedFrameWriter.wrap(payload: bytes) {
-    (old @payload).is_within_or_reported(bytes, old @frame_too_large)
-  }
-
-  @end_frame()
-  replace(edit @bytes, [])
-}
-
-fn TimedEncoder.end_frame(edit self) {
-  payload = @payload.end() else return
-  @frames.wrap(payload, edit @bytes)
+  @stream.flush()
 }
 
 // What a timed stream has next. Nothing was lost between two histograms that have no break between

@@ -1,6 +1,6 @@
 // The open frame's payload, and how it's measured against a limit.
 
-part of delays
+part of stream_writer
 
 // Writes one payload after another, and measures the open one against a limit.
 type PayloadWriter {

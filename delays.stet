@@ -20,9 +20,8 @@ import system
 import ./coding/frames { FrameReader }
 import ./coding/histogram
 import ./coding/model { Model }
-import ./coding/odds { Odds }
-import ./coding/payloads { frame_ends }
-import ./coding/range_coder { Invalid, Reader }
+import ./coding/payloads { PayloadReader }
+import ./coding/range_coder { Invalid }
 import ./coding/seconds { Seconds }
 import ./coding/stream_writer { StreamWriter }
 import ./coding/timed_frames { Period, TimedFrameReader, TimedFrameWriter }
@@ -99,16 +98,9 @@ pub fn Encoder.flush(edit self) -> List<u8> {
   @stream.flush()
 }
 
-pub type Decoder {
-  model: Model,
-  flags: Odds<2>,
-  frames: FrameReader,
-  // The payload of the frame that has histograms left to read.
-  payload: Reader?,
-  failure: BadStream?,
-}
+pub type Decoder { model: Model, frames: FrameReader, payload: PayloadReader, failure: BadStream? }
   // Once it has failed, it keeps none of the stream's bytes.
-  claim @failure is none or (@payload is none and @frames.held_size() == 0)
+  claim @failure is none or (not @payload.is_open() and @frames.held_size() == 0)
 
 // A frame is held in memory until all of it has come, so a server should give `max_frame_size`, in
 // bytes.
@@ -120,9 +112,8 @@ pub fn Decoder.new(
 
   Decoder {
     model: Model.new(bucket_count),
-    flags: Odds.new(),
     frames: FrameReader.new(bucket_count, max_frame_size),
-    payload: none,
+    payload: PayloadReader.new(),
     failure: none,
   }
 }
@@ -150,7 +141,7 @@ pub fn Decoder.next(edit self) -> Histogram? fails BadStream {
   claim if fails problem { @failure == problem }
 
   // It only waits for more while it has less than one frame of the size that's allowed.
-  claim if succeeds and result is none { @payload is none and @frames.is_within_limit() }
+  claim if succeeds and result is none { not @payload.is_open() and @frames.is_within_limit() }
 
   // Whatever that limit is, a size that hasn't been checked can't keep it waiting for 160 bytes.
   claim if succeeds and result is none { @frames.is_wait_justified() }
@@ -165,7 +156,7 @@ pub fn Decoder.next(edit self) -> Histogram? fails BadStream {
       Invalid(_) => BadStream.malformed
     }
 
-    @payload = none
+    @payload.close()
     @frames.drop_buffer()
     @failure = failure
     fail failure
@@ -184,16 +175,6 @@ pub fn Decoder.finish(take self) fails BadStream {
 }
 
 fn Decoder.read(edit self) -> Histogram? {
-  if @payload is none {
-    @payload = Reader.new(try @frames.next(spare: range_coder.padding))
-  }
-
-  edit reader = try @payload
-  found = @model.get(edit reader)
-  if @flags.get(edit reader) == frame_ends {
-    if not reader.is_at_end() { fail Invalid {} }
-    @payload = none
-  }
-
-  found
+  if not @payload.is_open() { @payload.begin(try @frames.next(spare: range_coder.padding)) }
+  @payload.get(reader => @model.get(edit reader))
 }

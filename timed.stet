@@ -103,11 +103,9 @@ pub type Reading = histogram(Second, Histogram) | broken(Break)
 
 pub type TimedDecoder {
   model: Model,
-  flags: Odds<2>,
   seconds: Seconds,
   frames: TimedFrameReader,
-  // The payload of the frame that has histograms left to read.
-  payload: Reader? = none,
+  payload: PayloadReader,
   // Whether the last reading was a break.
   is_broken: Bool = false,
   // Whether a break has named another number of buckets since the last histogram that was given.
@@ -117,7 +115,7 @@ pub type TimedDecoder {
 
 // Each histogram or break makes this smaller, since no frame has 100,000 seconds in it.
 spec fn TimedDecoder.work_left(self) -> Int {
-  100_000 * @frames.work_left() + if @payload is none { 0 } else { 1 + @seconds.left() }
+  100_000 * @frames.work_left() + if @payload.is_open() { 1 + @seconds.left() } else { 0 }
 }
 
 // A frame is held in memory until all of it has come, so a server should give `max_frame_size`, in
@@ -131,10 +129,10 @@ pub fn TimedDecoder.new(
 
   TimedDecoder {
     model: Model.new(bucket_count),
-    flags: Odds.new(),
     // The first entry point replaces this.
     seconds: Seconds.new(Period.around(0, 1)),
     frames: TimedFrameReader.new(bucket_count, max_frame_size, first_second),
+    payload: PayloadReader.new(),
   }
 }
 
@@ -166,7 +164,7 @@ pub fn TimedDecoder.next(edit self) -> Reading? {
 
   // It only waits for more while it has less than one frame of the size that's allowed, and a size
   // that hasn't been checked can't keep it waiting for 160 bytes.
-  claim if result is none { @payload is none and @frames.is_within_limit() }
+  claim if result is none { not @payload.is_open() and @frames.is_within_limit() }
   claim if result is none { @frames.is_wait_justified() }
 
   // While it waits, it holds none of the bytes that it has read.
@@ -223,12 +221,12 @@ fn TimedDecoder.read(edit self) -> Reading? {
   claim @frames.first_second == old @frames.first_second
   claim if result is not none { @work_left() < (old self).work_left() }
   claim if result is none {
-    @payload is none and @frames.is_within_limit() and @frames.is_wait_justified()
+    not @payload.is_open() and @frames.is_within_limit() and @frames.is_wait_justified()
   }
 
   claim if result is none { @frames.held_size() == @frames.unread_size() }
 
-  while @payload is none {
+  while not @payload.is_open() {
     invariant @work_left() <= (old self).work_left()
     decreases @frames.work_left()
 
@@ -238,30 +236,25 @@ fn TimedDecoder.read(edit self) -> Reading? {
       :frame(begun, payload) => {
         if begun is some(period) {
           @model.forget()
-          @flags = Odds.new()
+          @payload = PayloadReader.new()
           @seconds = Seconds.new(period)
         }
 
-        @payload = Reader.new(payload)
+        @payload.begin(payload)
       }
     }
   }
 
   @decode() catch _ {
-    @payload = none
+    @payload.close()
     @frames.search()
     :broken(:damage)
   }
 }
 
 fn TimedDecoder.decode(edit self) -> Reading? fails Invalid {
-  edit reader = try @payload
-  second = @seconds.get(edit reader)
-  found = @model.get(edit reader)
-  if @flags.get(edit reader) == frame_ends {
-    if not reader.is_at_end() { fail Invalid {} }
-    @payload = none
-  }
-
-  :histogram(second, found)
+  @payload.get(reader => {
+    second = @seconds.get(edit reader)
+    Reading.histogram(second, @model.get(edit reader))
+  })
 }

@@ -100,7 +100,7 @@ pub fn Encoder.flush(edit self) -> List<u8> {
 
 pub type Decoder { model: Model, frames: FrameReader, payload: PayloadReader, failure: BadStream? }
   // Once it has failed, it keeps none of the stream's bytes.
-  claim @failure is none or (not @payload.is_open() and @frames.held_size() == 0)
+  claim @failure is none or (not @payload.is_open() and @frames.backlog.held.is_empty())
 
 // A frame is held in memory until all of it has come, so a server should give `max_frame_size`, in
 // bytes.
@@ -147,7 +147,7 @@ pub fn Decoder.next(edit self) -> Histogram? fails BadStream {
   claim if succeeds and result is none { @frames.is_wait_justified() }
 
   // While it waits, it holds none of the bytes that it has read.
-  claim if succeeds and result is none { @frames.held_size() == @frames.unread_size() }
+  claim if succeeds and result is none { @frames.backlog.holds_only_unread() }
 
   if @failure is some(failure) { fail failure }
   @read() catch e {
@@ -157,7 +157,7 @@ pub fn Decoder.next(edit self) -> Histogram? fails BadStream {
     }
 
     @payload.close()
-    @frames.drop_buffer()
+    @frames.drop_backlog()
     @failure = failure
     fail failure
   }
@@ -171,7 +171,7 @@ pub fn Decoder.finish(take self) fails BadStream {
   claim if old @failure is some(earlier) { fails earlier }
 
   if @next() is not none { fail :more_histograms }
-  if @frames.has_unread_bytes() { fail :truncated }
+  if not @frames.backlog.is_all_read() { fail :truncated }
 }
 
 fn Decoder.read(edit self) -> Histogram? {

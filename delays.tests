@@ -111,6 +111,6 @@ test "a frame over the decoder's limit isn't kept as the rest of it arrives" {
   for chunk in frames.wrap(List.filled(5000, u8(7))).chunks(100) {
     decoder.push(chunk)
     expect decoder.next() fails :frame_too_large(5000)
-    expect not decoder.frames.has_unread_bytes()
+    expect decoder.frames.backlog.is_all_read()
   }
 }

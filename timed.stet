@@ -168,7 +168,7 @@ pub fn TimedDecoder.next(edit self) -> Reading? {
   claim if result is none { @frames.is_wait_justified() }
 
   // While it waits, it holds none of the bytes that it has read.
-  claim if result is none { @frames.held_size() == @frames.unread_size() }
+  claim if result is none { @frames.backlog.holds_only_unread() }
 
   claim if result is some(:histogram(second, _)) { second >= old @frames.first_second }
 
@@ -224,7 +224,7 @@ fn TimedDecoder.read(edit self) -> Reading? {
     not @payload.is_open() and @frames.is_within_limit() and @frames.is_wait_justified()
   }
 
-  claim if result is none { @frames.held_size() == @frames.unread_size() }
+  claim if result is none { @frames.backlog.holds_only_unread() }
 
   while not @payload.is_open() {
     invariant @work_left() <= (old self).work_left()

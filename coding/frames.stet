@@ -28,14 +28,14 @@
 
 import crc
 import leb128
+import ./backlog { Backlog }
+import ./framing { checksum_size, longest_wait, max_unchecked_size }
 import ./histogram { BucketCount }
 
 const magic = 0xac
 const old_magic = 0xd7
 const version = 3
 const header_size = 4
-const checksum_size = 4
-const max_unchecked_size = 127
 
 type Version = u8 where 1 <= it <= version
 
@@ -97,26 +97,19 @@ pub type FrameReader {
   // The stream's version, once its first frame has been read.
   version: Version? = none,
   checksum: u32 = 0,
-  buffer: List<u8> = [],
-  // How much of the buffer has been read.
-  used: Size = 0,
-} where used <= buffer.size
-
-// How many bytes it holds, including those that have been read.
-pub spec fn FrameReader.held_size(self) -> Int { @buffer.size }
-
-pub spec fn FrameReader.unread_size(self) -> Int { @buffer.size - @used }
+  pub readonly backlog: Backlog = Backlog.new(),
+}
 
 // Whether what's unread is less than a header and the largest frame that's allowed.
 pub spec fn FrameReader.is_within_limit(self) -> Bool {
-  @buffer.size - @used < header_size + leb128.max_size + @max_frame_size + 2 * checksum_size
+  @backlog.unread_size() < header_size + leb128.max_size + @max_frame_size + 2 * checksum_size
 }
 
-// Whether what's unread is under 160 bytes, or else is less than a frame whose size has been
-// checked. Versions 1 and 2 are let off.
+// Whether what's unread is under the longest wait, or else is less than a frame whose size has
+// been checked. Versions 1 and 2 are let off.
 pub spec fn FrameReader.is_wait_justified(self) -> Bool {
-  input = @buffer[@used..]
-  if input.size < 160 or (@version else input[1]) is 1 | 2 { return true }
+  input = @backlog.held[@backlog.used..]
+  if input.size < longest_wait or (@version else input[1]) is 1 | 2 { return true }
   start = if @version is none { header_size } else { 0 }
   size_end = start + leb128.end(input[start..], 0)
   input.le32(size_end) == crc.crc32(@checksum, input[..size_end])
@@ -127,28 +120,27 @@ pub fn FrameReader.new(bucket_count: BucketCount, max_frame_size: Size) -> Frame
   FrameReader { bucket_count, max_frame_size }
 }
 
-pub fn FrameReader.push(edit self, bytes: [u8]) {
-  // Waiting until half has been read keeps the moves in proportion to the input.
-  if @used >= @buffer.size - @used { @drop_used() }
-  @buffer.extend(bytes)
-}
+pub fn FrameReader.push(edit self, bytes: [u8]) { @backlog.push(bytes) }
+
+// Gives up all the bytes that it has, read or not.
+pub inline fn FrameReader.drop_backlog(edit self) { @backlog = Backlog.new() }
 
 // Returns the next frame's payload, or none if it hasn't all arrived. The list has room for `spare`
 // more bytes.
 pub fn FrameReader.next(edit self, spare: Size = 0) -> List<u8>? fails BadStream {
   claim if succeeds and result is none { @is_within_limit() }
   claim if succeeds and result is none { @is_wait_justified() }
-  claim if succeeds and result is none { @held_size() == (old self).unread_size() }
+  claim if succeeds and result is none { @backlog.held.size == (old @backlog).unread_size() }
 
   payload = @read(spare)
 
   // Between frames there's no buffer to keep, or to fetch back into the cache.
-  if payload is none or @used == @buffer.size { @drop_used() }
+  if payload is none or @backlog.is_all_read() { @backlog.drop_used() }
   payload
 }
 
 fn FrameReader.read(edit self, spare: Size) -> List<u8>? fails BadStream {
-  input = @buffer[@used..]
+  input = @backlog.unread()
   found_version = @version else read_header(try input.slice(0, header_size), @bucket_count)
   start = if @version is none { header_size } else { 0 }
   var at = start
@@ -175,28 +167,9 @@ fn FrameReader.read(edit self, spare: Size) -> List<u8>? fails BadStream {
   payload.extend(input[at..end])
   @version = found_version
   @checksum = checksum
-  @used += end + checksum_size
+  @backlog.consume(end + checksum_size)
   payload
 }
-
-// Room for the rest of a small frame saves the next push from growing the buffer.
-const min_room = 64
-
-// What's unread goes in a new list, since the old one would keep its room.
-fn FrameReader.drop_used(edit self) {
-  if @used == 0 { return }
-  var unread = List<u8>()
-  if @has_unread_bytes() { unread.reserve(min_room) }
-  unread.extend(@buffer[@used..])
-  (@buffer, @used) = (unread, 0)
-}
-
-pub inline fn FrameReader.drop_buffer(edit self) {
-  @used = 0
-  @buffer = []
-}
-
-pub fn FrameReader.has_unread_bytes(self) -> Bool { @used < @buffer.size }
 
 // Checks a header, and returns its version.
 fn read_header(header: [u8], bucket_count: BucketCount) -> Version fails BadStream {

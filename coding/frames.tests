@@ -1,6 +1,3 @@
-import random
-import ./waiting { any_cuts, any_payloads, expect_only_unread }
-
 // The shortest payload whose size takes two bytes.
 const long: List<u8> = List.filled(128, u8(7))
 
@@ -16,7 +13,7 @@ fn read_all(chunks: [List<u8>]) -> List<List<u8>> {
     while reader.next() is some(payload) { payloads.push(payload) }
   }
 
-  if reader.has_unread_bytes() { fail BadStream.truncated }
+  if not reader.backlog.is_all_read() { fail BadStream.truncated }
   payloads
 }
 
@@ -114,7 +111,7 @@ test "the buffer doesn't grow with the stream" {
   var writer = FrameWriter.new(300), reader = FrameReader.new(300, 1000)
   for _ in 0..1000 {
     reader.push(writer.wrap([1, 2, 3]))
-    expect reader.next() == [1, 2, 3] and reader.buffer.size <= 12
+    expect reader.next() == [1, 2, 3] and reader.backlog.held.size <= 12
   }
 }
 
@@ -126,26 +123,7 @@ test "a reader that's waiting one byte into a frame holds just that byte" {
     while reader.next() is some(payload) { expect payload == long }
   }
 
-  expect reader.buffer == frames[100][..1]
+  expect reader.backlog.held == frames[100][..1]
   reader.push(frames[100][1..])
   expect reader.next() == long
-}
-
-// A reader may stop short of asking for more, and be pushed to again.
-test "a reader that's waiting only has memory for what's unread" (seed: u32) {
-  var rng = random.new(seed), reader = FrameReader.new(300, 1 << 20), unread = List<u8>(), count = 0
-  frames = frames_of(any_payloads(edit rng))
-  for push in any_cuts(frames.join([]), edit rng) {
-    reader.push(push)
-    unread += push
-    for _ in 0..rng.below(1 << rng.below(7)) {
-      if reader.next() is none {
-        expect_only_unread(edit reader.buffer, unread)
-        break
-      }
-
-      unread.remove_range(0, frames[count].size)
-      count += 1
-    }
-  }
 }

@@ -25,14 +25,14 @@
 // The link is what shows that a period comes straight after the frame before it.
 
 import crc
+import ./backlog { Backlog }
 import ./escapes { adds_no_marker, checksum_bytes, marker, number_at, put_number }
+import ./framing { checksum_size, longest_wait, max_unchecked_size }
 import ./histogram { BucketCount }
 import ./range_coder { Invalid }
 
 const version = 1
 const header_size = 22
-const checksum_size = 4
-const max_unchecked_size = 127
 const long_size_follows = 128
 const long_size_width = 8
 
@@ -195,41 +195,40 @@ pub type TimedFrameReader {
   place: Place = :start,
   // Whether the last entry point's period is being passed over.
   is_passing: Bool = false,
-  buffer: List<u8> = [],
-  // How much of the buffer has been read.
-  used: Size = 0,
-  // How far the buffer has been searched for the next marker after `used`.
-  searched: Size = 0,
+  pub readonly backlog: Backlog = Backlog.new(),
+  // How many of the unread bytes are known to come before the next marker. No frame has one after
+  // its first byte, so the frame that's being read has to end before it.
+  before_marker: Size = 0,
   has_ended: Bool = false,
-} where used <= searched <= buffer.size
-
-pub spec fn TimedFrameReader.held_size(self) -> Int { @buffer.size }
-pub spec fn TimedFrameReader.unread_size(self) -> Int { @buffer.size - @used }
+}
+  claim @before_marker <= @backlog.unread_size()
 
 // Each frame or break makes this smaller.
 pub spec fn TimedFrameReader.work_left(self) -> Int {
-  2 * (@buffer.size - @used) + Int(@place is not :searching)
+  2 * @backlog.unread_size() + Int(@place is not :searching)
 }
 
 // Whether all that it holds is the start of one frame of a size that's allowed. In a search that
 // has to be an entry point, and once the input has ended there's none.
 pub spec fn TimedFrameReader.is_within_limit(self) -> Bool {
+  held = @backlog.held
   largest = max(@max_frame_size, max_unchecked_size)
-  @buffer.size < header_size + 1 + long_size_width + largest + 2 * checksum_size
-    and (@buffer.is_empty() or (not @has_ended and (@place is :after(_) or @buffer[0] == marker)))
+  held.size < header_size + 1 + long_size_width + largest + 2 * checksum_size
+    and (held.is_empty() or (not @has_ended and (@place is :after(_) or held[0] == marker)))
 }
 
-// Whether what it holds is under 160 bytes, or else is less than a frame whose size has been
-// checked.
+// Whether what it holds is under the longest wait, or else is less than a frame whose size has
+// been checked.
 pub spec fn TimedFrameReader.is_wait_justified(self) -> Bool {
-  if @buffer.size < 160 { return true }
-  is_entry = @buffer[0] == marker
+  held = @backlog.held
+  if held.size < longest_wait { return true }
+  is_entry = held[0] == marker
   so_far = if not is_entry and @place is :after(checksum) { checksum } else { 0 }
   size_start = if is_entry { header_size + 1 } else { 1 }
   size_end = size_start + long_size_width
-  @buffer.le32(size_end) == checksum_bytes(crc.crc32(so_far, @buffer[..size_end])).le32(0)
-    and number_at(@buffer, size_start, long_size_width) is some(size)
-    and @buffer.size < size_end + size + 2 * checksum_size
+  held.le32(size_end) == checksum_bytes(crc.crc32(so_far, held[..size_end])).le32(0)
+    and number_at(held, size_start, long_size_width) is some(size)
+    and held.size < size_end + size + 2 * checksum_size
 }
 
 pub fn TimedFrameReader.new(
@@ -241,11 +240,7 @@ pub fn TimedFrameReader.new(
 }
 
 pub fn TimedFrameReader.push(edit self, bytes: [u8]) {
-  if @has_ended { return }
-
-  // Waiting until half has been read keeps the moves in proportion to the input.
-  if @used >= @buffer.size - @used { @drop_used() }
-  @buffer.extend(bytes)
+  if not @has_ended { @backlog.push(bytes) }
 }
 
 pub fn TimedFrameReader.end_input(edit self) { @has_ended = true }
@@ -257,31 +252,31 @@ pub fn TimedFrameReader.next(edit self, spare: Size = 0) -> Found? {
   claim if result is not none { @work_left() < (old self).work_left() }
   claim if result is none { @is_within_limit() }
   claim if result is none { @is_wait_justified() }
-  claim if result is none { @held_size() == @unread_size() }
+  claim if result is none { @backlog.holds_only_unread() }
 
-  if @used == @buffer.size {
-    @drop_used()
+  if @backlog.is_all_read() {
+    @backlog.drop_used()
     return none
   }
 
-  from = max(@searched, @used + 1)
-  @searched = from + @buffer[from..].find_or_end(marker)
+  from = max(@before_marker, 1)
+  @before_marker = from + @backlog.unread()[from..].find_or_end(marker)
   found = @read(spare) catch Invalid(_) {
     // An entry point whose link is wrong is tried again, as the place to resume.
-    if @place is :searching { @used = @searched }
+    if @place is :searching { @consume(@before_marker) }
     @search()
     return :broken(:damage)
   }
 
-  if found is none { @drop_used() }
+  if found is none { @backlog.drop_used() }
   found
 }
 
 // Reads from the bytes before the next marker.
 fn TimedFrameReader.read(edit self, spare: Size) -> Found? {
-  input = @buffer[@used..@searched]
+  input = @backlog.unread()[..@before_marker]
   frame = check(input, @place, @max_frame_size) else {
-    if @searched < @buffer.size or @has_ended { fail Invalid {} }
+    if @before_marker < @backlog.unread().size or @has_ended { fail Invalid {} }
     return none
   }
 
@@ -306,14 +301,14 @@ fn TimedFrameReader.read(edit self, spare: Size) -> Found? {
     :frame(frame.header?.period, escapes.read_payload(input[frame.payload_start..end], spare))
   }
 
-  @used += end + checksum_size
+  @consume(end + checksum_size)
   @place = :after(frame.checksum)
   found
 }
 
 // Passes over a sound frame and the rest of its period.
 fn TimedFrameReader.refuse(edit self, cause: Break) -> Found {
-  @used = @searched
+  @consume(@before_marker)
   @search()
   :broken(cause)
 }
@@ -321,7 +316,9 @@ fn TimedFrameReader.refuse(edit self, cause: Break) -> Found {
 // Gives up on the rest of a period.
 pub fn TimedFrameReader.search(edit self) { @place = :searching }
 
-fn TimedFrameReader.drop_used(edit self) {
-  if @used == 0 { return }
-  (@buffer, @used, @searched) = (copy @buffer[@used..], 0, @searched - @used)
+inline fn TimedFrameReader.consume(edit self, count: Size) {
+  require count <= @before_marker
+
+  @before_marker -= count
+  @backlog.consume(count)
 }

@@ -1,6 +1,3 @@
-import random
-import ./waiting { any_cuts, any_payloads, expect_only_unread }
-
 // The shortest payload whose size has a checksum.
 const long: List<u8> = List.filled(128, u8(7))
 
@@ -94,28 +91,6 @@ test "a search keeps none of the bytes that it has passed" (noise: List<u8>) {
   for _ in 0..20 {
     reader.push(concat([long, noise, [marker]]))
     while reader.next() is some(found) { expect found == :broken(:damage) }
-    expect reader.buffer == [marker]
-  }
-}
-
-// A reader may stop short of asking for more, and be pushed to again.
-test "a reader that's waiting only has memory for what's unread" (seed: u32, is_passing: Bool) {
-  var rng = random.new(seed), unread = List<u8>(), count = 0
-  var reader = TimedFrameReader.new(300, 1 << 20, if is_passing { second.start } else { 0 })
-  later =
-    any_payloads(edit rng).map(payload => (if rng.below(5) == 0 { first } else { none }, payload))
-  frames = frames_of([(some(first), long)] + later)
-  for push in any_cuts(frames.join([]), edit rng) {
-    reader.push(push)
-    unread += push
-    for _ in 0..rng.below(1 << rng.below(7)) {
-      if reader.next() is none {
-        expect_only_unread(edit reader.buffer, unread)
-        break
-      }
-
-      unread.remove_range(0, frames[count].size)
-      count += 1
-    }
+    expect reader.backlog.held == [marker]
   }
 }

@@ -26,15 +26,24 @@
 
 import crc
 import ./backlog { Backlog }
-import ./escapes { adds_no_marker, checksum_bytes, marker, number_at, put_number }
+import ./escapes { Width, adds_no_marker, checksum_bytes, marker, number_at, put_number }
 import ./framing { checksum_size, longest_wait, max_unchecked_size }
 import ./histogram { BucketCount }
 import ./range_coder { Invalid }
 
 const version = 1
-const header_size = 22
 const long_size_follows = 128
 const long_size_width = 8
+
+// A header has these bytes, and then four numbers of these widths.
+const header_start: [u8; 2] = [marker, version]
+const bucket_count_width = 3
+const period_length_width = 3
+const period_start_width = 9
+const link_width = 5
+
+const header_size =
+  header_start.size + bucket_count_width + period_length_width + period_start_width + link_width
 
 pub type Second = Int where it >= 0
 pub type PeriodLength = Int where 1 <= it <= 86_400
@@ -72,22 +81,34 @@ pub Break is Shown {
 data Header { bucket_count: BucketCount, period: Period, follows: u32? }
 
 fn Header.put(self, edit bytes: List<u8>) {
-  bytes.extend([marker, version])
-  put_number(edit bytes, @bucket_count, 3)
-  put_number(edit bytes, @period.length, 3)
-  put_number(edit bytes, @period.start, 9)
-  put_number(edit bytes, if @follows is some(checksum) { Int(checksum) + 1 } else { 0 }, 5)
+  link = if @follows is some(checksum) { Int(checksum) + 1 } else { 0 }
+  bytes.extend(header_start)
+  put_number(edit bytes, @bucket_count, bucket_count_width)
+  put_number(edit bytes, @period.length, period_length_width)
+  put_number(edit bytes, @period.start, period_start_width)
+  put_number(edit bytes, link, link_width)
 }
 
 // Returns none if it hasn't all come.
 fn Header.read(input: [u8]) -> Header? fails Invalid {
-  link = try number_at(input, 17, 5)
-  if input[1] != version { fail Invalid {} }
-  bucket_count = BucketCount.of(try number_at(input, 2, 3)) else fail Invalid {}
-  length = PeriodLength.of(try number_at(input, 5, 3)) else fail Invalid {}
-  period = Period { start: try number_at(input, 8, 9), length }
+  bytes = try input.slice(0, header_size)
+  if not bytes.starts_with(header_start) { fail Invalid {} }
+  var at: Size = header_start.size
+  bucket_count = BucketCount.of(try read_number(bytes, edit at, bucket_count_width))
+    else fail Invalid {}
+  length = PeriodLength.of(try read_number(bytes, edit at, period_length_width))
+    else fail Invalid {}
+  period = Period { start: try read_number(bytes, edit at, period_start_width), length }
+  link = try read_number(bytes, edit at, link_width)
   if link == 0 { return Header { bucket_count, period, follows: none } }
   Header { bucket_count, period, follows: u32.of(link - 1) else fail Invalid {} }
+}
+
+// Returns the number that begins at `at`, and moves that past it.
+inline fn read_number(bytes: [u8], edit at: Size, width: Width) -> Int? {
+  number = try number_at(bytes, at, width)
+  at += width
+  number
 }
 
 pub type TimedFrameWriter {

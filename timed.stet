@@ -101,17 +101,34 @@ pub fn TimedEncoder.flush(edit self) -> List<u8> {
 // them.
 pub type Reading = histogram(Second, Histogram) | broken(Break)
 
+// What the caller has been told since the last histogram that it was given: nothing, one or more
+// breaks, or breaks of which one named another number of buckets.
+type Told = nothing | of_break | of_other_buckets
+
+// Which breaks are reported. A reader finds many on its way to an entry point, and most say no more
+// than the first did.
+table is_news(cause: Break, told: Told) -> Bool {
+  :too_large(_)          | _         => true
+  _                      | :nothing  => true
+  :other_bucket_count(_) | :of_break => true
+  _                      | _         => false
+}
+
+fn Told.after(self, reading: Reading) -> Told {
+  match reading {
+    :histogram(_, _) => :nothing
+    :broken(:other_bucket_count(_)) => :of_other_buckets
+    :broken(_) => if self is :nothing { :of_break } else { self }
+  }
+}
+
 pub type TimedDecoder {
   model: Model,
   seconds: Seconds,
   frames: TimedFrameReader,
   payload: PayloadReader,
-  // Whether the last reading was a break.
-  is_broken: Bool = false,
-  // Whether a break has named another number of buckets since the last histogram that was given.
-  has_named_other: Bool = false,
+  told: Told = :nothing,
 }
-  claim if @has_named_other { @is_broken }
 
 // Each histogram or break makes this smaller, since no frame has 100,000 seconds in it.
 spec fn TimedDecoder.work_left(self) -> Int {
@@ -173,21 +190,25 @@ pub fn TimedDecoder.next(edit self) -> Reading? {
   claim if result is some(:histogram(second, _)) { second >= old @frames.first_second }
 
   // Damage and restarts aren't reported straight after another break.
-  claim @is_broken == if result is some(reading) { reading is :broken(_) } else { old @is_broken }
-  claim if result is some(:broken(:damage | :restart)) { not old @is_broken }
+  spec was_broken = old @told is not :nothing
+
+  claim (@told is not :nothing)
+    == if result is some(reading) { reading is :broken(_) } else { was_broken }
+  claim if result is some(:broken(:damage | :restart)) { not was_broken }
 
   // The first break after a histogram is never left out.
-  claim if not @is_broken and not old @is_broken {
+  claim if @told is :nothing and not was_broken {
     every TimedFrameReader.next(_, _) returned found { found is not some(:broken(_)) }
   }
 
   // Nor is the first that names another number of buckets, and no second one is given.
+  spec had_named_other = old @told is :of_other_buckets
   spec names_other = result is some(:broken(:other_bucket_count(_)))
 
-  claim @has_named_other
-    == (names_other or (old @has_named_other and result is not some(:histogram(_, _))))
-  claim if names_other { not old @has_named_other }
-  claim if not names_other and not old @has_named_other {
+  claim (@told is :of_other_buckets)
+    == (names_other or (had_named_other and result is not some(:histogram(_, _))))
+  claim if names_other { not had_named_other }
+  claim if not names_other and not had_named_other {
     every TimedFrameReader.next(_, _) returned found {
       found is not some(:broken(:other_bucket_count(_)))
     }
@@ -197,27 +218,21 @@ pub fn TimedDecoder.next(edit self) -> Reading? {
     decreases @work_left()
 
     reading = try @read()
-    match reading {
-      :histogram(second, _) => {
-        if second < @frames.first_second { continue }
-        @has_named_other = false
-      }
-      :broken(:other_bucket_count(_)) => {
-        if @has_named_other { continue }
-        @has_named_other = true
-      }
-      :broken(:damage | :restart) => if @is_broken { continue }
-      :broken(:too_large(_)) => {}
+    is_wanted = match reading {
+      :histogram(second, _) => second >= @frames.first_second
+      :broken(cause) => is_news(cause, @told)
     }
 
-    @is_broken = reading is :broken(_)
-    return reading
+    if is_wanted {
+      @told = @told.after(reading)
+      return reading
+    }
   }
 }
 
 // Returns every break and every histogram that's decoded, including those that are left out.
 fn TimedDecoder.read(edit self) -> Reading? {
-  claim @is_broken == old @is_broken and @has_named_other == old @has_named_other
+  claim @told == old @told
   claim @frames.first_second == old @frames.first_second
   claim if result is not none { @work_left() < (old self).work_left() }
   claim if result is none {

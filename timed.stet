@@ -114,7 +114,7 @@ table is_news(cause: Break, told: Told) -> Bool {
   _                      | _         => false
 }
 
-fn Told.after(self, reading: Reading) -> Told {
+inline fn Told.after(self, reading: Reading) -> Told {
   match reading {
     :histogram(_, _) => :nothing
     :broken(:other_bucket_count(_)) => :of_other_buckets
@@ -218,15 +218,13 @@ pub fn TimedDecoder.next(edit self) -> Reading? {
     decreases @work_left()
 
     reading = try @read()
-    is_wanted = match reading {
-      :histogram(second, _) => second >= @frames.first_second
-      :broken(cause) => is_news(cause, @told)
+    match reading {
+      :histogram(second, _) => if second < @frames.first_second { continue }
+      :broken(cause) => if not is_news(cause, @told) { continue }
     }
 
-    if is_wanted {
-      @told = @told.after(reading)
-      return reading
-    }
+    @told = @told.after(reading)
+    return reading
   }
 }
 
@@ -247,7 +245,7 @@ fn TimedDecoder.read(edit self) -> Reading? {
 
     match take try @frames.next(spare: range_coder.padding) {
       :broken(cause) => return :broken(cause)
-      :passed => {}
+      :early_frame => {}
       :frame(begun, payload) => {
         if begun is some(period) {
           @model.forget()
@@ -262,7 +260,7 @@ fn TimedDecoder.read(edit self) -> Reading? {
 
   @decode() catch _ {
     @payload.close()
-    @frames.search()
+    @frames.abandon_period()
     :broken(:damage)
   }
 }

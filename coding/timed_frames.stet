@@ -154,14 +154,17 @@ pub fn TimedFrameWriter.wrap(edit self, payload: [u8], edit bytes: List<u8>) {
   @checksum = checksum
 }
 
-// Where a reader is: before any bytes, after a frame with this checksum, or after a break.
+// Where a reader is: before any bytes, after a frame with this checksum, or searching for an entry
+// point after a break.
 type Place = start | after(u32) | searching
 
-// A frame whose checksums are right. If it's over the limit, the last may not have been looked at.
-data Sound { header: Header?, payload_start: Size, payload_size: Size, checksum: u32 }
+// Where the parts of a frame are, once its checksums have matched. If it's over the limit, the last
+// may not have been looked at.
+data CheckedFrame { header: Header?, payload_start: Size, payload_size: Size, checksum: u32 }
 
-// Checks the frame that `input` begins with. Returns none if more of it is needed.
-fn check(input: [u8], place: Place, max_frame_size: Size) -> Sound? fails Invalid {
+// Checks that `input` begins with an undamaged frame that may come at this place. Returns none if
+// more of it is needed.
+fn check_frame(input: [u8], place: Place, max_frame_size: Size) -> CheckedFrame? fails Invalid {
   var header: Header? = none, checksum: u32 = 0, at = 0
   if input.first() == marker {
     found = try Header.read(input)
@@ -181,22 +184,22 @@ fn check(input: [u8], place: Place, max_frame_size: Size) -> Sound? fails Invali
   if size > max_unchecked_size {
     if size != long_size_follows { fail Invalid {} }
     size = try number_at(input, at, long_size_width)
-    checksum = try verify(input, 0, at + long_size_width, checksum)
+    checksum = try match_checksum(input, 0, at + long_size_width, checksum)
     at += long_size_width + checksum_size
     checked_from = at
   }
 
   // A short frame is checked even if it's over the limit, so that damage isn't called too large.
   if size <= max(max_frame_size, max_unchecked_size) {
-    checksum = try verify(input, checked_from, at + size, checksum)
+    checksum = try match_checksum(input, checked_from, at + size, checksum)
   }
 
-  Sound { header, payload_start: at, payload_size: size, checksum }
+  CheckedFrame { header, payload_start: at, payload_size: size, checksum }
 }
 
-// Runs a checksum on over from..to, and compares it with the one there. Returns none if that hasn't
-// come.
-fn verify(input: [u8], from: Int, to: Int, so_far: u32) -> u32? fails Invalid {
+// Runs a checksum on over from..to, and returns it if it matches the one that's stored at `to`.
+// Returns none if that hasn't come.
+fn match_checksum(input: [u8], from: Int, to: Int, so_far: u32) -> u32? fails Invalid {
   require 0 <= from <= to
 
   stored = try input.le32(to)
@@ -205,24 +208,27 @@ fn verify(input: [u8], from: Int, to: Int, so_far: u32) -> u32? fails Invalid {
   checksum
 }
 
-// A frame has its period if it's an entry point, and its payload. One whose whole period is before
-// the first second that's wanted is checked, and then passed over.
-pub type Found = frame(Period?, List<u8>) | passed | broken(Break)
+// What a TimedFrameReader has next.
+pub type FrameOrBreak =
+  // A frame's period if it's an entry point, and its payload.
+  | frame(Period?, List<u8>)
+  // A frame that was checked but not unpacked, since its whole period is before `first_second`.
+  | early_frame
+  | broken(Break)
 
 pub type TimedFrameReader {
   bucket_count: BucketCount,
   max_frame_size: Size,
   pub readonly first_second: Int,
   place: Place = :start,
-  // Whether the last entry point's period is being passed over.
-  is_passing: Bool = false,
+  // Whether the last entry point's period ends before `first_second`.
+  is_period_early: Bool = false,
   pub readonly backlog: Backlog = Backlog.new(),
   // How many of the unread bytes are known to come before the next marker. No frame has one after
   // its first byte, so the frame that's being read has to end before it.
   before_marker: Size = 0,
   has_ended: Bool = false,
-}
-  claim @before_marker <= @backlog.unread_size()
+} where before_marker <= backlog.held.size - backlog.used
 
 // Each frame or break makes this smaller.
 pub spec fn TimedFrameReader.work_left(self) -> Int {
@@ -268,7 +274,7 @@ pub fn TimedFrameReader.end_input(edit self) { @has_ended = true }
 
 // Returns the next frame or break, or none if more bytes are needed. One break may be followed by
 // any number of others, and then by an entry point. A payload has room for `spare` more bytes.
-pub fn TimedFrameReader.next(edit self, spare: Size = 0) -> Found? {
+pub fn TimedFrameReader.next(edit self, spare: Size = 0) -> FrameOrBreak? {
   claim @first_second == old @first_second
   claim if result is not none { @work_left() < (old self).work_left() }
   claim if result is none { @is_within_limit() }
@@ -280,12 +286,14 @@ pub fn TimedFrameReader.next(edit self, spare: Size = 0) -> Found? {
     return none
   }
 
+  // The look for the next marker goes on from where it stopped, so no byte is looked at twice.
   from = max(@before_marker, 1)
   @before_marker = from + @backlog.unread()[from..].find_or_end(marker)
-  found = @read(spare) catch Invalid(_) {
-    // An entry point whose link is wrong is tried again, as the place to resume.
+  found = @read_frame(spare) catch Invalid(_) {
+    // Bytes are only dropped if they fail in a search too. So an entry point whose link is wrong is
+    // tried again, as the place to resume.
     if @place is :searching { @consume(@before_marker) }
-    @search()
+    @abandon_period()
     return :broken(:damage)
   }
 
@@ -293,10 +301,10 @@ pub fn TimedFrameReader.next(edit self, spare: Size = 0) -> Found? {
   found
 }
 
-// Reads from the bytes before the next marker.
-fn TimedFrameReader.read(edit self, spare: Size) -> Found? {
+// Reads a frame from the bytes before the next marker.
+fn TimedFrameReader.read_frame(edit self, spare: Size) -> FrameOrBreak? {
   input = @backlog.unread()[..@before_marker]
-  frame = check(input, @place, @max_frame_size) else {
+  frame = check_frame(input, @place, @max_frame_size) else {
     if @before_marker < @backlog.unread().size or @has_ended { fail Invalid {} }
     return none
   }
@@ -306,18 +314,19 @@ fn TimedFrameReader.read(edit self, spare: Size) -> Found? {
       return @refuse(:other_bucket_count(header.bucket_count))
     }
 
+    // A new encoder's entry point is left unread, to be the place to resume.
     if header.follows is none and @place is :after(_) {
-      @search()
+      @abandon_period()
       return :broken(:restart)
     }
 
-    @is_passing = header.period.ends_before(@first_second)
+    @is_period_early = header.period.ends_before(@first_second)
   }
 
   if frame.payload_size > @max_frame_size { return @refuse(:too_large(frame.payload_size)) }
   end = frame.payload_start + frame.payload_size
-  found: Found = if @is_passing {
-    :passed
+  found: FrameOrBreak = if @is_period_early {
+    :early_frame
   } else {
     :frame(frame.header?.period, escapes.read_payload(input[frame.payload_start..end], spare))
   }
@@ -327,15 +336,15 @@ fn TimedFrameReader.read(edit self, spare: Size) -> Found? {
   found
 }
 
-// Passes over a sound frame and the rest of its period.
-fn TimedFrameReader.refuse(edit self, cause: Break) -> Found {
+// Drops an undamaged frame that this reader can't use, and so loses the rest of its period.
+fn TimedFrameReader.refuse(edit self, cause: Break) -> FrameOrBreak {
   @consume(@before_marker)
-  @search()
+  @abandon_period()
   :broken(cause)
 }
 
-// Gives up on the rest of a period.
-pub fn TimedFrameReader.search(edit self) { @place = :searching }
+// Gives up on the rest of a period, so that `next` only accepts an entry point.
+pub fn TimedFrameReader.abandon_period(edit self) { @place = :searching }
 
 inline fn TimedFrameReader.consume(edit self, count: Size) {
   require count <= @before_marker

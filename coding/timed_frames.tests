@@ -15,8 +15,8 @@ fn frames_of(payloads: [(Period?, List<u8>)], bucket_count: BucketCount = 300) -
 }
 
 // Leaves out a break that repeats the one before it.
-fn read_all(chunks: [List<u8>], limit: Size = 1000) -> List<Found> {
-  var reader = TimedFrameReader.new(300, limit), all = List<Found>()
+fn read_all(chunks: [List<u8>], limit: Size = 1000) -> List<FrameOrBreak> {
+  var reader = TimedFrameReader.new(300, limit), all = List<FrameOrBreak>()
   for at in 0..=chunks.size {
     if at < chunks.size { reader.push(chunks[at]) } else { reader.end_input() }
     while reader.next() is some(found) {
@@ -46,7 +46,8 @@ test "the format, worked by hand" {
 test "frames read back, however the stream is cut up" (later: List<(Period?, List<u8>)>, size: u8) {
   all = [(some(first), List.filled(500, u8(0xff)))] + later
   chunks = frames_of(all).join([]).chunks(Int(size) + 1).map(chunk => copy chunk)
-  expect read_all(chunks, 1 << 56) == all.map(((period, payload)) => Found.frame(period, payload))
+  expect read_all(chunks, 1 << 56)
+    == all.map(((period, payload)) => FrameOrBreak.frame(period, payload))
 }
 
 test "an entry point inside a payload isn't one" {

@@ -100,7 +100,7 @@ pub fn Encoder.flush(edit self) -> List<u8> {
 
 pub type Decoder { model: Model, frames: FrameReader, payload: PayloadReader, failure: BadStream? }
   // Once it has failed, it keeps none of the stream's bytes.
-  claim @failure is none or (not @payload.is_open() and @frames.backlog.held.is_empty())
+  claim @failure is none or (@payload.open is none and @frames.backlog.held.is_empty())
 
 // A frame is held in memory until all of it has come, so a server should give `max_frame_size`, in
 // bytes.
@@ -141,7 +141,7 @@ pub fn Decoder.next(edit self) -> Histogram? fails BadStream {
   claim if fails problem { @failure == problem }
 
   // It only waits for more while it has less than one frame of the size that's allowed.
-  claim if succeeds and result is none { not @payload.is_open() and @frames.is_within_limit() }
+  claim if succeeds and result is none { @payload.open is none and @frames.is_within_limit() }
 
   // Whatever that limit is, a size that hasn't been checked can't keep it waiting for 160 bytes.
   claim if succeeds and result is none { @frames.is_wait_justified() }
@@ -175,6 +175,6 @@ pub fn Decoder.finish(take self) fails BadStream {
 }
 
 fn Decoder.read(edit self) -> Histogram? {
-  if not @payload.is_open() { @payload.begin(try @frames.next(spare: range_coder.padding)) }
+  if @payload.open is none { @payload.begin(try @frames.next(spare: range_coder.padding)) }
   @payload.get(reader => @model.get(edit reader))
 }

@@ -132,7 +132,7 @@ pub type TimedDecoder {
 
 // Each histogram or break makes this smaller, since no frame has 100,000 seconds in it.
 spec fn TimedDecoder.work_left(self) -> Int {
-  100_000 * @frames.work_left() + if @payload.is_open() { 1 + @seconds.left() } else { 0 }
+  100_000 * @frames.work_left() + if @payload.open is none { 0 } else { 1 + @seconds.left() }
 }
 
 // A frame is held in memory until all of it has come, so a server should give `max_frame_size`, in
@@ -181,7 +181,7 @@ pub fn TimedDecoder.next(edit self) -> Reading? {
 
   // It only waits for more while it has less than one frame of the size that's allowed, and a size
   // that hasn't been checked can't keep it waiting for 160 bytes.
-  claim if result is none { not @payload.is_open() and @frames.is_within_limit() }
+  claim if result is none { @payload.open is none and @frames.is_within_limit() }
   claim if result is none { @frames.is_wait_justified() }
 
   // While it waits, it holds none of the bytes that it has read.
@@ -234,12 +234,12 @@ fn TimedDecoder.read(edit self) -> Reading? {
   claim @frames.first_second == old @frames.first_second
   claim if result is not none { @work_left() < (old self).work_left() }
   claim if result is none {
-    not @payload.is_open() and @frames.is_within_limit() and @frames.is_wait_justified()
+    @payload.open is none and @frames.is_within_limit() and @frames.is_wait_justified()
   }
 
   claim if result is none { @frames.backlog.holds_only_unread() }
 
-  while not @payload.is_open() {
+  while @payload.open is none {
     invariant @work_left() <= (old self).work_left()
     decreases @frames.work_left()
 

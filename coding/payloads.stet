@@ -15,12 +15,10 @@ pub const frame_ends = 1
 pub type PayloadReader {
   flags: Odds<2>,
   // The open payload, which has histograms left to read.
-  open: Reader? = none,
+  pub readonly open: Reader? = none,
 }
 
 pub fn PayloadReader.new() -> PayloadReader { PayloadReader { flags: Odds.new() } }
-
-pub inline fn PayloadReader.is_open(self) -> Bool { @open is not none }
 
 pub inline fn PayloadReader.begin(edit self, take payload: List<u8>) { @open = Reader.new(payload) }
 
